@@ -1,0 +1,80 @@
+// Parses requests and writes replies. README.md lists them.
+import ./imports { Import }
+import ./layout { Column, Delimiter, Kind, Layout }
+
+const max_title_size = 64
+
+pub data Request { title: Text, command: Command }
+
+pub type Command = begin(layout: Layout, allowance: Size) | status
+
+// The part of a line that couldn't be understood.
+pub type Malformed = command | name | number | delimiter | header | columns
+
+// ## Requests
+
+pub fn parse_token(line: [u8]) -> Text? { copy try (try line.utf8()).strip_prefix("AUTH ") }
+
+pub fn parse(line: [u8]) -> Request {
+  words = (line.utf8() else fail Malformed.command).words().list()
+  command: Command = match words[..] {
+    ["BEGIN", _, delimiter, header, allowance, columns] =>
+      :begin(parse_layout(delimiter, header, columns), parse_number(allowance))
+    ["STATUS", _] => :status
+    else => fail Malformed.command
+  }
+
+  Request { title: parse_title(words[1]), command }
+}
+
+fn parse_title(word: Str) -> Text {
+  is_plain = word.bytes.all(c => c.is_letter() or c.is_digit() or c is '-' | '_' | '.')
+  if not is_plain or word.size > max_title_size { fail Malformed.name }
+  word
+}
+
+fn parse_number(word: Str) -> Size {
+  Size.of(word.parse_digits(10) else fail Malformed.number) else fail Malformed.number
+}
+
+fn parse_layout(delimiter: Str, header: Str, columns: Str) -> Layout {
+  Layout {
+    delimiter: Delimiter.from_name(delimiter) else fail Malformed.delimiter,
+    has_header: match header {
+      "header" => true
+      "no_header" => false
+      else => fail Malformed.header
+    },
+    columns: parse_columns(columns),
+  }
+}
+
+fn parse_columns(word: Str) -> List<Column> {
+  var columns = List<Column>(), names = Set<Text>()
+  for part in word.split(',') {
+    column = parse_column(part) else fail Malformed.columns
+    if columns.size == layout.max_columns or not names.add(column.name) { fail Malformed.columns }
+    columns.push(column)
+  }
+
+  columns
+}
+
+// Reads a column such as `id:int` or `Date%20of%20birth:date?`.
+fn parse_column(word: Str) -> Column? {
+  (name, rest) = word.cut(':')
+  kind = try rest
+  if name.is_empty() { return none }
+  Column {
+    name: try name.percent_decode(),
+    kind: try Kind.from_name(kind.trim_suffix("?")),
+    is_optional: kind.ends_with("?"),
+  }
+}
+
+// ## Replies
+
+pub fn status_reply(job: Import) -> Text {
+  "OK {job.phase.name} bytes={job.received} crc={job.checksum.hex(8)} "
+    + "accepted={job.accepted} rejected={job.rejected}\n"
+}

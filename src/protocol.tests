@@ -1,0 +1,33 @@
+test "a layout is read from its words" {
+  :begin(parsed, allowance) =
+    parse("BEGIN a.csv tab header 7 id:int,Born%20on:date?").command else panic("it's a BEGIN")
+  expect allowance == 7 and parsed.delimiter == :tab and parsed.has_header
+  expect parsed.columns == [
+    Column { name: "id", kind: :int, is_optional: false },
+    Column { name: "Born on", kind: :date, is_optional: true },
+  ]
+}
+
+test "a malformed line is told which part is wrong" {
+  for (line, part) in [
+    ("", "command"),
+    ("STATUS", "command"),
+    ("STATUS a b", "command"),
+    ("STATUS a/b", "name"),
+    ("BEGIN a colon header 0 id:int", "delimiter"),
+    ("BEGIN a comma yes 0 id:int", "header"),
+    ("BEGIN a comma header -1 id:int", "number"),
+    ("BEGIN a comma header 99999999999999999999 id:int", "number"),
+    ("BEGIN a comma header 0 id", "columns"),
+    ("BEGIN a comma header 0 :int", "columns"),
+    ("BEGIN a comma header 0 id:int??", "columns"),
+    ("BEGIN a comma header 0 id:float", "columns"),
+    ("BEGIN a comma header 0 id:int,%69d:text", "columns"),
+  ] {
+    expect parse(line) fails e and e.name == part
+  }
+}
+
+test "no line makes the parser panic" (line: List<u8>) {
+  _ = parse(line) catch _ { return }
+}
