@@ -1,0 +1,77 @@
+// The quoting rules of RFC 4180, and reading one whole row's cells by them.
+must only panic explicitly
+
+pub const max_row_size = 1 << 20  // With its line ending.
+
+// Where a reader is within a row.
+pub type Mode =
+  | cell_start
+  | plain        // In a cell that has no quotes.
+  | quoted       // Between a cell's quotes.
+  | after_quote  // Just past a quote that closes the cell, unless another one follows.
+  | broken       // Past a quote or a carriage return that can't be where it is.
+
+type Symbol = quote | delimiter | carriage_return | other
+
+table next_mode(mode: Mode, symbol: Symbol) -> Mode {
+  :broken                     | _          => :broken
+  :quoted                     | :quote     => :after_quote
+  :quoted                     | _          => :quoted
+  _                           | :delimiter => :cell_start
+  :cell_start or :after_quote | :quote     => :quoted
+  :cell_start or :plain       | :other     => :plain
+  _                           | _          => :broken
+}
+
+fn symbol_of(byte: u8, delimiter: u8) -> Symbol {
+  if byte == delimiter { return :delimiter }
+  match byte {
+    '"' => :quote
+    '\r' => :carriage_return
+    else => :other
+  }
+}
+
+pub fn without_line_ending(row: [u8]) -> [u8] {
+  content = row.strip_suffix("\n") else row
+  content.strip_suffix("\r") else content
+}
+
+// Returns where a reader is at the end of a line, if it began the line in `start`.
+pub fn mode_after(start: Mode, line: [u8], delimiter: u8) -> Mode {
+  var mode = start
+  for byte in without_line_ending(line) { mode = next_mode(mode, symbol_of(byte, delimiter)) }
+  mode
+}
+
+// Why a row has no cells to check.
+pub type Unreadable = too_long | not_utf8 | bad_quoting | unclosed_quote
+
+// Returns a row's cells, with their quotes taken off. No cell contains a NUL.
+pub fn read(row: [u8], delimiter: u8) -> List<Text> fails Unreadable {
+  if row.size > max_row_size { fail Unreadable.too_long }
+
+  var cells = List<Text>(), cell = List<u8>(), mode = Mode.cell_start
+  for byte in without_line_ending(row) {
+    next = next_mode(mode, symbol_of(byte, delimiter))
+    match next {
+      :cell_start => cells.push(to_text(replace(edit cell, [])))
+      :plain => cell.push(byte)
+      :quoted => if mode is not :cell_start { cell.push(byte) }
+      :after_quote => {}
+      :broken => fail Unreadable.bad_quoting
+    }
+
+    mode = next
+  }
+
+  if mode is :quoted { fail Unreadable.unclosed_quote }
+  cells.push(to_text(cell))
+  cells
+}
+
+// A NUL is valid UTF-8, but in practice it means that the file is UTF-16, or isn't text.
+fn to_text(take cell: List<u8>) -> Text fails Unreadable {
+  if cell.has(0) { fail Unreadable.not_utf8 }
+  cell.into_text() else fail Unreadable.not_utf8
+}
