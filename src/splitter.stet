@@ -1,0 +1,95 @@
+// Cuts a file into rows as its bytes arrive. It works on whole lines and never decodes anything, so
+// a chunk may end anywhere: inside quotes, inside a character, or between CR and LF.
+//
+// A row goes on past a line's end while a quoted cell is open. If its quotes then turn out to be
+// broken, or it outgrows the limits, the opening quote is taken for a stray one, and each line
+// becomes a row of its own. That way one bad row can't swallow the good ones after it.
+import server/store
+import ./cells { max_row_size }
+
+pub const max_row_lines = 10_000
+
+const byte_order_mark = "\u{feff}"
+
+// A row or a line as it is in the file, with its line ending. One that's over `max_row_size` is cut
+// short, but stays over it.
+pub type Raw = List<u8>
+
+pub type Splitter {
+  delimiter: u8,
+  is_on_first_line: Bool = true,
+  line: Raw = [],        // The line that hasn't ended yet.
+  held: List<Raw> = [],  // The lines before it, if they left a quoted cell open.
+  held_size: Size = 0,
+}
+
+pub Splitter is store.Row
+
+pub fn Splitter.new(delimiter: u8) -> Splitter { Splitter { delimiter } }
+
+// Reads the file's next bytes, and returns the rows that they complete.
+pub fn Splitter.feed(edit self, bytes: [u8]) -> List<Raw> {
+  var rows = List<Raw>()
+  for byte in bytes {
+    // The margin keeps a long first line over the limit once its byte order mark is gone.
+    if @line.size <= max_row_size + byte_order_mark.size { @line.push(byte) }
+    if byte == '\n' { @end_line(edit rows) }
+  }
+
+  rows
+}
+
+// Returns the rows that the end of the file completes.
+pub fn Splitter.finish(take self) -> List<Raw> {
+  var rows = List<Raw>()
+  @end_line(edit rows)
+  @release_held(edit rows)
+  rows
+}
+
+fn Splitter.end_line(edit self, edit rows: List<Raw>) {
+  var line = replace(edit @line, [])
+  if @is_on_first_line and line.starts_with(byte_order_mark) {
+    line.remove_range(0, byte_order_mark.size)
+  }
+
+  @is_on_first_line = false
+  if not line.is_empty() { @add_line(line, edit rows) }
+}
+
+fn Splitter.add_line(edit self, take line: Raw, edit rows: List<Raw>) {
+  if not @held.is_empty() {
+    mode = cells.mode_after(:quoted, line, @delimiter)
+    if mode is not :broken and @has_room_for(line) {
+      @hold(line)
+      if mode is not :quoted { rows.push(@take_held().join([])) }
+      return
+    }
+
+    @release_held(edit rows)
+  }
+
+  if cells.mode_after(:cell_start, line, @delimiter) is :quoted and @has_room_for(line) {
+    @hold(line)
+  } else {
+    rows.push(line)
+  }
+}
+
+fn Splitter.has_room_for(self, line: [u8]) -> Bool {
+  @held.size < max_row_lines and @held_size + line.size <= max_row_size
+}
+
+fn Splitter.hold(edit self, take line: Raw) {
+  @held_size += line.size
+  @held.push(line)
+}
+
+fn Splitter.take_held(edit self) -> List<Raw> {
+  @held_size = 0
+  replace(edit @held, [])
+}
+
+// Only the first held line can leave a cell open when it's read by itself, since the others have an
+// even number of quotes. So none of them has to be read again.
+fn Splitter.release_held(edit self, edit rows: List<Raw>) { rows.append(@take_held()) }
