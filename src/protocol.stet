@@ -1,6 +1,7 @@
 // Parses requests and writes replies. README.md lists them.
 import ./imports { Import }
-import ./layout { Column, Delimiter, Kind, Layout }
+import ./layout { Column, Delimiter, Layout }
+import ./values { Kind }
 
 const max_title_size = 64
 
