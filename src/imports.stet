@@ -1,6 +1,8 @@
 // One import's progress. Other modules can't write its fields.
+import crc
 import server/store
 import ./layout { Layout }
+import ./refusal { Refusal }
 
 // An id is never used twice, though a name may be. Clients don't see ids.
 pub type ImportId = distinct Int
@@ -14,6 +16,7 @@ pub type Import {
   pub readonly phase: Phase = :receiving,
   pub readonly received: Size = 0,  // How many of the file's bytes have been read.
   pub readonly checksum: u32 = 0,   // The CRC-32 of those bytes.
+  pub readonly awaits_header: Bool,
   pub readonly accepted: Size = 0,
   pub readonly rejected: Size = 0,
 }
@@ -21,5 +24,65 @@ pub type Import {
 pub Import is store.Row
 
 pub fn Import.new(id: ImportId, layout: Layout, allowance: Size) -> Import {
-  Import { id, layout, allowance }
+  Import { id, layout, allowance, awaits_header: layout.has_header }
+}
+
+// ## Receiving the file
+
+// `checksum` is the CRC-32 of the file from its start to the end of this chunk. So it shows both
+// that the chunk is whole, and that it continues the same file.
+pub data Chunk { offset: Size, bytes: List<u8>, checksum: u32 }
+
+pub fn Chunk.end(self) -> Int { @offset + @bytes.size }
+
+// Reads up to `max_lines` line endings further into the file, and returns those bytes. What was
+// received before is skipped, so a chunk can safely be sent again.
+pub fn Import.receive(edit self, chunk: Chunk, max_lines: Size) -> [u8] fails Refusal {
+  if chunk.offset > @received { fail Refusal.gap }
+  if chunk.end() < @received { return [] }
+
+  unread = chunk.bytes[@received - chunk.offset..]
+  if @phase is not :receiving and not unread.is_empty() { fail Refusal.ended }
+  if crc.crc32(@checksum, unread) != chunk.checksum { fail Refusal.checksum }
+
+  part = first_lines(unread, max_lines)
+  @received += part.size
+  @checksum = crc.crc32(@checksum, part)
+  part
+}
+
+fn first_lines(bytes: [u8], count: Size) -> [u8] {
+  var seen = 0
+  for at, byte in bytes {
+    if seen == count { return bytes[..at] }
+    if byte == '\n' { seen += 1 }
+  }
+
+  bytes
+}
+
+pub fn Import.check_whole_file(self, size: Size, checksum: u32) fails Refusal {
+  if size != @received { fail Refusal.size }
+  if checksum != @checksum { fail Refusal.checksum }
+}
+
+pub fn Import.end_file(edit self) fails Refusal {
+  if @awaits_header { fail Refusal.header }
+  if @phase is :receiving { @phase = :correcting }
+}
+
+// ## Counting rows
+
+pub fn Import.read_header(edit self, row: [u8]) fails Refusal {
+  if not @layout.is_header(row) { fail Refusal.header }
+  @awaits_header = false
+}
+
+// Rows are numbered as in a spreadsheet, where a header is row 1.
+pub fn Import.next_row_number(self) -> Size {
+  @accepted + @rejected + if @layout.has_header { 2 } else { 1 }
+}
+
+pub fn Import.count_row(edit self, is_accepted: Bool) {
+  if is_accepted { @accepted += 1 } else { @rejected += 1 }
 }

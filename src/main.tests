@@ -1,4 +1,5 @@
 // These tests run the real main on a simulated network, disk and clock.
+import crc
 import server/scenarios { checkpoint, close, power_loss, send_sigterm, start, write_bytes }
 
 with scenarios
@@ -35,6 +36,21 @@ fn cut_power() {
   start([])
   reconnect()
 }
+
+fn checksum(bytes: [u8]) -> Text { crc.crc32(0, bytes).hex(8) }
+
+fn chunk(file: [u8], from: Size, to: Size) -> List<u8> {
+  concat(["CHUNK parts {from} {to - from} {checksum(file[..to])}\n", file[from..to]])
+}
+
+fn end(file: [u8]) -> Text { "END parts {file.size} {checksum(file)}" }
+
+fn status(phase: Str, read: [u8], accepted: Int, rejected: Int) -> Text {
+  "OK {phase} bytes={read.size} crc={checksum(read)} accepted={accepted} rejected={rejected}\n"
+}
+
+// Row 2 has two lines and an é at bytes 13 and 14, row 3 is bad, and row 4 has no line ending.
+const parts: [u8] = "id,name\r\n1,\"cé\r\nb\"\r\nx,nut\r\n3,bolt"
 
 test "an import outlasts a power failure, and beginning it again finds it" {
   with_server(() => {
@@ -80,5 +96,67 @@ test "a shutdown doesn't wait for an idle client" {
     send_sigterm()
     expect since.exit_codes() == [0]
     expect checkpoint().at - since.at < 1000
+  })
+}
+
+test "a half-read row outlasts a power failure, wherever the chunk ends" {
+  with_server(() => {
+    cut = each(1..parts.size)
+    expect ask(begin) == nothing_yet
+    confirmed = send("ann", chunk(parts, 0, cut))
+    cut_power()
+    expect ask("STATUS parts") == confirmed
+    expect send("ann", chunk(parts, cut, parts.size)) == status("receiving", parts, 1, 1)
+    expect ask(end(parts)) == status("correcting", parts, 2, 1)
+  })
+}
+
+test "a chunk that's sent again, or overlaps an earlier one, counts no row twice" {
+  with_server(() => {
+    expect ask(begin) == nothing_yet
+    for (from, to) in [(0, 25), (0, 25), (0, 10), (25, 25)] {
+      expect send("ann", chunk(parts, from, to)) == status("receiving", parts[..25], 1, 0)
+    }
+
+    expect send("ann", chunk(parts, 5, parts.size)) == status("receiving", parts, 1, 1)
+    for _ in 0..2 { expect ask(end(parts)) == status("correcting", parts, 2, 1) }
+    expect send("ann", chunk(parts, 5, parts.size)) == status("correcting", parts, 2, 1)
+    expect send("ann", chunk(parts + "\n", parts.size, parts.size + 1)) == "ERR ended\n"
+  })
+}
+
+test "a chunk that's damaged, misplaced, cut off or from another file changes nothing" {
+  with_server(() => {
+    expect ask(begin) == nothing_yet
+    before = send("ann", chunk(parts, 0, 10))
+
+    var damaged = chunk(parts, 10, 30)
+    damaged[damaged.size - 3] ^= 1
+    expect send("ann", damaged) == "ERR checksum\n"
+    expect send("ann", chunk(concat(["ID", parts[2..]]), 10, 30)) == "ERR checksum\n"
+    expect send("ann", chunk(parts, 11, 30)) == "ERR gap\n"
+    expect ask(end(parts)) == "ERR size\n"
+    expect ask("END parts 10 0") == "ERR checksum\n"
+    expect send("ann", chunk(parts, 10, 30)[..35]) == ""
+    reconnect()
+    expect ask("STATUS parts") == before
+  })
+}
+
+test "a file without the right header is refused" {
+  with_server(() => {
+    expect ask(begin) == nothing_yet
+    expect send("ann", chunk("name,id\n1,a\n", 0, 12)) == "ERR header\n"
+    expect ask(end("")) == "ERR header\n"
+    expect send("ann", chunk("id,name", 0, 7)) == status("receiving", "id,name", 0, 0)
+    expect ask(end("id,name")) == status("correcting", "id,name", 0, 0)
+  })
+}
+
+test "a chunk with more lines than one change takes is read to its end" {
+  with_server(() => {
+    file = "id,name\n" + "1,a\n".repeat(4_200)
+    expect ask(begin) == nothing_yet
+    expect send("ann", chunk(file, 0, file.size)) == status("receiving", file, 4_200, 0)
   })
 }

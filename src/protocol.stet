@@ -1,27 +1,39 @@
 // Parses requests and writes replies. README.md lists them.
-import ./imports { Import }
+import ./imports { Chunk, Import }
 import ./layout { Column, Delimiter, Layout }
 import ./values { Kind }
 
+pub const max_chunk_size = 1 << 20
 const max_title_size = 64
 
 pub data Request { title: Text, command: Command }
 
-pub type Command = begin(layout: Layout, allowance: Size) | status
+pub type Command =
+  | begin(layout: Layout, allowance: Size)
+  | status
+  | chunk(Chunk)
+  | end(size: Size, checksum: u32)
 
 // The part of a line that couldn't be understood.
-pub type Malformed = command | name | number | delimiter | header | columns
+pub type Malformed = command | name | number | size | checksum | delimiter | header | columns
 
 // ## Requests
 
 pub fn parse_token(line: [u8]) -> Text? { copy try (try line.utf8()).strip_prefix("AUTH ") }
 
-pub fn parse(line: [u8]) -> Request {
+// `read_payload` returns that many of the bytes that follow the line.
+pub fn parse<E>(line: [u8], read_payload: fn(Size) -> List<u8> fails E) -> Request {
   words = (line.utf8() else fail Malformed.command).words().list()
   command: Command = match words[..] {
     ["BEGIN", _, delimiter, header, allowance, columns] =>
       :begin(parse_layout(delimiter, header, columns), parse_number(allowance))
     ["STATUS", _] => :status
+    ["CHUNK", _, offset, size, checksum] => :chunk(Chunk {
+      offset: parse_number(offset),
+      checksum: parse_checksum(checksum),
+      bytes: read_payload(parse_payload_size(size)),
+    })
+    ["END", _, size, checksum] => :end(parse_number(size), parse_checksum(checksum))
     else => fail Malformed.command
   }
 
@@ -36,6 +48,16 @@ fn parse_title(word: Str) -> Text {
 
 fn parse_number(word: Str) -> Size {
   Size.of(word.parse_digits(10) else fail Malformed.number) else fail Malformed.number
+}
+
+fn parse_payload_size(word: Str) -> Size {
+  size = parse_number(word)
+  if size > max_chunk_size { fail Malformed.size }
+  size
+}
+
+fn parse_checksum(word: Str) -> u32 {
+  u32.of(word.parse_digits(16) else fail Malformed.checksum) else fail Malformed.checksum
 }
 
 fn parse_layout(delimiter: Str, header: Str, columns: Str) -> Layout {

@@ -1,6 +1,8 @@
+fn parse_line(line: [u8]) -> Request { parse(line, size => List.filled(size, u8(0))) }
+
 test "a layout is read from its words" {
   :begin(parsed, allowance) =
-    parse("BEGIN a.csv tab header 7 id:int,Born%20on:date?").command else panic("it's a BEGIN")
+    parse_line("BEGIN a.csv tab header 7 id:int,Born%20on:date?").command else panic("it's a BEGIN")
   expect allowance == 7 and parsed.delimiter == :tab and parsed.has_header
   expect parsed.columns == [
     Column { name: "id", kind: :int, is_optional: false },
@@ -14,6 +16,9 @@ test "a malformed line is told which part is wrong" {
     ("STATUS", "command"),
     ("STATUS a b", "command"),
     ("STATUS a/b", "name"),
+    ("CHUNK a 0 1048577 0", "size"),
+    ("CHUNK a 0 1 100000000", "checksum"),
+    ("END a 1 xyz", "checksum"),
     ("BEGIN a colon header 0 id:int", "delimiter"),
     ("BEGIN a comma yes 0 id:int", "header"),
     ("BEGIN a comma header -1 id:int", "number"),
@@ -24,10 +29,10 @@ test "a malformed line is told which part is wrong" {
     ("BEGIN a comma header 0 id:float", "columns"),
     ("BEGIN a comma header 0 id:int,%69d:text", "columns"),
   ] {
-    expect parse(line) fails e and e.name == part
+    expect parse_line(line) fails e and e.name == part
   }
 }
 
 test "no line makes the parser panic" (line: List<u8>) {
-  _ = parse(line) catch _ { return }
+  _ = parse_line(line) catch _ { return }
 }

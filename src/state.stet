@@ -1,16 +1,35 @@
 // The stored data, and the changes that can be made to it. A change that fails is discarded whole.
 import server/saved_state
 import server/store
-import ./imports { Import, ImportId }
-import ./layout { Layout }
+import ./cells
+import ./imports { Chunk, Import, ImportId }
+import ./layout { Layout, Problem }
 import ./refusal { Refusal }
+import ./splitter { Raw, Splitter }
+
+// Other writers wait for a change, so a chunk with more lines than this takes several.
+const lines_per_change = 4_096
 
 // Each customer has their own names for imports.
 pub data Name { customer: Text, title: Text }
 
 pub Name is Ordered
 
-pub type State { imports: store.Table<Name, Import> = store.Table(), imports_begun: Int = 0 }
+type RowKey = (ImportId, Size)
+
+// A row's text is as it was sent, without its line ending.
+data Accepted { text: List<u8> }
+data Rejected { text: List<u8>, problem: Problem }
+
+pub type State {
+  imports: store.Table<Name, Import> = store.Table(),
+  imports_begun: Int = 0,
+
+  // The half-read row of each file that hasn't ended.
+  splitters: store.Table<ImportId, Splitter, store.OnDisk> = store.Table(),
+  accepted: store.Table<RowKey, Accepted, store.OnDisk> = store.Table(),
+  rejected: store.Table<RowKey, Rejected, store.OnDisk> = store.Table(),
+}
 
 pub State is store.Tables
 
@@ -32,5 +51,56 @@ pub fn State.begin(edit self, name: Name, layout: Layout, allowance: Size) -> Im
   @imports_begun += 1
   begun = Import(ImportId(@imports_begun), layout, allowance)
   @imports.insert(name, begun)
+  @splitters.insert(begun.id, Splitter(layout.delimiter.byte))
   begun
+}
+
+// ## Receiving the file
+
+// Reads some or all of a chunk. The position, the half-read row and the finished rows are saved
+// together, so wherever an upload is interrupted, it can go on from `Import.received`.
+pub fn State.add_chunk(edit self, name: Name, chunk: Chunk) -> Import {
+  var job = @find(name)
+  bytes = job.receive(chunk, lines_per_change)
+  if bytes.is_empty() { return job }
+
+  var reader = @splitter_of(job)
+  for row in reader.feed(bytes) { @add_row(edit job, row) }
+  @splitters.put(job.id, reader)
+  @imports.put(name, job)
+  job
+}
+
+pub fn State.end_file(edit self, name: Name, size: Size, checksum: u32) -> Import {
+  var job = @find(name)
+  job.check_whole_file(size, checksum)
+  if job.phase is not :receiving { return job }
+
+  for row in @splitter_of(job).finish() { @add_row(edit job, row) }
+  job.end_file()
+  @splitters.remove(job.id)
+  @imports.put(name, job)
+  job
+}
+
+fn State.splitter_of(self, job: Import) -> Splitter {
+  @splitters.get(job.id) else panic("a file that hasn't ended has a splitter")
+}
+
+fn State.add_row(edit self, edit job: Import, row: Raw) {
+  if job.awaits_header { return job.read_header(row) }
+
+  number = job.next_row_number()
+  @accept(job, number, row) catch problem {
+    @rejected.insert((job.id, number), Rejected { text: cells.without_line_ending(row), problem })
+    return job.count_row(is_accepted: false)
+  }
+
+  job.count_row(is_accepted: true)
+}
+
+// If this fails, it has changed nothing.
+fn State.accept(edit self, job: Import, number: Size, row: [u8]) fails Problem {
+  _ = job.layout.values_of(row)
+  @accepted.insert((job.id, number), Accepted { text: cells.without_line_ending(row) })
 }

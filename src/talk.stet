@@ -6,6 +6,7 @@ import server/auth_throttle
 import server/config
 import server/listener
 import server/rules
+import ./imports { Chunk, Import }
 import ./protocol { Command, Malformed }
 import ./refusal { Refusal }
 import ./state { Name, database }
@@ -13,7 +14,12 @@ import ./state { Name, database }
 const max_sign_in_size = 1_024
 const max_line_size = 64 << 10
 
-pub const options: listener.Options = listener.Options { idle_timeout: 5m, shutdown_timeout: 10s }
+pub const options: listener.Options = listener.Options {
+  idle_timeout: 5m,
+  read_timeout: 1m,
+  shutdown_timeout: 10s,
+  memory_per_connection: 4 * protocol.max_chunk_size,
+}
 
 pub fn handle_connection(edit connection: listener.Connection, tokens: config.Tokens) {
   customer = sign_in(edit connection, tokens) else return connection.send("ERR auth\n")
@@ -22,7 +28,8 @@ pub fn handle_connection(edit connection: listener.Connection, tokens: config.To
     connection.mark_idle()  // A shutdown doesn't wait for a connection that is between requests.
 
     // After a line that isn't understood, there's no telling where the next request starts.
-    request = protocol.parse(connection.read_line(max_line_size)) catch Malformed(part) {
+    line = connection.read_line(max_line_size)
+    request = protocol.parse(line, size => connection.read_exact(size)) catch Malformed(part) {
       return connection.send("ERR malformed {part.name}\n")
     }
 
@@ -55,7 +62,17 @@ fn respond(name: Name, command: Command) -> Text {
     :begin(layout, allowance) =>
       database.change(rules.no_caller(), (state, _) => state.begin(name, layout, allowance))
     :status => database.state().find(name)
+    :chunk(chunk) => add_chunk(name, chunk)
+    :end(size, checksum) =>
+      database.change(rules.no_caller(), (state, _) => state.end_file(name, size, checksum))
   })
+}
+
+fn add_chunk(name: Name, chunk: Chunk) -> Import {
+  loop {
+    job = database.change(rules.no_caller(), (state, _) => state.add_chunk(name, chunk))
+    if job.received >= chunk.end() { return job }
+  }
 }
 
 pub fn send_goodbye(socket: net.Conn, reason: listener.EndReason) {
