@@ -108,6 +108,7 @@ test "a half-read row outlasts a power failure, wherever the chunk ends" {
     expect ask("STATUS parts") == confirmed
     expect send("ann", chunk(parts, cut, parts.size)) == status("receiving", parts, 1, 1)
     expect ask(end(parts)) == status("correcting", parts, 2, 1)
+    expect ask("ERRORS parts 0") == "OK 1\n3 5 wrong_type id\nx,nut\n"
   })
 }
 
@@ -158,5 +159,38 @@ test "a chunk with more lines than one change takes is read to its end" {
     file = "id,name\n" + "1,a\n".repeat(4_200)
     expect ask(begin) == nothing_yet
     expect send("ann", chunk(file, 0, file.size)) == status("receiving", file, 4_200, 0)
+  })
+}
+
+fn send_whole(file: [u8]) -> Text { send("ann", chunk(file, 0, file.size)) }
+
+test "errors are listed with their row numbers while the file is still arriving" {
+  with_server(() => {
+    expect ask("BEGIN parts pipe no_header 0 id:int,Part%20name:text") == nothing_yet
+    _ = send_whole("1|\n2|\"a\nb\"\n\n4|\"d\n5|\"e\"\n6|f\"\n7")
+    expect ask("ERRORS parts 0") == """
+      OK 4
+      1 2 empty Part%20name
+      1|
+      3 0 cell_count 1
+
+      4 4 unclosed_quote
+      4|"d
+      6 4 bad_quoting
+      6|f"
+
+      """
+    expect ask("ERRORS parts 4") == "OK 1\n6 4 bad_quoting\n6|f\"\n"
+    expect ask("ERRORS parts 6") == "OK 0\n"
+  })
+}
+
+test "errors come a thousand at a time" {
+  with_server(() => {
+    expect ask(begin) == nothing_yet
+    _ = send_whole("id,name\n" + "x\n".repeat(1_001))
+    first_page = ask("ERRORS parts 0")
+    expect first_page.starts_with("OK 1000\n2 1 cell_count 1\nx\n")
+    expect ask("ERRORS parts 1001") == "OK 1\n1002 1 cell_count 1\nx\n"
   })
 }

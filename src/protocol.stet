@@ -1,6 +1,7 @@
 // Parses requests and writes replies. README.md lists them.
 import ./imports { Chunk, Import }
-import ./layout { Column, Delimiter, Layout }
+import ./layout { Column, Delimiter, Layout, Problem }
+import ./state { Page }
 import ./values { Kind }
 
 pub const max_chunk_size = 1 << 20
@@ -13,6 +14,7 @@ pub type Command =
   | status
   | chunk(Chunk)
   | end(size: Size, checksum: u32)
+  | errors(after: Size)
 
 // The part of a line that couldn't be understood.
 pub type Malformed = command | name | number | size | checksum | delimiter | header | columns
@@ -34,6 +36,7 @@ pub fn parse<E>(line: [u8], read_payload: fn(Size) -> List<u8> fails E) -> Reque
       bytes: read_payload(parse_payload_size(size)),
     })
     ["END", _, size, checksum] => :end(parse_number(size), parse_checksum(checksum))
+    ["ERRORS", _, after] => :errors(parse_number(after))
     else => fail Malformed.command
   }
 
@@ -97,7 +100,32 @@ fn parse_column(word: Str) -> Column? {
 
 // ## Replies
 
-pub fn status_reply(job: Import) -> Text {
-  "OK {job.phase.name} bytes={job.received} crc={job.checksum.hex(8)} "
-    + "accepted={job.accepted} rejected={job.rejected}\n"
+pub fn status_reply(job: Import) -> List<u8> {
+  concat([
+    "OK {job.phase.name} bytes={job.received} crc={job.checksum.hex(8)} ",
+    "accepted={job.accepted} rejected={job.rejected}\n",
+  ])
 }
+
+// A row's text may hold any bytes, so its size comes first.
+pub fn page_reply(page: Page) -> List<u8> {
+  var reply = concat(["OK {page.rows.size}\n"])
+  for row in page.rows {
+    reply.extend("{row.number} {row.text.size}")
+    if row.problem is some(problem) { reply.extend(" {describe(problem, page.layout)}") }
+    reply.extend(concat(["\n", row.text, "\n"]))
+  }
+
+  reply
+}
+
+fn describe(problem: Problem, shape: Layout) -> Text {
+  match problem {
+    :unreadable(reason) => reason.name
+    :cell_count(found) => "cell_count {found}"
+    :empty(column) => "empty {column_name(shape, column)}"
+    :wrong_type(column) => "wrong_type {column_name(shape, column)}"
+  }
+}
+
+fn column_name(shape: Layout, column: Size) -> Text { shape.columns[column].name.percent_encode() }

@@ -10,6 +10,10 @@ import ./splitter { Raw, Splitter }
 // Other writers wait for a change, so a chunk with more lines than this takes several.
 const lines_per_change = 4_096
 
+// A page ends with the row that reaches either limit.
+const rows_per_page = 1_000
+const bytes_per_page = 1 << 20
+
 // Each customer has their own names for imports.
 pub data Name { customer: Text, title: Text }
 
@@ -103,4 +107,29 @@ fn State.add_row(edit self, edit job: Import, row: Raw) {
 fn State.accept(edit self, job: Import, number: Size, row: [u8]) fails Problem {
   _ = job.layout.values_of(row)
   @accepted.insert((job.id, number), Accepted { text: cells.without_line_ending(row) })
+}
+
+// ## Reading rows
+
+pub data Listed { number: Size, text: List<u8>, problem: Problem? = none }
+pub data Page { layout: Layout, rows: List<Listed> = [], size: Size = 0 }
+
+fn Page.is_full(self) -> Bool { @rows.size >= rows_per_page or @size >= bytes_per_page }
+
+fn Page.add(edit self, take row: Listed) {
+  @size += row.text.size
+  @rows.push(row)
+}
+
+// Returns the first rejected rows whose numbers are over `after`.
+pub fn State.errors(self, name: Name, after: Size) -> Page {
+  job = @find(name)
+  var page = Page { layout: job.layout }
+  for row in @rejected.all().under(job.id).after((job.id, after)) {
+    Rejected { text, problem } = row.value()
+    page.add(Listed { number: row.key().1, text, problem })
+    if page.is_full() { break }
+  }
+
+  page
 }

@@ -6,10 +6,11 @@ import server/auth_throttle
 import server/config
 import server/listener
 import server/rules
+import server/store
 import ./imports { Chunk, Import }
-import ./protocol { Command, Malformed }
+import ./protocol { Command, Malformed, page_reply, status_reply }
 import ./refusal { Refusal }
-import ./state { Name, database }
+import ./state { Name, State, database }
 
 const max_sign_in_size = 1_024
 const max_line_size = 64 << 10
@@ -35,10 +36,10 @@ pub fn handle_connection(edit connection: listener.Connection, tokens: config.To
 
     reply = respond(Name { customer, title: request.title }, request.command) catch e {
       match e {
-        Refusal(reason) => "ERR {reason.name}\n"
+        Refusal(reason) => concat(["ERR {reason.name}\n"])
         error.Error(failure) => {
           Log.line("the store failed: {failure}")
-          "ERR down\n"
+          concat(["ERR down\n"])
         }
       }
     }
@@ -57,20 +58,25 @@ fn sign_in(edit connection: listener.Connection, tokens: config.Tokens) -> Text?
   }
 }
 
-fn respond(name: Name, command: Command) -> Text {
-  protocol.status_reply(match command {
-    :begin(layout, allowance) =>
-      database.change(rules.no_caller(), (state, _) => state.begin(name, layout, allowance))
-    :status => database.state().find(name)
-    :chunk(chunk) => add_chunk(name, chunk)
-    :end(size, checksum) =>
-      database.change(rules.no_caller(), (state, _) => state.end_file(name, size, checksum))
-  })
+fn respond(name: Name, command: Command) -> List<u8> {
+  match command {
+    :begin(layout, allowance) => status_reply(change(state => state.begin(name, layout, allowance)))
+    :status => status_reply(database.state().find(name))
+    :chunk(chunk) => status_reply(add_chunk(name, chunk))
+    :end(size, checksum) => status_reply(change(state => state.end_file(name, size, checksum)))
+    :errors(after) =>
+      page_reply(store.read_state(database.state(), state => state.errors(name, after)))
+  }
+}
+
+// Returns once the edits are on disk. If `apply` fails, they're discarded.
+inline fn change<T: Copy + Owned, E: Copy + Owned>(apply: fn(edit State) -> T fails E) -> T {
+  database.change(rules.no_caller(), (state, _) => apply(edit state))
 }
 
 fn add_chunk(name: Name, chunk: Chunk) -> Import {
   loop {
-    job = database.change(rules.no_caller(), (state, _) => state.add_chunk(name, chunk))
+    job = change(state => state.add_chunk(name, chunk))
     if job.received >= chunk.end() { return job }
   }
 }
