@@ -3,6 +3,8 @@ import ./cells { Unreadable }
 import ./values { Kind }
 
 pub const max_columns = 2_000
+pub const max_keys = 8
+const max_key_size = 1_024
 
 pub table Delimiter | byte: u8 {
   comma             | ','
@@ -13,14 +15,24 @@ pub table Delimiter | byte: u8 {
 
 pub data Column { name: Text, kind: Kind, is_optional: Bool }
 
-pub data Layout { delimiter: Delimiter, has_header: Bool, columns: List<Column> }
+// The positions of some columns whose values, taken together, no two accepted rows may share.
+pub type UniqueKey = List<Size>
 
-// Why a row was rejected. A `column` is a position in the layout.
+pub data Layout {
+  delimiter: Delimiter,
+  has_header: Bool,
+  columns: List<Column>,
+  keys: List<UniqueKey> = [],
+}
+
+// Why a row was rejected. A `column` or a `key` is a position in the layout.
 pub type Problem =
   | unreadable(Unreadable)
   | cell_count(found: Size)
   | empty(column: Size)
   | wrong_type(column: Size)
+  | key_too_long(key: Size)
+  | duplicate(key: Size, owner: Size)  // The owner is the accepted row that has the same value.
 
 pub fn Layout.is_header(self, row: [u8]) -> Bool {
   names = cells.read(row, @delimiter.byte) catch _ { return false }
@@ -28,7 +40,7 @@ pub fn Layout.is_header(self, row: [u8]) -> Bool {
 }
 
 // Returns a row's values in their normal spelling, or fails with its first problem.
-pub fn Layout.values_of(self, row: [u8]) -> List<Text> fails Problem {
+fn Layout.values_of(self, row: [u8]) -> List<Text> fails Problem {
   found = cells.read(row, @delimiter.byte) catch reason { fail Problem.unreadable(reason) }
   if found.size != @columns.size { fail Problem.cell_count(found.size) }
 
@@ -44,4 +56,24 @@ pub fn Layout.values_of(self, row: [u8]) -> List<Text> fails Problem {
   }
 
   normal
+}
+
+// A row's value for the key at this position in the layout.
+pub data KeyValue { key: Size, text: Text }
+
+// Checks all that can be told from the row alone, and returns the key values that it would take.
+pub fn Layout.check(self, row: [u8]) -> List<KeyValue> fails Problem {
+  normal = @values_of(row)
+  var key_values = List<KeyValue>()
+  for key, positions in @keys {
+    // As with NULL in SQL, a key with an empty cell clashes with nothing.
+    if positions.any(at => normal[at].is_empty()) { continue }
+
+    // No cell contains a NUL, so different values can't join into the same text.
+    text = positions.map(at => copy normal[at]).join("\u{0}")
+    if text.size > max_key_size { fail Problem.key_too_long(key) }
+    key_values.push(KeyValue { key, text })
+  }
+
+  key_values
 }

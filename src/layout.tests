@@ -7,6 +7,7 @@ fn people() -> Layout {
       Column { name: "name", kind: :text, is_optional: false },
       Column { name: "born", kind: :date, is_optional: true },
     ],
+    keys: [[0], [1, 2]],
   }
 }
 
@@ -22,3 +23,8 @@ expect people().values_of("7;\"\";") fails :empty(1)
 expect people().values_of("7;Ann;soon") fails :wrong_type(2)
 expect people().values_of("x;;soon") fails :wrong_type(0)
 expect people().values_of("7;\"Ann;") fails :unreadable(:unclosed_quote)
+
+expect people().check("+07;Ann;") == [KeyValue { key: 0, text: "7" }]
+expect people().check("7;Ann;1990-01-02").map(value => value.key) == [0, 1]
+expect people().check("7;{"a".repeat(1_013)};1990-01-02").size == 2
+expect people().check("7;{"a".repeat(1_014)};1990-01-02") fails :key_too_long(1)

@@ -194,3 +194,16 @@ test "errors come a thousand at a time" {
     expect ask("ERRORS parts 1001") == "OK 1\n1002 1 cell_count 1\nx\n"
   })
 }
+
+test "the first accepted row keeps a unique key, even through a power failure" {
+  with_server(() => {
+    expect ask("BEGIN parts comma no_header 0 id:int,a:text,b:text? id a+b") == nothing_yet
+    first_half = "1,x,yz\n2,,\n"
+    file = first_half + "01,p,q\n2,xy,z\n3,x,yz\n3,p,q\n4,p,\n5,p,\n"
+    _ = send_whole(first_half)
+    cut_power()
+    expect send("ann", chunk(file, first_half.size, file.size)) == status("receiving", file, 5, 3)
+    expect ask("ERRORS parts 2")
+      == "OK 2\n3 6 duplicate id 1\n01,p,q\n5 6 duplicate a+b 1\n3,x,yz\n"
+  })
+}

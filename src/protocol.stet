@@ -1,6 +1,6 @@
 // Parses requests and writes replies. README.md lists them.
 import ./imports { Chunk, Import }
-import ./layout { Column, Delimiter, Layout, Problem }
+import ./layout { Column, Delimiter, Layout, Problem, UniqueKey }
 import ./state { Page }
 import ./values { Kind }
 
@@ -17,7 +17,7 @@ pub type Command =
   | errors(after: Size)
 
 // The part of a line that couldn't be understood.
-pub type Malformed = command | name | number | size | checksum | delimiter | header | columns
+pub type Malformed = command | name | number | size | checksum | delimiter | header | columns | keys
 
 // ## Requests
 
@@ -27,8 +27,8 @@ pub fn parse_token(line: [u8]) -> Text? { copy try (try line.utf8()).strip_prefi
 pub fn parse<E>(line: [u8], read_payload: fn(Size) -> List<u8> fails E) -> Request {
   words = (line.utf8() else fail Malformed.command).words().list()
   command: Command = match words[..] {
-    ["BEGIN", _, delimiter, header, allowance, columns] =>
-      :begin(parse_layout(delimiter, header, columns), parse_number(allowance))
+    ["BEGIN", _, delimiter, header, allowance, columns, ..] =>
+      :begin(parse_layout(delimiter, header, columns, words[6..]), parse_number(allowance))
     ["STATUS", _] => :status
     ["CHUNK", _, offset, size, checksum] => :chunk(Chunk {
       offset: parse_number(offset),
@@ -63,7 +63,9 @@ fn parse_checksum(word: Str) -> u32 {
   u32.of(word.parse_digits(16) else fail Malformed.checksum) else fail Malformed.checksum
 }
 
-fn parse_layout(delimiter: Str, header: Str, columns: Str) -> Layout {
+fn parse_layout(delimiter: Str, header: Str, column_list: Str, keys: [Str]) -> Layout {
+  columns = parse_columns(column_list)
+  if keys.size > layout.max_keys { fail Malformed.keys }
   Layout {
     delimiter: Delimiter.from_name(delimiter) else fail Malformed.delimiter,
     has_header: match header {
@@ -71,7 +73,8 @@ fn parse_layout(delimiter: Str, header: Str, columns: Str) -> Layout {
       "no_header" => false
       else => fail Malformed.header
     },
-    columns: parse_columns(columns),
+    keys: keys.map(key => parse_key(key, columns) else fail Malformed.keys),
+    columns,
   }
 }
 
@@ -96,6 +99,19 @@ fn parse_column(word: Str) -> Column? {
     kind: try Kind.from_name(kind.trim_suffix("?")),
     is_optional: kind.ends_with("?"),
   }
+}
+
+// Reads a key such as `id` or `name+born`.
+fn parse_key(word: Str, columns: [Column]) -> UniqueKey? {
+  var positions = List<Size>()
+  for part in word.split('+') {
+    name = try part.percent_decode()
+    position = try columns.find_where(column => column.name == name)
+    if positions.has(position) { return none }
+    positions.push(position)
+  }
+
+  positions
 }
 
 // ## Replies
@@ -125,7 +141,13 @@ fn describe(problem: Problem, shape: Layout) -> Text {
     :cell_count(found) => "cell_count {found}"
     :empty(column) => "empty {column_name(shape, column)}"
     :wrong_type(column) => "wrong_type {column_name(shape, column)}"
+    :key_too_long(key) => "key_too_long {key_name(shape, key)}"
+    :duplicate(key, owner) => "duplicate {key_name(shape, key)} {owner}"
   }
 }
 
 fn column_name(shape: Layout, column: Size) -> Text { shape.columns[column].name.percent_encode() }
+
+fn key_name(shape: Layout, key: Size) -> Text {
+  shape.keys[key].map(column => column_name(shape, column)).join("+")
+}

@@ -1,9 +1,11 @@
 fn parse_line(line: [u8]) -> Request { parse(line, size => List.filled(size, u8(0))) }
 
 test "a layout is read from its words" {
-  :begin(parsed, allowance) =
-    parse_line("BEGIN a.csv tab header 7 id:int,Born%20on:date?").command else panic("it's a BEGIN")
+  :begin(parsed, allowance) = parse_line(
+    "BEGIN a.csv tab header 7 id:int,Born%20on:date? id Born%20on+id"
+  ).command else panic("it's a BEGIN")
   expect allowance == 7 and parsed.delimiter == :tab and parsed.has_header
+  expect parsed.keys == [[0], [1, 0]]
   expect parsed.columns == [
     Column { name: "id", kind: :int, is_optional: false },
     Column { name: "Born on", kind: :date, is_optional: true },
@@ -28,6 +30,10 @@ test "a malformed line is told which part is wrong" {
     ("BEGIN a comma header 0 id:int??", "columns"),
     ("BEGIN a comma header 0 id:float", "columns"),
     ("BEGIN a comma header 0 id:int,%69d:text", "columns"),
+    ("BEGIN a comma header 0 id:int name", "keys"),
+    ("BEGIN a comma header 0 id:int id+", "keys"),
+    ("BEGIN a comma header 0 id:int id+id", "keys"),
+    ("BEGIN a comma header 0 id:int id id id id id id id id id", "keys"),
   ] {
     expect parse_line(line) fails e and e.name == part
   }

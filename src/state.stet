@@ -25,6 +25,9 @@ type RowKey = (ImportId, Size)
 data Accepted { text: List<u8> }
 data Rejected { text: List<u8>, problem: Problem }
 
+// The accepted row that has a value of a unique key.
+data Owner { number: Size }
+
 pub type State {
   imports: store.Table<Name, Import> = store.Table(),
   imports_begun: Int = 0,
@@ -33,6 +36,7 @@ pub type State {
   splitters: store.Table<ImportId, Splitter, store.OnDisk> = store.Table(),
   accepted: store.Table<RowKey, Accepted, store.OnDisk> = store.Table(),
   rejected: store.Table<RowKey, Rejected, store.OnDisk> = store.Table(),
+  owners: store.Table<(ImportId, Size, Text), Owner, store.OnDisk> = store.Table(),
 }
 
 pub State is store.Tables
@@ -103,9 +107,19 @@ fn State.add_row(edit self, edit job: Import, row: Raw) {
   job.count_row(is_accepted: true)
 }
 
-// If this fails, it has changed nothing.
+// If this fails, it has changed nothing, so a rejected row never keeps a key from another row.
 fn State.accept(edit self, job: Import, number: Size, row: [u8]) fails Problem {
-  _ = job.layout.values_of(row)
+  key_values = job.layout.check(row)
+  for value in key_values {
+    if @owners.get((job.id, value.key, value.text)) is some(owner) {
+      fail Problem.duplicate(value.key, owner.number)
+    }
+  }
+
+  for value in key_values {
+    @owners.put((job.id, value.key, value.text), Owner { number })
+  }
+
   @accepted.insert((job.id, number), Accepted { text: cells.without_line_ending(row) })
 }
 
