@@ -9,9 +9,9 @@ pub type Mode =
   | plain        // In a cell that has no quotes.
   | quoted       // Between a cell's quotes.
   | after_quote  // Just past a quote that closes the cell, unless another one follows.
-  | broken       // Past a quote or a carriage return that can't be where it is.
+  | broken       // Past a quote or a line break that can't be where it is.
 
-type Symbol = quote | delimiter | carriage_return | other
+type Symbol = quote | delimiter | line_break | other
 
 table next_mode(mode: Mode, symbol: Symbol) -> Mode {
   :broken                     | _          => :broken
@@ -27,7 +27,7 @@ fn symbol_of(byte: u8, delimiter: u8) -> Symbol {
   if byte == delimiter { return :delimiter }
   match byte {
     '"' => :quote
-    '\r' => :carriage_return
+    '\r' | '\n' => :line_break
     else => :other
   }
 }

@@ -8,7 +8,7 @@ expect read("\"a,\"\"b\"\"\r\nc\",é\r\n", ',') == ["a,\"b\"\r\nc", "é"]
 
 expect read(`5" nail,x`, ',') fails :bad_quoting
 expect read(`"a"b,x`, ',') fails :bad_quoting
-expect read("a\rb\n", ',') fails :bad_quoting
+expect read(each("a\rb\n", "a\nb\n"), ',') fails :bad_quoting
 expect read("a,\"b\n", ',') fails :unclosed_quote
 expect read(`"a""`, ',') fails :unclosed_quote
 expect read("a\u{0}", ',') fails :not_utf8

@@ -86,3 +86,22 @@ pub fn Import.next_row_number(self) -> Size {
 pub fn Import.count_row(edit self, is_accepted: Bool) {
   if is_accepted { @accepted += 1 } else { @rejected += 1 }
 }
+
+// ## Correcting
+
+// Replacements wait for the end of the file. One that came earlier could take a unique key from a
+// row that's still to come, and the outcome would then depend on where the upload was interrupted.
+fn Import.check_is_correcting(self) fails Refusal {
+  match @phase {
+    :receiving => fail Refusal.not_ended
+    :correcting => {}
+    :committed => fail Refusal.committed
+  }
+}
+
+pub fn Import.count_replacement(edit self) fails Refusal {
+  @check_is_correcting()
+  if @rejected == 0 { fail Refusal.not_rejected }
+  @rejected -= 1
+  @accepted += 1
+}

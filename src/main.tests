@@ -1,5 +1,6 @@
 // These tests run the real main on a simulated network, disk and clock.
 import crc
+import tasks
 import server/scenarios { checkpoint, close, power_loss, send_sigterm, start, write_bytes }
 
 with scenarios
@@ -205,5 +206,69 @@ test "the first accepted row keeps a unique key, even through a power failure" {
     expect send("ann", chunk(file, first_half.size, file.size)) == status("receiving", file, 5, 3)
     expect ask("ERRORS parts 2")
       == "OK 2\n3 6 duplicate id 1\n01,p,q\n5 6 duplicate a+b 1\n3,x,yz\n"
+  })
+}
+
+fn fix(number: Int, row: Str, connection: Str = "ann") -> Text {
+  send(connection, "FIX parts {number} {row.size} {checksum(row)}\n{row}")
+}
+
+// Rows 3 and 4 are rejected.
+const two_bad = "id,name\n1,nut\nx,bolt\n1,pin\n"
+
+fn upload_two_bad() {
+  expect ask("{begin} id") == nothing_yet
+  _ = send_whole(two_bad)
+  expect ask(end(two_bad)) == status("correcting", two_bad, 1, 2)
+}
+
+test "a replacement clears its row's error, and can be sent again" {
+  with_server(() => {
+    upload_two_bad()
+    for row in ["2,\"a\nb\"", "2,\"a\nb\"\r\n"] {
+      expect fix(3, row) == status("correcting", two_bad, 2, 1)
+    }
+
+    expect ask("ERRORS parts 0") == "OK 1\n4 5 duplicate id 2\n1,pin\n"
+    expect fix(4, "2,pin") == "ERR invalid duplicate id 3\n"
+  })
+}
+
+test "only a rejected row can be replaced, and only by one valid row" {
+  with_server(() => {
+    upload_two_bad()
+    errors = ask("ERRORS parts 0")
+    for number in [0, 1, 2, 5] { expect fix(number, "9,cog") == "ERR not_rejected\n" }
+    expect fix(3, "y,cog") == "ERR invalid wrong_type id\n"
+    expect fix(3, "8,cog\nrod") == "ERR invalid bad_quoting\n"
+    expect send("ann", "FIX parts 3 5 0\n9,cog") == "ERR checksum\n"
+    expect ask("ERRORS parts 0") == errors
+    expect ask("STATUS parts") == status("correcting", two_bad, 1, 2)
+  })
+}
+
+test "no row is replaced while the file is still arriving" {
+  with_server(() => {
+    expect ask(begin) == nothing_yet
+    _ = send_whole(two_bad)
+    expect fix(3, "2,bolt") == "ERR not_ended\n"
+  })
+}
+
+test "when two replacements want the same key or the same row at once, only one gets it" {
+  with_server(() => {
+    upload_two_bad()
+    for client in 0..2 { connect("client-{client}") }
+    (number, row) = each((4, "2,pin"), (3, "5,pin"))
+    replies = simulate(only: [], () => {
+      tasks.map_index(2, i => if i == 0 {
+        fix(3, "2,bolt", "client-0")
+      } else {
+        fix(number, row, "client-1")
+      })
+    })
+
+    expect replies.count(reply => reply.starts_with("OK")) == 1
+    expect ask("STATUS parts") == status("correcting", two_bad, 2, 1)
   })
 }

@@ -1,7 +1,7 @@
 // Parses requests and writes replies. README.md lists them.
 import ./imports { Chunk, Import }
 import ./layout { Column, Delimiter, Layout, Problem, UniqueKey }
-import ./state { Page }
+import ./state { InvalidReplacement, Page, Replacement }
 import ./values { Kind }
 
 pub const max_chunk_size = 1 << 20
@@ -15,6 +15,7 @@ pub type Command =
   | chunk(Chunk)
   | end(size: Size, checksum: u32)
   | errors(after: Size)
+  | fix(Replacement)
 
 // The part of a line that couldn't be understood.
 pub type Malformed = command | name | number | size | checksum | delimiter | header | columns | keys
@@ -37,6 +38,11 @@ pub fn parse<E>(line: [u8], read_payload: fn(Size) -> List<u8> fails E) -> Reque
     })
     ["END", _, size, checksum] => :end(parse_number(size), parse_checksum(checksum))
     ["ERRORS", _, after] => :errors(parse_number(after))
+    ["FIX", _, number, size, checksum] => :fix(Replacement {
+      number: parse_number(number),
+      checksum: parse_checksum(checksum),
+      row: read_payload(parse_payload_size(size)),
+    })
     else => fail Malformed.command
   }
 
@@ -133,6 +139,10 @@ pub fn page_reply(page: Page) -> List<u8> {
   }
 
   reply
+}
+
+pub fn invalid_reply(invalid: InvalidReplacement) -> List<u8> {
+  concat(["ERR invalid {describe(invalid.problem, invalid.layout)}\n"])
 }
 
 fn describe(problem: Problem, shape: Layout) -> Text {

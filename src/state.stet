@@ -1,4 +1,5 @@
 // The stored data, and the changes that can be made to it. A change that fails is discarded whole.
+import crc
 import server/saved_state
 import server/store
 import ./cells
@@ -121,6 +122,34 @@ fn State.accept(edit self, job: Import, number: Size, row: [u8]) fails Problem {
   }
 
   @accepted.insert((job.id, number), Accepted { text: cells.without_line_ending(row) })
+}
+
+// ## Correcting
+
+// `checksum` is the CRC-32 of the row alone.
+pub data Replacement { number: Size, row: Raw, checksum: u32 }
+
+pub data InvalidReplacement { problem: Problem, layout: Layout }
+
+// Accepts a new row in place of a rejected one. Repeating a replacement changes nothing.
+pub fn State.replace_row(edit self, name: Name, replacement: Replacement) -> Import {
+  Replacement { number, row, checksum } = replacement
+  var job = @find(name)
+  if crc.crc32(0, row) != checksum { fail Refusal.checksum }
+  if @accepted.get((job.id, number)) is some(known)
+      and known.text == cells.without_line_ending(row) {
+    return job
+  }
+
+  job.count_replacement()
+  if not @rejected.has((job.id, number)) { fail Refusal.not_rejected }
+  @accept(job, number, row) catch problem {
+    fail InvalidReplacement { problem, layout: job.layout }
+  }
+
+  @rejected.remove((job.id, number))
+  @imports.put(name, job)
+  job
 }
 
 // ## Reading rows

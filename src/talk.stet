@@ -10,7 +10,7 @@ import server/store
 import ./imports { Chunk, Import }
 import ./protocol { Command, Malformed, page_reply, status_reply }
 import ./refusal { Refusal }
-import ./state { Name, State, database }
+import ./state { InvalidReplacement, Name, State, database }
 
 const max_sign_in_size = 1_024
 const max_line_size = 64 << 10
@@ -37,6 +37,7 @@ pub fn handle_connection(edit connection: listener.Connection, tokens: config.To
     reply = respond(Name { customer, title: request.title }, request.command) catch e {
       match e {
         Refusal(reason) => concat(["ERR {reason.name}\n"])
+        InvalidReplacement(invalid) => protocol.invalid_reply(invalid)
         error.Error(failure) => {
           Log.line("the store failed: {failure}")
           concat(["ERR down\n"])
@@ -66,6 +67,7 @@ fn respond(name: Name, command: Command) -> List<u8> {
     :end(size, checksum) => status_reply(change(state => state.end_file(name, size, checksum)))
     :errors(after) =>
       page_reply(store.read_state(database.state(), state => state.errors(name, after)))
+    :fix(replacement) => status_reply(change(state => state.replace_row(name, replacement)))
   }
 }
 
