@@ -20,6 +20,8 @@ pub type Import {
   pub readonly accepted: Size = 0,
   pub readonly rejected: Size = 0,
 }
+  // **Allowance.** No table is committed with more rejected rows than its import allows.
+  claim @phase is not :committed or @rejected <= @allowance
 
 pub Import is store.Row
 
@@ -84,10 +86,12 @@ pub fn Import.next_row_number(self) -> Size {
 }
 
 pub fn Import.count_row(edit self, is_accepted: Bool) {
+  require @phase is :receiving
+
   if is_accepted { @accepted += 1 } else { @rejected += 1 }
 }
 
-// ## Correcting
+// ## Correcting and committing
 
 // Replacements wait for the end of the file. One that came earlier could take a unique key from a
 // row that's still to come, and the outcome would then depend on where the upload was interrupted.
@@ -104,4 +108,14 @@ pub fn Import.count_replacement(edit self) fails Refusal {
   if @rejected == 0 { fail Refusal.not_rejected }
   @rejected -= 1
   @accepted += 1
+}
+
+pub fn Import.commit(edit self) fails Refusal {
+  // It's committed exactly when the file has ended and few enough errors remain.
+  claim succeeds == (old @phase is not :receiving and old @rejected <= old @allowance)
+  claim self == if succeeds { Import { ..old self, phase: :committed } } else { old self }
+
+  if @phase is :receiving { fail Refusal.not_ended }
+  if @rejected > @allowance { fail Refusal.over_allowance }
+  @phase = :committed
 }

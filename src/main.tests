@@ -272,3 +272,48 @@ test "when two replacements want the same key or the same row at once, only one 
     expect ask("STATUS parts") == status("correcting", two_bad, 2, 1)
   })
 }
+
+test "no rows are published until few enough errors remain, and then they never change" {
+  with_server(() => {
+    upload_two_bad()
+    expect ask("COMMIT parts") == "ERR over_allowance\n"
+    expect ask("ROWS parts 0") == "ERR not_committed\n"
+    _ = fix(4, "2,pin")
+    expect ask("ROWS parts 0") == "ERR not_committed\n"
+    for _ in 0..2 {
+      expect ask("COMMIT parts") == status("committed", two_bad, 2, 1)
+    }
+
+    cut_power()
+    expect fix(3, "3,bolt") == "ERR committed\n"
+    expect ask(end(two_bad)) == status("committed", two_bad, 2, 1)
+    expect ask("ROWS parts 0") == "OK 2\n2 5\n1,nut\n4 5\n2,pin\n"
+    expect ask("ROWS parts 2") == "OK 1\n4 5\n2,pin\n"
+    expect ask("ERRORS parts 0") == "OK 1\n3 6 wrong_type id\nx,bolt\n"
+  })
+}
+
+test "a file that hasn't ended can't be committed" {
+  with_server(() => {
+    expect ask(begin) == nothing_yet
+    _ = send_whole("id,name\n1,nut\n")
+    expect ask("COMMIT parts") == "ERR not_ended\n"
+    expect ask("ROWS parts 0") == "ERR not_committed\n"
+  })
+}
+
+test "imports share neither keys nor rows, even under one name" {
+  with_server(() => {
+    upload_two_bad()
+    connect("bob", "bob")
+    file = "id,name\n1,cog\n"
+    expect ask("{begin} id", "bob") == nothing_yet
+    _ = send("bob", chunk(file, 0, file.size))
+    _ = ask(end(file), "bob")
+    expect fix(3, "2,bolt", "bob") == "ERR not_rejected\n"
+    expect ask("COMMIT parts", "bob") == status("committed", file, 1, 0)
+    expect ask("ROWS parts 0", "bob") == "OK 1\n2 5\n1,cog\n"
+    expect ask("ERRORS parts 0", "bob") == "OK 0\n"
+    expect ask("ROWS parts 0") == "ERR not_committed\n"
+  })
+}

@@ -16,6 +16,8 @@ pub type Command =
   | end(size: Size, checksum: u32)
   | errors(after: Size)
   | fix(Replacement)
+  | commit
+  | rows(after: Size)
 
 // The part of a line that couldn't be understood.
 pub type Malformed = command | name | number | size | checksum | delimiter | header | columns | keys
@@ -43,6 +45,8 @@ pub fn parse<E>(line: [u8], read_payload: fn(Size) -> List<u8> fails E) -> Reque
       checksum: parse_checksum(checksum),
       row: read_payload(parse_payload_size(size)),
     })
+    ["COMMIT", _] => :commit
+    ["ROWS", _, after] => :rows(parse_number(after))
     else => fail Malformed.command
   }
 

@@ -1,12 +1,14 @@
 // Why a request was refused. The client gets "ERR" and the case's name.
 pub type Refusal =
-  | missing       // The customer has no import with that name.
-  | exists        // An import has that name, and a different layout or allowance.
-  | gap           // The chunk starts past what has been received.
-  | checksum      // The bytes are damaged, or aren't from the same file as the earlier ones.
-  | header        // The file doesn't begin with the names of the layout's columns.
-  | size          // The file's size isn't the number of bytes that were received.
-  | ended         // The file has ended, so it can't grow.
-  | not_ended     // The file is still arriving.
-  | not_rejected  // No rejected row has that number.
-  | committed     // The table is committed, so it can't change.
+  | missing         // The customer has no import with that name.
+  | exists          // An import has that name, and a different layout or allowance.
+  | gap             // The chunk starts past what has been received.
+  | checksum        // The bytes are damaged, or aren't from the same file as the earlier ones.
+  | header          // The file doesn't begin with the names of the layout's columns.
+  | size            // The file's size isn't the number of bytes that were received.
+  | ended           // The file has ended, so it can't grow.
+  | not_ended       // The file is still arriving.
+  | not_rejected    // No rejected row has that number.
+  | committed       // The table is committed, so it can't change.
+  | over_allowance  // More rows are rejected than the import allows.
+  | not_committed   // No rows are published before the commit.

@@ -124,7 +124,7 @@ fn State.accept(edit self, job: Import, number: Size, row: [u8]) fails Problem {
   @accepted.insert((job.id, number), Accepted { text: cells.without_line_ending(row) })
 }
 
-// ## Correcting
+// ## Correcting and committing
 
 // `checksum` is the CRC-32 of the row alone.
 pub data Replacement { number: Size, row: Raw, checksum: u32 }
@@ -152,6 +152,14 @@ pub fn State.replace_row(edit self, name: Name, replacement: Replacement) -> Imp
   job
 }
 
+// The rows are already saved, so this publishes all of them at once however many there are.
+pub fn State.commit(edit self, name: Name) -> Import {
+  var job = @find(name)
+  job.commit()
+  @imports.put(name, job)
+  job
+}
+
 // ## Reading rows
 
 pub data Listed { number: Size, text: List<u8>, problem: Problem? = none }
@@ -171,6 +179,27 @@ pub fn State.errors(self, name: Name, after: Size) -> Page {
   for row in @rejected.all().under(job.id).after((job.id, after)) {
     Rejected { text, problem } = row.value()
     page.add(Listed { number: row.key().1, text, problem })
+    if page.is_full() { break }
+  }
+
+  page
+}
+
+// Returns a committed table's first rows whose numbers are over `after`.
+pub fn State.published(self, name: Name, after: Size) -> Page {
+  // **Publishing.** An import that's over its allowance, or isn't committed, shows no rows.
+  claim if succeeds {
+    @imports.row(name) is some(shown)
+      and shown.phase is :committed
+      and shown.rejected <= shown.allowance
+  }
+
+  job = @find(name)
+  if job.phase is not :committed { fail Refusal.not_committed }
+
+  var page = Page { layout: job.layout }
+  for row in @accepted.all().under(job.id).after((job.id, after)) {
+    page.add(Listed { number: row.key().1, text: row.value().text })
     if page.is_full() { break }
   }
 

@@ -68,6 +68,9 @@ fn respond(name: Name, command: Command) -> List<u8> {
     :errors(after) =>
       page_reply(store.read_state(database.state(), state => state.errors(name, after)))
     :fix(replacement) => status_reply(change(state => state.replace_row(name, replacement)))
+    :commit => status_reply(change(state => state.commit(name)))
+    :rows(after) =>
+      page_reply(store.read_state(database.state(), state => state.published(name, after)))
   }
 }
 
