@@ -7,6 +7,7 @@ import net
 import system
 import tasks
 import server/config
+import server/jobs
 import server/listener
 import server/saved_state
 import server/saved_state_disk
@@ -18,6 +19,18 @@ data Options is cli.Cli {
   data: cli.File?,      // the folder that holds the imports (data by default)
 }
 
+fn sweep_dropped_imports() {
+  jobs.when_due(
+    database,
+    state => state.dropped.times(it => it.next_sweep),
+    (state, tx, id) => {
+      tx.allow_when_full()
+      state.sweep(id)
+      if not state.dropped.has(id) { tx.log_after_commit("a dropped import has been removed") }
+    },
+  )
+}
+
 fn run_listener(address: net.Address, tokens: config.Tokens) {
   has_listened = listener.serve(
     address.host,
@@ -26,6 +39,7 @@ fn run_listener(address: net.Address, tokens: config.Tokens) {
     port => Console.line("listening on {address.line_with_port(port)}"),
     connection => talk.handle_connection(edit connection, tokens),
     talk.send_goodbye,
+    background: sweep_dropped_imports,
   )
   if not has_listened { tasks.quit(1) }
 }

@@ -1,7 +1,9 @@
 // These tests run the real main on a simulated network, disk and clock.
 import crc
 import tasks
-import server/scenarios { checkpoint, close, power_loss, send_sigterm, start, write_bytes }
+import server/scenarios {
+  becomes_true, checkpoint, close, power_loss, send_sigterm, start, stored_rows, write_bytes,
+}
 
 with scenarios
 
@@ -315,5 +317,18 @@ test "imports share neither keys nor rows, even under one name" {
     expect ask("ROWS parts 0", "bob") == "OK 1\n2 5\n1,cog\n"
     expect ask("ERRORS parts 0", "bob") == "OK 0\n"
     expect ask("ROWS parts 0") == "ERR not_committed\n"
+  })
+}
+
+test "a dropped import's name starts afresh, and its rows are swept away" {
+  with_server(() => {
+    upload_two_bad()
+    since = checkpoint()
+    expect ask("DROP parts") == "OK\n"
+    expect ask("DROP parts") == "ERR missing\n"
+    cut_power()
+    upload_two_bad()
+    expect becomes_true(10s, () => since.was_logged("a dropped import has been removed"))
+    expect fix(3, "1,bolt") == "ERR invalid duplicate id 2\n"
   })
 }

@@ -18,6 +18,7 @@ pub type Command =
   | fix(Replacement)
   | commit
   | rows(after: Size)
+  | drop
 
 // The part of a line that couldn't be understood.
 pub type Malformed = command | name | number | size | checksum | delimiter | header | columns | keys
@@ -47,6 +48,7 @@ pub fn parse<E>(line: [u8], read_payload: fn(Size) -> List<u8> fails E) -> Reque
     })
     ["COMMIT", _] => :commit
     ["ROWS", _, after] => :rows(parse_number(after))
+    ["DROP", _] => :drop
     else => fail Malformed.command
   }
 

@@ -10,6 +10,7 @@ import ./splitter { Raw, Splitter }
 
 // Other writers wait for a change, so a chunk with more lines than this takes several.
 const lines_per_change = 4_096
+const removals_per_change = 4_096
 
 // A page ends with the row that reaches either limit.
 const rows_per_page = 1_000
@@ -29,9 +30,19 @@ data Rejected { text: List<u8>, problem: Problem }
 // The accepted row that has a value of a unique key.
 data Owner { number: Size }
 
+// An import that nobody can reach any more, but whose rows aren't all removed yet.
+pub data Dropped { next_sweep: Moment }
+pub data DroppedIndexes { next_sweep: store.Due }
+
+pub DroppedIndexes is store.Indexes<ImportId, Dropped> {
+  fn add_keys(edit self, _id: ImportId, dropped: Dropped) { @next_sweep.add(dropped.next_sweep) }
+}
+
 pub type State {
   imports: store.Table<Name, Import> = store.Table(),
   imports_begun: Int = 0,
+  pub readonly dropped: store.Table<ImportId, Dropped, store.InMemory, DroppedIndexes> =
+    store.Table(),
 
   // The half-read row of each file that hasn't ended.
   splitters: store.Table<ImportId, Splitter, store.OnDisk> = store.Table(),
@@ -204,4 +215,30 @@ pub fn State.published(self, name: Name, after: Size) -> Page {
   }
 
   page
+}
+
+// ## Dropping
+
+// Frees the name at once. There may be too many rows for one change, so they're left to `sweep`.
+pub fn State.drop(edit self, name: Name, now: Moment) {
+  job = @find(name)
+  @imports.remove(name)
+  @splitters.remove(job.id)
+  @dropped.insert(job.id, Dropped { next_sweep: now })
+}
+
+// Removes some of a dropped import's rows, and stays due until they're all gone.
+pub fn State.sweep(edit self, id: ImportId, limit: Size = removals_per_change) {
+  accepted = @accepted.all().under(id).limit(limit).keys()
+  rejected = @rejected.all().under(id).limit(limit).keys()
+  owners = @owners.all().under(id).limit(limit).keys()
+  for key in accepted { @accepted.remove(key) }
+  for key in rejected { @rejected.remove(key) }
+  for key in owners { @owners.remove(key) }
+
+  if max(accepted.size, max(rejected.size, owners.size)) < limit {
+    @dropped.remove(id)
+  } else {
+    _ = @dropped.update(id, dropped => { dropped.next_sweep += 1ms })
+  }
 }

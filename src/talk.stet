@@ -71,6 +71,14 @@ fn respond(name: Name, command: Command) -> List<u8> {
     :commit => status_reply(change(state => state.commit(name)))
     :rows(after) =>
       page_reply(store.read_state(database.state(), state => state.published(name, after)))
+    :drop => {
+      database.change(rules.no_caller(), (state, tx) => {
+        tx.allow_when_full()
+        state.drop(name, tx.now)
+      })
+
+      concat(["OK\n"])
+    }
   }
 }
 
