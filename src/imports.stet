@@ -4,6 +4,9 @@ import server/store
 import ./layout { Layout }
 import ./refusal { Refusal }
 
+// Without this, a file of empty lines would take far more of the disk than of its quota.
+const row_overhead = 64
+
 // An id is never used twice, though a name may be. Clients don't see ids.
 pub type ImportId = distinct Int
 
@@ -19,6 +22,7 @@ pub type Import {
   pub readonly awaits_header: Bool,
   pub readonly accepted: Size = 0,
   pub readonly rejected: Size = 0,
+  pub readonly replaced_bytes: Size = 0,
 }
   // **Allowance.** No table is committed with more rejected rows than its import allows.
   claim @phase is not :committed or @rejected <= @allowance
@@ -27,6 +31,11 @@ pub Import is store.Row
 
 pub fn Import.new(id: ImportId, layout: Layout, allowance: Size) -> Import {
   Import { id, layout, allowance, awaits_header: layout.has_header }
+}
+
+// How much of its customer's quota this takes.
+pub fn Import.room_used(self) -> Int {
+  @received + @replaced_bytes + row_overhead * (@accepted + @rejected)
 }
 
 // ## Receiving the file
@@ -103,9 +112,10 @@ fn Import.check_is_correcting(self) fails Refusal {
   }
 }
 
-pub fn Import.count_replacement(edit self) fails Refusal {
+pub fn Import.count_replacement(edit self, size: Size) fails Refusal {
   @check_is_correcting()
   if @rejected == 0 { fail Refusal.not_rejected }
+  @replaced_bytes += size
   @rejected -= 1
   @accepted += 1
 }

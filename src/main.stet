@@ -1,4 +1,4 @@
-// table-import --listen HOST:PORT [--data DIR]
+// table-import --listen HOST:PORT [--data DIR] [--max-imports N] [--max-bytes N]
 //
 // Validates delimited files as their chunks arrive. README.md describes the protocol. The
 // environment variable TOKENS lists the customers, as `name:token,name:token`.
@@ -11,12 +11,14 @@ import server/jobs
 import server/listener
 import server/saved_state
 import server/saved_state_disk
-import ./state { database }
+import ./state { Quota, database }
 import ./talk
 
 data Options is cli.Cli {
-  listen: net.Address,  // where clients connect
-  data: cli.File?,      // the folder that holds the imports (data by default)
+  listen: net.Address,                // where clients connect
+  data: cli.File?,                    // the folder that holds the imports (data by default)
+  max_imports: Size = 1_000,          // how many imports each customer may keep
+  max_bytes: Size = 100_000_000_000,  // how much room each customer's imports may take
 }
 
 fn sweep_dropped_imports() {
@@ -31,13 +33,13 @@ fn sweep_dropped_imports() {
   )
 }
 
-fn run_listener(address: net.Address, tokens: config.Tokens) {
+fn run_listener(address: net.Address, tokens: config.Tokens, quota: Quota) {
   has_listened = listener.serve(
     address.host,
     address.port,
     talk.options,
     port => Console.line("listening on {address.line_with_port(port)}"),
-    connection => talk.handle_connection(edit connection, tokens),
+    connection => talk.handle_connection(edit connection, tokens, quota),
     talk.send_goodbye,
     background: sweep_dropped_imports,
   )
@@ -51,7 +53,8 @@ fn main() {
   options = cli.read<Options>("table-import")
   tokens = config.tokens_from_env("TOKENS")
   data: Path = options.data?.path() else "data"
+  quota = Quota { imports: options.max_imports, bytes: options.max_bytes }
   with saved_state.Store = saved_state_disk.open_in(database, data) {
-    database.upkeep().run(() => run_listener(options.listen, tokens))
+    database.upkeep().run(() => run_listener(options.listen, tokens, quota))
   }
 }

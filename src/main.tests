@@ -11,8 +11,11 @@ const tokens = "TOKENS=ann:token-of-ann-0123456789,bob:token-of-bob-0123456789"
 const begin = "BEGIN parts comma header 1 id:int,name:text"
 const nothing_yet = "OK receiving bytes=0 crc=00000000 accepted=0 rejected=0\n"
 
-fn with_server(scene: fn()) {
-  scenarios.run(main, settings: ["--listen", "127.0.0.1:8090", tokens], () => {
+fn with_server(scene: fn()) { with_flags([], scene) }
+
+fn with_flags(flags: [Text], scene: fn()) {
+  settings: List<Text> = ["--listen", "127.0.0.1:8090", tokens]
+  scenarios.run(main, settings: settings + flags, () => {
     connect("ann")
     scene()
   })
@@ -330,5 +333,35 @@ test "a dropped import's name starts afresh, and its rows are swept away" {
     upload_two_bad()
     expect becomes_true(10s, () => since.was_logged("a dropped import has been removed"))
     expect fix(3, "1,bolt") == "ERR invalid duplicate id 2\n"
+  })
+}
+
+test "a customer's imports are listed, and limited in number" {
+  with_flags(["--max-imports", "2"], () => {
+    connect("bob", "bob")
+    upload_two_bad()
+    for _ in 0..2 { expect ask("BEGIN other tab header 0 a:text") == nothing_yet }
+    expect ask("BEGIN third tab header 0 a:text") == "ERR quota\n"
+    expect ask("LIST")
+      == "OK 2\nother {nothing_yet[3..]}parts {status("correcting", two_bad, 1, 2)[3..]}"
+    expect ask("LIST", "bob") == "OK 0\n"
+    expect ask(begin, "bob") == nothing_yet
+
+    expect ask("DROP other") == "OK\n"
+    expect ask("BEGIN third tab header 0 a:text") == nothing_yet
+  })
+}
+
+test "a customer's files, rows and replacements share one quota" {
+  with_flags(["--max-bytes", "{two_bad.size + 3 * 64 + 5}"], () => {
+    upload_two_bad()
+    expect fix(3, "2,bolt") == "ERR quota\n"
+    expect fix(3, "2,cog") == status("correcting", two_bad, 2, 1)
+    expect ask("BEGIN other tab header 0 a:text") == nothing_yet
+    expect send("ann", "CHUNK other 0 1 {checksum("a")}\na") == "ERR quota\n"
+    expect ask("COMMIT parts") == status("committed", two_bad, 2, 1)
+
+    expect ask("DROP parts") == "OK\n"
+    expect send("ann", "CHUNK other 0 1 {checksum("a")}\na") == status("receiving", "a", 0, 0)
   })
 }

@@ -1,13 +1,13 @@
 // Parses requests and writes replies. README.md lists them.
 import ./imports { Chunk, Import }
 import ./layout { Column, Delimiter, Layout, Problem, UniqueKey }
-import ./state { InvalidReplacement, Page, Replacement }
+import ./state { InvalidReplacement, Name, Page, Replacement }
 import ./values { Kind }
 
 pub const max_chunk_size = 1 << 20
 const max_title_size = 64
 
-pub data Request { title: Text, command: Command }
+pub type Request = list | on_import(title: Text, command: Command)
 
 pub type Command =
   | begin(layout: Layout, allowance: Size)
@@ -31,6 +31,7 @@ pub fn parse_token(line: [u8]) -> Text? { copy try (try line.utf8()).strip_prefi
 pub fn parse<E>(line: [u8], read_payload: fn(Size) -> List<u8> fails E) -> Request {
   words = (line.utf8() else fail Malformed.command).words().list()
   command: Command = match words[..] {
+    ["LIST"] => return :list
     ["BEGIN", _, delimiter, header, allowance, columns, ..] =>
       :begin(parse_layout(delimiter, header, columns, words[6..]), parse_number(allowance))
     ["STATUS", _] => :status
@@ -52,7 +53,7 @@ pub fn parse<E>(line: [u8], read_payload: fn(Size) -> List<u8> fails E) -> Reque
     else => fail Malformed.command
   }
 
-  Request { title: parse_title(words[1]), command }
+  :on_import(parse_title(words[1]), command)
 }
 
 fn parse_title(word: Str) -> Text {
@@ -128,11 +129,17 @@ fn parse_key(word: Str, columns: [Column]) -> UniqueKey? {
 
 // ## Replies
 
-pub fn status_reply(job: Import) -> List<u8> {
-  concat([
-    "OK {job.phase.name} bytes={job.received} crc={job.checksum.hex(8)} ",
-    "accepted={job.accepted} rejected={job.rejected}\n",
-  ])
+fn status_of(job: Import) -> Text {
+  "{job.phase.name} bytes={job.received} crc={job.checksum.hex(8)} "
+    + "accepted={job.accepted} rejected={job.rejected}"
+}
+
+pub fn status_reply(job: Import) -> List<u8> { concat(["OK {status_of(job)}\n"]) }
+
+pub fn list_reply(jobs: [(Name, Import)]) -> List<u8> {
+  var reply = concat(["OK {jobs.size}\n"])
+  for ((_, title), job) in jobs { reply.extend("{title} {status_of(job)}\n") }
+  reply
 }
 
 // A row's text may hold any bytes, so its size comes first.

@@ -1,9 +1,9 @@
 fn parse_line(line: [u8]) -> Request { parse(line, size => List.filled(size, u8(0))) }
 
 test "a layout is read from its words" {
-  :begin(parsed, allowance) = parse_line(
+  :on_import("a.csv", :begin(parsed, allowance)) = parse_line(
     "BEGIN a.csv tab header 7 id:int,Born%20on:date? id Born%20on+id"
-  ).command else panic("it's a BEGIN")
+  ) else panic("it's a BEGIN")
   expect allowance == 7 and parsed.delimiter == :tab and parsed.has_header
   expect parsed.keys == [[0], [1, 0]]
   expect parsed.columns == [

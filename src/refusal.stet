@@ -12,3 +12,4 @@ pub type Refusal =
   | committed       // The table is committed, so it can't change.
   | over_allowance  // More rows are rejected than the import allows.
   | not_committed   // No rows are published before the commit.
+  | quota           // The customer has too many imports, or they take too much room.

@@ -16,10 +16,8 @@ const removals_per_change = 4_096
 const rows_per_page = 1_000
 const bytes_per_page = 1 << 20
 
-// Each customer has their own names for imports.
-pub data Name { customer: Text, title: Text }
-
-pub Name is Ordered
+// A customer, and their title for one import.
+pub type Name = (Text, Text)
 
 type RowKey = (ImportId, Size)
 
@@ -152,7 +150,7 @@ pub fn State.replace_row(edit self, name: Name, replacement: Replacement) -> Imp
     return job
   }
 
-  job.count_replacement()
+  job.count_replacement(row.size)
   if not @rejected.has((job.id, number)) { fail Refusal.not_rejected }
   @accept(job, number, row) catch problem {
     fail InvalidReplacement { problem, layout: job.layout }
@@ -215,6 +213,35 @@ pub fn State.published(self, name: Name, after: Size) -> Page {
   }
 
   page
+}
+
+// ## Quotas
+
+// What each customer may keep.
+pub data Quota { imports: Size, bytes: Size }
+
+pub fn State.imports_of(self, customer: Str) -> List<(Name, Import)> {
+  @imports.all().under(customer).to_list()
+}
+
+// Makes a change to one import, and fails if that adds to a customer's data and leaves them over
+// their quota. A repeated request adds nothing, so it always gets its answer.
+pub fn State.within_quota<E>(
+  edit self,
+  name: Name,
+  quota: Quota,
+  apply: fn(edit State) -> Import fails E,
+) -> Import {
+  (customer, _) = name
+  before = @imports.get(name)?.room_used()
+  job = apply(edit self)
+  if before is none and @imports.count_under(customer) > quota.imports { fail Refusal.quota }
+  if job.room_used() > (before else 0) {
+    used = @imports.all().under(customer).map(row => row.value().room_used()).sum()
+    if used > quota.bytes { fail Refusal.quota }
+  }
+
+  job
 }
 
 // ## Dropping

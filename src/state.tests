@@ -1,7 +1,7 @@
 import ./layout { Column }
 
-const first = Name { customer: "ann", title: "first" }
-const second = Name { customer: "ann", title: "second" }
+const first: Name = ("ann", "first")
+const second: Name = ("ann", "second")
 
 // A unique int, and an optional text.
 fn parts_layout() -> Layout {

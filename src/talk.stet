@@ -8,9 +8,9 @@ import server/listener
 import server/rules
 import server/store
 import ./imports { Chunk, Import }
-import ./protocol { Command, Malformed, page_reply, status_reply }
+import ./protocol { Command, Malformed, Request, page_reply, status_reply }
 import ./refusal { Refusal }
-import ./state { InvalidReplacement, Name, State, database }
+import ./state { InvalidReplacement, Name, Quota, State, database }
 
 const max_sign_in_size = 1_024
 const max_line_size = 64 << 10
@@ -22,7 +22,11 @@ pub const options: listener.Options = listener.Options {
   memory_per_connection: 4 * protocol.max_chunk_size,
 }
 
-pub fn handle_connection(edit connection: listener.Connection, tokens: config.Tokens) {
+pub fn handle_connection(
+  edit connection: listener.Connection,
+  tokens: config.Tokens,
+  quota: Quota,
+) {
   customer = sign_in(edit connection, tokens) else return connection.send("ERR auth\n")
   connection.send("OK\n")
   loop {
@@ -34,7 +38,7 @@ pub fn handle_connection(edit connection: listener.Connection, tokens: config.To
       return connection.send("ERR malformed {part.name}\n")
     }
 
-    reply = respond(Name { customer, title: request.title }, request.command) catch e {
+    reply = respond(customer, request, quota) catch e {
       match e {
         Refusal(reason) => concat(["ERR {reason.name}\n"])
         InvalidReplacement(invalid) => protocol.invalid_reply(invalid)
@@ -59,15 +63,24 @@ fn sign_in(edit connection: listener.Connection, tokens: config.Tokens) -> Text?
   }
 }
 
-fn respond(name: Name, command: Command) -> List<u8> {
+fn respond(customer: Str, request: Request, quota: Quota) -> List<u8> {
+  match request {
+    :list => protocol.list_reply(database.state().imports_of(customer))
+    :on_import(title, command) => run((customer, title), command, quota)
+  }
+}
+
+fn run(name: Name, command: Command, quota: Quota) -> List<u8> {
   match command {
-    :begin(layout, allowance) => status_reply(change(state => state.begin(name, layout, allowance)))
+    :begin(layout, allowance) =>
+      status_reply(grow(name, quota, state => state.begin(name, layout, allowance)))
     :status => status_reply(database.state().find(name))
-    :chunk(chunk) => status_reply(add_chunk(name, chunk))
+    :chunk(chunk) => status_reply(add_chunk(name, chunk, quota))
     :end(size, checksum) => status_reply(change(state => state.end_file(name, size, checksum)))
     :errors(after) =>
       page_reply(store.read_state(database.state(), state => state.errors(name, after)))
-    :fix(replacement) => status_reply(change(state => state.replace_row(name, replacement)))
+    :fix(replacement) =>
+      status_reply(grow(name, quota, state => state.replace_row(name, replacement)))
     :commit => status_reply(change(state => state.commit(name)))
     :rows(after) =>
       page_reply(store.read_state(database.state(), state => state.published(name, after)))
@@ -87,9 +100,18 @@ inline fn change<T: Copy + Owned, E: Copy + Owned>(apply: fn(edit State) -> T fa
   database.change(rules.no_caller(), (state, _) => apply(edit state))
 }
 
-fn add_chunk(name: Name, chunk: Chunk) -> Import {
+// A change that may add to what the customer keeps.
+inline fn grow<E: Copy + Owned>(
+  name: Name,
+  quota: Quota,
+  apply: fn(edit State) -> Import fails E,
+) -> Import {
+  change(state => state.within_quota(name, quota, apply))
+}
+
+fn add_chunk(name: Name, chunk: Chunk, quota: Quota) -> Import {
   loop {
-    job = change(state => state.add_chunk(name, chunk))
+    job = grow(name, quota, state => state.add_chunk(name, chunk))
     if job.received >= chunk.end() { return job }
   }
 }
