@@ -365,3 +365,68 @@ test "a customer's files, rows and replacements share one quota" {
     expect send("ann", "CHUNK other 0 1 {checksum("a")}\na") == status("receiving", "a", 0, 0)
   })
 }
+
+// ## Faults
+// Each of these runs many times, with a crash, a power failure, a full disk or a failed sync at
+// each write inside `simulate`.
+
+fn finish_parts() {
+  _ = send_whole(parts)
+  expect ask(end(parts)) == status("correcting", parts, 2, 1)
+  expect ask("ERRORS parts 0") == "OK 1\n3 5 wrong_type id\nx,nut\n"
+  expect ask("COMMIT parts") == status("committed", parts, 2, 1)
+  expect ask("ROWS parts 0") == "OK 2\n2 10\n1,\"cé\r\nb\"\n4 6\n3,bolt\n"
+}
+
+test "whatever fails, a chunk is saved whole or not at all, and the upload ends the same" {
+  with_server(() => {
+    expect ask("{begin} id") == nothing_yet
+    before = send("ann", chunk(parts, 0, 14))
+    reply = simulate(() => send("ann", chunk(parts, 14, 31)))
+    reconnect()
+    found = ask("STATUS parts")
+    expect found == status("receiving", parts[..31], 1, 1)
+      or (found == before and not reply.starts_with("OK"))
+    finish_parts()
+  })
+}
+
+test "whatever fails, the end of a file counts its last row once" {
+  with_server(() => {
+    expect ask("{begin} id") == nothing_yet
+    _ = send_whole(parts)
+    _ = simulate(() => ask(end(parts)))
+    reconnect()
+    finish_parts()
+  })
+}
+
+test "whatever fails, a confirmed replacement or commit is kept, and nothing is published early" {
+  with_server(() => {
+    upload_two_bad()
+    (fixed, committed) = simulate(() => (fix(4, "2,pin"), ask("COMMIT parts")))
+    reconnect()
+    found = ask("STATUS parts")
+    if found == status("committed", two_bad, 2, 1) {
+      expect ask("ROWS parts 0") == "OK 2\n2 5\n1,nut\n4 5\n2,pin\n"
+    } else {
+      expect not committed.starts_with("OK") and ask("ROWS parts 0") == "ERR not_committed\n"
+      expect found == status("correcting", two_bad, 2, 1)
+        or (found == status("correcting", two_bad, 1, 2) and not fixed.starts_with("OK"))
+    }
+  })
+}
+
+test "when an old connection and its retry send overlapping chunks at once, no row counts twice" {
+  with_server(() => {
+    expect ask("{begin} id") == nothing_yet
+    for client in 0..3 { connect("client-{client}") }
+    replies = simulate(
+      only: [],
+      () => tasks.map_index(3, i => send("client-{i}", chunk(parts, 0, [14, 31, 31][i]))),
+    )
+    expect replies.all(reply => reply.starts_with("OK"))
+    expect ask("STATUS parts") == status("receiving", parts[..31], 1, 1)
+    finish_parts()
+  })
+}
