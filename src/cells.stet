@@ -33,14 +33,24 @@ fn symbol_of(byte: u8, delimiter: u8) -> Symbol {
 }
 
 pub fn without_line_ending(row: [u8]) -> [u8] {
+  claim result == content_of(row)
+
   content = row.strip_suffix("\n") else row
   content.strip_suffix("\r") else content
 }
 
 // Returns where a reader is at the end of a line, if it began the line in `start`.
 pub fn mode_after(start: Mode, line: [u8], delimiter: u8) -> Mode {
+  claim result == mode_at_end(start, line, delimiter)
+
   var mode = start
-  for byte in without_line_ending(line) { mode = next_mode(mode, symbol_of(byte, delimiter)) }
+  content = without_line_ending(line)
+  for at, byte in content {
+    invariant mode == mode_past(start, content[..at], delimiter)
+
+    mode = next_mode(mode, symbol_of(byte, delimiter))
+  }
+
   mode
 }
 
@@ -74,4 +84,21 @@ pub fn read(row: [u8], delimiter: u8) -> List<Text> fails Unreadable {
 fn to_text(take cell: List<u8>) -> Text fails Unreadable {
   if cell.has(0) { fail Unreadable.not_utf8 }
   cell.into_text() else fail Unreadable.not_utf8
+}
+
+// ## For claims
+
+spec fn without_last(bytes: [u8], byte: u8) -> [u8] {
+  if bytes.last() == byte { bytes[..bytes.size - 1] } else { bytes }
+}
+
+spec fn content_of(row: [u8]) -> [u8] { without_last(without_last(row, '\n'), '\r') }
+
+spec fn mode_past(start: Mode, bytes: [u8], delimiter: u8) -> Mode {
+  last = bytes.last() else return start
+  next_mode(mode_past(start, bytes[..bytes.size - 1], delimiter), symbol_of(last, delimiter))
+}
+
+pub spec fn mode_at_end(start: Mode, line: [u8], delimiter: u8) -> Mode {
+  mode_past(start, content_of(line), delimiter)
 }

@@ -4,6 +4,8 @@
 // A row goes on past a line's end while a quoted cell is open. If its quotes then turn out to be
 // broken, or it outgrows the limits, the opening quote is taken for a stray one, and each line
 // becomes a row of its own. That way one bad row can't swallow the good ones after it.
+part splitter_spec
+
 import server/store
 import ./cells { max_row_size }
 
@@ -29,8 +31,12 @@ pub fn Splitter.new(delimiter: u8) -> Splitter { Splitter { delimiter } }
 
 // Reads the file's next bytes, and returns the rows that they complete.
 pub fn Splitter.feed(edit self, bytes: [u8]) -> List<Raw> {
+  claim @view(result) == (old self).view([]).after(bytes)
+
   var rows = List<Raw>()
-  for byte in bytes {
+  for at, byte in bytes {
+    invariant @view(rows) == (old self).view([]).after(bytes[..at])
+
     // The margin keeps a long first line over the limit once its byte order mark is gone.
     if @line.size <= max_row_size + byte_order_mark.size { @line.push(byte) }
     if byte == '\n' { @end_line(edit rows) }
@@ -41,6 +47,8 @@ pub fn Splitter.feed(edit self, bytes: [u8]) -> List<Raw> {
 
 // Returns the rows that the end of the file completes.
 pub fn Splitter.finish(take self) -> List<Raw> {
+  claim result == (old self).view([]).all_rows()
+
   var rows = List<Raw>()
   @end_line(edit rows)
   @release_held(edit rows)
@@ -48,6 +56,8 @@ pub fn Splitter.finish(take self) -> List<Raw> {
 }
 
 fn Splitter.end_line(edit self, edit rows: List<Raw>) {
+  claim @view(rows) == (old self).view(old rows).end_line()
+
   var line = replace(edit @line, [])
   if @is_on_first_line and line.starts_with(byte_order_mark) {
     line.remove_range(0, byte_order_mark.size)
@@ -58,6 +68,8 @@ fn Splitter.end_line(edit self, edit rows: List<Raw>) {
 }
 
 fn Splitter.add_line(edit self, take line: Raw, edit rows: List<Raw>) {
+  claim @view(rows) == (old self).view(old rows).add_line(old line)
+
   if not @held.is_empty() {
     mode = cells.mode_after(:quoted, line, @delimiter)
     if mode is not :broken and @has_room_for(line) {
