@@ -102,3 +102,99 @@ proof fn earlier_rows_are_kept(view: View, earlier: [List<u8>], bytes: [u8]) {
     earlier_rows_are_kept(view, earlier, bytes[..bytes.size - 1])
   }
 }
+
+// ## No byte is lost or repeated
+
+spec fn joined(rows: [List<u8>]) -> [u8] { rows.flat_map(row => row) }
+
+spec fn View.bytes(self) -> [u8] { joined(@rows) + joined(@held) + @line }
+
+spec fn View.has_long_row(self) -> Bool {
+  any row in @rows { row.size > max_row_size }
+}
+
+// The rows, one after another, are exactly the file without its byte order mark. That leaves out a
+// file with a row over the limit, which is cut short.
+pub fn rows_are_the_file(file: [u8], delimiter: u8) -> ProofOnly<Bool> {
+  claim result
+
+  var reader = Splitter(delimiter)
+  spec start = reader.view([])
+  rows = reader.feed(file)
+  spec fed = reader.view(rows)
+  spec unreported = reader.view([])
+  last_rows = reader.finish()
+
+  proof accounts_for_all(start, file)
+  proof end_line_accounts(fed, file)
+  prove fed.all_rows() == rows + unreported.all_rows()
+  proof_only(
+    (any row in rows + last_rows { row.size > max_row_size })
+      or joined(rows + last_rows) == without_mark(file)
+  )
+}
+
+spec fn View.accounts_for(self, file: [u8]) -> Bool {
+  @has_long_row()
+    or @line.size > max_row_size + 3
+    or if @is_on_first_line {
+      @rows.size == 0 and @held.size == 0 and @line == file
+    } else {
+      @bytes() == without_mark(file) and file.has('\n')
+    }
+}
+
+proof fn accounts_for_all(start: View, file: [u8]) {
+  require start.is_on_first_line
+    and start.line.size == 0
+    and start.held.size == 0
+    and start.rows.size == 0
+  require start.held_size == 0
+  claim start.after(file).accounts_for(file)
+  claim start.after(file).held_size >= 0
+
+  if file.last() is some(last) {
+    earlier = file[..file.size - 1]
+    accounts_for_all(start, earlier)
+    byte_accounts(start.after(earlier), earlier, last)
+  }
+}
+
+proof fn byte_accounts(view: View, file: [u8], byte: u8) {
+  require view.accounts_for(file) and view.held_size >= 0
+  claim view.after_byte(byte).accounts_for(file + [byte])
+  claim view.after_byte(byte).held_size >= 0
+
+  grown = if view.line.size <= max_row_size + 3 {
+    View { ..view, line: view.line + [byte] }
+  } else {
+    view
+  }
+
+  mark_is_settled(file, byte)
+  prove grown.accounts_for(file + [byte])
+  end_line_accounts(grown, file + [byte])
+}
+
+proof fn mark_is_settled(file: [u8], byte: u8) {
+  claim if file.has('\n') { without_mark(file + [byte]) == without_mark(file) + [byte] }
+}
+
+proof fn end_line_accounts(view: View, file: [u8]) {
+  require view.accounts_for(file) and view.held_size >= 0
+  claim view.end_line().has_long_row() or view.end_line().bytes() == without_mark(file)
+  claim view.end_line().held_size >= 0
+
+  line = if view.is_on_first_line { without_mark(view.line) } else { view.line[..] }
+  add_line_accounts(View { ..view, is_on_first_line: false, line: [] }, line)
+}
+
+proof fn add_line_accounts(view: View, line: [u8]) {
+  require view.line.size == 0 and view.held_size >= 0
+  claim view.add_line(line).bytes() == view.bytes() + line
+  claim if view.has_long_row() or line.size > max_row_size { view.add_line(line).has_long_row() }
+
+  join_is_joined(view.held + [line])
+}
+
+proof fn join_is_joined(rows: [List<u8>]) { claim rows.join([]) == joined(rows) }
