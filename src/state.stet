@@ -1,4 +1,6 @@
 // The stored data, and the changes that can be made to it. A change that fails is discarded whole.
+part state_spec
+
 import crc
 import server/saved_state
 import server/store
@@ -54,13 +56,21 @@ pub State is store.Tables
 pub const database = saved_state.Database<State>.new()
 
 pub State is saved_state.Stored {
-  fn rules(_before: State, _after: State, edit _tx: saved_state.Tx) {}
+  // These are proved of every change that the server makes, so they cost nothing as it runs.
+  fn rules(before: State, after: State, edit tx: saved_state.Tx) {
+    if not tx.skips_proof {
+      proved require if before.is_valid() { after.is_valid() }
+      proved require if before.is_valid() { keeps_committed_tables(before, after) }
+    }
+  }
 }
 
 pub fn State.find(self, name: Name) -> Import { @imports.get(name) else fail Refusal.missing }
 
 // Repeating this returns the same import, as far as it has got.
 pub fn State.begin(edit self, name: Name, layout: Layout, allowance: Size) -> Import {
+  claim if succeeds { is_safe_change(old self, self) }
+
   if @imports.get(name) is some(existing) {
     if existing.layout != layout or existing.allowance != allowance { fail Refusal.exists }
     return existing
@@ -78,23 +88,29 @@ pub fn State.begin(edit self, name: Name, layout: Layout, allowance: Size) -> Im
 // Reads some or all of a chunk. The position, the half-read row and the finished rows are saved
 // together, so wherever an upload is interrupted, it can go on from `Import.received`.
 pub fn State.add_chunk(edit self, name: Name, chunk: Chunk) -> Import {
+  claim if succeeds { is_safe_change(old self, self) }
+
   var job = @find(name)
   bytes = job.receive(chunk, lines_per_change)
   if bytes.is_empty() { return job }
 
   var reader = @splitter_of(job)
-  for row in reader.feed(bytes) { @add_row(edit job, row) }
+  @add_rows(edit job, reader.feed(bytes))
   @splitters.put(job.id, reader)
+  spec unsaved = self
   @imports.put(name, job)
+  proof saving_is_safe(old self, unsaved, self, name, job)
   job
 }
 
 pub fn State.end_file(edit self, name: Name, size: Size, checksum: u32) -> Import {
+  claim if succeeds { is_safe_change(old self, self) }
+
   var job = @find(name)
   job.check_whole_file(size, checksum)
   if job.phase is not :receiving { return job }
 
-  for row in @splitter_of(job).finish() { @add_row(edit job, row) }
+  @add_rows(edit job, @splitter_of(job).finish())
   job.end_file()
   @splitters.remove(job.id)
   @imports.put(name, job)
@@ -105,7 +121,19 @@ fn State.splitter_of(self, job: Import) -> Splitter {
   @splitters.get(job.id) else panic("a file that hasn't ended has a splitter")
 }
 
+fn State.add_rows(edit self, edit job: Import, rows: [Raw]) {
+  claim if succeeds { adds_rows(old self, old job, self, job, rows.size) }
+
+  for at, row in rows {
+    invariant adds_rows(old self, old job, self, job, at)
+
+    @add_row(edit job, row)
+  }
+}
+
 fn State.add_row(edit self, edit job: Import, row: Raw) {
+  claim if succeeds { adds_rows(old self, old job, self, job, 1) }
+
   if job.awaits_header { return job.read_header(row) }
 
   number = job.next_row_number()
@@ -119,6 +147,9 @@ fn State.add_row(edit self, edit job: Import, row: Raw) {
 
 // If this fails, it has changed nothing, so a rejected row never keeps a key from another row.
 fn State.accept(edit self, job: Import, number: Size, row: [u8]) fails Problem {
+  claim if fails { identical(self, old self) }
+  claim identical(self, State { ..old self, accepted: @accepted, owners: @owners })
+
   key_values = job.layout.check(row)
   for value in key_values {
     if @owners.get((job.id, value.key, value.text)) is some(owner) {
@@ -142,6 +173,13 @@ pub data InvalidReplacement { problem: Problem, layout: Layout }
 
 // Accepts a new row in place of a rejected one. Repeating a replacement changes nothing.
 pub fn State.replace_row(edit self, name: Name, replacement: Replacement) -> Import {
+  claim if succeeds { is_safe_change(old self, self) }
+
+  // **Replacing.** Only the named row changes, and only if it was rejected.
+  claim if succeeds {
+    replaces_only(old self, self, (result.id, replacement.number))
+  }
+
   Replacement { number, row, checksum } = replacement
   var job = @find(name)
   if crc.crc32(0, row) != checksum { fail Refusal.checksum }
@@ -157,12 +195,18 @@ pub fn State.replace_row(edit self, name: Name, replacement: Replacement) -> Imp
   }
 
   @rejected.remove((job.id, number))
+  prove if (old self).is_valid() { @counts_each_row_once(job) }
+  prove changes_only_rows_of(old self, self, job.id)
+  spec unsaved = self
   @imports.put(name, job)
+  proof saving_is_safe(old self, unsaved, self, name, job)
   job
 }
 
 // The rows are already saved, so this publishes all of them at once however many there are.
 pub fn State.commit(edit self, name: Name) -> Import {
+  claim if succeeds { is_safe_change(old self, self) }
+
   var job = @find(name)
   job.commit()
   @imports.put(name, job)
@@ -226,7 +270,7 @@ pub fn State.imports_of(self, customer: Str) -> List<(Name, Import)> {
 
 // Makes a change to one import, and fails if that adds to a customer's data and leaves them over
 // their quota. A repeated request adds nothing, so it always gets its answer.
-pub fn State.within_quota<E>(
+pub inline fn State.within_quota<E>(
   edit self,
   name: Name,
   quota: Quota,
@@ -248,6 +292,8 @@ pub fn State.within_quota<E>(
 
 // Frees the name at once. There may be too many rows for one change, so they're left to `sweep`.
 pub fn State.drop(edit self, name: Name, now: Moment) {
+  claim if succeeds { is_safe_change(old self, self) }
+
   job = @find(name)
   @imports.remove(name)
   @splitters.remove(job.id)
@@ -256,12 +302,32 @@ pub fn State.drop(edit self, name: Name, now: Moment) {
 
 // Removes some of a dropped import's rows, and stays due until they're all gone.
 pub fn State.sweep(edit self, id: ImportId, limit: Size = removals_per_change) {
+  claim is_safe_change(old self, self)
+
+  if not @dropped.has(id) { panic("only a dropped import is swept") }
   accepted = @accepted.all().under(id).limit(limit).keys()
   rejected = @rejected.all().under(id).limit(limit).keys()
   owners = @owners.all().under(id).limit(limit).keys()
-  for key in accepted { @accepted.remove(key) }
-  for key in rejected { @rejected.remove(key) }
-  for key in owners { @owners.remove(key) }
+  spec swept = self
+  for key in accepted {
+    invariant changes_only_rows_of(swept, self, id)
+
+    @accepted.remove(key)
+  }
+
+  for key in rejected {
+    invariant changes_only_rows_of(swept, self, id)
+
+    @rejected.remove(key)
+  }
+
+  for key in owners {
+    invariant changes_only_rows_of(swept, self, id)
+
+    @owners.remove(key)
+  }
+
+  proof sweeping_is_safe(swept, self, id)
 
   if max(accepted.size, max(rejected.size, owners.size)) < limit {
     @dropped.remove(id)

@@ -1,0 +1,124 @@
+// What's true of the stored data after every change. None of this is built into the program.
+part of state
+
+// **Counting.** Each row that has been read is either accepted or rejected, and never both. There
+// are no other rows, and the import's two counts are the sizes of the two sets.
+spec fn State.counts_each_row_once(self, job: Import) -> Bool {
+  first = if job.layout.has_header { 2 } else { 1 }
+  @accepted.count_in(:under(job.id)) == job.accepted
+    and @rejected.count_in(:under(job.id)) == job.rejected
+    and every number: Size {
+      is_accepted = @accepted.row((job.id, number)) is not none
+      is_rejected = @rejected.row((job.id, number)) is not none
+      if first <= number < first + job.accepted + job.rejected {
+        is_accepted != is_rejected
+      } else {
+        not is_accepted and not is_rejected
+      }
+    }
+}
+
+spec fn State.has_no_rows_for(self, id: ImportId) -> Bool {
+  @accepted.count_in(:under(id)) == 0
+    and @rejected.count_in(:under(id)) == 0
+    and every number: Size {
+      @accepted.row((id, number)) is none and @rejected.row((id, number)) is none
+    }
+}
+
+// No two imports share an id, so none can see another's rows, or those of one that was dropped.
+spec fn State.ids_are_apart(self) -> Bool {
+  (every name: Name {
+    if @imports.row(name) is some(job) {
+      Int(job.id) <= @imports_begun and @dropped.row(job.id) is none
+    }
+  })
+    and (every one: Name, other: Name {
+      if @imports.row(one) is some(a) and @imports.row(other) is some(b) and a.id == b.id {
+        one == other
+      }
+    })
+    and every id: ImportId {
+      if Int(id) > @imports_begun { @has_no_rows_for(id) and @dropped.row(id) is none }
+    }
+}
+
+spec fn State.is_valid(self) -> Bool {
+  @ids_are_apart() and every name: Name {
+    if @imports.row(name) is some(job) { @counts_each_row_once(job) }
+  }
+}
+
+pub proof fn new_state_is_valid() { claim State {}.is_valid() }
+
+spec fn has_same_rows(before: State, after: State, id: ImportId) -> Bool {
+  after.accepted.count_in(:under(id)) == before.accepted.count_in(:under(id))
+    and after.rejected.count_in(:under(id)) == before.rejected.count_in(:under(id))
+    and every number: Size {
+      after.accepted.row((id, number)) == before.accepted.row((id, number))
+        and after.rejected.row((id, number)) == before.rejected.row((id, number))
+    }
+}
+
+// **Finality.** A committed table stays exactly as it is, until it's dropped.
+spec fn keeps_committed_tables(before: State, after: State) -> Bool {
+  every name: Name {
+    if before.imports.row(name) is some(job) and job.phase is :committed {
+      after.imports.row(name) is none
+        or (after.imports.row(name) == job and has_same_rows(before, after, job.id))
+    }
+  }
+}
+
+spec fn is_safe_change(before: State, after: State) -> Bool {
+  if before.is_valid() { after.is_valid() and keeps_committed_tables(before, after) }
+}
+
+// A header isn't counted, so it's one row that's still to be read.
+spec fn rows_read(job: Import) -> Int {
+  job.accepted + job.rejected - if job.awaits_header { 1 } else { 0 }
+}
+
+// One import has read `count` more rows and stored each of them once, and no other has changed.
+spec fn adds_rows(before: State, was: Import, after: State, job: Import, count: Int) -> Bool {
+  rows_read(job) == rows_read(was) + count
+    and (if before.counts_each_row_once(was) { after.counts_each_row_once(job) })
+    and job.id == was.id
+    and job.phase == was.phase
+    and job.received == was.received
+    and job.checksum == was.checksum
+    and changes_only_rows_of(before, after, job.id)
+}
+
+spec fn changes_only_rows_of(before: State, after: State, changed: ImportId) -> Bool {
+  identical(after.imports, before.imports)
+    and identical(after.dropped, before.dropped)
+    and after.imports_begun == before.imports_begun
+    and every id: ImportId {
+      if id != changed { has_same_rows(before, after, id) }
+    }
+}
+
+spec fn replaces_only(before: State, after: State, replaced: RowKey) -> Bool {
+  every key: RowKey {
+    if key != replaced or before.rejected.row(key) is none {
+      after.accepted.row(key) == before.accepted.row(key)
+        and after.rejected.row(key) == before.rejected.row(key)
+    }
+  }
+}
+
+proof fn sweeping_is_safe(before: State, after: State, id: ImportId) {
+  require before.dropped.row(id) is not none and changes_only_rows_of(before, after, id)
+  claim is_safe_change(before, after)
+}
+
+// `edited` has an uncommitted import's new rows, and `after` has its new counts as well.
+proof fn saving_is_safe(before: State, edited: State, after: State, name: Name, job: Import) {
+  require before.imports.row(name) is some(was) and was.id == job.id and was.phase is not :committed
+  require changes_only_rows_of(before, edited, job.id)
+  require if before.is_valid() { edited.counts_each_row_once(job) }
+  require identical(after, State { ..edited, imports: after.imports })
+  require after.imports.row(name) == job and after.imports.differs_only_at(edited.imports, name)
+  claim is_safe_change(before, after)
+}
