@@ -49,6 +49,23 @@ pub fn Chunk.end(self) -> Int { @offset + @bytes.size }
 // Reads up to `max_lines` line endings further into the file, and returns those bytes. What was
 // received before is skipped, so a chunk can safely be sent again.
 pub fn Import.receive(edit self, chunk: Chunk, max_lines: Size) -> [u8] fails Refusal {
+  // **Chunks.** The bytes that are used come next in the file, and passed the chunk's checksum.
+  claim if succeeds and not result.is_empty() {
+    fresh = chunk.bytes[old @received - chunk.offset..]
+    result.is_prefix_of(fresh) and crc.crc32(old @checksum, fresh) == chunk.checksum
+  }
+
+  claim if succeeds { @received == old @received + result.size } else { self == old self }
+
+  // A good chunk with something new in it always moves the upload on.
+  claim if old @phase is :receiving
+      and chunk.offset <= old @received < chunk.end()
+      and max_lines > 0 {
+    if crc.crc32(old @checksum, chunk.bytes[old @received - chunk.offset..]) == chunk.checksum {
+      succeeds and not result.is_empty()
+    }
+  }
+
   if chunk.offset > @received { fail Refusal.gap }
   if chunk.end() < @received { return [] }
 

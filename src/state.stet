@@ -6,7 +6,7 @@ import server/saved_state
 import server/store
 import ./cells
 import ./imports { Chunk, Import, ImportId }
-import ./layout { Layout, Problem }
+import ./layout { KeyValue, Layout, Problem }
 import ./refusal { Refusal }
 import ./splitter { Raw, Splitter }
 
@@ -150,14 +150,32 @@ fn State.accept(edit self, job: Import, number: Size, row: [u8]) fails Problem {
   claim if fails { identical(self, old self) }
   claim identical(self, State { ..old self, accepted: @accepted, owners: @owners })
 
+  // **Keys.** A row is accepted exactly when it fits the layout and no row has taken any of its key
+  // values. It then takes them all, and no earlier row loses one.
+  claim succeeds == (job.layout.check(row) returns wanted and (old self).are_free(job.id, wanted))
+  claim if succeeds and job.layout.check(row) returns wanted {
+    every value in wanted {
+      @owners.row((job.id, value.key, value.text)) == Owner { number }
+    }
+  }
+
+  claim keeps_owners(old self, self)
+
   key_values = job.layout.check(row)
-  for value in key_values {
+  for at, value in key_values {
+    invariant @are_free(job.id, key_values[..at])
+
     if @owners.get((job.id, value.key, value.text)) is some(owner) {
       fail Problem.duplicate(value.key, owner.number)
     }
   }
 
-  for value in key_values {
+  for at, value in key_values {
+    invariant keeps_owners(old self, self)
+    invariant every done in key_values[..at] {
+      @owners.row((job.id, done.key, done.text)) == Owner { number }
+    }
+
     @owners.put((job.id, value.key, value.text), Owner { number })
   }
 

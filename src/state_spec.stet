@@ -108,6 +108,16 @@ spec fn replaces_only(before: State, after: State, replaced: RowKey) -> Bool {
   }
 }
 
+spec fn State.are_free(self, id: ImportId, wanted: [KeyValue]) -> Bool {
+  every value in wanted { @owners.row((id, value.key, value.text)) is none }
+}
+
+spec fn keeps_owners(before: State, after: State) -> Bool {
+  every key: (ImportId, Size, Text) {
+    if before.owners.row(key) is some(owner) { after.owners.row(key) == owner }
+  }
+}
+
 proof fn sweeping_is_safe(before: State, after: State, id: ImportId) {
   require before.dropped.row(id) is not none and changes_only_rows_of(before, after, id)
   claim is_safe_change(before, after)
