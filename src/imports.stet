@@ -3,6 +3,7 @@ import crc
 import server/store
 import ./layout { Layout }
 import ./refusal { Refusal }
+import ./splitter
 
 // Without this, a file of empty lines would take far more of the disk than of its quota.
 const row_overhead = 64
@@ -104,6 +105,12 @@ pub fn Import.end_file(edit self) fails Refusal {
 pub fn Import.read_header(edit self, row: [u8]) fails Refusal {
   if not @layout.is_header(row) { fail Refusal.header }
   @awaits_header = false
+}
+
+// A file whose first line never ends, as when its lines end in a bare CR, is refused as soon as
+// that line is too long for a header, and not when all of the file has been sent.
+pub fn Import.check_header_can_come(self) fails Refusal {
+  if @awaits_header and @received > splitter.max_line_size { fail Refusal.header }
 }
 
 // Rows are numbered as in a spreadsheet, where a header is row 1.

@@ -13,6 +13,9 @@ pub const max_row_lines = 10_000
 
 const byte_order_mark = "\u{feff}"
 
+// The margin keeps a long first line over the limit once its byte order mark is gone.
+pub const max_line_size = max_row_size + byte_order_mark.size
+
 // A row or a line as it is in the file, with its line ending. One that's over `max_row_size` is cut
 // short, but stays over it.
 pub type Raw = List<u8>
@@ -37,8 +40,7 @@ pub fn Splitter.feed(edit self, bytes: [u8]) -> List<Raw> {
   for at, byte in bytes {
     invariant @view(rows) == (old self).view([]).after(bytes[..at])
 
-    // The margin keeps a long first line over the limit once its byte order mark is gone.
-    if @line.size <= max_row_size + byte_order_mark.size { @line.push(byte) }
+    if @line.size <= max_line_size { @line.push(byte) }
     if byte == '\n' { @end_line(edit rows) }
   }
 

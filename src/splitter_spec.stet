@@ -29,7 +29,7 @@ spec fn View.after(self, bytes: [u8]) -> View {
 }
 
 spec fn View.after_byte(self, byte: u8) -> View {
-  grown = if @line.size <= max_row_size + 3 { View { ..self, line: @line + [byte] } } else { self }
+  grown = if @line.size <= max_line_size { View { ..self, line: @line + [byte] } } else { self }
   if byte == '\n' { grown.end_line() } else { grown }
 }
 
@@ -136,7 +136,7 @@ pub fn rows_are_the_file(file: [u8], delimiter: u8) -> ProofOnly<Bool> {
 
 spec fn View.accounts_for(self, file: [u8]) -> Bool {
   @has_long_row()
-    or @line.size > max_row_size + 3
+    or @line.size > max_line_size
     or if @is_on_first_line {
       @rows.size == 0 and @held.size == 0 and @line == file
     } else {
@@ -165,7 +165,7 @@ proof fn byte_accounts(view: View, file: [u8], byte: u8) {
   claim view.after_byte(byte).accounts_for(file + [byte])
   claim view.after_byte(byte).held_size >= 0
 
-  grown = if view.line.size <= max_row_size + 3 {
+  grown = if view.line.size <= max_line_size {
     View { ..view, line: view.line + [byte] }
   } else {
     view

@@ -96,6 +96,7 @@ pub fn State.add_chunk(edit self, name: Name, chunk: Chunk) -> Import {
 
   var reader = @splitter_of(job)
   @add_rows(edit job, reader.feed(bytes))
+  job.check_header_can_come()
   @splitters.put(job.id, reader)
   spec unsaved = self
   @imports.put(name, job)
