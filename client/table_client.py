@@ -1,0 +1,92 @@
+#!/usr/bin/env python3
+"""A small client for the table import server. It reads its token from TOKEN.
+
+    table_client.py HOST:PORT upload NAME FILE    sends the file, or the rest of it
+    table_client.py HOST:PORT fix NAME ROW TEXT   replaces a rejected row
+    table_client.py HOST:PORT errors NAME         prints every error
+    table_client.py HOST:PORT rows NAME           prints a committed table
+    table_client.py HOST:PORT WORD...             sends BEGIN, STATUS, COMMIT, DROP or LIST
+"""
+import os
+import socket
+import sys
+import zlib
+
+MAX_CHUNK_SIZE = 1 << 20
+
+
+class Refused(Exception):
+    pass
+
+
+class Client:
+    def __init__(self, host, port, token):
+        self.socket = socket.create_connection((host, port), timeout=120)
+        self.replies = self.socket.makefile("rb")
+        self.ask(f"AUTH {token}")
+
+    def read_line(self):
+        line = self.replies.readline()
+        if not line.endswith(b"\n"):
+            raise ConnectionError("the server closed the connection")
+        return line[:-1].decode()
+
+    def ask(self, line, payload=b""):
+        self.socket.sendall(line.encode() + b"\n" + payload)
+        reply = self.read_line()
+        if not reply.startswith("OK"):
+            raise Refused(reply)
+        return reply
+
+    def upload(self, name, file, chunk_size=MAX_CHUNK_SIZE):
+        """Sends the part of a binary file that the server doesn't have, and ends it."""
+        status = dict(word.split("=") for word in self.ask(f"STATUS {name}").split()[2:])
+        received = int(status["bytes"])
+        offset = crc = 0
+        while chunk := file.read(chunk_size):
+            crc = zlib.crc32(chunk, crc)
+            if offset + len(chunk) > received:
+                self.ask(f"CHUNK {name} {offset} {len(chunk)} {crc:08x}", chunk)
+            offset += len(chunk)
+        return self.ask(f"END {name} {offset} {crc:08x}")
+
+    def fix(self, name, number, row):
+        return self.ask(f"FIX {name} {number} {len(row)} {zlib.crc32(row):08x}", row)
+
+    def pages(self, command, name):
+        """Yields the number, the reason and the text of each row of ERRORS or ROWS."""
+        number = 0
+        while count := int(self.ask(f"{command} {name} {number}").split()[1]):
+            for _ in range(count):
+                number, size, *reason = self.read_line().split()
+                yield int(number), " ".join(reason), self.replies.read(int(size) + 1)[:-1]
+
+
+def run(client, words):
+    match words:
+        case ["upload", name, path]:
+            with open(path, "rb") as file:
+                print(client.upload(name, file))
+        case ["fix", name, number, row]:
+            print(client.fix(name, number, os.fsencode(row)))
+        case ["errors", name]:
+            for number, reason, text in client.pages("ERRORS", name):
+                print(f"row {number}: {reason}: {text[:200].decode(errors='replace')!r}")
+        case ["rows", name]:
+            for _, _, text in client.pages("ROWS", name):
+                sys.stdout.buffer.write(text + b"\n")
+        case ["LIST"]:
+            for _ in range(int(client.ask("LIST").split()[1])):
+                print(client.read_line())
+        case _:
+            print(client.ask(" ".join(words)))
+
+
+if __name__ == "__main__":
+    if len(sys.argv) < 3 or "TOKEN" not in os.environ:
+        sys.exit(__doc__)
+    host, _, port = sys.argv[1].rpartition(":")
+    try:
+        run(Client(host, int(port), os.environ["TOKEN"]), sys.argv[2:])
+    except (Refused, OSError) as error:
+        sys.exit(str(error))

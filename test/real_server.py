@@ -1,0 +1,151 @@
+#!/usr/bin/env python3
+"""Runs the built server, for what a simulation can't show: a large file, real kills, many clients
+and the largest requests. Python's csv module writes the large file."""
+import csv
+import io
+import os
+import random
+import subprocess
+import sys
+import threading
+import time
+from concurrent.futures import ThreadPoolExecutor
+
+sys.dont_write_bytecode = True
+sys.path.insert(0, os.path.join(os.path.dirname(os.path.abspath(__file__)), "..", "client"))
+from table_client import MAX_CHUNK_SIZE, Client, Refused
+
+PORT = int(os.environ["PORT"])
+TOKEN = "token-of-ann-0123456789"
+ROWS = int(os.environ.get("ROWS", 200_000))
+server = None
+
+
+def start():
+    global server
+    server = subprocess.Popen(
+        [os.environ["PROGRAM"], "--listen", f"127.0.0.1:{PORT}"],
+        env={**os.environ, "TOKENS": f"ann:{TOKEN}", "BACKUP_SENT": "none"},
+        stdout=subprocess.PIPE,
+    )
+    assert server.stdout.readline().startswith(b"listening"), "the server didn't start"
+
+
+def connect():
+    return Client("127.0.0.1", PORT, TOKEN)
+
+
+def refusal(call):
+    try:
+        return call()
+    except Refused as error:
+        return str(error)
+
+
+def import_whole(client, name, layout, file):
+    client.ask(f"BEGIN {name} comma no_header {layout}")
+    return client.upload(name, io.BytesIO(file))
+
+
+def as_csv(cells):
+    text = io.StringIO()
+    csv.writer(text).writerow(cells)
+    return text.getvalue().removesuffix("\r\n").encode()
+
+
+def large_file_survives_kills():
+    rng = random.Random(1)
+    good, sent, errors = {}, [b"\xef\xbb\xbfid,name,price"], {}
+    for number in range(2, ROWS + 2):
+        name = "".join(rng.choices(["ab", "é", "🙂", ",", '"', "\r\n", " "], k=12))
+        row = good[number] = as_csv([number, f"n{name}", f"{rng.randrange(9999)}.50"])
+        if number % 1000 == 0:
+            row, errors[number] = rng.choice([
+                (b"%d,a,free" % number, "wrong_type price"),
+                (b"02,a,1", "duplicate id 2"),
+                (b'%d,"a,1' % number, "unclosed_quote"),
+                (b"%d,\xe9,1" % number, "not_utf8"),
+            ])
+        sent.append(row)
+    file = b"\r\n".join(sent)
+
+    connect().ask("BEGIN large comma header 0 id:int,name:text,price:decimal id")
+    for _ in range(4):
+        killer = threading.Timer(rng.uniform(0.05, 0.25), server.kill)
+        try:
+            client = connect()
+            killer.start()
+            client.upload("large", io.BytesIO(file), rng.randrange(50_000, MAX_CHUNK_SIZE))
+        except ConnectionError:
+            pass
+        killer.join()
+        server.wait()
+        start()
+
+    client = connect()
+    status = client.upload("large", io.BytesIO(file))
+    assert status.endswith(f"accepted={ROWS - len(errors)} rejected={len(errors)}"), status
+    expected = [(number, reason, sent[number - 1]) for number, reason in errors.items()]
+    assert list(client.pages("ERRORS", "large")) == expected
+    assert refusal(lambda: client.ask("COMMIT large")) == "ERR over_allowance"
+    assert refusal(lambda: client.ask("ROWS large 0")) == "ERR not_committed"
+
+    for number in errors:
+        client.fix("large", number, good[number])
+    client.ask("COMMIT large")
+    assert [(number, text) for number, _, text in client.pages("ROWS", "large")] == [*good.items()]
+
+
+def largest_rows():
+    client = connect()
+    largest = b"a" * (MAX_CHUNK_SIZE - 1)
+    import_whole(client, "long", "0 a:text", (largest + b"\n") * 3 + largest * 3 + b"\nb")
+    assert [error[:2] for error in client.pages("ERRORS", "long")] == [(4, "too_long")]
+    client.fix("long", 4, largest + b"\n")
+    client.ask("COMMIT long")
+    assert [text for _, _, text in client.pages("ROWS", "long")] == [largest] * 4 + [b"b"]
+
+
+def most_rows_in_a_chunk():
+    status = import_whole(connect(), "blank", "0 a:text", b'"' + b"\n" * (MAX_CHUNK_SIZE - 1))
+    assert status.endswith(f"accepted=0 rejected={MAX_CHUNK_SIZE - 1}"), status
+
+
+def most_columns_and_keys():
+    columns = ",".join(f"c{at}:text" for at in range(2000))
+    keys = " ".join(f"c0+c{at}" for at in range(1, 9))
+    file = b"".join(b"%01022d" % number + b",x" * 1999 + b"\n" for number in range(1000))
+    status = import_whole(connect(), "wide", f"0 {columns} {keys}", file)
+    assert status.endswith("accepted=1000 rejected=0"), status
+
+
+def many_clients():
+    file = b"".join(b"%d,%s\n" % (number % 999, b"a" * 1100) for number in range(1000))
+
+    def upload(client):  # Each import has two clients, who race to send the same file.
+        return import_whole(connect(), f"many-{client // 2}", "0 id:int,a:text id", file)
+
+    with ThreadPoolExecutor(50) as pool:
+        for status in pool.map(upload, range(50)):
+            assert status.endswith("accepted=999 rejected=1"), status
+
+
+start()
+try:
+    for check in [
+        large_file_survives_kills,
+        largest_rows,
+        most_rows_in_a_chunk,
+        most_columns_and_keys,
+        many_clients,
+    ]:
+        began = time.monotonic()
+        check()
+        print(f"{check.__name__}: {time.monotonic() - began:.1f} s", flush=True)
+
+    # It shuts down cleanly even in the middle of a sweep.
+    connect().ask("DROP blank")
+    server.terminate()
+    assert server.wait(30) == 0
+finally:
+    server.kill()
