@@ -1,7 +1,8 @@
 // The quoting rules of RFC 4180, and reading one whole row's cells by them.
 must only panic explicitly
 
-pub const max_row_size = 1 << 20  // With its line ending.
+// With its line ending. Rows of a megabyte make the store's reads take hundreds of megabytes.
+pub const max_row_size = 256 << 10
 
 // Where a reader is within a row.
 pub type Mode =

@@ -23,9 +23,8 @@ pub type Name = (Text, Text)
 
 type RowKey = (ImportId, Size)
 
-// A row's text is as it was sent, without its line ending.
-data Accepted { text: List<u8> }
-data Rejected { text: List<u8>, problem: Problem }
+// A row's text is as it was sent, without its line ending. Only a rejected row has a problem.
+data Row { text: List<u8>, problem: Problem? = none }
 
 // The accepted row that has a value of a unique key.
 data Owner { number: Size }
@@ -46,8 +45,8 @@ pub type State {
 
   // The half-read row of each file that hasn't ended.
   splitters: store.Table<ImportId, Splitter, store.OnDisk> = store.Table(),
-  accepted: store.Table<RowKey, Accepted, store.OnDisk> = store.Table(),
-  rejected: store.Table<RowKey, Rejected, store.OnDisk> = store.Table(),
+  accepted: store.Table<RowKey, Row, store.OnDisk> = store.Table(),
+  rejected: store.Table<RowKey, Row, store.OnDisk> = store.Table(),
   owners: store.Table<(ImportId, Size, Text), Owner, store.OnDisk> = store.Table(),
 }
 
@@ -139,7 +138,7 @@ fn State.add_row(edit self, edit job: Import, row: Raw) {
 
   number = job.next_row_number()
   @accept(job, number, row) catch problem {
-    @rejected.insert((job.id, number), Rejected { text: cells.without_line_ending(row), problem })
+    @rejected.insert((job.id, number), Row { text: cells.without_line_ending(row), problem })
     return job.count_row(is_accepted: false)
   }
 
@@ -180,7 +179,7 @@ fn State.accept(edit self, job: Import, number: Size, row: [u8]) fails Problem {
     @owners.put((job.id, value.key, value.text), Owner { number })
   }
 
-  @accepted.insert((job.id, number), Accepted { text: cells.without_line_ending(row) })
+  @accepted.insert((job.id, number), Row { text: cells.without_line_ending(row) })
 }
 
 // ## Correcting and committing
@@ -235,26 +234,30 @@ pub fn State.commit(edit self, name: Name) -> Import {
 // ## Reading rows
 
 pub data Listed { number: Size, text: List<u8>, problem: Problem? = none }
-pub data Page { layout: Layout, rows: List<Listed> = [], size: Size = 0 }
+pub data Page { layout: Layout, rows: List<Listed> }
 
-fn Page.is_full(self) -> Bool { @rows.size >= rows_per_page or @size >= bytes_per_page }
+// Returns an import's first rows whose numbers are over `after`, up to about a page's bytes.
+fn rows_after(
+  stored: store.Table<RowKey, Row, store.OnDisk>,
+  id: ImportId,
+  after: Size,
+  max_rows: Size = rows_per_page,
+) -> List<Listed> {
+  var rows = List<Listed>(), size = 0
+  for entry in stored.all().under(id).after((id, after)) {
+    Row { text, problem } = entry.value()
+    size += text.size
+    rows.push(Listed { number: entry.key().1, text, problem })
+    if rows.size >= max_rows or size >= bytes_per_page { break }
+  }
 
-fn Page.add(edit self, take row: Listed) {
-  @size += row.text.size
-  @rows.push(row)
+  rows
 }
 
 // Returns the first rejected rows whose numbers are over `after`.
 pub fn State.errors(self, name: Name, after: Size) -> Page {
   job = @find(name)
-  var page = Page { layout: job.layout }
-  for row in @rejected.all().under(job.id).after((job.id, after)) {
-    Rejected { text, problem } = row.value()
-    page.add(Listed { number: row.key().1, text, problem })
-    if page.is_full() { break }
-  }
-
-  page
+  Page { layout: job.layout, rows: rows_after(@rejected, job.id, after) }
 }
 
 // Returns a committed table's first rows whose numbers are over `after`.
@@ -268,14 +271,7 @@ pub fn State.published(self, name: Name, after: Size) -> Page {
 
   job = @find(name)
   if job.phase is not :committed { fail Refusal.not_committed }
-
-  var page = Page { layout: job.layout }
-  for row in @accepted.all().under(job.id).after((job.id, after)) {
-    page.add(Listed { number: row.key().1, text: row.value().text })
-    if page.is_full() { break }
-  }
-
-  page
+  Page { layout: job.layout, rows: rows_after(@accepted, job.id, after) }
 }
 
 // ## Quotas
@@ -319,25 +315,26 @@ pub fn State.drop(edit self, name: Name, now: Moment) {
   @dropped.insert(job.id, Dropped { next_sweep: now })
 }
 
-// Removes some of a dropped import's rows, and stays due until they're all gone.
+// Removes some of a dropped import's rows, and stays due until they're all gone. A change keeps the
+// rows that it removes in memory, so this is limited in bytes as well as in rows.
 pub fn State.sweep(edit self, id: ImportId, limit: Size = removals_per_change) {
   claim is_safe_change(old self, self)
 
   if not @dropped.has(id) { panic("only a dropped import is swept") }
-  accepted = @accepted.all().under(id).limit(limit).keys()
-  rejected = @rejected.all().under(id).limit(limit).keys()
+  accepted = rows_after(@accepted, id, 0, limit)
+  rejected = rows_after(@rejected, id, 0, limit)
   owners = @owners.all().under(id).limit(limit).keys()
   spec swept = self
-  for key in accepted {
+  for row in accepted {
     invariant changes_only_rows_of(swept, self, id)
 
-    @accepted.remove(key)
+    @accepted.remove((id, row.number))
   }
 
-  for key in rejected {
+  for row in rejected {
     invariant changes_only_rows_of(swept, self, id)
 
-    @rejected.remove(key)
+    @rejected.remove((id, row.number))
   }
 
   for key in owners {
@@ -348,7 +345,7 @@ pub fn State.sweep(edit self, id: ImportId, limit: Size = removals_per_change) {
 
   proof sweeping_is_safe(swept, self, id)
 
-  if max(accepted.size, max(rejected.size, owners.size)) < limit {
+  if accepted.is_empty() and rejected.is_empty() and owners.is_empty() {
     @dropped.remove(id)
   } else {
     _ = @dropped.update(id, dropped => { dropped.next_sweep += 1ms })

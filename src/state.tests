@@ -42,10 +42,12 @@ test "a sweep removes all that a dropped import stored, and nothing else" {
 
 test "a header that never ends is refused before the file does" {
   var state = State {}
-  file = "id,name\r" + "1,nut\r".repeat(200_000)
+  file = "id,name\r" + "1,nut\r".repeat(50_000)
   _ = state.begin(first, Layout { ..parts_layout(), has_header: true }, 0)
-  expect state.add_chunk(first, chunk_of(file, 0, 1 << 20)).awaits_header
-  expect state.add_chunk(first, chunk_of(file, 1 << 20, file.size)) fails Refusal(:header)
+  expect state.add_chunk(first, chunk_of(file, 0, cells.max_row_size)).awaits_header
+  expect state.add_chunk(first, chunk_of(file, cells.max_row_size, file.size)) fails Refusal(
+    :header
+  )
 }
 
 // ## A model

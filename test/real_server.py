@@ -15,18 +15,20 @@ sys.dont_write_bytecode = True
 sys.path.insert(0, os.path.join(os.path.dirname(os.path.abspath(__file__)), "..", "client"))
 from table_client import MAX_CHUNK_SIZE, Client, Refused
 
+MAX_ROW_SIZE = 256 << 10
 PORT = int(os.environ["PORT"])
 TOKEN = "token-of-ann-0123456789"
 ROWS = int(os.environ.get("ROWS", 200_000))
 server = None
 
 
-def start():
+def start(**settings):
     global server
     server = subprocess.Popen(
         [os.environ["PROGRAM"], "--listen", f"127.0.0.1:{PORT}"],
-        env={**os.environ, "TOKENS": f"ann:{TOKEN}", "BACKUP_SENT": "none"},
+        env={**os.environ, "TOKENS": f"ann:{TOKEN}", "BACKUP_SENT": "none", **settings},
         stdout=subprocess.PIPE,
+        stderr=open("server.log", "a"),
     )
     assert server.stdout.readline().startswith(b"listening"), "the server didn't start"
 
@@ -98,7 +100,7 @@ def large_file_survives_kills():
 
 def largest_rows():
     client = connect()
-    largest = b"a" * (MAX_CHUNK_SIZE - 1)
+    largest = b"a" * (MAX_ROW_SIZE - 1)
     import_whole(client, "long", "0 a:text", (largest + b"\n") * 3 + largest * 3 + b"\nb")
     assert [error[:2] for error in client.pages("ERRORS", "long")] == [(4, "too_long")]
     client.fix("long", 4, largest + b"\n")
@@ -130,6 +132,22 @@ def many_clients():
             assert status.endswith("accepted=999 rejected=1"), status
 
 
+def large_rows_in_little_memory():
+    server.kill()
+    server.wait()
+    start(STET_MEMORY="256M")
+    client = connect()
+    import_whole(client, "heavy", "0 a:text", (b"a" * (MAX_ROW_SIZE - 1) + b"\n") * 1000)
+    client.ask("COMMIT heavy")
+    assert sum(1 for _ in client.pages("ROWS", "heavy")) == 1000
+
+    client.ask("DROP heavy")
+    deadline = time.monotonic() + 60
+    while "a dropped import has been removed" not in open("server.log").read():
+        assert time.monotonic() < deadline, "the sweep didn't finish"
+        time.sleep(0.1)
+
+
 start()
 try:
     for check in [
@@ -138,6 +156,7 @@ try:
         most_rows_in_a_chunk,
         most_columns_and_keys,
         many_clients,
+        large_rows_in_little_memory,
     ]:
         began = time.monotonic()
         check()
@@ -149,3 +168,4 @@ try:
     assert server.wait(30) == 0
 finally:
     server.kill()
+    sys.stderr.write(open("server.log").read())
