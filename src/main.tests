@@ -96,6 +96,14 @@ test "a malformed line closes the connection, and the lines after it aren't run"
   })
 }
 
+test "a client that trickles a chunk is cut off" {
+  with_server(() => {
+    _ = write_bytes("ann", "CHUNK parts 0 99 0\n", 1s)
+    for _ in 0..5 { expect not write_bytes("ann", "a", 55s).is_closed() }
+    expect write_bytes("ann", "a", 55s).is_closed()
+  })
+}
+
 test "a shutdown doesn't wait for an idle client" {
   with_server(() => {
     since = checkpoint()

@@ -18,6 +18,7 @@ const max_line_size = 64 << 10
 pub const options: listener.Options = listener.Options {
   idle_timeout: 5m,
   read_timeout: 1m,
+  request_read_timeout: 5m,
   shutdown_timeout: 10s,
   memory_per_connection: 4 * protocol.max_chunk_size,
 }
