@@ -14,3 +14,18 @@
 5. A replacement changes only the rejected row that it names, and a committed table never changes.
 6. What the server has confirmed is still there after a crash, and a damaged chunk is never used.
 7. No other customer can see or change my imports.
+
+## Other rules
+- A blank line is a row with one empty cell, so it's usually rejected. The line ending after the last row doesn't begin another.
+- A rejected row has one reason, which is the first that's found. It holds no keys.
+- Cells aren't trimmed, and `""` is the same as an empty cell. A NUL makes a row `not_utf8`.
+- Keys compare by value, so `007` is `7` and `1.50` is `1.5`. Text compares exactly. A key with an empty cell clashes with nothing.
+- Rows are listed as they were sent, without their line endings. A `too_long` row is cut short.
+- A replacement that fails the checks changes nothing, and the row keeps its first error.
+- A rejected row can't be deleted. If it isn't replaced, it counts against the allowance, and ERRORS still lists it after the commit.
+- A wrong header refuses the request that completes it. If part of it was already saved, drop the import and begin again.
+- A chunk of over 4,096 lines is saved in parts, so a crash or a refusal can leave just its start saved. STATUS says how much.
+- A chunk that ends before what has been received gets the current status, and isn't checked.
+- The quota counts a file's bytes, its replacements' bytes, and 64 more for each row. It never refuses END, COMMIT or DROP.
+- An import stays until it's dropped. Its name and quota are free at once, and its rows are removed in the background. A repeated DROP gets `ERR missing`.
+- A connection is closed after five idle minutes, a minute's silence within a request, or five minutes on one request.
