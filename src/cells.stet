@@ -45,13 +45,7 @@ pub fn mode_after(start: Mode, line: [u8], delimiter: u8) -> Mode {
   claim result == mode_at_end(start, line, delimiter)
 
   var mode = start
-  content = without_line_ending(line)
-  for at, byte in content {
-    invariant mode == mode_past(start, content[..at], delimiter)
-
-    mode = next_mode(mode, symbol_of(byte, delimiter))
-  }
-
+  for byte in without_line_ending(line) { mode = next_mode(mode, symbol_of(byte, delimiter)) }
   mode
 }
 

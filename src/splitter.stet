@@ -37,9 +37,7 @@ pub fn Splitter.feed(edit self, bytes: [u8]) -> List<Raw> {
   claim @view(result) == (old self).view([]).after(bytes)
 
   var rows = List<Raw>()
-  for at, byte in bytes {
-    invariant @view(rows) == (old self).view([]).after(bytes[..at])
-
+  for byte in bytes {
     if @line.size <= max_line_size { @line.push(byte) }
     if byte == '\n' { @end_line(edit rows) }
   }

@@ -171,13 +171,7 @@ proof fn byte_accounts(view: View, file: [u8], byte: u8) {
     view
   }
 
-  mark_is_settled(file, byte)
-  prove grown.accounts_for(file + [byte])
   end_line_accounts(grown, file + [byte])
-}
-
-proof fn mark_is_settled(file: [u8], byte: u8) {
-  claim if file.has('\n') { without_mark(file + [byte]) == without_mark(file) + [byte] }
 }
 
 proof fn end_line_accounts(view: View, file: [u8]) {

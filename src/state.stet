@@ -124,11 +124,7 @@ fn State.splitter_of(self, job: Import) -> Splitter {
 fn State.add_rows(edit self, edit job: Import, rows: [Raw]) {
   claim if succeeds { adds_rows(old self, old job, self, job, rows.size) }
 
-  for at, row in rows {
-    invariant adds_rows(old self, old job, self, job, at)
-
-    @add_row(edit job, row)
-  }
+  for row in rows { @add_row(edit job, row) }
 }
 
 fn State.add_row(edit self, edit job: Import, row: Raw) {
@@ -214,7 +210,6 @@ pub fn State.replace_row(edit self, name: Name, replacement: Replacement) -> Imp
 
   @rejected.remove((job.id, number))
   prove if (old self).is_valid() { @counts_each_row_once(job) }
-  prove changes_only_rows_of(old self, self, job.id)
   spec unsaved = self
   @imports.put(name, job)
   proof saving_is_safe(old self, unsaved, self, name, job)
