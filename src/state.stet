@@ -1,5 +1,5 @@
 // The stored data, and the changes that can be made to it. A change that fails is discarded whole.
-part state_spec
+part state_spec, page_spec
 
 import crc
 import server/saved_state
@@ -238,8 +238,17 @@ fn rows_after(
   after: Size,
   max_rows: Size = rows_per_page,
 ) -> List<Listed> {
+  claim is_page(result, stored, id, after, max_rows)
+
   var rows = List<Listed>(), size = 0
   for entry in stored.all().under(id).after((id, after)) {
+    invariant lists_in_order(rows, stored, id, after) and size == size_of(rows)
+    invariant every count in 1..=rows.size { not is_full(rows[..count], max_rows) }
+    invariant every key: RowKey {
+      _rest.rows_left().get(key)
+        == if key.0 == id and key.1 > last_number(rows, after) { stored.row(key) } else { none }
+    }
+
     Row { text, problem } = entry.value()
     size += text.size
     rows.push(Listed { number: entry.key().1, text, problem })
@@ -251,6 +260,11 @@ fn rows_after(
 
 // Returns the first rejected rows whose numbers are over `after`.
 pub fn State.errors(self, name: Name, after: Size) -> Page {
+  claim match @imports.row(name) {
+    some(shown) => succeeds and result.shows(@rejected, shown, after)
+    none => fails Refusal(:missing)
+  }
+
   job = @find(name)
   Page { layout: job.layout, rows: rows_after(@rejected, job.id, after) }
 }
@@ -262,6 +276,13 @@ pub fn State.published(self, name: Name, after: Size) -> Page {
     @imports.row(name) is some(shown)
       and shown.phase is :committed
       and shown.rejected <= shown.allowance
+  }
+
+  // A committed table always answers, and with its accepted rows.
+  claim match @imports.row(name) {
+    some(shown) if shown.phase is :committed => succeeds and result.shows(@accepted, shown, after)
+    some(_) => fails Refusal(:not_committed)
+    none => fails Refusal(:missing)
   }
 
   job = @find(name)

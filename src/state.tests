@@ -50,6 +50,20 @@ test "a header that never ends is refused before the file does" {
   )
 }
 
+test "a page ends with the row that reaches its limit in bytes, and the next goes on from there" {
+  var state = State {}
+  quarter = "a".repeat(bytes_per_page / 4 - 3)
+  file = "1,{quarter}\nx\n2,{quarter}\n3,{quarter}\n4,{quarter}\n5,\n6,\nx\n7,"
+  _ = state.begin(first, parts_layout(), 2)
+  upload(edit state, file, [])
+  _ = state.commit(first)
+
+  // The first four accepted rows are four bytes short of the limit.
+  expect state.published(first, 0).rows.map(row => row.number) == [1, 3, 4, 5, 6, 7]
+  expect state.published(first, 7).rows.map(row => row.number) == [9]
+  expect state.published(first, 9).rows == []
+}
+
 // ## A model
 
 // Files are built from rows whose verdicts are known, so the model needs no parser.
