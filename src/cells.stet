@@ -1,6 +1,8 @@
 // The quoting rules of RFC 4180, and reading one whole row's cells by them.
 must only panic explicitly
 
+part cells_spec
+
 // With its line ending. Rows of a megabyte make the store's reads take hundreds of megabytes.
 pub const max_row_size = 256 << 10
 
@@ -54,10 +56,25 @@ pub type Unreadable = too_long | not_utf8 | bad_quoting | unclosed_quote
 
 // Returns a row's cells, with their quotes taken off. No cell contains a NUL.
 pub fn read(row: [u8], delimiter: u8) -> List<Text> fails Unreadable {
+  claim if row.size > max_row_size {
+    fails :too_long
+  } else if fails reason {
+    cells_of(content_of(row), delimiter) fails reason
+  } else {
+    succeeds
+      and cells_of(content_of(row), delimiter) returns found
+      and result.map(cell => cell.bytes) == found
+  }
+
   if row.size > max_row_size { fail Unreadable.too_long }
 
+  text = without_line_ending(row)
   var cells = List<Text>(), cell = List<u8>(), mode = Mode.cell_start
-  for byte in without_line_ending(row) {
+  for at, byte in text {
+    invariant read_past(text[..at], delimiter) returns so_far
+      and so_far == Reading { mode, cells: cells.map(done => done.bytes), cell }
+
+    proof failure_is_final(text, at + 1, delimiter)
     next = next_mode(mode, symbol_of(byte, delimiter))
     match next {
       :cell_start => cells.push(to_text(replace(edit cell, [])))
@@ -79,21 +96,4 @@ pub fn read(row: [u8], delimiter: u8) -> List<Text> fails Unreadable {
 fn to_text(take cell: List<u8>) -> Text fails Unreadable {
   if cell.has(0) { fail Unreadable.not_utf8 }
   cell.into_text() else fail Unreadable.not_utf8
-}
-
-// ## For claims
-
-spec fn without_last(bytes: [u8], byte: u8) -> [u8] {
-  if bytes.last() == byte { bytes[..bytes.size - 1] } else { bytes }
-}
-
-spec fn content_of(row: [u8]) -> [u8] { without_last(without_last(row, '\n'), '\r') }
-
-spec fn mode_past(start: Mode, bytes: [u8], delimiter: u8) -> Mode {
-  last = bytes.last() else return start
-  next_mode(mode_past(start, bytes[..bytes.size - 1], delimiter), symbol_of(last, delimiter))
-}
-
-pub spec fn mode_at_end(start: Mode, line: [u8], delimiter: u8) -> Mode {
-  mode_past(start, content_of(line), delimiter)
 }

@@ -1,4 +1,6 @@
 // What a customer says their file looks like, and whether a row fits that.
+part layout_spec
+
 import ./cells { Unreadable }
 import ./values { Kind }
 
@@ -41,11 +43,26 @@ pub fn Layout.is_header(self, row: [u8]) -> Bool {
 
 // Returns a row's values in their normal spelling, or fails with its first problem.
 fn Layout.values_of(self, row: [u8]) -> List<Text> fails Problem {
+  claim if row.size > cells.max_row_size {
+    fails :unreadable(:too_long)
+  } else if fails problem {
+    @normal_cells(cells.content_of(row)) fails problem
+  } else {
+    succeeds
+      and @normal_cells(cells.content_of(row)) returns normal
+      and result.map(cell => cell.bytes) == normal
+  }
+
   found = cells.read(row, @delimiter.byte) catch reason { fail Problem.unreadable(reason) }
   if found.size != @columns.size { fail Problem.cell_count(found.size) }
 
   var normal = List<Text>()
   for at, column in @columns {
+    invariant normal.size == at and every done in 0..at {
+      @columns[done].takes(found[done])
+        and normal[done].bytes == @columns[done].spelling_of(found[done])
+    }
+
     if not found[at].is_empty() {
       normal.push(column.kind.normalize(found[at]) else fail Problem.wrong_type(at))
     } else if column.is_optional {
@@ -63,9 +80,20 @@ pub data KeyValue { key: Size, text: Text }
 
 // Checks all that can be told from the row alone, and returns the key values that it would take.
 pub fn Layout.check(self, row: [u8]) -> List<KeyValue> fails Problem {
+  claim if fails problem {
+    @verdict_on(row) fails problem
+  } else {
+    succeeds and @verdict_on(row) returns wanted and result == wanted
+  }
+
   normal = @values_of(row)
   var key_values = List<KeyValue>()
   for key, positions in @keys {
+    invariant key_values_of(normal.map(cell => cell.bytes), @keys[..key]) returns so_far
+      and so_far == key_values
+
+    proof long_key_is_final(normal.map(cell => cell.bytes), @keys, key + 1)
+
     // As with NULL in SQL, a key with an empty cell clashes with nothing.
     if positions.any(at => normal[at].is_empty()) { continue }
 

@@ -1,0 +1,67 @@
+// What reading a row gives, as functions of its bytes. None of this is built into the program.
+part of cells
+
+spec fn without_last(bytes: [u8], byte: u8) -> [u8] {
+  if bytes.last() == byte { bytes[..bytes.size - 1] } else { bytes }
+}
+
+pub spec fn content_of(row: [u8]) -> [u8] { without_last(without_last(row, '\n'), '\r') }
+
+spec fn mode_past(start: Mode, bytes: [u8], delimiter: u8) -> Mode {
+  last = bytes.last() else return start
+  next_mode(mode_past(start, bytes[..bytes.size - 1], delimiter), symbol_of(last, delimiter))
+}
+
+pub spec fn mode_at_end(start: Mode, line: [u8], delimiter: u8) -> Mode {
+  mode_past(start, content_of(line), delimiter)
+}
+
+spec data Reading { mode: Mode = :cell_start, cells: List<List<u8>> = [], cell: List<u8> = [] }
+
+// The cells in a row's text, which is the row without its line ending.
+pub spec fn cells_of(text: [u8], delimiter: u8) -> [List<u8>] fails Unreadable {
+  opaque
+
+  claim if succeeds { result.size <= text.size + 1 }
+  claim if succeeds {
+    every cell in result { is_text(cell) and cell.size <= text.size }
+  }
+
+  reading = read_past(text, delimiter)
+  if reading.mode is :quoted { fail :unclosed_quote }
+  reading.end_cell().cells
+}
+
+pub spec fn is_text(cell: [u8]) -> Bool { is_utf8(cell) and not cell.has(0) }
+
+spec fn read_past(text: [u8], delimiter: u8) -> Reading fails Unreadable {
+  claim if succeeds {
+    result.cells.size <= text.size and result.cell.size <= text.size
+  }
+
+  claim if succeeds {
+    every cell in result.cells { is_text(cell) and cell.size <= text.size }
+  }
+
+  byte = text.last() else return Reading {}
+  before = read_past(text[..text.size - 1], delimiter)
+  mode = next_mode(before.mode, symbol_of(byte, delimiter))
+  if mode is :broken { fail :bad_quoting }
+  if mode is :cell_start { return before.end_cell() }
+  is_cells_own = mode is :plain or (mode is :quoted and before.mode is not :cell_start)
+  Reading { ..before, mode, cell: if is_cells_own { before.cell + [byte] } else { before.cell } }
+}
+
+spec fn Reading.end_cell(self) -> Reading fails Unreadable {
+  if not is_text(@cell) { fail :not_utf8 }
+  Reading { cells: @cells + [@cell] }
+}
+
+proof fn failure_is_final(text: [u8], count: Int, delimiter: u8) {
+  require 0 <= count <= text.size
+  claim if read_past(text[..count], delimiter) fails reason {
+    read_past(text, delimiter) fails reason
+  }
+
+  if count < text.size { failure_is_final(text[..text.size - 1], count, delimiter) }
+}

@@ -1,0 +1,153 @@
+// What a layout's check gives, as a function of the row. None of this is built into the program.
+part of layout
+
+// The key values that a row would take, or its first problem.
+pub spec fn Layout.verdict_on(self, row: [u8]) -> [KeyValue] fails Problem {
+  if row.size > cells.max_row_size { fail :unreadable(:too_long) }
+  @keys_of(cells.content_of(row))
+}
+
+// The same for a row's text, which is how it's stored.
+pub spec fn Layout.keys_of(self, text: [u8]) -> [KeyValue] fails Problem {
+  opaque
+  key_values_of(@normal_cells(text), @keys)
+}
+
+// Each cell in its normal spelling.
+spec fn Layout.normal_cells(self, text: [u8]) -> [List<u8>] fails Problem {
+  opaque
+
+  claim if succeeds {
+    every cell in result { cells.is_text(cell) }
+  }
+
+  if text.size > cells.max_row_size { fail :unreadable(:too_long) }
+  found = cells.cells_of(text, @delimiter.byte) catch reason { fail :unreadable(reason) }
+  if found.size != @columns.size { fail :cell_count(found.size) }
+
+  positions = range_list(0, found.size)
+  if positions.find_where(at => not @columns[at].takes(found[at])) is some(at) {
+    fail if found[at].size == 0 { :empty(at) } else { :wrong_type(at) }
+  }
+
+  positions.map(at => @columns[at].spelling_of(found[at]))
+}
+
+pub spec fn Column.takes(self, cell: [u8]) -> Bool {
+  if cell.size == 0 { @is_optional } else { @kind.normal_form(cell) is not none }
+}
+
+spec fn Column.spelling_of(self, cell: [u8]) -> [u8] {
+  if cell.size == 0 { cell } else { @kind.normal_form(cell) else cell }
+}
+
+spec fn key_cells(normal: [List<u8>], positions: [Size]) -> [List<u8>] {
+  positions.map(at => normal.get(at) else [])
+}
+
+spec fn key_values_of(normal: [List<u8>], keys: [UniqueKey]) -> [KeyValue] fails Problem {
+  require keys.size <= 1 << 48, every cell in normal { is_utf8(cell) }
+
+  positions = keys.last() else return []
+  key = keys.size - 1
+  earlier = key_values_of(normal, keys[..key])
+  parts = key_cells(normal, positions)
+  if parts.any(cell => cell.size == 0) { return earlier }
+
+  text = joined(parts)
+  if text.size > max_key_size { fail :key_too_long(key) }
+  earlier + [KeyValue { key, text }]
+}
+
+spec fn joined(parts: [List<u8>]) -> [u8] {
+  claim if every cell in parts { is_utf8(cell) } { is_utf8(result) }
+
+  parts.join([0])
+}
+
+proof fn long_key_is_final(normal: [List<u8>], keys: [UniqueKey], count: Int) {
+  require 0 <= count <= keys.size <= 1 << 48, every cell in normal { is_utf8(cell) }
+  claim if key_values_of(normal, keys[..count]) fails problem {
+    key_values_of(normal, keys) fails problem
+  }
+
+  if count < keys.size { long_key_is_final(normal, keys[..keys.size - 1], count) }
+}
+
+// ## What passing the check means
+
+// The row has a cell for each column, of that column's type.
+pub spec fn Layout.has_right_types(self, text: [u8]) -> Bool {
+  cells.cells_of(text, @delimiter.byte) returns found
+    and found.size == @columns.size
+    and every at, column in @columns { column.takes(found[at]) }
+}
+
+// Two rows have equal values in all of a key's columns, and none of those is empty.
+pub spec fn Layout.has_clash(self, key: Int, one: [u8], other: [u8]) -> Bool {
+  @keys.get(key) is some(positions)
+    and @normal_cells(one) returns a
+    and @normal_cells(other) returns b
+    and key_cells(a, positions) == key_cells(b, positions)
+    and not key_cells(a, positions).any(cell => cell.size == 0)
+}
+
+pub proof fn passing_needs_right_types(shape: Layout, text: [u8]) {
+  claim if shape.keys_of(text) succeeds { shape.has_right_types(text) }
+}
+
+// Two rows want the same key value exactly when they clash.
+pub proof fn clash_is_seen(shape: Layout, key: Int, one: [u8], other: [u8]) {
+  claim if shape.keys_of(one) returns wanted and shape.keys_of(other) returns taken {
+    shape.has_clash(key, one, other)
+      == any value in wanted { value.key == key and taken.has(value) }
+  }
+
+  if shape.normal_cells(one) returns a and shape.normal_cells(other) returns b {
+    unfold shape.keys_of(one)
+    unfold shape.keys_of(other)
+    lists_each_key(a, shape.keys)
+    lists_each_key(b, shape.keys)
+    if shape.keys.get(key) is some(positions) {
+      joining_keeps_cells_apart(key_cells(a, positions), key_cells(b, positions))
+    }
+  }
+}
+
+proof fn lists_each_key(normal: [List<u8>], keys: [UniqueKey]) {
+  require keys.size <= 1 << 48, every cell in normal { is_utf8(cell) }
+  claim if key_values_of(normal, keys) returns values {
+    (every value in values {
+      keys.get(value.key) is some(positions)
+        and not key_cells(normal, positions).any(cell => cell.size == 0)
+        and value.text.bytes == joined(key_cells(normal, positions))
+    })
+      and every key, positions in keys {
+        key_cells(normal, positions).any(cell => cell.size == 0)
+          or any value in values { value.key == key }
+      }
+  }
+
+  if keys.size > 0 { lists_each_key(normal, keys[..keys.size - 1]) }
+}
+
+proof fn joining_keeps_cells_apart(one: [List<u8>], other: [List<u8>]) {
+  require one.size == other.size,
+    every cell in one { not cell.has(0) },
+    every cell in other { not cell.has(0) }
+  claim if joined(one) == joined(other) { one == other }
+
+  if one.size > 0 {
+    joined_cells_split(one)
+    joined_cells_split(other)
+  }
+}
+
+proof fn joined_cells_split(parts: [List<u8>]) {
+  require parts.size > 0, every cell in parts { not cell.has(0) }
+  claim joined(parts).parts(0) == parts
+
+  earlier = parts[..parts.size - 1]
+  parts_join(joined(earlier), 0, parts[earlier.size])
+  if earlier.size > 0 { joined_cells_split(earlier) }
+}
