@@ -113,7 +113,9 @@ pub fn State.end_file(edit self, name: Name, size: Size, checksum: u32) -> Impor
   @add_rows(edit job, @splitter_of(job).finish())
   job.end_file()
   @splitters.remove(job.id)
+  spec unsaved = self
   @imports.put(name, job)
+  proof saving_is_safe(old self, unsaved, self, name, job)
   job
 }
 
@@ -148,14 +150,17 @@ fn State.accept(edit self, job: Import, number: Size, row: [u8]) fails Problem {
 
   // **Keys.** A row is accepted exactly when it fits the layout and no row has taken any of its key
   // values. It then takes them all, and no earlier row loses one.
-  claim succeeds == (job.layout.check(row) returns wanted and (old self).are_free(job.id, wanted))
-  claim if succeeds and job.layout.check(row) returns wanted {
+  claim succeeds
+    == (job.layout.verdict_on(row) returns wanted and (old self).are_free(job.id, wanted))
+  claim if succeeds and job.layout.verdict_on(row) returns wanted {
     every value in wanted {
       @owners.row((job.id, value.key, value.text)) == Owner { number }
     }
   }
 
   claim keeps_owners(old self, self)
+  claim changes_only_rows_of(old self, self, job.id)
+  claim if (old self).has_right_keys(job.id, job.layout) { @has_right_keys(job.id, job.layout) }
 
   key_values = job.layout.check(row)
   for at, value in key_values {
@@ -168,6 +173,11 @@ fn State.accept(edit self, job: Import, number: Size, row: [u8]) fails Problem {
 
   for at, value in key_values {
     invariant keeps_owners(old self, self)
+    invariant every id: ImportId, other: KeyValue {
+      id == job.id and key_values[..at].has(other)
+        or @owner_of(id, other) == (old self).owner_of(id, other)
+    }
+
     invariant every done in key_values[..at] {
       @owners.row((job.id, done.key, done.text)) == Owner { number }
     }

@@ -26,6 +26,53 @@ spec fn State.has_no_rows_for(self, id: ImportId) -> Bool {
     }
 }
 
+spec fn State.has_no_keys_for(self, id: ImportId) -> Bool {
+  every value: KeyValue { @owner_of(id, value) is none }
+}
+
+spec fn State.owner_of(self, id: ImportId, value: KeyValue) -> Size? {
+  @owners.row((id, value.key, value.text))?.number
+}
+
+// **Keys.** Every accepted row passes its layout and owns all of its key values. A value has no
+// other owner, so no row is called a duplicate of one that doesn't have its value.
+spec fn State.has_right_keys(self, id: ImportId, shape: Layout) -> Bool {
+  opaque
+  (every number: Size {
+    if @accepted.row((id, number)) is some(row) {
+      row.problem is none
+        and shape.keys_of(row.text) returns values
+        and every value in values { @owner_of(id, value) == number }
+    }
+  })
+    and every value: KeyValue {
+      if @owner_of(id, value) is some(number) {
+        @accepted.row((id, number)) is some(row)
+          and shape.keys_of(row.text) returns values
+          and values.has(value)
+      }
+    }
+}
+
+// **Good rows.** Every accepted row has the right types, and no two share a unique key.
+pub proof fn accepted_rows_are_good(state: State, name: Name, one: Size, other: Size, key: Size) {
+  require state.is_valid()
+  claim if state.imports.row(name) is some(job) and state.accepted.row((job.id, one)) is some(row) {
+    job.layout.has_right_types(row.text)
+      and if other != one and state.accepted.row((job.id, other)) is some(other_row) {
+        not job.layout.has_clash(key, row.text, other_row.text)
+      }
+  }
+
+  if state.imports.row(name) is some(job) and state.accepted.row((job.id, one)) is some(row) {
+    prove state.has_right_keys(job.id, job.layout)
+    layout.passing_needs_right_types(job.layout, row.text)
+    if state.accepted.row((job.id, other)) is some(other_row) {
+      layout.clash_is_seen(job.layout, key, row.text, other_row.text)
+    }
+  }
+}
+
 // No two imports share an id, so none can see another's rows, or those of one that was dropped.
 spec fn State.ids_are_apart(self) -> Bool {
   (every name: Name {
@@ -39,14 +86,21 @@ spec fn State.ids_are_apart(self) -> Bool {
       }
     })
     and every id: ImportId {
-      if Int(id) > @imports_begun { @has_no_rows_for(id) and @dropped.row(id) is none }
+      if Int(id) > @imports_begun {
+        @has_no_rows_for(id) and @has_no_keys_for(id) and @dropped.row(id) is none
+      }
     }
 }
 
 spec fn State.is_valid(self) -> Bool {
   @ids_are_apart() and every name: Name {
-    if @imports.row(name) is some(job) { @counts_each_row_once(job) }
+    if @imports.row(name) is some(job) { @is_sound(job) }
   }
+}
+
+spec fn State.is_sound(self, job: Import) -> Bool {
+  opaque
+  @counts_each_row_once(job) and @has_right_keys(job.id, job.layout)
 }
 
 pub proof fn new_state_is_valid() { claim State {}.is_valid() }
@@ -54,6 +108,7 @@ pub proof fn new_state_is_valid() { claim State {}.is_valid() }
 spec fn has_same_rows(before: State, after: State, id: ImportId) -> Bool {
   after.accepted.count_in(:under(id)) == before.accepted.count_in(:under(id))
     and after.rejected.count_in(:under(id)) == before.rejected.count_in(:under(id))
+    and (every value: KeyValue { after.owner_of(id, value) == before.owner_of(id, value) })
     and every number: Size {
       after.accepted.row((id, number)) == before.accepted.row((id, number))
         and after.rejected.row((id, number)) == before.rejected.row((id, number))
@@ -83,7 +138,9 @@ spec fn rows_read(job: Import) -> Int {
 spec fn adds_rows(before: State, was: Import, after: State, job: Import, count: Int) -> Bool {
   rows_read(job) == rows_read(was) + count
     and (if before.counts_each_row_once(was) { after.counts_each_row_once(job) })
+    and (if before.has_right_keys(job.id, job.layout) { after.has_right_keys(job.id, job.layout) })
     and job.id == was.id
+    and job.layout == was.layout
     and job.phase == was.phase
     and job.received == was.received
     and job.checksum == was.checksum
@@ -118,6 +175,11 @@ spec fn keeps_owners(before: State, after: State) -> Bool {
   }
 }
 
+proof fn stays_sound(before: State, after: State, job: Import) {
+  about before.is_sound(job), after.is_sound(job)
+  claim if before.is_sound(job) and has_same_rows(before, after, job.id) { after.is_sound(job) }
+}
+
 proof fn sweeping_is_safe(before: State, after: State, id: ImportId) {
   require before.dropped.row(id) is not none and changes_only_rows_of(before, after, id)
   claim is_safe_change(before, after)
@@ -127,7 +189,7 @@ proof fn sweeping_is_safe(before: State, after: State, id: ImportId) {
 proof fn saving_is_safe(before: State, edited: State, after: State, name: Name, job: Import) {
   require before.imports.row(name) is some(was) and was.id == job.id and was.phase is not :committed
   require changes_only_rows_of(before, edited, job.id)
-  require if before.is_valid() { edited.counts_each_row_once(job) }
+  require if before.is_valid() { edited.is_sound(job) }
   require identical(after, State { ..edited, imports: after.imports })
   require after.imports.row(name) == job and after.imports.differs_only_at(edited.imports, name)
   claim is_safe_change(before, after)
