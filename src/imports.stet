@@ -58,6 +58,12 @@ pub fn Import.receive(edit self, chunk: Chunk, max_lines: Size) -> [u8] fails Re
 
   claim if succeeds { @received == old @received + result.size } else { self == old self }
 
+  // The checksum goes on covering every byte that has been used.
+  claim if succeeds {
+    self == Import { ..old self, received: @received, checksum: @checksum }
+      and @checksum == crc.crc32(old @checksum, result)
+  }
+
   // A good chunk with something new in it always moves the upload on.
   claim if old @phase is :receiving
       and chunk.offset <= old @received < chunk.end()

@@ -37,6 +37,8 @@ pub type Problem =
   | duplicate(key: Size, owner: Size)  // The owner is the accepted row that has the same value.
 
 pub fn Layout.is_header(self, row: [u8]) -> Bool {
+  claim result == @is_named_by(row)
+
   names = cells.read(row, @delimiter.byte) catch _ { return false }
   names == @columns.map(column => column.name)
 }

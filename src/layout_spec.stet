@@ -1,6 +1,13 @@
 // What a layout's check gives, as a function of the row. None of this is built into the program.
 part of layout
 
+pub spec fn Layout.is_named_by(self, row: [u8]) -> Bool {
+  opaque
+  row.size <= cells.max_row_size
+    and cells.cells_of(cells.content_of(row), @delimiter.byte) returns names
+    and names == @columns.map(column => column.name.bytes)
+}
+
 // The key values that a row would take, or its first problem.
 pub spec fn Layout.verdict_on(self, row: [u8]) -> [KeyValue] fails Problem {
   if row.size > cells.max_row_size { fail :unreadable(:too_long) }

@@ -30,11 +30,23 @@ pub type Splitter {
 
 pub Splitter is store.Row
 
-pub fn Splitter.new(delimiter: u8) -> Splitter { Splitter { delimiter } }
+pub fn Splitter.new(delimiter: u8) -> Splitter {
+  claim result.has_read(File { delimiter, bytes: [] })
+    and File { delimiter, bytes: [] }.ended_rows() == []
+
+  Splitter { delimiter }
+}
 
 // Reads the file's next bytes, and returns the rows that they complete.
 pub fn Splitter.feed(edit self, bytes: [u8]) -> List<Raw> {
   claim @view(result) == (old self).view([]).after(bytes)
+  claim every file: File {
+    if (old self).has_read(file) {
+      @has_read(file.plus(bytes)) and file.plus(bytes).ended_rows() == file.ended_rows() + result
+    }
+  } by {
+    reading_goes_on(file, old self, bytes)
+  }
 
   var rows = List<Raw>()
   for byte in bytes {
@@ -48,6 +60,9 @@ pub fn Splitter.feed(edit self, bytes: [u8]) -> List<Raw> {
 // Returns the rows that the end of the file completes.
 pub fn Splitter.finish(take self) -> List<Raw> {
   claim result == (old self).view([]).all_rows()
+  claim every file: File {
+    if (old self).has_read(file) { file.rows() == file.ended_rows() + result }
+  }
 
   var rows = List<Raw>()
   @end_line(edit rows)

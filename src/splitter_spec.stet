@@ -103,6 +103,51 @@ proof fn earlier_rows_are_kept(view: View, earlier: [List<u8>], bytes: [u8]) {
   }
 }
 
+// ## A file's rows
+
+// All or the start of a file. What follows from it is defined without any mention of chunks.
+pub spec data File { delimiter: u8, bytes: List<u8> }
+
+pub spec fn File.plus(self, more: [u8]) -> File { File { ..self, bytes: @bytes + more } }
+
+spec fn File.view(self) -> View {
+  View {
+    delimiter: @delimiter,
+    is_on_first_line: true,
+    line: [],
+    held: [],
+    held_size: 0,
+    rows: [],
+  }.after(@bytes)
+}
+
+// The rows that no later byte can change.
+pub spec fn File.ended_rows(self) -> List<List<u8>> {
+  opaque
+  @view().rows
+}
+
+// Its rows, if it ends here.
+pub spec fn File.rows(self) -> List<List<u8>> {
+  opaque
+  @view().all_rows()
+}
+
+// It holds just the file's half-read row.
+pub spec fn Splitter.has_read(self, file: File) -> Bool {
+  opaque
+  @view([]).behind(file.ended_rows()) == file.view()
+}
+
+proof fn reading_goes_on(file: File, reader: Splitter, bytes: [u8]) {
+  claim if reader.has_read(file) {
+    file.plus(bytes).view() == reader.view([]).after(bytes).behind(file.ended_rows())
+  }
+
+  after_both(File { ..file, bytes: [] }.view(), file.bytes, bytes)
+  earlier_rows_are_kept(reader.view([]), file.ended_rows(), bytes)
+}
+
 // ## No byte is lost or repeated
 
 spec fn joined(rows: [List<u8>]) -> [u8] { rows.flat_map(row => row) }
@@ -132,6 +177,15 @@ pub fn rows_are_the_file(file: [u8], delimiter: u8) -> ProofOnly<Bool> {
     (any row in rows + last_rows { row.size > max_row_size })
       or joined(rows + last_rows) == without_mark(file)
   )
+}
+
+// The same, of the rows that the stored ones are proved to be.
+pub proof fn rows_cover_the_file(file: File) {
+  claim (any row in file.rows() { row.size > max_row_size })
+    or joined(file.rows()) == without_mark(file.bytes)
+
+  accounts_for_all(File { ..file, bytes: [] }.view(), file.bytes)
+  end_line_accounts(file.view(), file.bytes)
 }
 
 spec fn View.accounts_for(self, file: [u8]) -> Bool {
