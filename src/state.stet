@@ -1,5 +1,5 @@
 // The stored data, and the changes that can be made to it. A change that fails is discarded whole.
-part state_spec, page_spec
+part state_spec, file_spec, page_spec
 
 import crc
 import server/saved_state
@@ -125,12 +125,21 @@ fn State.splitter_of(self, job: Import) -> Splitter {
 
 fn State.add_rows(edit self, edit job: Import, rows: [Raw]) {
   claim if succeeds { adds_rows(old self, old job, self, job, rows.size) }
+  claim if succeeds { appends(old self, old job, self, job, rows) }
 
-  for row in rows { @add_row(edit job, row) }
+  for at, row in rows {
+    invariant adds_rows(old self, old job, self, job, at)
+    invariant appends(old self, old job, self, job, rows[..at])
+
+    @add_row(edit job, row)
+  }
 }
 
 fn State.add_row(edit self, edit job: Import, row: Raw) {
   claim if succeeds { adds_rows(old self, old job, self, job, 1) }
+  claim if succeeds { appends(old self, old job, self, job, [row]) } by {
+    if not old job.awaits_header { row_is_appended(old self, old job, self, job, row) }
+  }
 
   if job.awaits_header { return job.read_header(row) }
 
@@ -159,6 +168,11 @@ fn State.accept(edit self, job: Import, number: Size, row: [u8]) fails Problem {
   }
 
   claim keeps_owners(old self, self)
+  claim if fails problem { (old self).problem_with(job, row) == problem }
+  claim if succeeds {
+    (old self).problem_with(job, row) is none and accepts(old self, self, job, number, row)
+  }
+
   claim changes_only_rows_of(old self, self, job.id)
   claim if (old self).has_right_keys(job.id, job.layout) { @has_right_keys(job.id, job.layout) }
 

@@ -1,0 +1,196 @@
+// What an import stores, as a function of its layout and its file alone. None of this is built into
+// the program.
+part of state
+
+// ## A plain model, with no chunks and no tables
+
+spec type Verdict =
+  | accepted(keys: List<KeyValue>)
+  | unfit(Problem)
+  | duplicate(key: Int, owner: Int)  // The owner is a position among the earlier rows.
+
+spec data Judged { text: List<u8>, verdict: Verdict }
+
+spec fn Judged.has_key(self, value: KeyValue) -> Bool {
+  @verdict is :accepted(keys) and keys.has(value)
+}
+
+spec fn owner_in(earlier: [Judged], value: KeyValue) -> Int? {
+  earlier.find_where(row => row.has_key(value))
+}
+
+spec fn judge(shape: Layout, earlier: [Judged], row: [u8]) -> Verdict {
+  wanted = shape.verdict_on(row) catch problem { return :unfit(problem) }
+  if wanted.first_where(value => owner_in(earlier, value) is not none) is some(value)
+      and owner_in(earlier, value) is some(owner) {
+    return :duplicate(value.key, owner)
+  }
+
+  :accepted(wanted)
+}
+
+spec fn judge_all(shape: Layout, rows: [List<u8>]) -> [Judged] {
+  claim result.size == rows.size
+
+  last = rows.last() else return []
+  earlier = judge_all(shape, rows[..rows.size - 1])
+  earlier + [Judged { text: cells.content_of(last), verdict: judge(shape, earlier, last) }]
+}
+
+// ## How the tables hold it
+
+spec fn first_number(job: Import) -> Int {
+  if job.layout.has_header { 2 } else { 1 }
+}
+
+spec fn State.has_row(self, job: Import, number: Size, judged: Judged) -> Bool {
+  (accepted, rejected) = (@accepted.row((job.id, number)), @rejected.row((job.id, number)))
+  match judged.verdict {
+    :accepted(_) =>
+      rejected is none and accepted is some(row) and row.text == judged.text and row.problem is none
+    :unfit(problem) => accepted is none
+      and rejected is some(row)
+      and row.text == judged.text
+      and row.problem == problem
+    :duplicate(key, owner) => accepted is none
+      and rejected is some(row)
+      and row.text == judged.text
+      and row.problem is some(:duplicate(shown_key, shown_owner))
+      and shown_key == key
+      and shown_owner == first_number(job) + owner
+  }
+}
+
+spec fn State.has_just(self, job: Import, model: [Judged]) -> Bool {
+  opaque
+  first = first_number(job)
+  job.accepted + job.rejected == model.size
+    and job.accepted == model.count(row => row.verdict is :accepted(_))
+    and (every number: Size {
+      if model.get(number - first) is some(judged) {
+        @has_row(job, number, judged)
+      } else {
+        @accepted.row((job.id, number)) is none and @rejected.row((job.id, number)) is none
+      }
+    })
+    and every value: KeyValue {
+      match owner_in(model, value) {
+        some(at) => @owner_of(job.id, value) is some(number) and number == first + at
+        none => @owner_of(job.id, value) is none
+      }
+    }
+}
+
+// Apart from a header, each of these rows is stored under its number, with its text and its
+// verdict.
+spec fn State.stores(self, job: Import, rows: [List<u8>]) -> Bool {
+  opaque
+  if job.layout.has_header and rows.size > 0 {
+    not job.awaits_header
+      and job.layout.is_named_by(rows[0])
+      and @has_just(job, judge_all(job.layout, rows[1..]))
+  } else {
+    job.awaits_header == job.layout.has_header and @has_just(job, judge_all(job.layout, rows))
+  }
+}
+
+// ## Steps
+
+spec data Earlier { rows: List<List<u8>> }
+
+// Whatever rows were stored before, these have been stored after them.
+spec fn appends(before: State, was: Import, after: State, job: Import, rows: [Raw]) -> Bool {
+  every earlier: Earlier {
+    if before.stores(was, earlier.rows) { after.stores(job, earlier.rows + rows) }
+  }
+}
+
+// Why a row can't be accepted now.
+spec fn State.problem_with(self, job: Import, row: [u8]) -> Problem? {
+  wanted = job.layout.verdict_on(row) catch problem { return problem }
+  value = try wanted.first_where(value => @owner_of(job.id, value) is not none)
+  :duplicate(value.key, try @owner_of(job.id, value))
+}
+
+// The row has been accepted under this number, and has taken its key values.
+spec fn accepts(before: State, after: State, job: Import, number: Size, row: [u8]) -> Bool {
+  after.accepted.row((job.id, number)) is some(stored)
+    and stored.text == cells.content_of(row)
+    and stored.problem is none
+    and after.accepted.differs_only_at(before.accepted, (job.id, number))
+    and job.layout.verdict_on(row) returns wanted
+    and every value: KeyValue {
+      after.owner_of(job.id, value)
+        == if wanted.has(value) { number } else { before.owner_of(job.id, value) }
+    }
+}
+
+// What `add_row` does with any row but a header.
+spec fn adds_row(before: State, was: Import, after: State, job: Import, row: [u8]) -> Bool {
+  opaque
+  number = Size.of(first_number(was) + was.accepted + was.rejected) else return false
+  job.id == was.id
+    and job.layout == was.layout
+    and not was.awaits_header
+    and not job.awaits_header
+    and if before.problem_with(was, row) is some(problem) {
+      job.accepted == was.accepted
+        and job.rejected == was.rejected + 1
+        and after.rejected.row((job.id, number)) is some(stored)
+        and stored.text == cells.content_of(row)
+        and stored.problem == problem
+        and after.rejected.differs_only_at(before.rejected, (job.id, number))
+        and identical(after.accepted, before.accepted)
+        and identical(after.owners, before.owners)
+    } else {
+      job.accepted == was.accepted + 1
+        and job.rejected == was.rejected
+        and accepts(before, after, was, number, row)
+        and identical(after.rejected, before.rejected)
+    }
+}
+
+proof fn row_follows_model(
+  before: State,
+  was: Import,
+  after: State,
+  job: Import,
+  model: [Judged],
+  row: [u8],
+) {
+  require adds_row(before, was, after, job, row), before.has_just(was, model)
+  claim after.has_just(
+    job,
+    model + [Judged { text: cells.content_of(row), verdict: judge(was.layout, model, row) }],
+  )
+
+  unfold adds_row(before, was, after, job, row)
+  unfold before.has_just(was, model)
+  prove every value: KeyValue {
+    (owner_in(model, value) is none) == (before.owner_of(was.id, value) is none)
+  }
+
+  if was.layout.verdict_on(row) returns wanted {
+    prove wanted.first_where(value => owner_in(model, value) is not none)
+      == wanted.first_where(value => before.owner_of(was.id, value) is not none)
+  }
+}
+
+proof fn row_is_appended(before: State, was: Import, after: State, job: Import, row: Raw) {
+  require adds_row(before, was, after, job, row)
+  claim appends(before, was, after, job, [row])
+
+  prove every earlier: Earlier {
+    if before.stores(was, earlier.rows) { after.stores(job, earlier.rows + [row]) }
+  } by {
+    unfold adds_row(before, was, after, job, row)
+    body = if was.layout.has_header and earlier.rows.size > 0 {
+      earlier.rows[1..]
+    } else {
+      earlier.rows[..]
+    }
+
+    row_follows_model(before, was, after, job, judge_all(was.layout, body), row)
+    prove after.has_just(job, judge_all(was.layout, body + [row]))
+  }
+}
