@@ -31,6 +31,7 @@ spec fn judge(shape: Layout, earlier: [Judged], row: [u8]) -> Verdict {
 
 spec fn judge_all(shape: Layout, rows: [List<u8>]) -> [Judged] {
   claim result.size == rows.size
+  claim every at, row in rows { result[at].text == cells.content_of(row) }
 
   last = rows.last() else return []
   earlier = judge_all(shape, rows[..rows.size - 1])
@@ -91,6 +92,80 @@ spec fn State.stores(self, job: Import, rows: [List<u8>]) -> Bool {
       and @has_just(job, judge_all(job.layout, rows[1..]))
   } else {
     job.awaits_header == job.layout.has_header and @has_just(job, judge_all(job.layout, rows))
+  }
+}
+
+// These are the bytes that a status reports.
+spec fn has_received(job: Import, file: File) -> Bool {
+  file.delimiter == job.layout.delimiter.byte
+    and file.bytes.size == job.received
+    and crc.crc32_of(0, file.bytes) == job.checksum
+}
+
+// **Reading.** The import holds this much of its file: the rows that have ended, and the half-read
+// one.
+spec fn State.has_read(self, job: Import, file: File) -> Bool {
+  opaque
+  has_received(job, file)
+    and @stores(job, file.ended_rows())
+    and @splitters.row(job.id) is some(reader)
+    and reader.has_read(file)
+}
+
+spec fn State.has_read_all(self, job: Import, file: File) -> Bool {
+  has_received(job, file) and @stores(job, file.rows())
+}
+
+// **Cuts.** Two imports of one file with one layout have the same accepted rows, errors and counts,
+// however each of them got there.
+pub proof fn same_file_gives_same_rows(one: State, a: Import, other: State, b: Import, file: File) {
+  require a.layout == b.layout
+  require (one.has_read(a, file) and other.has_read(b, file))
+    or (one.has_read_all(a, file) and other.has_read_all(b, file))
+  claim a.accepted == b.accepted and a.rejected == b.rejected
+  claim every number: Size {
+    one.accepted.row((a.id, number)) == other.accepted.row((b.id, number))
+      and one.rejected.row((a.id, number)) == other.rejected.row((b.id, number))
+  }
+
+  rows = if one.has_read(a, file) and other.has_read(b, file) {
+    file.ended_rows()
+  } else {
+    file.rows()
+  }
+
+  prove one.stores(a, rows) and other.stores(b, rows)
+  model =
+    judge_all(a.layout, if a.layout.has_header and rows.size > 0 { rows[1..] } else { rows[..] })
+  prove one.has_just(a, model) and other.has_just(b, model)
+}
+
+// **Counting.** Row n of the file, whatever it holds, is stored once under the number n, with its
+// text.
+pub proof fn every_row_is_stored(state: State, job: Import, file: File, number: Size) {
+  require state.has_read_all(job, file)
+
+  spec accepted = state.accepted.row((job.id, number))
+  spec rejected = state.rejected.row((job.id, number))
+  claim if first_number(job) <= number <= file.rows().size {
+    (accepted is none) != (rejected is none)
+      and (accepted else rejected) is some(row)
+      and row.text == cells.content_of(file.rows()[number - 1])
+  } else {
+    accepted is none and rejected is none
+  }
+
+  rows = file.rows()
+  body = if job.layout.has_header and rows.size > 0 { rows[1..] } else { rows[..] }
+  prove state.has_just(job, judge_all(job.layout, body))
+}
+
+// What a chunk adds to a file that grows from one size to another.
+spec fn part_of(chunk: Chunk, from: Size, to: Size) -> [u8] {
+  if chunk.offset <= from <= to <= chunk.offset + chunk.bytes.size {
+    chunk.bytes[from - chunk.offset..to - chunk.offset]
+  } else {
+    []
   }
 }
 
@@ -194,3 +269,32 @@ proof fn row_is_appended(before: State, was: Import, after: State, job: Import, 
     prove after.has_just(job, judge_all(was.layout, body + [row]))
   }
 }
+
+// The import has the same rows and counts as it did, whatever else has changed.
+proof fn still_stores(before: State, was: Import, after: State, job: Import) {
+  require has_same_rows(before, after, job.id) and job.id == was.id and job.layout == was.layout
+  require job.awaits_header == was.awaits_header
+    and job.accepted == was.accepted
+    and job.rejected == was.rejected
+  claim appends(before, was, after, job, [])
+
+  prove every model: Judgments {
+    if before.has_just(was, model.rows) { after.has_just(job, model.rows) }
+  }
+
+  prove every earlier: Earlier {
+    if before.stores(was, earlier.rows) { after.stores(job, earlier.rows) }
+  } by {
+    rows = earlier.rows
+    model = Judgments {
+      rows: judge_all(
+        job.layout,
+        if job.layout.has_header and rows.size > 0 { rows[1..] } else { rows[..] },
+      ),
+    }
+
+    prove after.has_just(job, model.rows)
+  }
+}
+
+spec data Judgments { rows: List<Judged> }

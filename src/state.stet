@@ -8,7 +8,7 @@ import ./cells
 import ./imports { Chunk, Import, ImportId }
 import ./layout { KeyValue, Layout, Problem }
 import ./refusal { Refusal }
-import ./splitter { Raw, Splitter }
+import ./splitter { File, Raw, Splitter }
 
 // Other writers wait for a change, so a chunk with more lines than this takes several.
 const lines_per_change = 4_096
@@ -69,6 +69,9 @@ pub fn State.find(self, name: Name) -> Import { @imports.get(name) else fail Ref
 // Repeating this returns the same import, as far as it has got.
 pub fn State.begin(edit self, name: Name, layout: Layout, allowance: Size) -> Import {
   claim if succeeds { is_safe_change(old self, self) }
+  claim if (old self).is_valid() and (old self).imports.row(name) is none {
+    succeeds and @has_read(result, File { delimiter: layout.delimiter.byte, bytes: [] })
+  }
 
   if @imports.get(name) is some(existing) {
     if existing.layout != layout or existing.allowance != allowance { fail Refusal.exists }
@@ -89,16 +92,43 @@ pub fn State.begin(edit self, name: Name, layout: Layout, allowance: Size) -> Im
 pub fn State.add_chunk(edit self, name: Name, chunk: Chunk) -> Import {
   claim if succeeds { is_safe_change(old self, self) }
 
+  // Whatever start of a file was stored, it's now that and the part of the chunk that was taken.
+  claim if succeeds {
+    (old self).imports.row(name) is some(was)
+      and @imports.row(name) == result
+      and every file: File {
+        if (old self).has_read(was, file) {
+          @has_read(result, file.plus(part_of(chunk, was.received, result.received)))
+        }
+      }
+  }
+
   var job = @find(name)
+  spec was = job
   bytes = job.receive(chunk, lines_per_change)
+  prove bytes == part_of(chunk, was.received, job.received)
   if bytes.is_empty() { return job }
 
   var reader = @splitter_of(job)
-  @add_rows(edit job, reader.feed(bytes))
+  spec received = job
+  rows = reader.feed(bytes)
+  @add_rows(edit job, rows)
   job.check_header_can_come()
+  spec added = self
   @splitters.put(job.id, reader)
   spec unsaved = self
   @imports.put(name, job)
+  proof still_stores(old self, was, old self, received)
+  proof still_stores(added, job, unsaved, job)
+  proof still_has_read(unsaved, self, job)
+  prove every file: File {
+    if (old self).has_read(was, file) { unsaved.has_read(job, file.plus(bytes)) }
+  } by {
+    crc.crc32_of_concatenation(0, file.bytes, bytes)
+    prove (old self).stores(received, Earlier { rows: file.ended_rows() }.rows)
+    prove added.stores(job, Earlier { rows: file.ended_rows() + rows }.rows)
+  }
+
   proof saving_is_safe(old self, unsaved, self, name, job)
   job
 }
@@ -106,15 +136,33 @@ pub fn State.add_chunk(edit self, name: Name, chunk: Chunk) -> Import {
 pub fn State.end_file(edit self, name: Name, size: Size, checksum: u32) -> Import {
   claim if succeeds { is_safe_change(old self, self) }
 
+  // The half-read row is counted too, so all of the file's rows are now stored.
+  claim if succeeds and (old self).imports.row(name) is some(was) and was.phase is :receiving {
+    @imports.row(name) == result and result.phase is :correcting and every file: File {
+      if (old self).has_read(was, file) { @has_read_all(result, file) }
+    }
+  }
+
   var job = @find(name)
   job.check_whole_file(size, checksum)
   if job.phase is not :receiving { return job }
 
-  @add_rows(edit job, @splitter_of(job).finish())
+  spec was = job
+  rows = @splitter_of(job).finish()
+  @add_rows(edit job, rows)
+  spec (added, counted) = (self, job)
   job.end_file()
   @splitters.remove(job.id)
   spec unsaved = self
   @imports.put(name, job)
+  proof still_stores(added, counted, self, job)
+  prove every file: File {
+    if (old self).has_read(was, file) { @has_read_all(job, file) }
+  } by {
+    prove (old self).stores(was, Earlier { rows: file.ended_rows() }.rows)
+    prove added.stores(counted, Earlier { rows: file.rows() }.rows)
+  }
+
   proof saving_is_safe(old self, unsaved, self, name, job)
   job
 }

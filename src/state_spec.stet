@@ -100,7 +100,11 @@ spec fn State.is_valid(self) -> Bool {
 
 spec fn State.is_sound(self, job: Import) -> Bool {
   opaque
-  @counts_each_row_once(job) and @has_right_keys(job.id, job.layout)
+  @counts_each_row_once(job)
+    and @has_right_keys(job.id, job.layout)
+    and if job.phase is :receiving {
+      any file: File { @has_read(job, file) }
+    }
 }
 
 pub proof fn new_state_is_valid() { claim State {}.is_valid() }
@@ -113,6 +117,10 @@ spec fn has_same_rows(before: State, after: State, id: ImportId) -> Bool {
       after.accepted.row((id, number)) == before.accepted.row((id, number))
         and after.rejected.row((id, number)) == before.rejected.row((id, number))
     }
+}
+
+spec fn has_same_data(before: State, after: State, id: ImportId) -> Bool {
+  has_same_rows(before, after, id) and after.splitters.row(id) == before.splitters.row(id)
 }
 
 // **Finality.** A committed table stays exactly as it is, until it's dropped.
@@ -152,7 +160,7 @@ spec fn changes_only_rows_of(before: State, after: State, changed: ImportId) -> 
     and identical(after.dropped, before.dropped)
     and after.imports_begun == before.imports_begun
     and every id: ImportId {
-      if id != changed { has_same_rows(before, after, id) }
+      if id != changed { has_same_data(before, after, id) }
     }
 }
 
@@ -177,7 +185,19 @@ spec fn keeps_owners(before: State, after: State) -> Bool {
 
 proof fn stays_sound(before: State, after: State, job: Import) {
   about before.is_sound(job), after.is_sound(job)
-  claim if before.is_sound(job) and has_same_rows(before, after, job.id) { after.is_sound(job) }
+  claim if before.is_sound(job) and has_same_data(before, after, job.id) { after.is_sound(job) }
+
+  if has_same_data(before, after, job.id) { still_has_read(before, after, job) }
+}
+
+proof fn still_has_read(before: State, after: State, job: Import) {
+  require has_same_data(before, after, job.id)
+  claim every file: File {
+    if before.has_read(job, file) { after.has_read(job, file) }
+  } by {
+    still_stores(before, job, after, job)
+    prove before.stores(job, Earlier { rows: file.ended_rows() }.rows)
+  }
 }
 
 proof fn sweeping_is_safe(before: State, after: State, id: ImportId) {
