@@ -59,6 +59,7 @@ pub State is saved_state.Stored {
   fn rules(before: State, after: State, edit tx: saved_state.Tx) {
     if not tx.skips_proof {
       proved require if before.is_valid() { after.is_valid() }
+      proved require if before.is_valid() { keeps_progress(before, after) }
       proved require if before.is_valid() { keeps_committed_tables(before, after) }
     }
   }
@@ -215,7 +216,7 @@ fn State.accept(edit self, job: Import, number: Size, row: [u8]) fails Problem {
     }
   }
 
-  claim keeps_owners(old self, self)
+  claim keeps_owners(old self, self) and keeps_rows(old self, self, job.id, may_replace: false)
   claim if fails problem { (old self).problem_with(job, row) == problem }
   claim if succeeds {
     (old self).problem_with(job, row) is none and accepts(old self, self, job, number, row)

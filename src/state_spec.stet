@@ -133,8 +133,45 @@ spec fn keeps_committed_tables(before: State, after: State) -> Bool {
   }
 }
 
+// **Progress.** Until an import is dropped, it keeps its terms and all that it has stored, except
+// that a rejected row may be replaced between the end of the file and the commit.
+spec fn keeps_progress(before: State, after: State) -> Bool {
+  every name: Name {
+    if before.imports.row(name) is some(was) and after.imports.row(name) is some(job) {
+      moves_on(was, job)
+        and keeps_rows(before, after, job.id, may_replace: was.phase is :correcting)
+    }
+  }
+}
+
+spec fn moves_on(was: Import, job: Import) -> Bool {
+  job.id == was.id
+    and job.layout == was.layout
+    and job.allowance == was.allowance
+    and if was.phase is :receiving {
+      job.received >= was.received
+    } else {
+      job.phase is not :receiving
+        and job.received == was.received
+        and job.checksum == was.checksum
+        and job.accepted + job.rejected == was.accepted + was.rejected
+    }
+}
+
+spec fn keeps_rows(before: State, after: State, id: ImportId, may_replace: Bool) -> Bool {
+  every number: Size {
+    (if before.accepted.row((id, number)) is some(row) { after.accepted.row((id, number)) == row })
+      and if before.rejected.row((id, number)) is some(row) {
+        after.rejected.row((id, number)) == row
+          or (may_replace and after.accepted.row((id, number)) is not none)
+      }
+  }
+}
+
 spec fn is_safe_change(before: State, after: State) -> Bool {
-  if before.is_valid() { after.is_valid() and keeps_committed_tables(before, after) }
+  if before.is_valid() {
+    after.is_valid() and keeps_progress(before, after) and keeps_committed_tables(before, after)
+  }
 }
 
 // A header isn't counted, so it's one row that's still to be read.
@@ -149,9 +186,12 @@ spec fn adds_rows(before: State, was: Import, after: State, job: Import, count: 
     and (if before.has_right_keys(job.id, job.layout) { after.has_right_keys(job.id, job.layout) })
     and job.id == was.id
     and job.layout == was.layout
+    and job.allowance == was.allowance
+    and job.replaced_bytes == was.replaced_bytes
     and job.phase == was.phase
     and job.received == was.received
     and job.checksum == was.checksum
+    and keeps_rows(before, after, job.id, may_replace: false)
     and changes_only_rows_of(before, after, job.id)
 }
 
@@ -207,7 +247,10 @@ proof fn sweeping_is_safe(before: State, after: State, id: ImportId) {
 
 // `edited` has an uncommitted import's new rows, and `after` has its new counts as well.
 proof fn saving_is_safe(before: State, edited: State, after: State, name: Name, job: Import) {
-  require before.imports.row(name) is some(was) and was.id == job.id and was.phase is not :committed
+  require before.imports.row(name) is some(was)
+    and was.phase is not :committed
+    and moves_on(was, job)
+    and keeps_rows(before, edited, job.id, may_replace: was.phase is :correcting)
   require changes_only_rows_of(before, edited, job.id)
   require if before.is_valid() { edited.is_sound(job) }
   require identical(after, State { ..edited, imports: after.imports })
