@@ -374,6 +374,57 @@ test "a customer's files, rows and replacements share one quota" {
   })
 }
 
+// ## Keeping customers apart
+
+test "every request for another customer's import finds nothing, and changes nothing" {
+  with_server(() => {
+    upload_two_bad()
+    is_committed = each(false, true)
+    if is_committed {
+      _ = fix(4, "2,pin")
+      expect ask("COMMIT parts") == status("committed", two_bad, 2, 1)
+    }
+
+    views = ["STATUS parts", "ERRORS parts 0", "ROWS parts 0", "LIST"]
+    before = views.map(line => ask(line))
+    connect("bob", "bob")
+    for line in [
+      "STATUS parts",
+      "ERRORS parts 0",
+      "ROWS parts 0",
+      end(two_bad)[..],
+      "COMMIT parts",
+      "DROP parts",
+    ] {
+      expect ask(line, "bob") == "ERR missing\n"
+    }
+
+    expect send("bob", chunk(two_bad, 0, two_bad.size)) == "ERR missing\n"
+    expect fix(3, "3,bolt", "bob") == "ERR missing\n"
+    expect ask("LIST", "bob") == "OK 0\n"
+    expect views.map(line => ask(line)) == before
+  })
+}
+
+test "dropping an import leaves another customer's of the same name its rows and its keys" {
+  with_server(() => {
+    upload_two_bad()
+    connect("bob", "bob")
+    expect ask("{begin} id", "bob") == nothing_yet
+    _ = send("bob", chunk(two_bad, 0, two_bad.size))
+
+    // Ann's replacement races with Bob's DROP and its sweep.
+    since = checkpoint()
+    replies =
+      simulate(only: [], () => tasks.all(() => ask("DROP parts", "bob"), () => fix(4, "2,pin")))
+    expect replies == ("OK\n", status("correcting", two_bad, 2, 1))
+    expect becomes_true(10s, () => since.was_logged("a dropped import has been removed"))
+    expect fix(3, "1,bolt") == "ERR invalid duplicate id 2\n"
+    expect ask("COMMIT parts") == status("committed", two_bad, 2, 1)
+    expect ask("ROWS parts 0") == "OK 2\n2 5\n1,nut\n4 5\n2,pin\n"
+  })
+}
+
 // ## Faults
 // Each of these runs many times, with a crash, a power failure, a full disk or a failed sync at
 // each write inside `simulate`.

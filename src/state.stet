@@ -67,9 +67,27 @@ pub State is saved_state.Stored {
 
 pub fn State.find(self, name: Name) -> Import { @imports.get(name) else fail Refusal.missing }
 
+// Just calls `apply`, but each caller has to prove that it changes no import but the named one.
+pub inline fn State.confined_to<T: Owned, E>(
+  edit self,
+  name: Name,
+  apply: fn(edit State) -> T fails E,
+) -> T {
+  answer = apply(edit self)
+  holds(proof_only(changes_only(old self, self, name)))
+  answer
+}
+
+fn holds(fact: ProofOnly<Bool>) {
+  proved require fact
+}
+
 // Repeating this returns the same import, as far as it has got.
 pub fn State.begin(edit self, name: Name, layout: Layout, allowance: Size) -> Import {
-  claim if succeeds { is_safe_change(old self, self) }
+  claim if succeeds {
+    is_safe_change(old self, self) and changes_only(old self, self, name)
+  }
+
   claim if (old self).is_valid() and (old self).imports.row(name) is none {
     succeeds and @has_read(result, File { delimiter: layout.delimiter.byte, bytes: [] })
   }
@@ -91,7 +109,9 @@ pub fn State.begin(edit self, name: Name, layout: Layout, allowance: Size) -> Im
 // Reads some or all of a chunk. The position, the half-read row and the finished rows are saved
 // together, so wherever an upload is interrupted, it can go on from `Import.received`.
 pub fn State.add_chunk(edit self, name: Name, chunk: Chunk) -> Import {
-  claim if succeeds { is_safe_change(old self, self) }
+  claim if succeeds {
+    is_safe_change(old self, self) and changes_only(old self, self, name)
+  }
 
   // Whatever start of a file was stored, it's now that and the part of the chunk that was taken.
   claim if succeeds {
@@ -135,7 +155,9 @@ pub fn State.add_chunk(edit self, name: Name, chunk: Chunk) -> Import {
 }
 
 pub fn State.end_file(edit self, name: Name, size: Size, checksum: u32) -> Import {
-  claim if succeeds { is_safe_change(old self, self) }
+  claim if succeeds {
+    is_safe_change(old self, self) and changes_only(old self, self, name)
+  }
 
   // The half-read row is counted too, so all of the file's rows are now stored.
   claim if succeeds and (old self).imports.row(name) is some(was) and was.phase is :receiving {
@@ -260,7 +282,9 @@ pub data InvalidReplacement { problem: Problem, layout: Layout }
 
 // Accepts a new row in place of a rejected one. Repeating a replacement changes nothing.
 pub fn State.replace_row(edit self, name: Name, replacement: Replacement) -> Import {
-  claim if succeeds { is_safe_change(old self, self) }
+  claim if succeeds {
+    is_safe_change(old self, self) and changes_only(old self, self, name)
+  }
 
   // **Replacing.** Only the named row changes, and only if it was rejected.
   claim if succeeds {
@@ -291,7 +315,9 @@ pub fn State.replace_row(edit self, name: Name, replacement: Replacement) -> Imp
 
 // The rows are already saved, so this publishes all of them at once however many there are.
 pub fn State.commit(edit self, name: Name) -> Import {
-  claim if succeeds { is_safe_change(old self, self) }
+  claim if succeeds {
+    is_safe_change(old self, self) and changes_only(old self, self, name)
+  }
 
   var job = @find(name)
   job.commit()
@@ -396,7 +422,9 @@ pub inline fn State.within_quota<E>(
 
 // Frees the name at once. There may be too many rows for one change, so they're left to `sweep`.
 pub fn State.drop(edit self, name: Name, now: Moment) {
-  claim if succeeds { is_safe_change(old self, self) }
+  claim if succeeds {
+    is_safe_change(old self, self) and changes_only(old self, self, name)
+  }
 
   job = @find(name)
   @imports.remove(name)
@@ -407,7 +435,7 @@ pub fn State.drop(edit self, name: Name, now: Moment) {
 // Removes some of a dropped import's rows, and stays due until they're all gone. A change keeps the
 // rows that it removes in memory, so this is limited in bytes as well as in rows.
 pub fn State.sweep(edit self, id: ImportId, limit: Size = removals_per_change) {
-  claim is_safe_change(old self, self)
+  claim is_safe_change(old self, self) and changes_only(old self, self, none)
 
   if not @dropped.has(id) { panic("only a dropped import is swept") }
   accepted = rows_after(@accepted, id, 0, limit)

@@ -174,6 +174,19 @@ spec fn is_safe_change(before: State, after: State) -> Bool {
   }
 }
 
+// **Apart.** Every import but the named one is just as it was, with its rows, its keys and its
+// half-read row, and no other has been added.
+spec fn changes_only(before: State, after: State, changed: Name?) -> Bool {
+  if before.is_valid() {
+    every name: Name {
+      if name != changed {
+        after.imports.row(name) == before.imports.row(name)
+          and if before.imports.row(name) is some(job) { has_same_data(before, after, job.id) }
+      }
+    }
+  }
+}
+
 // A header isn't counted, so it's one row that's still to be read.
 spec fn rows_read(job: Import) -> Int {
   job.accepted + job.rejected - if job.awaits_header { 1 } else { 0 }
@@ -255,5 +268,5 @@ proof fn saving_is_safe(before: State, edited: State, after: State, name: Name, 
   require if before.is_valid() { edited.is_sound(job) }
   require identical(after, State { ..edited, imports: after.imports })
   require after.imports.row(name) == job and after.imports.differs_only_at(edited.imports, name)
-  claim is_safe_change(before, after)
+  claim is_safe_change(before, after) and changes_only(before, after, name)
 }

@@ -6,6 +6,7 @@ import server/auth_throttle
 import server/config
 import server/listener
 import server/rules
+import server/saved_state
 import server/store
 import ./imports { Chunk, Import }
 import ./protocol { Command, Malformed, Request, page_reply, status_reply }
@@ -28,6 +29,14 @@ pub fn handle_connection(
   tokens: config.Tokens,
   quota: Quota,
 ) {
+  // Each request is answered for the customer whose token was accepted on this connection.
+  claim before respond(asker, _, _) {
+    any auth_throttle.verify_token_text(_, _, _) returned :valid(signed_in) { asker == signed_in }
+  }
+
+  claim never uses saved_state.Database.change except [respond]
+  claim never uses saved_state.Database.state except [respond]
+
   customer = sign_in(edit connection, tokens) else return connection.send("ERR auth\n")
   connection.send("OK\n")
   loop {
@@ -65,6 +74,14 @@ fn sign_in(edit connection: listener.Connection, tokens: config.Tokens) -> Text?
 }
 
 fn respond(customer: Str, request: Request, quota: Quota) -> List<u8> {
+  // **Apart.** A request changes no import but one of this customer's.
+  claim before change(name, _) { name.0 == customer }
+  claim never uses saved_state.Database.change except [change]
+
+  // Nor is it answered from another customer's.
+  claim before run(name, _, _) { name.0 == customer }
+  claim before State.imports_of(_, owner) { owner == customer }
+
   match request {
     :list => protocol.list_reply(database.state().imports_of(customer))
     :on_import(title, command) => run((customer, title), command, quota)
@@ -74,21 +91,22 @@ fn respond(customer: Str, request: Request, quota: Quota) -> List<u8> {
 fn run(name: Name, command: Command, quota: Quota) -> List<u8> {
   match command {
     :begin(layout, allowance) =>
-      status_reply(grow(name, quota, state => state.begin(name, layout, allowance)))
+      status_reply(grow(name, quota, (state, own) => state.begin(own, layout, allowance)))
     :status => status_reply(database.state().find(name))
     :chunk(chunk) => status_reply(add_chunk(name, chunk, quota))
-    :end(size, checksum) => status_reply(change(state => state.end_file(name, size, checksum)))
+    :end(size, checksum) =>
+      status_reply(change(name, (state, own, _) => state.end_file(own, size, checksum)))
     :errors(after) =>
       page_reply(store.read_state(database.state(), state => state.errors(name, after)))
     :fix(replacement) =>
-      status_reply(grow(name, quota, state => state.replace_row(name, replacement)))
-    :commit => status_reply(change(state => state.commit(name)))
+      status_reply(grow(name, quota, (state, own) => state.replace_row(own, replacement)))
+    :commit => status_reply(change(name, (state, own, _) => state.commit(own)))
     :rows(after) =>
       page_reply(store.read_state(database.state(), state => state.published(name, after)))
     :drop => {
-      database.change(rules.no_caller(), (state, tx) => {
+      change(name, (state, own, tx) => {
         tx.allow_when_full()
-        state.drop(name, tx.now)
+        state.drop(own, tx.now)
       })
 
       concat(["OK\n"])
@@ -96,23 +114,29 @@ fn run(name: Name, command: Command, quota: Quota) -> List<u8> {
   }
 }
 
-// Returns once the edits are on disk. If `apply` fails, they're discarded.
-inline fn change<T: Copy + Owned, E: Copy + Owned>(apply: fn(edit State) -> T fails E) -> T {
-  database.change(rules.no_caller(), (state, _) => apply(edit state))
+// Changes one import, and returns once the edits are on disk. If `apply` fails, they're discarded.
+// It's handed the name again, since a proof can't tell that one which it captured is the same.
+inline fn change<T: Copy + Owned, E: Copy + Owned>(
+  name: Name,
+  apply: fn(edit State, Name, edit saved_state.Tx) -> T fails E,
+) -> T {
+  database.change(rules.no_caller(), (state, tx) => {
+    state.confined_to(name, draft => apply(edit draft, name, edit tx))
+  })
 }
 
 // A change that may add to what the customer keeps.
 inline fn grow<E: Copy + Owned>(
   name: Name,
   quota: Quota,
-  apply: fn(edit State) -> Import fails E,
+  apply: fn(edit State, Name) -> Import fails E,
 ) -> Import {
-  change(state => state.within_quota(name, quota, apply))
+  change(name, (state, own, _) => state.within_quota(own, quota, draft => apply(edit draft, own)))
 }
 
 fn add_chunk(name: Name, chunk: Chunk, quota: Quota) -> Import {
   loop {
-    job = grow(name, quota, state => state.add_chunk(name, chunk))
+    job = grow(name, quota, (state, own) => state.add_chunk(own, chunk))
     if job.received >= chunk.end() { return job }
   }
 }
