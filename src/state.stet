@@ -92,6 +92,10 @@ pub fn State.begin(edit self, name: Name, layout: Layout, allowance: Size) -> Im
     succeeds and @has_read(result, File { delimiter: layout.delimiter.byte, bytes: [] })
   }
 
+  claim if succeeds {
+    @imports.row(name) == result and result.layout == layout and result.allowance == allowance
+  }
+
   if @imports.get(name) is some(existing) {
     if existing.layout != layout or existing.allowance != allowance { fail Refusal.exists }
     return existing
@@ -122,6 +126,16 @@ pub fn State.add_chunk(edit self, name: Name, chunk: Chunk) -> Import {
           @has_read(result, file.plus(part_of(chunk, was.received, result.received)))
         }
       }
+  }
+
+  // Only a chunk that passes its checksum moves the upload on, and only a header can refuse one.
+  claim if (old self).imports.row(name) is some(was) {
+    if was.phase is :receiving and goes_on_from(was, chunk) {
+      (succeeds and result.received > was.received)
+        or (was.awaits_header and fails Refusal(:header))
+    } else {
+      if succeeds { result == was }
+    }
   }
 
   var job = @find(name)
@@ -166,6 +180,16 @@ pub fn State.end_file(edit self, name: Name, size: Size, checksum: u32) -> Impor
     }
   }
 
+  // A file ends only at the size and checksum that were received, and only a header can refuse
+  // that.
+  claim if (old self).imports.row(name) is some(was) {
+    if size == was.received and checksum == was.checksum {
+      succeeds or (was.awaits_header and fails Refusal(:header))
+    } else {
+      fails
+    }
+  }
+
   var job = @find(name)
   job.check_whole_file(size, checksum)
   if job.phase is not :receiving { return job }
@@ -197,10 +221,19 @@ fn State.splitter_of(self, job: Import) -> Splitter {
 fn State.add_rows(edit self, edit job: Import, rows: [Raw]) {
   claim if succeeds { adds_rows(old self, old job, self, job, rows.size) }
   claim if succeeds { appends(old self, old job, self, job, rows) }
+  claim if old job.awaits_header
+      and rows.first() is some(row)
+      and not old job.layout.is_named_by(row) {
+    fails :header
+  } else {
+    succeeds and job.awaits_header == (old job.awaits_header and rows.is_empty())
+  }
 
   for at, row in rows {
     invariant adds_rows(old self, old job, self, job, at)
     invariant appends(old self, old job, self, job, rows[..at])
+    invariant job.awaits_header == (old job.awaits_header and at == 0)
+    invariant if old job.awaits_header and at > 0 { job.layout.is_named_by(rows[0]) }
 
     @add_row(edit job, row)
   }
@@ -210,6 +243,12 @@ fn State.add_row(edit self, edit job: Import, row: Raw) {
   claim if succeeds { adds_rows(old self, old job, self, job, 1) }
   claim if succeeds { appends(old self, old job, self, job, [row]) } by {
     if not old job.awaits_header { row_is_appended(old self, old job, self, job, row) }
+  }
+
+  claim if old job.awaits_header and not old job.layout.is_named_by(row) {
+    fails :header
+  } else {
+    succeeds and not job.awaits_header
   }
 
   if job.awaits_header { return job.read_header(row) }
@@ -291,6 +330,24 @@ pub fn State.replace_row(edit self, name: Name, replacement: Replacement) -> Imp
     replaces_only(old self, self, (result.id, replacement.number))
   }
 
+  // It then has the text that was sent, which passed its checksum.
+  claim if succeeds {
+    @imports.row(name) == result
+      and crc.crc32_of(0, replacement.row) == replacement.checksum
+      and @accepted.row((result.id, replacement.number))?.text == cells.content_of(replacement.row)
+  }
+
+  // A good replacement for a rejected row is always taken, between the end of the file and the
+  // commit.
+  claim if (old self).is_valid()
+      and (old self).imports.row(name) is some(was)
+      and was.phase is :correcting
+      and (old self).rejected.row((was.id, replacement.number)) is not none
+      and crc.crc32_of(0, replacement.row) == replacement.checksum
+      and (old self).problem_with(was, replacement.row) is none {
+    succeeds
+  }
+
   Replacement { number, row, checksum } = replacement
   var job = @find(name)
   if crc.crc32(0, row) != checksum { fail Refusal.checksum }
@@ -318,6 +375,12 @@ pub fn State.commit(edit self, name: Name) -> Import {
   claim if succeeds {
     is_safe_change(old self, self) and changes_only(old self, self, name)
   }
+
+  claim succeeds
+    == ((old self).imports.row(name) is some(was)
+      and was.phase is not :receiving
+      and was.rejected <= was.allowance)
+  claim if succeeds { @imports.row(name) == result and result.phase is :committed }
 
   var job = @find(name)
   job.commit()
@@ -425,6 +488,8 @@ pub fn State.drop(edit self, name: Name, now: Moment) {
   claim if succeeds {
     is_safe_change(old self, self) and changes_only(old self, self, name)
   }
+
+  claim succeeds == ((old self).imports.row(name) is not none) and @imports.row(name) is none
 
   job = @find(name)
   @imports.remove(name)
