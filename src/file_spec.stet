@@ -160,21 +160,6 @@ pub proof fn every_row_is_stored(state: State, job: Import, file: File, number: 
   prove state.has_just(job, judge_all(job.layout, body))
 }
 
-// The chunk has the file's next bytes, and they pass its checksum.
-spec fn goes_on_from(job: Import, chunk: Chunk) -> Bool {
-  chunk.offset <= job.received < chunk.offset + chunk.bytes.size
-    and crc.crc32_of(job.checksum, chunk.bytes[job.received - chunk.offset..]) == chunk.checksum
-}
-
-// What a chunk adds to a file that grows from one size to another.
-spec fn part_of(chunk: Chunk, from: Size, to: Size) -> [u8] {
-  if chunk.offset <= from <= to <= chunk.offset + chunk.bytes.size {
-    chunk.bytes[from - chunk.offset..to - chunk.offset]
-  } else {
-    []
-  }
-}
-
 // ## Steps
 
 spec data Earlier { rows: List<List<u8>> }

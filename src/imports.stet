@@ -58,6 +58,12 @@ pub fn Import.receive(edit self, chunk: Chunk, max_lines: Size) -> [u8] fails Re
 
   claim if succeeds { @received == old @received + result.size } else { self == old self }
 
+  claim if fails reason {
+    (old self).part_to_take(chunk, max_lines) fails reason
+  } else {
+    succeeds and (old self).part_to_take(chunk, max_lines) returns part and result == part
+  }
+
   // The checksum goes on covering every byte that has been used.
   claim if succeeds {
     self == Import { ..old self, received: @received, checksum: @checksum }
@@ -87,8 +93,13 @@ pub fn Import.receive(edit self, chunk: Chunk, max_lines: Size) -> [u8] fails Re
 }
 
 fn first_lines(bytes: [u8], count: Size) -> [u8] {
+  claim result == up_to_line_end(bytes, count)
+
   var seen = 0
   for at, byte in bytes {
+    invariant seen == bytes[..at].count_of('\n')
+      and every done in 0..at { bytes[..done].count_of('\n') != count }
+
     if seen == count { return bytes[..at] }
     if byte == '\n' { seen += 1 }
   }
@@ -158,4 +169,35 @@ pub fn Import.commit(edit self) fails Refusal {
   if @phase is :receiving { fail Refusal.not_ended }
   if @rejected > @allowance { fail Refusal.over_allowance }
   @phase = :committed
+}
+
+// ## For claims
+
+// What `receive` takes from a chunk, or why it refuses it.
+pub spec fn Import.part_to_take(self, chunk: Chunk, max_lines: Size) -> [u8] fails Refusal {
+  if chunk.offset > @received { fail :gap }
+  if chunk.offset + chunk.bytes.size < @received { return [] }
+
+  unread = chunk.bytes[@received - chunk.offset..]
+  if @phase is not :receiving and unread.size > 0 { fail :ended }
+  if crc.crc32_of(@checksum, unread) != chunk.checksum { fail :checksum }
+  up_to_line_end(unread, max_lines)
+}
+
+spec fn up_to_line_end(bytes: [u8], count: Size) -> [u8] {
+  claim result.is_prefix_of(bytes) and if bytes.size > 0 and count > 0 { result.size > 0 }
+
+  bytes[
+    ..range_list(0, bytes.size).find_where(at => bytes[..at].count_of('\n') == count)
+      else bytes.size
+  ]
+}
+
+// It's `was`, after a replacement of this size.
+pub spec fn Import.has_replaced(self, was: Import, size: Int) -> Bool {
+  self
+      == Import { ..was, accepted: @accepted, rejected: @rejected, replaced_bytes: @replaced_bytes }
+    and @accepted == was.accepted + 1
+    and @rejected == was.rejected - 1
+    and @replaced_bytes == was.replaced_bytes + size
 }

@@ -1,5 +1,5 @@
 // The stored data, and the changes that can be made to it. A change that fails is discarded whole.
-part state_spec, file_spec, page_spec
+part state_spec, file_spec, request_spec, page_spec
 
 import crc
 import server/saved_state
@@ -128,6 +128,9 @@ pub fn State.add_chunk(edit self, name: Name, chunk: Chunk) -> Import {
       }
   }
 
+  claim if succeeds { reads_chunk(old self, self, name, chunk, :taken(result)) }
+  claim if fails reason { reads_chunk(old self, self, name, chunk, :refused(reason)) }
+
   // Only a chunk that passes its checksum moves the upload on, and only a header can refuse one.
   claim if (old self).imports.row(name) is some(was) {
     if was.phase is :receiving and goes_on_from(was, chunk) {
@@ -178,6 +181,14 @@ pub fn State.end_file(edit self, name: Name, size: Size, checksum: u32) -> Impor
     @imports.row(name) == result and result.phase is :correcting and every file: File {
       if (old self).has_read(was, file) { @has_read_all(result, file) }
     }
+  }
+
+  claim if succeeds {
+    ends_file(old self, self, name, size, checksum, :taken(result))
+  }
+
+  claim if fails reason {
+    ends_file(old self, self, name, size, checksum, :refused(reason))
   }
 
   // A file ends only at the size and checksum that were received, and only a header can refuse
@@ -335,6 +346,18 @@ pub fn State.replace_row(edit self, name: Name, replacement: Replacement) -> Imp
     @imports.row(name) == result
       and crc.crc32_of(0, replacement.row) == replacement.checksum
       and @accepted.row((result.id, replacement.number))?.text == cells.content_of(replacement.row)
+  }
+
+  claim if succeeds {
+    replaces_row(old self, self, name, replacement, :taken(result))
+  }
+
+  claim if fails Refusal(reason) {
+    replaces_row(old self, self, name, replacement, :refused(reason))
+  }
+
+  claim if fails InvalidReplacement(invalid) {
+    replaces_row(old self, self, name, replacement, :invalid(invalid))
   }
 
   // A good replacement for a rejected row is always taken, between the end of the file and the
