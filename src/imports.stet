@@ -36,6 +36,8 @@ pub fn Import.new(id: ImportId, layout: Layout, allowance: Size) -> Import {
 
 // How much of its customer's quota this takes.
 pub fn Import.room_used(self) -> Int {
+  claim result == @room()
+
   @received + @replaced_bytes + row_overhead * (@accepted + @rejected)
 }
 
@@ -192,6 +194,11 @@ spec fn up_to_line_end(bytes: [u8], count: Size) -> [u8] {
       else bytes.size
   ]
 }
+
+pub spec fn Import.room(self) -> Int { @received + @replaced_bytes + 64 * (@accepted + @rejected) }
+
+// The same in all but its id, which clients don't see.
+pub spec fn Import.is_like(self, other: Import) -> Bool { self == Import { ..other, id: @id } }
 
 // It's `was`, after a replacement of this size.
 pub spec fn Import.has_replaced(self, was: Import, size: Int) -> Bool {

@@ -11,6 +11,7 @@ import server/jobs
 import server/listener
 import server/saved_state
 import server/saved_state_disk
+import ./privacy
 import ./state { Quota, database }
 import ./talk
 

@@ -38,6 +38,7 @@ spec fn is_page(rows: [Listed], stored: Rows, id: ImportId, after: Size, max_row
 }
 
 spec fn Page.shows(self, stored: Rows, job: Import, after: Size) -> Bool {
+  opaque
   @layout == job.layout and is_page(@rows, stored, job.id, after, rows_per_page)
 }
 

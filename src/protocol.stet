@@ -137,9 +137,8 @@ fn status_of(job: Import) -> Text {
 pub fn status_reply(job: Import) -> List<u8> { concat(["OK {status_of(job)}\n"]) }
 
 pub fn list_reply(jobs: [(Name, Import)]) -> List<u8> {
-  var reply = concat(["OK {jobs.size}\n"])
-  for ((_, title), job) in jobs { reply.extend("{title} {status_of(job)}\n") }
-  reply
+  lines = jobs.map((((_, title), job)) => "{title} {status_of(job)}\n")
+  concat(["OK {jobs.size}\n", lines.join("")])
 }
 
 // A row's text may hold any bytes, so its size comes first.

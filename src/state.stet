@@ -1,5 +1,5 @@
 // The stored data, and the changes that can be made to it. A change that fails is discarded whole.
-part state_spec, file_spec, request_spec, page_spec
+part state_spec, file_spec, request_spec, page_spec, privacy_spec
 
 import crc
 import server/saved_state
@@ -480,8 +480,20 @@ pub fn State.published(self, name: Name, after: Size) -> Page {
 // What each customer may keep.
 pub data Quota { imports: Size, bytes: Size }
 
+// A customer's list and quota both come from this, so it's all that a proof has to follow.
+fn State.names_of(self, customer: Str) -> List<Name> {
+  claim @are_names_of(customer, result)
+
+  @imports.keys_in(:under(customer))
+}
+
+fn State.listed(self, name: Name) -> Import { @imports.get(name) else panic("it was just listed") }
+
 pub fn State.imports_of(self, customer: Str) -> List<(Name, Import)> {
-  @imports.all().under(customer).to_list()
+  claim @are_names_of(customer, result.map(entry => entry.0))
+  claim every (name, job) in result { @imports.row(name) == job }
+
+  @names_of(customer).map(name => (name, @listed(name)))
 }
 
 // Makes a change to one import, and fails if that adds to a customer's data and leaves them over
@@ -492,16 +504,34 @@ pub inline fn State.within_quota<E>(
   quota: Quota,
   apply: fn(edit State) -> Import fails E,
 ) -> Import {
-  (customer, _) = name
   before = @imports.get(name)?.room_used()
   job = apply(edit self)
-  if before is none and @imports.count_under(customer) > quota.imports { fail Refusal.quota }
-  if job.room_used() > (before else 0) {
-    used = @imports.all().under(customer).map(row => row.value().room_used()).sum()
-    if used > quota.bytes { fail Refusal.quota }
+  @check_quota(name.0, quota, is_new: before is none, has_grown: job.room_used() > (before else 0))
+  job
+}
+
+fn State.check_quota(self, customer: Str, quota: Quota, is_new: Bool, has_grown: Bool)
+    fails Refusal {
+  claim if @is_over_quota(customer, quota, is_new, has_grown) { fails :quota } else { succeeds }
+
+  names = @names_of(customer)
+  prove every listed: List<Name> {
+    if @are_names_of(customer, listed) { listed == names }
+  } by {
+    names_agree(self, self, customer, listed, names)
   }
 
-  job
+  if is_new and names.size > quota.imports { fail Refusal.quota }
+  if not has_grown { return }
+
+  var used = 0
+  for at, name in names {
+    invariant used == @room_of(names[..at])
+
+    used += @listed(name).room_used()
+  }
+
+  if used > quota.bytes { fail Refusal.quota }
 }
 
 // ## Dropping
