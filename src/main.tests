@@ -7,7 +7,9 @@ import server/scenarios {
 
 with scenarios
 
-const tokens = "TOKENS=ann:token-of-ann-0123456789,bob:token-of-bob-0123456789"
+const tokens = "TOKENS=ann:token-of-ann-0123456789,bob:token-of-bob-0123456789,"
+  + "anna:token-of-anna-0123456789"
+
 const begin = "BEGIN parts comma header 1 id:int,name:text"
 const nothing_yet = "OK receiving bytes=0 crc=00000000 accepted=0 rejected=0\n"
 
@@ -423,6 +425,63 @@ test "dropping an import leaves another customer's of the same name its rows and
     expect ask("COMMIT parts") == status("committed", two_bad, 2, 1)
     expect ask("ROWS parts 0") == "OK 2\n2 5\n1,nut\n4 5\n2,pin\n"
   })
+}
+
+type Deed = begin | begin_other | send_start | send_rest | end | fix | commit | drop
+
+// Each customer's file has the same keys as the other's, and a different mistake.
+fn file_of(customer: Str) -> Text {
+  if customer == "ann" { two_bad } else { "id,name\n2,cog\n1,rod\n1,\"a\nb\"" }
+}
+
+fn do_deed(customer: Str, deed: Deed) -> Text {
+  file = file_of(customer)
+  match deed {
+    :begin => ask("{begin} id", customer)
+    :begin_other => ask("BEGIN other tab header 0 {customer}:text", customer)
+    :send_start => send(customer, chunk(file, 0, 17))
+    :send_rest => send(customer, chunk(file, 0, file.size))
+    :end => ask(end(file), customer)
+    :fix => fix(4, "3,{customer}", customer)
+    :commit => ask("COMMIT parts", customer)
+    :drop => ask("DROP parts", customer)
+  }
+}
+
+// All that Ann is told, if she looks at her imports after each of her deeds and of Anna's. Each
+// quota has room for just one customer's data, and one name begins with the other.
+fn told_to_ann(deeds: [(Deed?, Deed?)]) -> List<Text> {
+  var told = List<Text>()
+  with_flags(["--max-imports", "2", "--max-bytes", "240"], () => {
+    connect("anna", "anna")
+    for (annas, anns) in deeds {
+      if annas is some(deed) { _ = do_deed("anna", deed) }
+      if anns is some(deed) { told.push(do_deed("ann", deed)) }
+      told.push(ask("LIST\nSTATUS parts\nERRORS parts 0\nROWS parts 0"))
+    }
+  })
+
+  told
+}
+
+fn without_anna(deeds: [(Deed?, Deed?)]) -> List<(Deed?, Deed?)> {
+  deeds.map(((_, anns)) => (none, anns))
+}
+
+test "Ann is told the same through a whole import, however far ahead Anna's is" {
+  whole: List<Deed> = [:begin, :begin_other, :send_start, :send_rest, :end, :fix, :commit, :drop]
+  lead = each(0, 1, 3, 6)
+  deeds = List.filled_by(whole.size + lead, at => (whole.get(at), whole.get(at - lead)))
+  told = told_to_ann(deeds)
+  expect told.has(status("committed", two_bad, 2, 1))
+  expect told == told_to_ann(without_anna(deeds))
+}
+
+type Deeds = List<(Deed?, Deed?)> where it.size <= 12
+
+test "Ann is told the same whatever Anna does" (drawn: Deeds) {
+  start: List<(Deed?, Deed?)> = [(:begin, :begin), (:send_start, :send_start)]
+  expect told_to_ann(start + drawn) == told_to_ann(without_anna(start + drawn))
 }
 
 // ## Faults
