@@ -90,8 +90,35 @@ fn Sample.bytes(self) -> List<u8> {
   }
 }
 
-// Row n is at position n - 1.
-type Model { rows: List<(Sample, Problem?)> = [], owners: Map<Int, Size> = Map() }
+// What may come before a file's rows, and whether the last of them has a line ending.
+data Framing { has_mark: Bool, has_header: Bool, has_last_ending: Bool }
+
+fn Framing.start(self) -> List<u8> {
+  concat([
+    if @has_mark { "\u{feff}" } else { "" },
+    if @has_header { "id,\"name\"\r\n" } else { "" },
+  ])
+}
+
+fn Framing.first_number(self) -> Size {
+  if @has_header { 2 } else { 1 }
+}
+
+fn Framing.begun(self, allowance: Size) -> State {
+  var state = State {}
+  _ = state.begin(first, Layout { ..parts_layout(), has_header: @has_header }, allowance)
+  state
+}
+
+fn Framing.ending(self, has_cr: Bool, may_omit: Bool) -> Text {
+  if may_omit and not @has_last_ending { "" } else if has_cr { "\r\n" } else { "\n" }
+}
+
+type Model {
+  first_number: Size,
+  rows: List<(Sample, Problem?)> = [],
+  owners: Map<Int, Size> = Map(),
+}
 
 fn Model.judge(edit self, number: Size, sample: Sample) -> Problem? {
   match sample {
@@ -108,7 +135,7 @@ fn Model.judge(edit self, number: Size, sample: Sample) -> Problem? {
 
 fn Model.listed(self, is_accepted: Bool) -> List<Listed> {
   all = List.filled_by(@rows.size, at => Listed {
-    number: at + 1,
+    number: @first_number + at,
     text: @rows[at].0.bytes(),
     problem: @rows[at].1,
   })
@@ -145,26 +172,29 @@ test "an import agrees with the model, however its file is cut" (
   steps: [(Step, Step)],
   replacements: [(Step, Sample)],
   allowance: Step,
+  framing: Framing,
 ) {
-  var state = State {}, model = Model {}, file = List<u8>()
-  for (sample, has_cr) in samples {
-    file.extend(concat([sample.bytes(), if has_cr { "\r\n" } else { "\n" }]))
-    problem = model.judge(model.rows.size + 1, sample)
+  var state = framing.begun(allowance), file = framing.start()
+  var model = Model { first_number: framing.first_number() }
+  for at, (sample, has_cr) in samples {
+    // Without its line ending, a blank row wouldn't be there at all.
+    ending = framing.ending(has_cr, may_omit: at == samples.size - 1 and sample is not :blank)
+    file.extend(concat([sample.bytes(), ending]))
+    problem = model.judge(model.first_number + at, sample)
     model.rows.push((sample, problem))
   }
 
-  _ = state.begin(first, parts_layout(), allowance)
   upload(edit state, file, steps)
   expect state.errors(first, 0).rows == model.listed(is_accepted: false)
 
   for (number, sample) in replacements {
-    is_done = match model.rows.get(number - 1) {
+    is_done = match model.rows.get(number - model.first_number) {
       none => false
       some((known, none)) => known == sample
       some((_, some(_))) => model.judge(number, sample) is none
     }
 
-    if is_done { model.rows[number - 1] = (sample, none) }
+    if is_done { model.rows[number - model.first_number] = (sample, none) }
     expect try_replacing(edit state, number, sample.bytes()) == is_done
   }
 
@@ -183,14 +213,151 @@ test "an import agrees with the model, however its file is cut" (
 test "even a file of noise gives the same rows and errors however it's cut" (
   noise: [Step],
   steps: [(Step, Step)],
+  framing: Framing,
 ) {
-  file = noise.map(at => "12,,\"\"\n\n\ré+".bytes[at])
-  var whole = State {}
-  _ = whole.begin(first, parts_layout(), 0)
-  var cut = copy whole
+  file = framing.start() + noise.map(at => "12,,\"\"\n\n\ré+".bytes[at])
+  var whole = framing.begun(0), cut = framing.begun(0)
   upload(edit whole, file, [])
   upload(edit cut, file, steps)
   expect cut.find(first) == whole.find(first)
   expect cut.accepted.all().to_list() == whole.accepted.all().to_list()
   expect cut.rejected.all().to_list() == whole.rejected.all().to_list()
+}
+
+test "a header is taken or refused alike, wherever it's cut" {
+  (start, is_header) = each(
+    ("id,name\n", true),
+    ("\u{feff}\"id\",name\r\n", true),
+    ("\u{feff}\u{feff}id,name\n", false),
+    ("\nid,name\n", false),
+    ("id,\"name\n", false),
+    ("id,name,\n", false),
+  )
+  file = start + "1,nut"
+  var state = Framing { has_mark: false, has_header: true, has_last_ending: false }.begun(0)
+  cuts = [Size(each(0..=file.size))]
+  if is_header {
+    upload_in_pieces(edit state, file, cuts)
+    expect listed(state.accepted) == [Listed { number: 2, text: "1,nut" }]
+  } else {
+    expect upload_in_pieces(edit state, file, cuts) fails Refusal(:header)
+  }
+}
+
+// ## Rows at their limits
+
+fn upload_in_pieces(edit state: State, file: [u8], cuts: [Size]) {
+  for cut in (cuts + [file.size]).sorted() {
+    while state.find(first).received < min(cut, file.size) {
+      _ = state.add_chunk(first, chunk_of(file, state.find(first).received, min(cut, file.size)))
+    }
+  }
+
+  _ = state.end_file(first, file.size, crc.crc32(0, file))
+}
+
+// Reads every page of the only import's rows.
+fn listed(stored: Rows) -> List<Listed> {
+  var rows = List<Listed>()
+  loop {
+    page = rows_after(stored, ImportId(1), rows.last()?.number else 0)
+    if page.is_empty() { return rows }
+    rows.append(page)
+  }
+}
+
+// How far a row is over a limit. It goes past the size of a byte order mark, which doesn't count.
+type Excess = Int where -1 <= it <= 5
+
+type Extreme = longest_line(Excess) | longest_two_lines(Excess) | most_lines(is_over: Bool) | stray
+
+type Extremes = List<(Extreme, Bool)> where 1 <= it.size <= 3
+
+// The rows that it should be read as. They have `ending` after each, and ids that are all
+// different.
+fn Extreme.rows(self, id: Int, ending: Str, last_ending: Str) -> List<(Text, Problem?)> {
+  opening = "{id},\"a"
+  match self {
+    :longest_line(excess) => {
+      text = "{id},".pad_end(cells.max_row_size + excess - last_ending.size, 'a')
+      [(text, if excess > 0 { :unreadable(:too_long) } else { none })]
+    }
+    :longest_two_lines(excess) => {
+      rest = "\"".pad_start(
+        cells.max_row_size + excess - opening.size - ending.size - last_ending.size,
+        'b',
+      )
+      if excess <= 0 { return [(opening + ending + rest, none)] }
+      is_too_long = rest.size + last_ending.size > cells.max_row_size
+      [
+        (opening, :unreadable(:unclosed_quote)),
+        (rest, :unreadable(if is_too_long { :too_long } else { :bad_quoting })),
+      ]
+    }
+    :most_lines(false) => [(opening + ending.repeat(splitter.max_row_lines - 1) + "b\"", none)]
+    :most_lines(true) => {
+      var rows: List<(Text, Problem?)> = [(opening, :unreadable(:unclosed_quote))]
+      rows.grow_by(splitter.max_row_lines - 1, ("", :cell_count(1)))
+      rows.push(("b\"", :unreadable(:bad_quoting)))
+      rows
+    }
+    :stray => [(opening, :unreadable(:unclosed_quote))]
+  }
+}
+
+// Each chunk ends within a few bytes of where a row starts, or of where it reaches the limit.
+fn check_extremes(extremes: [(Extreme, Bool)], framing: Framing, offsets: [Excess]) {
+  var file = framing.start(), expected = List<Listed>(), cuts = List<Size>()
+  for id, (extreme, has_cr) in extremes {
+    for offset in offsets {
+      cuts.extend([max(file.size - offset, 0), file.size + cells.max_row_size + offset])
+    }
+
+    ending = framing.ending(has_cr, may_omit: false)
+    last_ending = framing.ending(has_cr, may_omit: id == extremes.size - 1)
+    rows = extreme.rows(id, ending, last_ending)
+    for at, (text, problem) in rows {
+      file.extend(text + if at == rows.size - 1 { last_ending } else { ending })
+      expected.push(Listed {
+        number: framing.first_number() + expected.size,
+        text: text.bytes,
+        problem,
+      })
+    }
+  }
+
+  var whole = framing.begun(0), cut = framing.begun(0)
+  upload_in_pieces(edit whole, file, [])
+  upload_in_pieces(edit cut, file, cuts)
+  (accepted, rejected) = (listed(cut.accepted), listed(cut.rejected))
+  expect cut.find(first) == whole.find(first)
+  expect accepted == listed(whole.accepted) and rejected == listed(whole.rejected)
+  expect accepted == expected.filter(row => row.problem is none)
+
+  // A row that's too long is cut short, but not to less than the limit.
+  errors = expected.filter(row => row.problem is not none)
+  expect rejected.size == errors.size
+  for at, row in rejected {
+    expect row.number == errors[at].number and row.problem == errors[at].problem
+    expect errors[at].text.starts_with(row.text)
+    expect row.text.size >= min(errors[at].text.size, cells.max_row_size)
+  }
+}
+
+type Offsets = List<Excess> where it.size <= 3
+
+test "rows at their limits get the right verdicts, however the file is cut" (
+  extremes: Extremes,
+  framing: Framing,
+  offsets: Offsets,
+) {
+  set_time_limit(120s)
+  check_extremes(extremes, framing, offsets)
+}
+
+test "a byte order mark doesn't count toward the first row's size" {
+  set_time_limit(120s)
+  extreme = each(Extreme.longest_line(each(0, 1, 4)), Extreme.longest_two_lines(each(0, 1)))
+  framing = Framing { has_mark: true, has_header: false, has_last_ending: true }
+  check_extremes([(extreme, true), (:stray, false)], framing, [1, 3])
 }
