@@ -535,6 +535,39 @@ test "whatever fails, a confirmed replacement or commit is kept, and nothing is 
   })
 }
 
+test "whatever fails, a confirmed DROP is kept, and an import is either whole or gone" {
+  with_server(() => {
+    upload_two_bad()
+    reply = simulate(() => ask("DROP parts"))
+    reconnect()
+    if ask("STATUS parts") == "ERR missing\n" {
+      upload_two_bad()
+    } else {
+      expect reply != "OK\n" and ask("STATUS parts") == status("correcting", two_bad, 1, 2)
+    }
+
+    expect ask("ERRORS parts 0") == "OK 2\n3 6 wrong_type id\nx,bolt\n4 5 duplicate id 2\n1,pin\n"
+  })
+}
+
+test "whatever fails, a chunk that's saved in parts goes on from between two of them" {
+  set_time_limit(120s)
+  with_server(() => {
+    // The first part's 4,096 lines end inside the quoted cell.
+    start = "id,name\n1,nut\n2,\"" + "\n".repeat(4_094)
+    file = start + "\"\n1,pin\n"
+    expect ask("{begin} id") == nothing_yet
+    reply = simulate(() => send_whole(file))
+    reconnect()
+    found = ask("STATUS parts")
+    expect found == status("receiving", file, 2, 1)
+      or (not reply.starts_with("OK")
+        and (found == status("receiving", start, 1, 0) or found == nothing_yet))
+    expect send_whole(file) == status("receiving", file, 2, 1)
+    expect ask("ERRORS parts 0") == "OK 1\n4 5 duplicate id 2\n1,pin\n"
+  })
+}
+
 test "when an old connection and its retry send overlapping chunks at once, no row counts twice" {
   with_server(() => {
     expect ask("{begin} id") == nothing_yet
