@@ -92,6 +92,7 @@ pub fn State.begin(edit self, name: Name, layout: Layout, allowance: Size) -> Im
     succeeds and @has_read(result, File { delimiter: layout.delimiter.byte, bytes: [] })
   }
 
+  claim if (old self).imports.row(name) is not none { identical(self, old self) }
   claim if succeeds {
     @imports.row(name) == result and result.layout == layout and result.allowance == allowance
   }
@@ -404,6 +405,7 @@ pub fn State.commit(edit self, name: Name) -> Import {
       and was.phase is not :receiving
       and was.rejected <= was.allowance)
   claim if succeeds { @imports.row(name) == result and result.phase is :committed }
+  claim identical(self, State { ..old self, imports: @imports })
 
   var job = @find(name)
   job.commit()
