@@ -38,6 +38,11 @@ spec fn judge_all(shape: Layout, rows: [List<u8>]) -> [Judged] {
   earlier + [Judged { text: cells.content_of(last), verdict: judge(shape, earlier, last) }]
 }
 
+// What should be stored of a file's rows, which is all but a header.
+spec fn model_of(shape: Layout, rows: [List<u8>]) -> [Judged] {
+  judge_all(shape, if shape.has_header and rows.size > 0 { rows[1..] } else { rows })
+}
+
 // ## How the tables hold it
 
 spec fn first_number(job: Import) -> Int {
@@ -62,6 +67,7 @@ spec fn State.has_row(self, job: Import, number: Size, judged: Judged) -> Bool {
   }
 }
 
+// The import's counts, rows and keys are the model's, and it has no others.
 spec fn State.has_just(self, job: Import, model: [Judged]) -> Bool {
   opaque
   first = first_number(job)
@@ -86,13 +92,9 @@ spec fn State.has_just(self, job: Import, model: [Judged]) -> Bool {
 // verdict.
 spec fn State.stores(self, job: Import, rows: [List<u8>]) -> Bool {
   opaque
-  if job.layout.has_header and rows.size > 0 {
-    not job.awaits_header
-      and job.layout.is_named_by(rows[0])
-      and @has_just(job, judge_all(job.layout, rows[1..]))
-  } else {
-    job.awaits_header == job.layout.has_header and @has_just(job, judge_all(job.layout, rows))
-  }
+  job.awaits_header == (job.layout.has_header and rows.size == 0)
+    and (if job.layout.has_header and rows.size > 0 { job.layout.is_named_by(rows[0]) })
+    and @has_just(job, model_of(job.layout, rows))
 }
 
 // These are the bytes that a status reports.
@@ -112,6 +114,7 @@ spec fn State.has_read(self, job: Import, file: File) -> Bool {
     and reader.has_read(file)
 }
 
+// The import holds all of a file that has ended, with no row replaced yet.
 spec fn State.has_read_all(self, job: Import, file: File) -> Bool {
   has_received(job, file) and @stores(job, file.rows())
 }
@@ -135,8 +138,7 @@ pub proof fn same_file_gives_same_rows(one: State, a: Import, other: State, b: I
   }
 
   prove one.stores(a, rows) and other.stores(b, rows)
-  model =
-    judge_all(a.layout, if a.layout.has_header and rows.size > 0 { rows[1..] } else { rows[..] })
+  model = model_of(a.layout, rows)
   prove one.has_just(a, model) and other.has_just(b, model)
 }
 
@@ -155,13 +157,13 @@ pub proof fn every_row_is_stored(state: State, job: Import, file: File, number: 
     accepted is none and rejected is none
   }
 
-  rows = file.rows()
-  body = if job.layout.has_header and rows.size > 0 { rows[1..] } else { rows[..] }
-  prove state.has_just(job, judge_all(job.layout, body))
+  prove state.has_just(job, model_of(job.layout, file.rows()))
 }
 
 // ## Steps
 
+// These let an `every` range over lists of any size.
+spec data Judgments { rows: List<Judged> }
 spec data Earlier { rows: List<List<u8>> }
 
 // Whatever rows were stored before, these have been stored after them.
@@ -276,16 +278,7 @@ proof fn still_stores(before: State, was: Import, after: State, job: Import) {
   prove every earlier: Earlier {
     if before.stores(was, earlier.rows) { after.stores(job, earlier.rows) }
   } by {
-    rows = earlier.rows
-    model = Judgments {
-      rows: judge_all(
-        job.layout,
-        if job.layout.has_header and rows.size > 0 { rows[1..] } else { rows[..] },
-      ),
-    }
-
+    model = Judgments { rows: model_of(job.layout, earlier.rows) }
     prove after.has_just(job, model.rows)
   }
 }
-
-spec data Judgments { rows: List<Judged> }

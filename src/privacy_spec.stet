@@ -36,7 +36,7 @@ pub spec fn agree_for(one: State, other: State, customer: Str) -> Bool {
   }
 }
 
-pub spec fn agree_on(one: State, other: State, name: Name) -> Bool {
+spec fn agree_on(one: State, other: State, name: Name) -> Bool {
   match (one.imports.row(name), other.imports.row(name)) {
     (some(a), some(b)) => a.is_like(b) and has_like_data(one, a.id, other, b.id)
     (a, b) => a is none and b is none
@@ -183,11 +183,7 @@ proof fn files_agree(one: State, other: State, name: Name) {
     prove every file: File {
       if one.has_read(a, file) { other.has_read(b, file) }
     } by {
-      rows = file.ended_rows()
-      model = judge_all(
-        a.layout,
-        if a.layout.has_header and rows.size > 0 { rows[1..] } else { rows[..] },
-      )
+      model = model_of(a.layout, file.ended_rows())
       prove one.has_just(a, model)
       prove other.has_just(b, model)
     }
@@ -207,6 +203,7 @@ proof fn same_rows_agree(one: State, a: Import, other: State, b: Import, rows: [
   }
 }
 
+// Both were refused alike, or both were taken and the import is again the same on both.
 spec fn end_alike(x: Outcome, next: State, y: Outcome, other_next: State, name: Name) -> Bool {
   match (x, y) {
     (:taken(a), :taken(b)) => a.is_like(b) and agree_on(next, other_next, name)

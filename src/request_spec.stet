@@ -27,6 +27,7 @@ spec fn has_wrong_header(job: Import, rows: [List<u8>], size: Int) -> Bool {
   }
 }
 
+// CHUNK adds the part that it takes to the file, unless that shows the header to be wrong.
 spec fn reads_chunk(
   before: State,
   after: State,
@@ -60,6 +61,7 @@ spec fn reads_chunk(
   }
 }
 
+// END stores the file's last rows, unless they show the header to be wrong or missing.
 spec fn ends_file(
   before: State,
   after: State,
@@ -100,6 +102,7 @@ spec fn has_same_terms(was: Import, job: Import) -> Bool {
     and job.replaced_bytes == was.replaced_bytes
 }
 
+// FIX moves one row from the rejected to the accepted, with its new text and that text's keys.
 spec fn replaces_row(
   before: State,
   after: State,

@@ -98,6 +98,7 @@ spec fn State.is_valid(self) -> Bool {
   }
 }
 
+// While a file is arriving, what's stored is always what some start of a file gives.
 spec fn State.is_sound(self, job: Import) -> Bool {
   opaque
   @counts_each_row_once(job)

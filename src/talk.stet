@@ -78,7 +78,7 @@ fn respond(customer: Str, request: Request, quota: Quota) -> List<u8> {
   claim before change(name, _) { name.0 == customer }
   claim never uses saved_state.Database.change except [change]
 
-  // Nor is it answered from another customer's.
+  // Each import is looked up, or listed, under this customer's name.
   claim before run(name, _, _) { name.0 == customer }
   claim before State.imports_of(_, owner) { owner == customer }
 
