@@ -138,8 +138,6 @@ pub proof fn same_file_gives_same_rows(one: State, a: Import, other: State, b: I
   }
 
   prove one.stores(a, rows) and other.stores(b, rows)
-  model = model_of(a.layout, rows)
-  prove one.has_just(a, model) and other.has_just(b, model)
 }
 
 // **Counting.** Row n of the file, whatever it holds, is stored once under the number n, with its
@@ -156,8 +154,6 @@ pub proof fn every_row_is_stored(state: State, job: Import, file: File, number: 
   } else {
     accepted is none and rejected is none
   }
-
-  prove state.has_just(job, model_of(job.layout, file.rows()))
 }
 
 // ## Steps
@@ -273,12 +269,5 @@ proof fn still_stores(before: State, was: Import, after: State, job: Import) {
 
   prove every model: Judgments {
     if before.has_just(was, model.rows) { after.has_just(job, model.rows) }
-  }
-
-  prove every earlier: Earlier {
-    if before.stores(was, earlier.rows) { after.stores(job, earlier.rows) }
-  } by {
-    model = Judgments { rows: model_of(job.layout, earlier.rows) }
-    prove after.has_just(job, model.rows)
   }
 }

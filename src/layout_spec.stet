@@ -111,8 +111,6 @@ pub proof fn clash_is_seen(shape: Layout, key: Int, one: [u8], other: [u8]) {
   }
 
   if shape.normal_cells(one) returns a and shape.normal_cells(other) returns b {
-    unfold shape.keys_of(one)
-    unfold shape.keys_of(other)
     lists_each_key(a, shape.keys)
     lists_each_key(b, shape.keys)
     if shape.keys.get(key) is some(positions) {
@@ -143,18 +141,4 @@ proof fn joining_keeps_cells_apart(one: [List<u8>], other: [List<u8>]) {
     every cell in one { not cell.has(0) },
     every cell in other { not cell.has(0) }
   claim if joined(one) == joined(other) { one == other }
-
-  if one.size > 0 {
-    joined_cells_split(one)
-    joined_cells_split(other)
-  }
-}
-
-proof fn joined_cells_split(parts: [List<u8>]) {
-  require parts.size > 0, every cell in parts { not cell.has(0) }
-  claim joined(parts).parts(0) == parts
-
-  earlier = parts[..parts.size - 1]
-  parts_join(joined(earlier), 0, parts[earlier.size])
-  if earlier.size > 0 { joined_cells_split(earlier) }
 }

@@ -113,13 +113,7 @@ proof fn quotas_agree(
     == other.is_over_quota(customer, quota, is_new, has_grown)
 
   prove every names: List<Name> {
-    one.are_names_of(customer, names) == other.are_names_of(customer, names)
-  }
-
-  prove every names: List<Name> {
     if one.are_names_of(customer, names) { one.room_of(names) == other.room_of(names) }
-  } by {
-    prove every name in names { one.room_at(name) == other.room_at(name) }
   }
 }
 
@@ -179,7 +173,6 @@ proof fn files_agree(one: State, other: State, name: Name) {
   if one.imports.row(name) is some(a)
       and other.imports.row(name) is some(b)
       and a.phase is :receiving {
-    prove one.is_sound(a) and a.is_like(b) and has_like_data(one, a.id, other, b.id)
     prove every file: File {
       if one.has_read(a, file) { other.has_read(b, file) }
     } by {
@@ -254,8 +247,6 @@ proof fn endings_agree(
 
   claim end_alike(x, next, y, other_next, name)
 
-  unfold ends_file(one, next, name, size, checksum, x)
-  unfold ends_file(other, other_next, name, size, checksum, y)
   files_agree(one, other, name)
 }
 
@@ -277,7 +268,5 @@ proof fn replacements_agree(
 
   claim end_alike(x, next, y, other_next, name)
 
-  unfold replaces_row(one, next, name, sent, x)
-  unfold replaces_row(other, other_next, name, sent, y)
   problems_agree(one, other, name, sent.row)
 }

@@ -144,7 +144,6 @@ proof fn reading_goes_on(file: File, reader: Splitter, bytes: [u8]) {
     file.plus(bytes).view() == reader.view([]).after(bytes).behind(file.ended_rows())
   }
 
-  after_both(File { ..file, bytes: [] }.view(), file.bytes, bytes)
   earlier_rows_are_kept(reader.view([]), file.ended_rows(), bytes)
 }
 

@@ -66,7 +66,6 @@ pub proof fn accepted_rows_are_good(state: State, name: Name, one: Size, other: 
 
   if state.imports.row(name) is some(job) and state.accepted.row((job.id, one)) is some(row) {
     prove state.has_right_keys(job.id, job.layout)
-    layout.passing_needs_right_types(job.layout, row.text)
     if state.accepted.row((job.id, other)) is some(other_row) {
       layout.clash_is_seen(job.layout, key, row.text, other_row.text)
     }
@@ -250,7 +249,6 @@ proof fn still_has_read(before: State, after: State, job: Import) {
     if before.has_read(job, file) { after.has_read(job, file) }
   } by {
     still_stores(before, job, after, job)
-    prove before.stores(job, Earlier { rows: file.ended_rows() }.rows)
   }
 }
 
