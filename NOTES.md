@@ -4,6 +4,7 @@
 - **May a row be replaced while the file is still arriving?** Not here. A replacement could take a unique key before or after a later row does, so the result would depend on where the upload was interrupted. Errors can be read at any time, and replacements are taken once the file has ended.
 - **Where does a row with a stray opening quote end?** Read strictly, it would swallow the rows after it, and they'd all count as one error. Here it ends with its first line, and the following lines are rows of their own. The cost is that when a real multi-line row has broken quotes, or is over the size limit, each of its lines is judged as a row, and one that looks valid is accepted.
 - **What is the error allowance?** A number of rejected rows, not a share, fixed when the import begins.
+- **May one customer's load affect another?** Here it may. Rule 7 is taken to be about data: no reply shows or depends on another customer's imports, but a full disk or too many connections gets everyone `ERR down` or `ERR busy`.
 - **What is publishing?** A committed table's accepted rows can be read back by the customer who sent them. Nothing is sent anywhere else.
 
 ## Rules that must always hold

@@ -59,18 +59,29 @@ A REASON is `wrong_type COLUMN`, `empty COLUMN`, `duplicate KEY ROW`, `key_too_l
 A chunk may have 1 MiB, a row 256 KiB and 10,000 lines, a key's value 1,024 bytes, and a request's line 64 KiB. A layout may have 2,000 columns and 8 keys. Each customer may keep 1,000 imports (`--max-imports`) and 100 GB (`--max-bytes`). Rows are kept on disk: a 650 MB file of ten million rows with one key took about 80 seconds and 200 MB of memory.
 
 ## What's proved
-These take the store library's word for how its tables work.
-- **Cuts.** Splitting bytes into rows gives the same rows, and the same half-read row, wherever the bytes are cut. Put end to end, the rows are exactly the file without its byte order mark, unless one is too long.
-- **Counting.** After every change, each row that was read is stored as accepted or as rejected, never both, and the two counts match what's stored.
-- **Allowance.** A commit succeeds exactly when the file has ended and the rejected rows are within the allowance. The function behind ROWS gives nothing for any other import.
-- **Finality.** A committed table doesn't change until it's dropped. A replacement changes no row but the one that it names, and only if that was rejected.
-- **Chunks.** The bytes that are taken from a chunk come next in the file, and passed its CRC.
-- **Keys.** A row is accepted exactly when it passes its layout's check and none of its key values is taken, and it then takes them all.
+The numbers are those of the rules in NOTES.md, and the files that are named are in src/.
+
+- **Cuts (1).** What an import stores depends only on its layout and the bytes that it has received. Each chunk leaves just the rows, errors, counts, keys and half-read row that a plain model without chunks gives for the file so far, and END adds the last rows. So two uploads of one file end with the same accepted rows and errors (file_spec.stet).
+- **Counting (2).** After END, each of the file's rows but a header is stored once under its number, with the text that was read. Put end to end, those rows and the header are exactly the file without its byte order mark, unless one is too long. After every change, each row is accepted or rejected, never both, and the two counts match what's stored.
+- **Allowance (3).** A commit succeeds exactly when the file has ended and the rejected rows are within the allowance, which never changes. ROWS is refused for any import that isn't committed.
+- **Listing.** For a committed table, ROWS gives its next accepted rows, as they're stored. ERRORS gives any import's next rejected rows. A client that reads on until a page is empty gets each row once and in order, if the import doesn't change meanwhile (page_spec.stet).
+- **Good rows (4).** After every change, each accepted row has a cell of the right type for each column, and no two have equal values for a unique key. A row is accepted exactly when it passes its layout and none of its key values is taken, and one that's called a duplicate does clash with the row that's named (state_spec.stet, layout_spec.stet).
+- **Finality (5).** Until an import is dropped, no change alters an accepted row, and a rejected row can only become an accepted one, between END and COMMIT. A replacement changes only the row that it names, which then has the text that was sent. A committed table doesn't change at all.
+- **Chunks (6).** The bytes that are taken from a chunk come next in the file, and passed its CRC. A replacement passed its own.
+- **Customers (7).** A request changes no import but one of the customer's who signed in on that connection. That customer's replies and refusals, including LIST and `ERR quota`, are the same whatever other customers have stored (privacy.stet).
+- **Good requests are taken.** A chunk or an END that fits what was received is refused only for a wrong header, and a valid replacement for a rejected row is taken between END and COMMIT. A quota can still refuse a chunk or a replacement, and counts only that customer's imports.
+
+### Where the proofs stop
+- They take the store library's word for how its tables work, and that a change which fails is discarded whole. They say nothing of a request that panics.
+- The rules about stored data are proved of a new server and of each change. Nothing checks them as the server runs, or checks a data folder that something else wrote.
+- Where a row ends, how its cells are read, and how each type is spelled are proved to match the descriptions in splitter_spec.stet, cells_spec.stet and values.stet. Those descriptions follow the code closely, and share its table of quoting rules and its limits.
+- They begin at a parsed request and end at a status or a page of rows, apart from the proof about customers' replies, which covers their bytes. That one repeats talk.stet's choice of what to call for each request, so keep the two in step.
+- Customers share the disk, the memory and the connections. So one's load can slow another's requests, or get them `ERR busy` or `ERR down`.
 
 ## What's only tested
-- The layout's check itself: reading cells, their types, and which key values are equal. Also where a row ends.
-- That a whole import gives the same accepted rows and errors wherever it was cut. It's compared with a model, and resumed after a power failure at every byte of a small file.
-- That confirmed requests survive crashes and disk faults, and that clients can race safely.
-- The protocol, paging, sign-in, quotas, the removal of dropped rows, and keeping customers apart.
+- That the descriptions of rows, cells and types are the right ones: RFC 4180's quoting against the csv library, which decimals are equal, and rows at their limits. Whole imports are compared with a second model, on drawn files with headers and byte order marks.
+- That confirmed requests survive crashes and disk faults, and that clients can race safely. An upload is resumed after a power failure at every byte of a small file.
+- That each request is parsed, passed to the right function, and has its reply written correctly, and that a long chunk is read to its end. The whole server is also run with and without a second customer, and has to tell the first the same.
+- Which tokens are valid, the timeouts, when a quota is checked, and the removal of dropped rows.
 
 test/real_server.py runs the built server with a large file, kills, 50 clients and the largest requests.
