@@ -201,6 +201,20 @@ test "errors are listed with their row numbers while the file is still arriving"
   })
 }
 
+test "the lines inside a row that's over the limits are never published as rows" {
+  with_server(() => {
+    line = "7,{"b".repeat(30_000)}\n"
+    file = "id,name\n1,nut\n2,\"a\n{line.repeat(10)}c\"\n"
+    expect ask("BEGIN parts comma header 2 id:int,name:text") == nothing_yet
+    _ = send_whole(file)
+    cut_power()
+    expect ask(end(file)) == "ERR long_row\n"
+    expect send_whole(file + "3,pin\n") == "ERR long_row\n"
+    expect ask("COMMIT parts") == "ERR not_ended\n"
+    expect ask("ERRORS parts 0").starts_with("OK 2\n3 4 unclosed_quote\n")
+  })
+}
+
 test "errors come a thousand at a time" {
   with_server(() => {
     expect ask(begin) == nothing_yet
