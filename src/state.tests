@@ -1,3 +1,4 @@
+import csv
 import ./layout { Column }
 
 const first: Name = ("ann", "first")
@@ -360,4 +361,66 @@ test "a byte order mark doesn't count toward the first row's size" {
   extreme = each(Extreme.longest_line(each(0, 1, 4)), Extreme.longest_two_lines(each(0, 1)))
   framing = Framing { has_mark: true, has_header: false, has_last_ending: true }
   check_extremes([(extreme, true), (:stray, false)], framing, [1, 3])
+}
+
+// ## Well-formed files of any size
+
+type Piece = word | quote | comma | line_break | long_word | many_lines
+
+fn Piece.text(self) -> Text {
+  match self {
+    :word => "é"
+    :quote => "\""
+    :comma => ","
+    :line_break => "\na,b\r\n"
+    :long_word => "a".repeat(cells.max_row_size)
+    :many_lines => "\n".repeat(splitter.max_row_lines)
+  }
+}
+
+type Cell = List<Piece> where it.size <= 4
+type Sheet = List<(Cell, Cell)> where 1 <= it.size <= 3
+
+fn row_of(left: Cell, right: Cell) -> Text {
+  var row = ""
+  texts = [left, right].map(cell => cell.map(piece => piece.text()).join(""))
+  csv.add_exact_row(edit row, texts, ',')
+  row
+}
+
+// The csv library says what the rows are, so this shares nothing with the splitter.
+test "a well-formed file's rows are counted one for one, or else it never ends" (
+  sheet: Sheet,
+  cut: Step,
+  has_last_ending: Bool,
+) {
+  set_time_limit(120s)
+  var written = sheet.map(((left, right)) => row_of(left, right))
+  if not has_last_ending {
+    written[written.size - 1] = written[written.size - 1].trim_end()
+  }
+
+  file = written.join("")
+  is_over_limits = written.any(row => {
+    lines = row.trim_end().count("\n") + 1
+    lines > 1 and (lines > splitter.max_row_lines or row.size > cells.max_row_size)
+  })
+
+  var state = State {}
+  columns = ["a", "b"].map(name => Column { name, kind: :text, is_optional: true })
+  _ = state.begin(first, Layout { delimiter: :comma, has_header: false, columns }, 0)
+  upload_in_pieces(edit state, file, [file.size * cut / 12]) catch Refusal(reason) {
+    expect is_over_limits and reason.name == "long_row"
+    return
+  }
+
+  stored = (listed(state.accepted) + listed(state.rejected)).sorted_by(row => row.number)
+  expect stored.size == written.size
+  for at, row in stored {
+    if written[at].size > cells.max_row_size {
+      expect row.problem == :unreadable(:too_long) and written[at].bytes.starts_with(row.text)
+    } else {
+      expect row.problem is none and row.text == written[at].trim_end().bytes
+    }
+  }
 }
