@@ -2,7 +2,8 @@
 
 ## Open questions about the spec
 - **May a row be replaced while the file is still arriving?** Not here. A replacement could take a unique key before or after a later row does, so the result would depend on where the upload was interrupted. Errors can be read at any time, and replacements are taken once the file has ended.
-- **Where does a row with a stray opening quote end?** Read strictly, it would swallow the rows after it, and they'd all count as one error. Here it ends with its first line, and the following lines are rows of their own. The cost is that when a real multi-line row has broken quotes, or is over the size limit, each of its lines is judged as a row, and one that looks valid is accepted.
+- **Where does a row with a stray opening quote end?** Read strictly, it would swallow the rows after it, and they'd all count as one error. Here it ends with its first line, and the following lines are rows of their own. The cost is that when a real multi-line row has broken quotes, each of its lines is judged as a row, and one that looks valid is accepted. Its first line is always rejected, so an allowance of 0 makes someone look.
+- **What should happen to a row of several lines that's over the limits?** Here the file is refused, with `ERR long_row`. Until the row's quote closes it can't be told from a stray one, and by then its lines have been judged as rows. To reject just that row, the server would have to hold back everything after a stray quote, perhaps until END.
 - **What is the error allowance?** A number of rejected rows, not a share, fixed when the import begins.
 - **May one customer's load affect another?** Here it may. Rule 7 is taken to be about data: no reply shows or depends on another customer's imports, but a full disk or too many connections gets everyone `ERR down` or `ERR busy`.
 - **What is publishing?** A committed table's accepted rows can be read back by the customer who sent them. Nothing is sent anywhere else.
@@ -25,6 +26,7 @@
 - A replacement that fails the checks changes nothing, and the row keeps its first error.
 - A rejected row can't be deleted. If it isn't replaced, it counts against the allowance, and ERRORS still lists it after the commit.
 - A wrong header refuses the request that completes it. If part of it was already saved, drop the import and begin again.
+- `ERR long_row` refuses END, and any more of the file, once the row's last line has been read. ERRORS lists its first line as `unclosed_quote` or `too_long`, unless it's the file's last row. Mend the file, drop the import and begin again.
 - A chunk of over 4,096 lines is saved in parts, so a crash or a refusal can leave just its start saved. STATUS says how much.
 - A chunk that ends before what has been received gets the current status, and isn't checked.
 - The quota counts a file's bytes, its replacements' bytes, and 64 more for each row. It never refuses END, COMMIT or DROP.

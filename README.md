@@ -56,7 +56,7 @@ A refusal is `ERR WORD`, and src/refusal.stet explains the words. There are also
 A REASON is `wrong_type COLUMN`, `empty COLUMN`, `duplicate KEY ROW`, `key_too_long KEY`, `cell_count FOUND`, `bad_quoting`, `unclosed_quote`, `not_utf8` or `too_long`.
 
 ### Limits
-A chunk may have 1 MiB, a row 256 KiB and 10,000 lines, a key's value 1,024 bytes, and a request's line 64 KiB. A layout may have 2,000 columns and 8 keys. Each customer may keep 1,000 imports (`--max-imports`) and 100 GB (`--max-bytes`). Rows are kept on disk: a 650 MB file of ten million rows with one key took about 80 seconds and 200 MB of memory.
+A chunk may have 1 MiB, a row 256 KiB and 10,000 lines, a key's value 1,024 bytes, and a request's line 64 KiB. A row that's over its limit is rejected as `too_long` if it's one line. If it's several, the file is refused with `ERR long_row`. A layout may have 2,000 columns and 8 keys. Each customer may keep 1,000 imports (`--max-imports`) and 100 GB (`--max-bytes`). Rows are kept on disk: a 650 MB file of ten million rows with one key took about 80 seconds and 200 MB of memory.
 
 ## What's proved
 The numbers are those of the rules in NOTES.md, and the files that are named are in src/.
@@ -69,7 +69,7 @@ The numbers are those of the rules in NOTES.md, and the files that are named are
 - **Finality (5).** Until an import is dropped, no change alters an accepted row, and a rejected row can only become an accepted one, between END and COMMIT. A replacement changes only the row that it names, which then has the text that was sent. A committed table doesn't change at all.
 - **Chunks (6).** The bytes that are taken from a chunk come next in the file, and passed its CRC. A replacement passed its own.
 - **Customers (7).** A request changes no import but one of the customer's who signed in on that connection. That customer's replies and refusals, including LIST and `ERR quota`, are the same whatever other customers have stored (privacy.stet).
-- **Good requests are taken.** A chunk or an END that fits what was received is refused only for a wrong header, and a valid replacement for a rejected row is taken between END and COMMIT. A quota can still refuse a chunk or a replacement, and counts only that customer's imports.
+- **Good requests are taken.** A chunk or an END that fits what was received is refused only for a wrong header or a row of several lines that's over the limits, and a valid replacement for a rejected row is taken between END and COMMIT. A quota can still refuse a chunk or a replacement, and counts only that customer's imports.
 
 ### Where the proofs stop
 - They take the store library's word for how its tables work, and that a change which fails is discarded whole. They say nothing of a request that panics.
@@ -79,7 +79,7 @@ The numbers are those of the rules in NOTES.md, and the files that are named are
 - Customers share the disk, the memory and the connections. So one's load can slow another's requests, or get them `ERR busy` or `ERR down`.
 
 ## What's only tested
-- That the descriptions of rows, cells and types are the right ones: RFC 4180's quoting against the csv library, which decimals are equal, and rows at their limits. Whole imports are compared with a second model, on drawn files with headers and byte order marks.
+- That the descriptions of rows, cells and types are the right ones: RFC 4180's quoting against the csv library, that a well-formed file of any size is either refused or cut into just its rows, which decimals are equal, and rows at their limits. Whole imports are compared with a second model, on drawn files with headers and byte order marks.
 - That confirmed requests survive crashes and disk faults, and that clients can race safely. An upload is resumed after a power failure at every byte of a small file.
 - That each request is parsed, passed to the right function, and has its reply written correctly, and that a long chunk is read to its end. The whole server is also run with and without a second customer, and has to tell the first the same.
 - Which tokens are valid, the timeouts, when a quota is checked, and the removal of dropped rows.

@@ -27,6 +27,10 @@ spec fn has_wrong_header(job: Import, rows: [List<u8>], size: Int) -> Bool {
   }
 }
 
+spec fn State.has_split_row(self, job: Import) -> Bool {
+  @splitters.row(job.id) is some(reader) and reader.has_split_row
+}
+
 // CHUNK adds the part that it takes to the file, unless that shows the header to be wrong.
 spec fn reads_chunk(
   before: State,
@@ -45,6 +49,8 @@ spec fn reads_chunk(
     return outcome is :taken(job) and job == was and identical(after, before)
   }
 
+  if before.has_split_row(was) { return outcome is :refused(:long_row) }
+
   was.phase is :receiving and every file: File {
     if before.has_read(was, file) {
       grown = file.plus(part)
@@ -61,7 +67,7 @@ spec fn reads_chunk(
   }
 }
 
-// END stores the file's last rows, unless they show the header to be wrong or missing.
+// END stores the file's last rows, unless a row was split, or the header is wrong or missing.
 spec fn ends_file(
   before: State,
   after: State,
@@ -80,7 +86,9 @@ spec fn ends_file(
 
   every file: File {
     if before.has_read(was, file) {
-      if was.awaits_header
+      if file.has_split_row() {
+        outcome is :refused(:long_row)
+      } else if was.awaits_header
           and not (file.rows().first() is some(row) and was.layout.is_named_by(row)) {
         outcome is :refused(:header)
       } else {

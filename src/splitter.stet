@@ -4,10 +4,13 @@
 // A row goes on past a line's end while a quoted cell is open. If its quotes then turn out to be
 // broken, or it outgrows the limits, the opening quote is taken for a stray one, and each line
 // becomes a row of its own. That way one bad row can't swallow the good ones after it.
+//
+// If the quote of a row that outgrew the limits does close in the end, it wasn't a stray one. The
+// lines have been returned by then, so all that can be done is to report it, in `has_split_row`.
 part splitter_spec
 
 import server/store
-import ./cells { max_row_size }
+import ./cells { Mode, max_row_size }
 
 pub const max_row_lines = 10_000
 
@@ -26,6 +29,9 @@ pub type Splitter {
   line: Raw = [],        // The line that hasn't ended yet.
   held: List<Raw> = [],  // The lines before it, if they left a quoted cell open.
   held_size: Size = 0,
+  has_lost_odd_quotes: Bool = false,  // In the part of `line` that was too long to keep.
+  is_past_limits: Bool = false,  // A cell is still open, but its row was too large to hold.
+  pub readonly has_split_row: Bool = false,  // One row's lines have been returned as several rows.
 }
 
 pub Splitter is store.Row
@@ -50,7 +56,12 @@ pub fn Splitter.feed(edit self, bytes: [u8]) -> List<Raw> {
 
   var rows = List<Raw>()
   for byte in bytes {
-    if @line.size <= max_line_size { @line.push(byte) }
+    if @line.size <= max_line_size {
+      @line.push(byte)
+    } else if byte == '"' {
+      @has_lost_odd_quotes = not @has_lost_odd_quotes
+    }
+
     if byte == '\n' { @end_line(edit rows) }
   }
 
@@ -58,10 +69,12 @@ pub fn Splitter.feed(edit self, bytes: [u8]) -> List<Raw> {
 }
 
 // Returns the rows that the end of the file completes.
-pub fn Splitter.finish(take self) -> List<Raw> {
+pub fn Splitter.finish(edit self) -> List<Raw> {
   claim result == (old self).view([]).all_rows()
   claim every file: File {
-    if (old self).has_read(file) { file.rows() == file.ended_rows() + result }
+    if (old self).has_read(file) {
+      file.rows() == file.ended_rows() + result and @has_split_row == file.has_split_row()
+    }
   }
 
   var rows = List<Raw>()
@@ -80,26 +93,49 @@ fn Splitter.end_line(edit self, edit rows: List<Raw>) {
 
   @is_on_first_line = false
   if not line.is_empty() { @add_line(line, edit rows) }
+  @has_lost_odd_quotes = false
 }
 
 fn Splitter.add_line(edit self, take line: Raw, edit rows: List<Raw>) {
   claim @view(rows) == (old self).view(old rows).add_line(old line)
 
-  if not @held.is_empty() {
-    mode = cells.mode_after(:quoted, line, @delimiter)
-    if mode is not :broken and @has_room_for(line) {
-      @hold(line)
-      if mode is not :quoted { rows.push(@take_held().join([])) }
-      return
+  if not @held.is_empty() or @is_past_limits {
+    mode = @mode_after(:quoted, line)
+    if mode is not :broken {
+      return @add_to_row(line, is_last: mode is not :quoted, edit rows)
     }
 
     @release_held(edit rows)
+    @is_past_limits = false
   }
 
-  if cells.mode_after(:cell_start, line, @delimiter) is :quoted and @has_room_for(line) {
-    @hold(line)
+  if @mode_after(:cell_start, line) is :quoted {
+    @add_to_row(line, is_last: false, edit rows)
   } else {
     rows.push(line)
+  }
+}
+
+// Each quote in a well-formed line opens or closes a cell, or is one of a pair. So of the part
+// that's lost from a long line, it's enough to know whether it had an odd number.
+fn Splitter.mode_after(self, start: Mode, line: [u8]) -> Mode {
+  mode = cells.mode_after(start, line, @delimiter)
+  if mode is :broken or not @has_lost_odd_quotes { return mode }
+  if mode is :quoted { :after_quote } else { :quoted }
+}
+
+// Takes one line of a row that has several.
+fn Splitter.add_to_row(edit self, take line: Raw, is_last: Bool, edit rows: List<Raw>) {
+  claim @view(rows) == (old self).view(old rows).add_to_row(old line, is_last)
+
+  if not @is_past_limits and @has_room_for(line) {
+    @hold(line)
+    if is_last { rows.push(@take_held().join([])) }
+  } else {
+    @release_held(edit rows)
+    rows.push(line)
+    @is_past_limits = not is_last
+    if is_last { @has_split_row = true }
   }
 }
 

@@ -33,6 +33,20 @@ test "a row of several lines may be as large as the limit, and no larger" {
   expect rows_of("\"\n" + "a".repeat(max_row_size - 3) + "\"\n").size == 2
 }
 
+fn splits_a_row(file: Str) -> Bool {
+  var splitter = Splitter(',')
+  _ = splitter.feed(file)
+  _ = splitter.finish()
+  splitter.has_split_row
+}
+
+test "a quote that's open past the limits is a stray one, unless it closes in the end" {
+  long = "a".repeat(max_row_size + 99)
+  start = each("1,\"" + "\n".repeat(max_row_lines), "1,\"{long}\n", "{long},\"\n")
+  expect splits_a_row(start + each("b\"", "\"\"\nb\",c\n2,d\n", "{long}\"\n"))
+  expect not splits_a_row(start + each("", "2,b\n3,\"\"\n", "2,\"b\nc\"\n3,5\"\n"))
+}
+
 test "a line that's too long is cut short, and is still one row that's too long" {
   rows = rows_of(each("", "\u{feff}", "\"") + "a".repeat(max_row_size + 99) + "\nb\n")
   expect rows.size == 2 and max_row_size < rows[0].size < max_row_size + 9 and rows[1] == "b\n"

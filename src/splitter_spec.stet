@@ -9,6 +9,9 @@ spec data View {
   line: List<u8>,
   held: List<List<u8>>,
   held_size: Int,
+  has_lost_odd_quotes: Bool = false,
+  is_past_limits: Bool = false,
+  has_split_row: Bool = false,
   rows: List<List<u8>>,
 }
 
@@ -19,6 +22,9 @@ spec fn Splitter.view(self, rows: [Raw]) -> View {
     line: @line,
     held: @held,
     held_size: @held_size,
+    has_lost_odd_quotes: @has_lost_odd_quotes,
+    is_past_limits: @is_past_limits,
+    has_split_row: @has_split_row,
     rows,
   }
 }
@@ -29,8 +35,12 @@ spec fn View.after(self, bytes: [u8]) -> View {
 }
 
 spec fn View.after_byte(self, byte: u8) -> View {
-  grown = if @line.size <= max_line_size { View { ..self, line: @line + [byte] } } else { self }
-  if byte == '\n' { grown.end_line() } else { grown }
+  if byte == '\n' { @grown(byte).end_line() } else { @grown(byte) }
+}
+
+spec fn View.grown(self, byte: u8) -> View {
+  if @line.size <= max_line_size { return View { ..self, line: @line + [byte] } }
+  View { ..self, has_lost_odd_quotes: @has_lost_odd_quotes != (byte == '"') }
 }
 
 spec fn View.all_rows(self) -> List<List<u8>> { @end_line().released().rows }
@@ -42,21 +52,42 @@ spec fn without_mark(bytes: [u8]) -> [u8] {
 spec fn View.end_line(self) -> View {
   line = if @is_on_first_line { without_mark(@line) } else { @line[..] }
   next = View { ..self, is_on_first_line: false, line: [] }
-  if line.size == 0 { next } else { next.add_line(line) }
+  added = if line.size == 0 { next } else { next.add_line(line) }
+  View { ..added, has_lost_odd_quotes: false }
 }
 
 spec fn View.add_line(self, line: [u8]) -> View {
-  if @held.size == 0 { return @begin_row(line) }
+  if @held.size == 0 and not @is_past_limits { return @begin_row(line) }
 
-  mode = cells.mode_at_end(:quoted, line, @delimiter)
-  if mode is :broken or not @fits(line) { return @released().begin_row(line) }
-  if mode is :quoted { return @holding(line) }
-  View { ..self, held: [], held_size: 0, rows: @rows + [(@held + [line]).join([])] }
+  if cells.mode_at_end(:quoted, line, @delimiter) is :broken {
+    return View { ..@released(), is_past_limits: false }.begin_row(line)
+  }
+
+  @add_to_row(line, is_last: not @leaves_open(:quoted, line))
 }
 
 spec fn View.begin_row(self, line: [u8]) -> View {
-  is_open = cells.mode_at_end(:cell_start, line, @delimiter) is :quoted
-  if is_open and @fits(line) { @holding(line) } else { View { ..self, rows: @rows + [line] } }
+  if @leaves_open(:cell_start, line) { return @add_to_row(line, is_last: false) }
+  View { ..self, rows: @rows + [line] }
+}
+
+spec fn View.leaves_open(self, start: Mode, line: [u8]) -> Bool {
+  mode = cells.mode_at_end(start, line, @delimiter)
+  mode is not :broken and (mode is :quoted) != @has_lost_odd_quotes
+}
+
+spec fn View.add_to_row(self, line: [u8], is_last: Bool) -> View {
+  if @is_past_limits or not @fits(line) {
+    return View {
+      ..@released(),
+      is_past_limits: not is_last,
+      has_split_row: @has_split_row or is_last,
+      rows: @rows + @held + [line],
+    }
+  }
+
+  if not is_last { return @holding(line) }
+  View { ..self, held: [], held_size: 0, rows: @rows + [(@held + [line]).join([])] }
 }
 
 spec fn View.fits(self, line: [u8]) -> Bool {
@@ -131,6 +162,12 @@ pub spec fn File.ended_rows(self) -> List<List<u8>> {
 pub spec fn File.rows(self) -> List<List<u8>> {
   opaque
   @view().all_rows()
+}
+
+// If it ends here, it has a row of several lines that's over the limits.
+pub spec fn File.has_split_row(self) -> Bool {
+  opaque
+  @view().end_line().has_split_row
 }
 
 // It holds just the file's half-read row.
@@ -218,13 +255,7 @@ proof fn byte_accounts(view: View, file: [u8], byte: u8) {
   claim view.after_byte(byte).accounts_for(file + [byte])
   claim view.after_byte(byte).held_size >= 0
 
-  grown = if view.line.size <= max_line_size {
-    View { ..view, line: view.line + [byte] }
-  } else {
-    view
-  }
-
-  end_line_accounts(grown, file + [byte])
+  end_line_accounts(view.grown(byte), file + [byte])
 }
 
 proof fn end_line_accounts(view: View, file: [u8]) {

@@ -132,11 +132,13 @@ pub fn State.add_chunk(edit self, name: Name, chunk: Chunk) -> Import {
   claim if succeeds { reads_chunk(old self, self, name, chunk, :taken(result)) }
   claim if fails reason { reads_chunk(old self, self, name, chunk, :refused(reason)) }
 
-  // Only a chunk that passes its checksum moves the upload on, and only a header can refuse one.
+  // Only a chunk that passes its checksum moves the upload on, and only a wrong header or a row
+  // that was split can refuse one.
   claim if (old self).imports.row(name) is some(was) {
     if was.phase is :receiving and goes_on_from(was, chunk) {
       (succeeds and result.received > was.received)
         or (was.awaits_header and fails Refusal(:header))
+        or ((old self).has_split_row(was) and fails Refusal(:long_row))
     } else {
       if succeeds { result == was }
     }
@@ -148,6 +150,10 @@ pub fn State.add_chunk(edit self, name: Name, chunk: Chunk) -> Import {
   if bytes.is_empty() { return job }
 
   var reader = @splitter_of(job)
+
+  // The chunk that showed this was saved, so that ERRORS lists the row's first line.
+  if reader.has_split_row { fail Refusal.long_row }
+
   spec received = job
   rows = reader.feed(bytes)
   @add_rows(edit job, rows)
@@ -175,7 +181,7 @@ pub fn State.end_file(edit self, name: Name, size: Size, checksum: u32) -> Impor
   // The half-read row is counted too, so all of the file's rows are now stored.
   claim if succeeds and (old self).imports.row(name) is some(was) and was.phase is :receiving {
     @imports.row(name) == result and result.phase is :correcting and every file: File {
-      if (old self).has_read(was, file) { @has_read_all(result, file) }
+      if (old self).has_read(was, file) { @has_read_all(result, file) and not file.has_split_row() }
     }
   }
 
@@ -187,11 +193,11 @@ pub fn State.end_file(edit self, name: Name, size: Size, checksum: u32) -> Impor
     ends_file(old self, self, name, size, checksum, :refused(reason))
   }
 
-  // A file ends only at the size and checksum that were received, and only a header can refuse
-  // that.
+  // A file ends only at the size and checksum that were received, and only a wrong header or a row
+  // that was split can refuse that. `ends_file` says which files have one.
   claim if (old self).imports.row(name) is some(was) {
     if size == was.received and checksum == was.checksum {
-      succeeds or (was.awaits_header and fails Refusal(:header))
+      succeeds or (was.awaits_header and fails Refusal(:header)) or fails Refusal(:long_row)
     } else {
       fails
     }
@@ -202,7 +208,9 @@ pub fn State.end_file(edit self, name: Name, size: Size, checksum: u32) -> Impor
   if job.phase is not :receiving { return job }
 
   spec was = job
-  rows = @splitter_of(job).finish()
+  var reader = @splitter_of(job)
+  rows = reader.finish()
+  if reader.has_split_row { fail Refusal.long_row }
   @add_rows(edit job, rows)
   spec (added, counted) = (self, job)
   job.end_file()

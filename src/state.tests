@@ -274,35 +274,30 @@ type Extreme = longest_line(Excess) | longest_two_lines(Excess) | most_lines(is_
 
 type Extremes = List<(Extreme, Bool)> where 1 <= it.size <= 3
 
-// The rows that it should be read as. They have `ending` after each, and ids that are all
-// different.
-fn Extreme.rows(self, id: Int, ending: Str, last_ending: Str) -> List<(Text, Problem?)> {
+fn Extreme.is_refused(self) -> Bool {
+  self is :most_lines(true) or (self is :longest_two_lines(excess) and excess > 0)
+}
+
+// Its text, which has `ending` between its lines, and its problem if it isn't refused.
+fn Extreme.row(self, id: Int, ending: Str, last_ending: Str) -> (Text, Problem?) {
   opening = "{id},\"a"
   match self {
     :longest_line(excess) => {
       text = "{id},".pad_end(cells.max_row_size + excess - last_ending.size, 'a')
-      [(text, if excess > 0 { :unreadable(:too_long) } else { none })]
+      (text, if excess > 0 { :unreadable(:too_long) } else { none })
     }
     :longest_two_lines(excess) => {
       rest = "\"".pad_start(
         cells.max_row_size + excess - opening.size - ending.size - last_ending.size,
         'b',
       )
-      if excess <= 0 { return [(opening + ending + rest, none)] }
-      is_too_long = rest.size + last_ending.size > cells.max_row_size
-      [
-        (opening, :unreadable(:unclosed_quote)),
-        (rest, :unreadable(if is_too_long { :too_long } else { :bad_quoting })),
-      ]
+      (opening + ending + rest, none)
     }
-    :most_lines(false) => [(opening + ending.repeat(splitter.max_row_lines - 1) + "b\"", none)]
-    :most_lines(true) => {
-      var rows: List<(Text, Problem?)> = [(opening, :unreadable(:unclosed_quote))]
-      rows.grow_by(splitter.max_row_lines - 1, ("", :cell_count(1)))
-      rows.push(("b\"", :unreadable(:bad_quoting)))
-      rows
+    :most_lines(is_over) => {
+      breaks = if is_over { splitter.max_row_lines } else { splitter.max_row_lines - 1 }
+      (opening + ending.repeat(breaks) + "b\"", none)
     }
-    :stray => [(opening, :unreadable(:unclosed_quote))]
+    :stray => (opening, :unreadable(:unclosed_quote))
   }
 }
 
@@ -316,18 +311,22 @@ fn check_extremes(extremes: [(Extreme, Bool)], framing: Framing, offsets: [Exces
 
     ending = framing.ending(has_cr, may_omit: false)
     last_ending = framing.ending(has_cr, may_omit: id == extremes.size - 1)
-    rows = extreme.rows(id, ending, last_ending)
-    for at, (text, problem) in rows {
-      file.extend(text + if at == rows.size - 1 { last_ending } else { ending })
-      expected.push(Listed {
-        number: framing.first_number() + expected.size,
-        text: text.bytes,
-        problem,
-      })
-    }
+    (text, problem) = extreme.row(id, ending, last_ending)
+    file.extend(text + last_ending)
+    expected.push(Listed { number: framing.first_number() + id, text: text.bytes, problem })
   }
 
   var whole = framing.begun(0), cut = framing.begun(0)
+  if extremes.any(((extreme, _)) => extreme.is_refused()) {
+    expect upload_in_pieces(edit whole, file, []) fails Refusal(:long_row)
+    expect upload_in_pieces(edit cut, file, cuts) fails Refusal(:long_row)
+    return check_extremes(
+      extremes.filter(((extreme, _)) => not extreme.is_refused()),
+      framing,
+      offsets,
+    )
+  }
+
   upload_in_pieces(edit whole, file, [])
   upload_in_pieces(edit cut, file, cuts)
   (accepted, rejected) = (listed(cut.accepted), listed(cut.rejected))
@@ -410,7 +409,7 @@ test "a well-formed file's rows are counted one for one, or else it never ends" 
   columns = ["a", "b"].map(name => Column { name, kind: :text, is_optional: true })
   _ = state.begin(first, Layout { delimiter: :comma, has_header: false, columns }, 0)
   upload_in_pieces(edit state, file, [file.size * cut / 12]) catch Refusal(reason) {
-    expect is_over_limits and reason.name == "long_row"
+    expect is_over_limits and reason == :long_row
     return
   }
 
