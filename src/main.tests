@@ -225,6 +225,16 @@ test "errors come a thousand at a time" {
   })
 }
 
+test "a long column name doesn't make a page of errors huge" {
+  with_server(() => {
+    expect ask("BEGIN parts comma no_header 0 {"!".repeat(60_000)}:int") == nothing_yet
+    _ = send_whole("x\n".repeat(40))
+    page = ask("ERRORS parts 0")
+    expect page.starts_with("OK ") and page.ends_with("\nx\n")
+    expect page.size < 3 << 20
+  })
+}
+
 test "the first accepted row keeps a unique key, even through a power failure" {
   with_server(() => {
     expect ask("BEGIN parts comma no_header 0 id:int,a:text,b:text? id a+b") == nothing_yet
