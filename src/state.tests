@@ -1,5 +1,6 @@
 import csv
 import ./layout { Column }
+import ./protocol
 
 const first: Name = ("ann", "first")
 const second: Name = ("ann", "second")
@@ -63,6 +64,52 @@ test "a page ends with the row that reaches its limit in bytes, and the next goe
   expect state.published(first, 0).rows.map(row => row.number) == [1, 3, 4, 5, 6, 7]
   expect state.published(first, 7).rows.map(row => row.number) == [9]
   expect state.published(first, 9).rows == []
+}
+
+type Magnitude = Int where 0 <= it <= 4
+type NameSizes = List<Magnitude> where 1 <= it.size <= 3
+
+// The last cell of each row, of which the others are all 1.
+type Flaw = repeated | empty | wrong_type | huge
+
+test "whatever an import's names and errors are, each page is small and none is left out" (
+  name_sizes: NameSizes,
+  flaws: [Flaw],
+) {
+  set_time_limit(120s)
+
+  // Each "!" takes three bytes in a reply.
+  names = List.filled_by(name_sizes.size, at => "!".repeat(10.pow(name_sizes[at])) + "{at}")
+  columns = names.map(name => Column { name, kind: :int, is_optional: false })
+  key = List.filled_by(names.size, at => Size(at))
+  start = "1,".repeat(names.size - 1)
+  file = start
+    + "1\n"
+    + flaws.first_items(3)
+      .map(flaw => match flaw {
+        :repeated => "{start}1\n".repeat(200)
+        :empty => "{start}\n".repeat(200)
+        :wrong_type => "{start}x\n".repeat(200)
+        :huge => "{start}{"x".repeat(250_000)}\n".repeat(2)
+      })
+      .join("")
+
+  var state = State {}
+  _ = state.begin(first, Layout { delimiter: :comma, has_header: false, columns, keys: [key] }, 0)
+  job = state.add_chunk(first, chunk_of(file, 0, file.size))
+
+  var last = 1
+  while last <= job.rejected {
+    page = state.errors(first, last)
+    expect protocol.page_reply(page).size < 3 << 20
+    expect not page.rows.is_empty()
+    for row in page.rows {
+      last += 1
+      expect row.number == last
+    }
+  }
+
+  expect last == file.count("\n")
 }
 
 // ## A model
