@@ -40,7 +40,7 @@ A request is one line of words. CHUNK and FIX are followed by exactly SIZE bytes
 | `DROP NAME` | Deletes an import, even a committed one. Replies `OK`. |
 | `LIST` | Replies `OK COUNT`, and then a name and a status on each line. |
 
-ERRORS and ROWS reply `OK COUNT`, with a count of 0 when there are no more. Each row is then a line `NUMBER SIZE [REASON]`, SIZE bytes as they were sent, and a line feed. The other requests reply with a status, whose phase is `receiving`, `correcting` or `committed`:
+ERRORS and ROWS reply `OK COUNT`, with up to 1,000 rows, or fewer if they or their reasons are long, and a count of 0 when there are no more. Each row is then a line `NUMBER SIZE [REASON]`, SIZE bytes as they were sent, and a line feed. The other requests reply with a status, whose phase is `receiving`, `correcting` or `committed`:
 
     OK receiving bytes=1048576 crc=1a2b3c4d accepted=9120 rejected=2
 

@@ -36,6 +36,13 @@ pub type Problem =
   | key_too_long(key: Size)
   | duplicate(key: Size, owner: Size)  // The owner is the accepted row that has the same value.
 
+// The size of the longest name that a Problem can refer to. A key's is its columns', joined by "+".
+pub fn Layout.longest_name(self) -> Int {
+  columns = @columns.map(column => Int(column.name.size))
+  keys = @keys.map(key => key.sum(at => columns[at] + 1))
+  (columns + keys).max() else 0
+}
+
 pub fn Layout.is_header(self, row: [u8]) -> Bool {
   claim result == @is_named_by(row)
 

@@ -37,17 +37,17 @@ spec fn is_page(rows: [Listed], stored: Rows, id: ImportId, after: Size, max_row
     and (is_full(rows, max_rows) or has_none_after(stored, id, last_number(rows, after)))
 }
 
-spec fn Page.shows(self, stored: Rows, job: Import, after: Size) -> Bool {
+spec fn Page.shows(self, stored: Rows, job: Import, after: Size, max_rows: Size) -> Bool {
   opaque
-  @layout == job.layout and is_page(@rows, stored, job.id, after, rows_per_page)
+  @layout == job.layout and is_page(@rows, stored, job.id, after, max_rows)
 }
 
 // ## Reading every page
 
 // Each page was asked for with the number of the last row so far.
-spec fn are_pages_in_turn(pages: [Page], stored: Rows, job: Import) -> Bool {
+spec fn are_pages_in_turn(pages: [Page], stored: Rows, job: Import, max_rows: Size) -> Bool {
   every at, page in pages {
-    page.shows(stored, job, last_number(rows_of(pages[..at]), 0))
+    page.shows(stored, job, last_number(rows_of(pages[..at]), 0), max_rows)
   }
 }
 
@@ -55,8 +55,8 @@ spec fn rows_of(pages: [Page]) -> [Listed] { pages.flat_map(page => page.rows) }
 
 // **Paging.** A client that reads on until a page is empty gets each stored row once, in order, and
 // nothing else.
-pub proof fn paging_gives_every_row(pages: [Page], stored: Rows, job: Import) {
-  require are_pages_in_turn(pages, stored, job) and pages.last()?.rows.size == 0
+pub proof fn paging_gives_every_row(pages: [Page], stored: Rows, job: Import, max_rows: Size) {
+  require are_pages_in_turn(pages, stored, job, max_rows) and pages.last()?.rows.size == 0
 
   spec rows = rows_of(pages)
   claim every at in 1..rows.size { rows[at - 1].number < rows[at].number }
@@ -70,18 +70,18 @@ pub proof fn paging_gives_every_row(pages: [Page], stored: Rows, job: Import) {
     }
   }
 
-  pages_join(pages, stored, job)
+  pages_join(pages, stored, job, max_rows)
   prove rows == rows_of(pages[..pages.size - 1])
   none_is_skipped(rows, stored, job.id)
 }
 
-proof fn pages_join(pages: [Page], stored: Rows, job: Import) {
-  require are_pages_in_turn(pages, stored, job)
+proof fn pages_join(pages: [Page], stored: Rows, job: Import, max_rows: Size) {
+  require are_pages_in_turn(pages, stored, job, max_rows)
   claim lists_in_order(rows_of(pages), stored, job.id, 0)
 
   if pages.last() is some(last) {
     earlier = pages[..pages.size - 1]
-    pages_join(earlier, stored, job)
+    pages_join(earlier, stored, job, max_rows)
     lists_join(rows_of(earlier), last.rows, stored, job.id)
   }
 }

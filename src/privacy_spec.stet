@@ -123,18 +123,19 @@ proof fn shown_pages_agree(
   other: Rows,
   b: Import,
   after: Size,
+  max_rows: Size,
   x: Page,
   y: Page,
 ) {
-  about x.shows(one, a, after), y.shows(other, b, after)
+  about x.shows(one, a, after, max_rows), y.shows(other, b, after, max_rows)
 
   require a.layout == b.layout,
     every number: Size { one.row((a.id, number)) == other.row((b.id, number)) }
-  require x.shows(one, a, after), y.shows(other, b, after)
+  require x.shows(one, a, after, max_rows), y.shows(other, b, after, max_rows)
 
   claim identical(x, y)
 
-  pages_agree(one, a.id, other, b.id, after, x.rows, y.rows)
+  pages_agree(one, a.id, other, b.id, after, max_rows, x.rows, y.rows)
 }
 
 proof fn pages_agree(
@@ -143,11 +144,12 @@ proof fn pages_agree(
   other: Rows,
   b: ImportId,
   after: Size,
+  max_rows: Size,
   x: [Listed],
   y: [Listed],
 ) {
   require every number: Size { one.row((a, number)) == other.row((b, number)) }
-  require is_page(x, one, a, after, rows_per_page) and is_page(y, other, b, after, rows_per_page)
+  require is_page(x, one, a, after, max_rows) and is_page(y, other, b, after, max_rows)
 
   claim x == y
 

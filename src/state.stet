@@ -424,7 +424,7 @@ fn rows_after(
   stored: store.Table<RowKey, Row, store.OnDisk>,
   id: ImportId,
   after: Size,
-  max_rows: Size = rows_per_page,
+  max_rows: Size,
 ) -> List<Listed> {
   claim is_page(result, stored, id, after, max_rows)
 
@@ -446,15 +446,23 @@ fn rows_after(
   rows
 }
 
+// Each error may repeat a name, and percent-encoding may triple its size.
+fn errors_per_page(shape: Layout) -> Size {
+  (bytes_per_page / max(3 * shape.longest_name(), 1)).clamp(1, rows_per_page)
+}
+
 // Returns the first rejected rows whose numbers are over `after`.
 pub fn State.errors(self, name: Name, after: Size) -> Page {
   claim match @imports.row(name) {
-    some(shown) => succeeds and result.shows(@rejected, shown, after)
+    some(shown) => succeeds and result.shows(@rejected, shown, after, errors_per_page(shown.layout))
     none => fails Refusal(:missing)
   }
 
   job = @find(name)
-  Page { layout: job.layout, rows: rows_after(@rejected, job.id, after) }
+  Page {
+    layout: job.layout,
+    rows: rows_after(@rejected, job.id, after, errors_per_page(job.layout)),
+  }
 }
 
 // Returns a committed table's first rows whose numbers are over `after`.
@@ -468,14 +476,15 @@ pub fn State.published(self, name: Name, after: Size) -> Page {
 
   // A committed table always answers, and with its accepted rows.
   claim match @imports.row(name) {
-    some(shown) if shown.phase is :committed => succeeds and result.shows(@accepted, shown, after)
+    some(shown) if shown.phase is :committed =>
+      succeeds and result.shows(@accepted, shown, after, rows_per_page)
     some(_) => fails Refusal(:not_committed)
     none => fails Refusal(:missing)
   }
 
   job = @find(name)
   if job.phase is not :committed { fail Refusal.not_committed }
-  Page { layout: job.layout, rows: rows_after(@accepted, job.id, after) }
+  Page { layout: job.layout, rows: rows_after(@accepted, job.id, after, rows_per_page) }
 }
 
 // ## Quotas

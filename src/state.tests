@@ -308,7 +308,7 @@ fn upload_in_pieces(edit state: State, file: [u8], cuts: [Size]) {
 fn listed(stored: Rows) -> List<Listed> {
   var rows = List<Listed>()
   loop {
-    page = rows_after(stored, ImportId(1), rows.last()?.number else 0)
+    page = rows_after(stored, ImportId(1), rows.last()?.number else 0, rows_per_page)
     if page.is_empty() { return rows }
     rows.append(page)
   }
