@@ -605,3 +605,31 @@ test "when an old connection and its retry send overlapping chunks at once, no r
     finish_parts()
   })
 }
+
+// Its three parts store no rows, since they're all in one quoted cell.
+fn long_chunk() -> List<u8> {
+  file = "id,name\n1,\"" + "\n".repeat(9_000)
+  chunk(file, 0, file.size)
+}
+
+fn after_delay(delay: Duration, connection: Str, bytes: [u8]) -> Text {
+  _ = tasks.sleep(delay)
+  send(connection, bytes)
+}
+
+test "the rest of a dropped import's chunk doesn't go to a new import of the same name" {
+  with_server(() => {
+    expect ask(begin) == nothing_yet
+    for client in ["uploader", "dropper"] { connect(client) }
+
+    // The DROP and the BEGIN arrive while the first part is being saved.
+    scenarios.set_disk_fault(:slow(100ms))
+    replies = tasks.all(
+      () => send("uploader", long_chunk()),
+      () => after_delay(20ms, "dropper", "DROP parts\n"),
+      () => after_delay(40ms, "ann", "{begin}\n"),
+    )
+    expect replies == ("ERR missing\n", "OK\n", nothing_yet)
+    expect ask("STATUS parts") == nothing_yet
+  })
+}
