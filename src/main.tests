@@ -633,3 +633,21 @@ test "the rest of a dropped import's chunk doesn't go to a new import of the sam
     expect ask("STATUS parts") == nothing_yet
   })
 }
+
+test "no request that came before a DROP touches the import that takes its name" {
+  set_time_limit(120s)
+  with_server(() => {
+    expect ask(begin) == nothing_yet
+    for client in ["early", "dropper"] { connect(client) }
+    request =
+      each(long_chunk(), chunk(parts, 0, 20), concat([end(""), "\n"]), concat(["COMMIT parts\n"]))
+    delay = each(10ms, 60ms, 110ms, 160ms, 210ms, 310ms)
+    scenarios.set_disk_fault(:slow(100ms))
+    (_, dropped, begun) = tasks.all(
+      () => send("early", request),
+      () => after_delay(delay, "dropper", "DROP parts\n"),
+      () => after_delay(delay + 10ms, "ann", "BEGIN parts comma no_header 0 other:text\n"),
+    )
+    expect dropped == "OK\n" and begun == nothing_yet and ask("STATUS parts") == nothing_yet
+  })
+}
