@@ -27,7 +27,7 @@
 - A rejected row can't be deleted. If it isn't replaced, it counts against the allowance, and ERRORS still lists it after the commit.
 - A wrong header refuses the request that completes it. If part of it was already saved, drop the import and begin again.
 - `ERR long_row` refuses END, and any more of the file, once the row's last line has been read. ERRORS lists its first line as `unclosed_quote` or `too_long`, unless it's the file's last row. Mend the file, drop the import and begin again.
-- A chunk of over 4,096 lines is saved in parts, so a crash or a refusal can leave just its start saved. STATUS says how much.
+- A chunk of over 4,096 lines is saved in parts, so a crash or a refusal can leave just its start saved. STATUS says how much. If its import is dropped meanwhile, it gets `ERR missing`.
 - A chunk that ends before what has been received gets the current status, and isn't checked.
 - The quota counts a file's bytes, its replacements' bytes, and 64 more for each row. It never refuses END, COMMIT or DROP.
 - An import stays until it's dropped. Its name and quota are free at once, and its rows are removed in the background. A repeated DROP gets `ERR missing`.

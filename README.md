@@ -81,7 +81,7 @@ The numbers are those of the rules in NOTES.md, and the files that are named are
 ## What's only tested
 - That the descriptions of rows, cells and types are the right ones: RFC 4180's quoting against the csv library, that a well-formed file of any size is either refused or cut into just its rows, which decimals are equal, and rows at their limits. Whole imports are compared with a second model, on drawn files with headers and byte order marks.
 - That confirmed requests survive crashes and disk faults, and that clients can race safely. An upload is resumed after a power failure at every byte of a small file.
-- That each request is parsed, passed to the right function, and has its reply written correctly, and that a long chunk is read to its end. The whole server is also run with and without a second customer, and has to tell the first the same.
+- That each request is parsed, passed to the right function, and has its reply written correctly, and that a long chunk is read to its end, all into one import. The whole server is also run with and without a second customer, and has to tell the first the same.
 - Which tokens are valid, the timeouts, when a quota is checked, and the removal of dropped rows.
 
 test/real_server.py runs the built server with a large file, kills, 50 clients and the largest requests.

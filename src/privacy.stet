@@ -71,7 +71,8 @@ fn begins_agree(
   )
 }
 
-// A chunk of many lines is this several times over, until the status shows that it's all read.
+// A chunk of many lines is this several times over, until the status shows that it's all read or
+// the customer drops the import.
 fn chunks_agree(
   edit one: State,
   edit other: State,

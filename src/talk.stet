@@ -134,11 +134,19 @@ inline fn grow<E: Copy + Owned>(
   change(name, (state, own, _) => state.within_quota(own, quota, draft => apply(edit draft, own)))
 }
 
+// A chunk of many lines takes several changes. Between them, its import may be dropped, and another
+// begun under the same name.
 fn add_chunk(name: Name, chunk: Chunk, quota: Quota) -> Import {
-  loop {
-    job = grow(name, quota, (state, own) => state.add_chunk(own, chunk))
-    if job.received >= chunk.end() { return job }
+  var job = grow(name, quota, (state, own) => state.add_chunk(own, chunk))
+  id = job.id
+  while job.received < chunk.end() {
+    job = grow(name, quota, (state, own) => {
+      if state.find(own).id != id { fail Refusal.missing }
+      state.add_chunk(own, chunk)
+    })
   }
+
+  job
 }
 
 pub fn send_goodbye(socket: net.Conn, reason: listener.EndReason) {
