@@ -33,6 +33,12 @@ def start(**settings):
     assert server.stdout.readline().startswith(b"listening"), "the server didn't start"
 
 
+def restart(**settings):
+    server.kill()
+    server.wait()
+    start(**settings)
+
+
 def connect():
     return Client("127.0.0.1", PORT, TOKEN)
 
@@ -47,6 +53,10 @@ def refusal(call):
 def import_whole(client, name, layout, file):
     client.ask(f"BEGIN {name} comma no_header {layout}")
     return client.upload(name, io.BytesIO(file))
+
+
+def list_imports(client):
+    return [client.read_line() for _ in range(int(client.ask("LIST").split()[1]))]
 
 
 def as_csv(cells):
@@ -133,9 +143,7 @@ def many_clients():
 
 
 def large_rows_in_little_memory():
-    server.kill()
-    server.wait()
-    start(STET_MEMORY="256M")
+    restart(STET_MEMORY="256M")
     client = connect()
     import_whole(client, "heavy", "0 a:text", (b"a" * (MAX_ROW_SIZE - 1) + b"\n") * 1000)
     client.ask("COMMIT heavy")
@@ -148,6 +156,16 @@ def large_rows_in_little_memory():
         time.sleep(0.1)
 
 
+def widest_imports_in_little_memory():
+    restart(STET_MEMORY="128M")
+    client = connect()
+    columns = ",".join(f"column{at}:text" for at in range(2000))
+    others = len(list_imports(client))
+    for number in range(700):
+        client.ask(f"BEGIN widest-{number} comma no_header 0 {columns}")
+    assert len(list_imports(client)) == others + 700
+
+
 start()
 try:
     for check in [
@@ -157,6 +175,7 @@ try:
         most_columns_and_keys,
         many_clients,
         large_rows_in_little_memory,
+        widest_imports_in_little_memory,
     ]:
         began = time.monotonic()
         check()
