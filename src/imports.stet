@@ -15,8 +15,8 @@ pub type Phase = receiving | correcting | committed
 
 pub type Import {
   pub readonly id: ImportId,
-  pub readonly layout: Layout,
-  pub readonly allowance: Size,  // How many rejected rows a commit may leave out.
+  pub readonly layout: Frozen<Layout>,  // Shared, since LIST and the quotas copy each import.
+  pub readonly allowance: Size,         // How many rejected rows a commit may leave out.
   pub readonly phase: Phase = :receiving,
   pub readonly received: Size = 0,  // How many of the file's bytes have been read.
   pub readonly checksum: u32 = 0,   // The CRC-32 of those bytes.
@@ -31,7 +31,7 @@ pub type Import {
 pub Import is store.Row
 
 pub fn Import.new(id: ImportId, layout: Layout, allowance: Size) -> Import {
-  Import { id, layout, allowance, awaits_header: layout.has_header }
+  Import { id, layout: Frozen.of(layout), allowance, awaits_header: layout.has_header }
 }
 
 // How much of its customer's quota this takes.

@@ -98,7 +98,7 @@ pub fn State.begin(edit self, name: Name, layout: Layout, allowance: Size) -> Im
   }
 
   if @imports.get(name) is some(existing) {
-    if existing.layout != layout or existing.allowance != allowance { fail Refusal.exists }
+    if existing.layout.value != layout or existing.allowance != allowance { fail Refusal.exists }
     return existing
   }
 
