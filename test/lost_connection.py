@@ -29,4 +29,15 @@ def rows_before_hanging_up(reply):
     raise AssertionError("the lost connection wasn't reported")
 
 
+# Wherever a page is cut, the client gives just the rows that arrived whole.
+ROWS = [(2, "wrong_type id", b'x,"a\nb"'), (3, "cell_count 1", b""), (10, "", b"1,nut")]
+page, ends = b"OK 3\n", []
+for number, reason, text in ROWS:
+    page += f"{number} {len(text)} {reason}".strip().encode() + b"\n" + text + b"\n"
+    ends.append(len(page))
+
+for cut in range(len(page) + 1):
+    whole = [row for row, end in zip(ROWS, ends) if end <= cut]
+    assert rows_before_hanging_up(page[:cut]) == whole, f"cut after {page[:cut]}"
+
 assert rows_before_hanging_up(b"OK 1\n2 9\n1,1250") == []
