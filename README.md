@@ -84,4 +84,4 @@ The numbers are those of the rules in NOTES.md, and the files that are named are
 - That each request is parsed, passed to the right function, and has its reply written correctly, and that a long chunk is read to its end, all into one import. The whole server is also run with and without a second customer, and has to tell the first the same.
 - Which tokens are valid, the timeouts, when a quota is checked, and the removal of dropped rows.
 
-test/real_server.py runs the built server with a large file, kills, 50 clients and the largest requests.
+test/real_server.py runs the built server with a large file, kills, 50 clients and the largest requests. test/lost_connection.py cuts the client off at every byte of a page.

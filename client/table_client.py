@@ -31,6 +31,12 @@ class Client:
             raise ConnectionError("the server closed the connection")
         return line[:-1].decode()
 
+    def read_text(self, size):
+        text = self.replies.read(size + 1)  # A line feed follows it.
+        if len(text) <= size:
+            raise ConnectionError("the server closed the connection")
+        return text[:-1]
+
     def ask(self, line, payload=b""):
         self.socket.sendall(line.encode() + b"\n" + payload)
         reply = self.read_line()
@@ -59,7 +65,7 @@ class Client:
         while count := int(self.ask(f"{command} {name} {number}").split()[1]):
             for _ in range(count):
                 number, size, *reason = self.read_line().split()
-                yield int(number), " ".join(reason), self.replies.read(int(size) + 1)[:-1]
+                yield int(number), " ".join(reason), self.read_text(int(size))
 
 
 def run(client, words):
