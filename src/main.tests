@@ -215,6 +215,15 @@ test "the lines inside a row that's over the limits are never published as rows"
   })
 }
 
+test "each delimiter separates cells, and the others are plain text" {
+  with_server(() => {
+    (name, delimiter) = each(("comma", ","), ("semicolon", ";"), ("tab", "\t"), ("pipe", "|"))
+    file = "1{delimiter}a{",;\t|".replace(delimiter, "")}\n"
+    expect ask("BEGIN parts {name} no_header 0 id:int,name:text") == nothing_yet
+    expect send_whole(file) == status("receiving", file, 1, 0)
+  })
+}
+
 test "errors come a thousand at a time" {
   with_server(() => {
     expect ask(begin) == nothing_yet
