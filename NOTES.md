@@ -5,7 +5,8 @@
 - **Where does a row with a stray opening quote end?** Read strictly, it would swallow the rows after it, and they'd all count as one error. Here it ends with its first line, and the following lines are rows of their own. The cost is that when a real multi-line row has broken quotes, each of its lines is judged as a row, and one that looks valid is accepted. Its first line is always rejected, so an allowance of 0 makes someone look.
 - **What should happen to a row of several lines that's over the limits?** Here the file is refused, with `ERR long_row`. Until the row's quote closes it can't be told from a stray one, and by then its lines have been judged as rows. To reject just that row, the server would have to hold back everything after a stray quote, perhaps until END.
 - **What is the error allowance?** A number of rejected rows, not a share, fixed when the import begins.
-- **May one customer's load affect another?** Here it may. Rule 7 is taken to be about data: no reply shows or depends on another customer's imports, but a full disk or too many connections gets everyone `ERR down` or `ERR busy`.
+- **May one customer's load affect another?** Here it may. Rule 7 is taken to be about data: no reply shows or depends on another customer's imports, but a full disk or too many connections gets everyone `ERR down` or `ERR busy`. With 256 MB, one customer's 32 idle connections shut out the rest, and 800 or so of the largest layouts stop everyone's writes. The alternative is a share of the connections and the memory for each customer.
+- **Should the quota count unique keys?** It doesn't, though their values are stored a second time. With eight keys that each cover the whole row, a 45 MB file took 464 MB of disk. Counting them would leave less room for imports that fit today.
 - **What is publishing?** A committed table's accepted rows can be read back by the customer who sent them. Nothing is sent anywhere else.
 
 ## Rules that must always hold

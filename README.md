@@ -58,6 +58,8 @@ A REASON is `wrong_type COLUMN`, `empty COLUMN`, `duplicate KEY ROW`, `key_too_l
 ### Limits
 A chunk may have 1 MiB, a row 256 KiB and 10,000 lines, a key's value 1,024 bytes, and a request's line 64 KiB. A row that's over its limit is rejected as `too_long` if it's one line. If it's several, the file is refused with `ERR long_row`. A layout may have 2,000 columns and 8 keys. Each customer may keep 1,000 imports (`--max-imports`) and 100 GB (`--max-bytes`). Rows are kept on disk: a 650 MB file of ten million rows with one key took about 80 seconds and 200 MB of memory.
 
+Layouts are kept in memory, and take up to 240 KB each. A page of the largest rows takes about 25 MB to read, and a chunk with eight long keys about 50 MB to save. If many of those at once use up the memory, some connections are reset, and their requests can be sent again.
+
 ## What's proved
 The numbers are those of the rules in NOTES.md, and the files that are named are in src/.
 
