@@ -56,7 +56,9 @@ A refusal is `ERR WORD`, and src/refusal.stet explains the words. There are also
 A REASON is `wrong_type COLUMN`, `empty COLUMN`, `duplicate KEY ROW`, `key_too_long KEY`, `cell_count FOUND`, `bad_quoting`, `unclosed_quote`, `not_utf8` or `too_long`.
 
 ### Limits
-A chunk may have 1 MiB, a row 256 KiB and 10,000 lines, a key's value 1,024 bytes, and a request's line 64 KiB. A row that's over its limit is rejected as `too_long` if it's one line. If it's several, the file is refused with `ERR long_row`. A layout may have 2,000 columns and 8 keys. Each customer may keep 1,000 imports (`--max-imports`) and 100 GB (`--max-bytes`). Rows are kept on disk: a 650 MB file of ten million rows with one key took about 80 seconds and 200 MB of memory.
+A chunk may have 1 MiB, a row 256 KiB and 10,000 lines, a key's value 1,024 bytes, and a request's line 64 KiB. A row that's over its limit is rejected as `too_long` if it's one line. If it's several, the file is refused with `ERR long_row`. A layout may have 2,000 columns and 8 keys. Each customer may keep 1,000 imports (`--max-imports`) and 100 GB (`--max-bytes`). Rows are kept on disk: a 650 MB file of ten million rows with one key took about 80 seconds and 200 MB of memory. The quota doesn't count keys, and with long ones an import can take ten times its file's size on disk.
+
+A stray quote that a later one closes, within the limits, makes all the lines between them one row, which may be accepted.
 
 Layouts are kept in memory, and take up to 240 KB each. A page of the largest rows takes about 25 MB to read, and a chunk with eight long keys about 50 MB to save. If many of those at once use up the memory, some connections are reset, and their requests can be sent again.
 

@@ -409,6 +409,27 @@ test "a customer's files, rows and replacements share one quota" {
   })
 }
 
+// ## Stray quotes and long rows
+
+fn begin_parts(header: Str) {
+  expect ask("BEGIN parts comma {header} 5 id:int,name:text id") == nothing_yet
+}
+
+// A file of 20,000 lines, whose line N is `N,part N` unless another is given.
+fn parts_with(others: [(Int, Text)]) -> Text {
+  lines = Map.of_pairs(others)
+  List.filled_by(20_000, at => "{lines.get(at + 1) else "{at + 1},part {at + 1}"}\n").join("")
+}
+
+test "a stray quote that a later one closes within the limits makes one row of the lines between" {
+  with_server(() => {
+    file = parts_with([(2, "2,\"nut"), (5_000, "5000,bolt 5\"")])
+    begin_parts("no_header")
+    _ = send_whole(file)
+    expect ask(end(file)) == "OK correcting bytes=317784 crc=2a04bc76 accepted=15002 rejected=0\n"
+  })
+}
+
 // ## Keeping customers apart
 
 test "every request for another customer's import finds nothing, and changes nothing" {
