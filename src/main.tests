@@ -430,6 +430,36 @@ test "a stray quote that a later one closes within the limits makes one row of t
   })
 }
 
+// Returns the first refusal, or else the last status.
+fn send_in_chunks(file: [u8], size: Size) -> Text {
+  var reply = "", from: Size = 0
+  while from < file.size and not reply.starts_with("ERR") {
+    to = min(from + size, file.size)
+    reply = send("ann", chunk(file, from, to))
+    from = to
+  }
+
+  reply
+}
+
+// Lines 2 to 15,000 are a long row.
+fn long_parts() -> Text {
+  parts_with([(2, "2,\"nut"), (15_000, "15000,bolt 5\""), (16_000, "x,bad")])
+}
+
+const long_parts_status = "OK receiving bytes=232783 crc=e46907f4 accepted=14998 rejected=2\n"
+
+test "a file stops at the end of its long row, whatever the size of its chunks" {
+  set_time_limit(120s)
+  with_server(() => {
+    begin_parts("no_header")
+    expect send_in_chunks(long_parts(), each(317_772, 65_536, 1_000)) == "ERR long_row\n"
+    expect ask("STATUS parts") == long_parts_status
+    expect ask("ERRORS parts 0")
+      == "OK 2\n2 6 unclosed_quote\n2,\"nut\n15000 13 bad_quoting\n15000,bolt 5\"\n"
+  })
+}
+
 // ## Keeping customers apart
 
 test "every request for another customer's import finds nothing, and changes nothing" {
