@@ -43,6 +43,15 @@ spec fn View.grown(self, byte: u8) -> View {
   View { ..self, has_lost_odd_quotes: @has_lost_odd_quotes != (byte == '"') }
 }
 
+// All of the bytes, or else those up to the end of the first long row.
+spec fn View.part_to_read(self, bytes: [u8]) -> [u8] {
+  claim result.is_prefix_of(bytes)
+
+  if bytes.size == 0 { return [] }
+  earlier = @part_to_read(bytes[..bytes.size - 1])
+  if @after(earlier).has_split_row { earlier } else { bytes }
+}
+
 spec fn View.all_rows(self) -> List<List<u8>> { @end_line().released().rows }
 
 spec fn without_mark(bytes: [u8]) -> [u8] {
@@ -141,15 +150,16 @@ pub spec data File { delimiter: u8, bytes: List<u8> }
 
 pub spec fn File.plus(self, more: [u8]) -> File { File { ..self, bytes: @bytes + more } }
 
-spec fn File.view(self) -> View {
-  View {
-    delimiter: @delimiter,
-    is_on_first_line: true,
-    line: [],
-    held: [],
-    held_size: 0,
-    rows: [],
-  }.after(@bytes)
+spec fn File.start(self) -> View {
+  View { delimiter: @delimiter, is_on_first_line: true, line: [], held: [], held_size: 0, rows: [] }
+}
+
+spec fn File.view(self) -> View { @start().after(@bytes) }
+
+// As much of it as an import takes, which is nothing after the end of its first long row.
+pub spec fn File.taken(self) -> File {
+  opaque
+  File { ..self, bytes: @start().part_to_read(@bytes) }
 }
 
 // The rows that no later byte can change.
@@ -170,10 +180,10 @@ pub spec fn File.has_split_row(self) -> Bool {
   @view().end_line().has_split_row
 }
 
-// It holds just the file's half-read row.
+// It holds just the file's half-read row, and hasn't read past a long row.
 pub spec fn Splitter.has_read(self, file: File) -> Bool {
   opaque
-  @view([]).behind(file.ended_rows()) == file.view()
+  @view([]).behind(file.ended_rows()) == file.view() and file.taken() == file
 }
 
 proof fn reading_goes_on(file: File, reader: Splitter, bytes: [u8]) {
@@ -190,7 +200,7 @@ spec fn joined(rows: [List<u8>]) -> [u8] { rows.flat_map(row => row) }
 
 spec fn View.bytes(self) -> [u8] { joined(@rows) + joined(@held) + @line }
 
-spec fn View.has_long_row(self) -> Bool {
+spec fn View.has_too_long_row(self) -> Bool {
   any row in @rows { row.size > max_row_size }
 }
 
@@ -225,7 +235,7 @@ pub proof fn rows_cover_the_file(file: File) {
 }
 
 spec fn View.accounts_for(self, file: [u8]) -> Bool {
-  @has_long_row()
+  @has_too_long_row()
     or @line.size > max_line_size
     or if @is_on_first_line {
       @rows.size == 0 and @held.size == 0 and @line == file
@@ -260,7 +270,7 @@ proof fn byte_accounts(view: View, file: [u8], byte: u8) {
 
 proof fn end_line_accounts(view: View, file: [u8]) {
   require view.accounts_for(file) and view.held_size >= 0
-  claim view.end_line().has_long_row() or view.end_line().bytes() == without_mark(file)
+  claim view.end_line().has_too_long_row() or view.end_line().bytes() == without_mark(file)
   claim view.end_line().held_size >= 0
 
   line = if view.is_on_first_line { without_mark(view.line) } else { view.line[..] }
@@ -270,7 +280,9 @@ proof fn end_line_accounts(view: View, file: [u8]) {
 proof fn add_line_accounts(view: View, line: [u8]) {
   require view.line.size == 0 and view.held_size >= 0
   claim view.add_line(line).bytes() == view.bytes() + line
-  claim if view.has_long_row() or line.size > max_row_size { view.add_line(line).has_long_row() }
+  claim if view.has_too_long_row() or line.size > max_row_size {
+    view.add_line(line).has_too_long_row()
+  }
 
   join_is_joined(view.held + [line])
 }

@@ -314,6 +314,18 @@ fn listed(stored: Rows) -> List<Listed> {
   }
 }
 
+fn expect_same_import(one: State, other: State) {
+  expect one.find(first) == other.find(first)
+  expect listed(one.accepted) == listed(other.accepted)
+  expect listed(one.rejected) == listed(other.rejected)
+}
+
+fn expect_has_taken(state: State, bytes: [u8]) {
+  job = state.find(first)
+  expect job.phase == :receiving
+  expect job.received == bytes.size and job.checksum == crc.crc32(0, bytes)
+}
+
 // How far a row is over a limit. It goes past the size of a byte order mark, which doesn't count.
 type Excess = Int where -1 <= it <= 5
 
@@ -350,7 +362,7 @@ fn Extreme.row(self, id: Int, ending: Str, last_ending: Str) -> (Text, Problem?)
 
 // Each chunk ends within a few bytes of where a row starts, or of where it reaches the limit.
 fn check_extremes(extremes: [(Extreme, Bool)], framing: Framing, offsets: [Excess]) {
-  var file = framing.start(), expected = List<Listed>(), cuts = List<Size>()
+  var file = framing.start(), expected = List<Listed>(), cuts = List<Size>(), ends = List<Size>()
   for id, (extreme, has_cr) in extremes {
     for offset in offsets {
       cuts.extend([max(file.size - offset, 0), file.size + cells.max_row_size + offset])
@@ -360,13 +372,16 @@ fn check_extremes(extremes: [(Extreme, Bool)], framing: Framing, offsets: [Exces
     last_ending = framing.ending(has_cr, may_omit: id == extremes.size - 1)
     (text, problem) = extreme.row(id, ending, last_ending)
     file.extend(text + last_ending)
+    ends.push(file.size)
     expected.push(Listed { number: framing.first_number() + id, text: text.bytes, problem })
   }
 
   var whole = framing.begun(0), cut = framing.begun(0)
-  if extremes.any(((extreme, _)) => extreme.is_refused()) {
+  if extremes.find_where(((extreme, _)) => extreme.is_refused()) is some(long) {
     expect upload_in_pieces(edit whole, file, []) fails Refusal(:long_row)
     expect upload_in_pieces(edit cut, file, cuts) fails Refusal(:long_row)
+    expect_has_taken(whole, file[..ends[long]])
+    expect_same_import(cut, whole)
     return check_extremes(
       extremes.filter(((extreme, _)) => not extreme.is_refused()),
       framing,
@@ -376,9 +391,8 @@ fn check_extremes(extremes: [(Extreme, Bool)], framing: Framing, offsets: [Exces
 
   upload_in_pieces(edit whole, file, [])
   upload_in_pieces(edit cut, file, cuts)
+  expect_same_import(cut, whole)
   (accepted, rejected) = (listed(cut.accepted), listed(cut.rejected))
-  expect cut.find(first) == whole.find(first)
-  expect accepted == listed(whole.accepted) and rejected == listed(whole.rejected)
   expect accepted == expected.filter(row => row.problem is none)
 
   // A row that's too long is cut short, but not to less than the limit.
@@ -435,7 +449,7 @@ fn row_of(left: Cell, right: Cell) -> Text {
 }
 
 // The csv library says what the rows are, so this shares nothing with the splitter.
-test "a well-formed file's rows are counted one for one, or else it never ends" (
+test "a well-formed file's rows are counted one for one, or else it stops at a long row" (
   sheet: Sheet,
   cut: Step,
   has_last_ending: Bool,
@@ -447,7 +461,7 @@ test "a well-formed file's rows are counted one for one, or else it never ends" 
   }
 
   file = written.join("")
-  is_over_limits = written.any(row => {
+  first_long = written.find_where(row => {
     lines = row.trim_end().count("\n") + 1
     lines > 1 and (lines > splitter.max_row_lines or row.size > cells.max_row_size)
   })
@@ -456,7 +470,9 @@ test "a well-formed file's rows are counted one for one, or else it never ends" 
   columns = ["a", "b"].map(name => Column { name, kind: :text, is_optional: true })
   _ = state.begin(first, Layout { delimiter: :comma, has_header: false, columns }, 0)
   upload_in_pieces(edit state, file, [file.size * cut / 12]) catch Refusal(reason) {
-    expect is_over_limits and reason == :long_row
+    long = first_long else panic("only a long row refuses a well-formed file")
+    expect reason == :long_row
+    expect_has_taken(state, written[..long + 1].join(""))
     return
   }
 
