@@ -4,7 +4,7 @@
 None.
 
 ## Rules that must always hold
-1. I get the same accepted rows and the same errors wherever my file was split or interrupted.
+1. I get the same accepted rows, the same errors and the same refusal wherever my file was split or interrupted, even if it has a long row.
 2. If my file ends, every row of it is counted exactly once, as accepted or as rejected.
 3. If more rows are rejected than I allowed, none of my rows are published.
 4. Every accepted row has the right types, and no two share a unique key.
@@ -26,8 +26,8 @@ None.
 - To publish is to let the customer read the accepted rows back. Nothing is sent anywhere else.
 - A rejected row can't be deleted. If it isn't replaced, it counts against the allowance, and ERRORS still lists it after the commit.
 - A wrong header refuses the request that completes it. If part of it was already saved, drop the import and begin again.
-- A long row refuses the file, since nothing in it says whether the quote was stray.
-- `ERR long_row` refuses END, and any more of the file, once the row's last line has been read. ERRORS lists its first line as `unclosed_quote` or `too_long`, unless it's the file's last row. Mend the file, drop the import and begin again.
+- A long row refuses the file, since nothing in it says whether the quote was stray. The import takes the file up to the end of its first long row, with that row's line ending, and stays `receiving`. The row's own lines are counted and listed one by one.
+- A chunk that ends with the long row gets its status. One that goes further is saved up to there, and gets `ERR long_row`, as does any later chunk that would add bytes, and an END that fits. ERRORS lists its first line as `unclosed_quote` or `too_long`, unless it's the file's last row. Mend the file, drop the import and begin again.
 - A chunk of over 4,096 lines is saved in parts, so a crash or a refusal can leave just its start saved. STATUS says how much. If its import is dropped meanwhile, it gets `ERR missing`.
 - A chunk that ends before what has been received gets the current status, and isn't checked.
 - The quota counts a file's bytes, its replacements' bytes, and 64 more for each row. It doesn't count keys, and it never refuses END, COMMIT or DROP.

@@ -49,34 +49,26 @@ pub data Chunk { offset: Size, bytes: List<u8>, checksum: u32 }
 
 pub fn Chunk.end(self) -> Int { @offset + @bytes.size }
 
-// Reads up to `max_lines` line endings further into the file, and returns those bytes. What was
-// received before is skipped, so a chunk can safely be sent again.
-pub fn Import.receive(edit self, chunk: Chunk, max_lines: Size) -> [u8] fails Refusal {
+// Returns the file's next bytes in a chunk, up to `max_lines` line endings. What was received
+// before is skipped, so a chunk can safely be sent again.
+pub fn Import.next_part(self, chunk: Chunk, max_lines: Size) -> [u8] fails Refusal {
+  from chunk
+
   // **Chunks.** The bytes that are used come next in the file, and passed the chunk's checksum.
   claim if succeeds and not result.is_empty() {
-    fresh = chunk.bytes[old @received - chunk.offset..]
-    result.is_prefix_of(fresh) and crc.crc32(old @checksum, fresh) == chunk.checksum
+    fresh = chunk.bytes[@received - chunk.offset..]
+    result.is_prefix_of(fresh) and crc.crc32(@checksum, fresh) == chunk.checksum
   }
-
-  claim if succeeds { @received == old @received + result.size } else { self == old self }
 
   claim if fails reason {
-    (old self).part_to_take(chunk, max_lines) fails reason
+    @part_to_take(chunk, max_lines) fails reason
   } else {
-    succeeds and (old self).part_to_take(chunk, max_lines) returns part and result == part
+    succeeds and @part_to_take(chunk, max_lines) returns part and result == part
   }
 
-  // The checksum goes on covering every byte that has been used.
-  claim if succeeds {
-    self == Import { ..old self, received: @received, checksum: @checksum }
-      and @checksum == crc.crc32(old @checksum, result)
-  }
-
-  // A good chunk with something new in it always moves the upload on.
-  claim if old @phase is :receiving
-      and chunk.offset <= old @received < chunk.end()
-      and max_lines > 0 {
-    if crc.crc32(old @checksum, chunk.bytes[old @received - chunk.offset..]) == chunk.checksum {
+  // A good chunk with something new in it always has a part to read.
+  claim if @phase is :receiving and chunk.offset <= @received < chunk.end() and max_lines > 0 {
+    if crc.crc32(@checksum, chunk.bytes[@received - chunk.offset..]) == chunk.checksum {
       succeeds and not result.is_empty()
     }
   }
@@ -87,11 +79,17 @@ pub fn Import.receive(edit self, chunk: Chunk, max_lines: Size) -> [u8] fails Re
   unread = chunk.bytes[@received - chunk.offset..]
   if @phase is not :receiving and not unread.is_empty() { fail Refusal.ended }
   if crc.crc32(@checksum, unread) != chunk.checksum { fail Refusal.checksum }
+  first_lines(unread, max_lines)
+}
 
-  part = first_lines(unread, max_lines)
-  @received += part.size
-  @checksum = crc.crc32(@checksum, part)
-  part
+pub fn Import.receive(edit self, bytes: [u8]) {
+  // The size and the checksum go on covering every byte that has been used.
+  claim self == Import { ..old self, received: @received, checksum: @checksum }
+    and @received == old @received + bytes.size
+    and @checksum == crc.crc32(old @checksum, bytes)
+
+  @received += bytes.size
+  @checksum = crc.crc32(@checksum, bytes)
 }
 
 fn first_lines(bytes: [u8], count: Size) -> [u8] {
@@ -175,7 +173,7 @@ pub fn Import.commit(edit self) fails Refusal {
 
 // ## For claims
 
-// What `receive` takes from a chunk, or why it refuses it.
+// What `next_part` takes from a chunk, or why it refuses it.
 pub spec fn Import.part_to_take(self, chunk: Chunk, max_lines: Size) -> [u8] fails Refusal {
   if chunk.offset > @received { fail :gap }
   if chunk.offset + chunk.bytes.size < @received { return [] }

@@ -31,7 +31,8 @@ spec fn State.has_split_row(self, job: Import) -> Bool {
   @splitters.row(job.id) is some(reader) and reader.has_split_row
 }
 
-// CHUNK adds the part that it takes to the file, unless that shows the header to be wrong.
+// CHUNK adds its next part to the file, as far as the end of a long row, unless that shows the
+// header to be wrong.
 spec fn reads_chunk(
   before: State,
   after: State,
@@ -53,7 +54,7 @@ spec fn reads_chunk(
 
   was.phase is :receiving and every file: File {
     if before.has_read(was, file) {
-      grown = file.plus(part)
+      grown = file.plus(part).taken()
       if has_wrong_header(was, grown.ended_rows(), grown.bytes.size) {
         outcome is :refused(:header)
       } else {

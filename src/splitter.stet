@@ -5,8 +5,8 @@
 // broken, or it outgrows the limits, the opening quote is taken for a stray one, and each line
 // becomes a row of its own. That way one bad row can't swallow the good ones after it.
 //
-// If the quote of a row that outgrew the limits does close in the end, it wasn't a stray one. The
-// lines have been returned by then, so all that can be done is to report it, in `has_split_row`.
+// If the quote of a row that outgrew the limits does close in the end, that's a long row. Its lines
+// have been returned by then, so all that can be done is to stop there, and set `has_split_row`.
 part splitter_spec
 
 import server/store
@@ -43,19 +43,29 @@ pub fn Splitter.new(delimiter: u8) -> Splitter {
   Splitter { delimiter }
 }
 
-// Reads the file's next bytes, and returns the rows that they complete.
-pub fn Splitter.feed(edit self, bytes: [u8]) -> List<Raw> {
-  claim @view(result) == (old self).view([]).after(bytes)
+// How many bytes were read, and the rows that they complete.
+pub data Fed { size: Size, rows: List<Raw> }
+
+// Reads the file's next bytes, but none after the end of a long row.
+pub fn Splitter.feed(edit self, bytes: [u8]) -> Fed {
+  claim result.size == (old self).view([]).part_to_read(bytes).size
+  claim @view(result.rows) == (old self).view([]).after(bytes[..result.size])
+  claim if not old @has_split_row and not bytes.is_empty() { result.size > 0 }
   claim every file: File {
     if (old self).has_read(file) {
-      @has_read(file.plus(bytes)) and file.plus(bytes).ended_rows() == file.ended_rows() + result
+      grown = file.plus(bytes[..result.size])
+      grown == file.plus(bytes).taken()
+        and @has_read(grown)
+        and grown.ended_rows() == file.ended_rows() + result.rows
     }
   } by {
     reading_goes_on(file, old self, bytes)
   }
 
   var rows = List<Raw>()
-  for byte in bytes {
+  for at, byte in bytes {
+    if @has_split_row { return Fed { size: at, rows } }
+
     if @line.size <= max_line_size {
       @line.push(byte)
     } else if byte == '"' {
@@ -65,7 +75,7 @@ pub fn Splitter.feed(edit self, bytes: [u8]) -> List<Raw> {
     if byte == '\n' { @end_line(edit rows) }
   }
 
-  rows
+  Fed { size: bytes.size, rows }
 }
 
 // Returns the rows that the end of the file completes.

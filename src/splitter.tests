@@ -2,7 +2,7 @@ import csv
 
 fn split(chunks: [List<u8>]) -> List<Raw> {
   var splitter = Splitter(','), rows = List<Raw>()
-  for chunk in chunks { rows.append(splitter.feed(chunk)) }
+  for chunk in chunks { rows.append(splitter.feed(chunk).rows) }
   rows + splitter.finish()
 }
 

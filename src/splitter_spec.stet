@@ -46,6 +46,8 @@ spec fn View.grown(self, byte: u8) -> View {
 // All of the bytes, or else those up to the end of the first long row.
 spec fn View.part_to_read(self, bytes: [u8]) -> [u8] {
   claim result.is_prefix_of(bytes)
+  claim result == bytes or @after(result).has_split_row
+  claim if @has_split_row { result.size == 0 }
 
   if bytes.size == 0 { return [] }
   earlier = @part_to_read(bytes[..bytes.size - 1])
@@ -111,26 +113,46 @@ spec fn View.released(self) -> View { View { ..self, held: [], held_size: 0, row
 
 // ## Where the file is cut makes no difference
 
-// Feeding two chunks returns the same rows, and leaves the same Splitter, as feeding them joined.
+// Feeding two chunks reads as far, returns the same rows, and leaves the same Splitter, as feeding
+// them joined.
 pub fn cut_makes_no_difference(start: Splitter, bytes: [u8], cut: Size) -> Bool {
   require cut <= bytes.size
   claim result
 
   var whole = copy start, in_two = copy start
-  all_rows = whole.feed(bytes)
-  first_rows = in_two.feed(bytes[..cut])
+  all = whole.feed(bytes)
+  first = in_two.feed(bytes[..cut])
   spec midway = in_two
-  later_rows = in_two.feed(bytes[cut..])
+  later = in_two.feed(bytes[cut..])
 
-  proof after_both(start.view([]), bytes[..cut], bytes[cut..])
-  proof earlier_rows_are_kept(midway.view([]), first_rows, bytes[cut..])
-  whole == in_two and all_rows == first_rows + later_rows
+  proof parts_add_up(start.view([]), bytes[..cut], bytes[cut..])
+  proof earlier_rows_move_no_stop(midway.view([]), first.rows, bytes[cut..])
+  proof after_both(start.view([]), bytes[..first.size], bytes[cut..][..later.size])
+  proof earlier_rows_are_kept(midway.view([]), first.rows, bytes[cut..][..later.size])
+  whole == in_two and all.size == first.size + later.size and all.rows == first.rows + later.rows
 }
 
 proof fn after_both(view: View, first: [u8], second: [u8]) {
   claim view.after(first + second) == view.after(first).after(second)
 
   if second.size > 0 { after_both(view, first, second[..second.size - 1]) }
+}
+
+proof fn parts_add_up(view: View, first: [u8], second: [u8]) {
+  spec read = view.part_to_read(first)
+  claim view.part_to_read(first + second) == read + view.after(read).part_to_read(second)
+
+  if second.size > 0 {
+    earlier = second[..second.size - 1]
+    parts_add_up(view, first, earlier)
+    after_both(view, read, view.after(read).part_to_read(earlier))
+  }
+}
+
+proof fn part_is_read_whole(view: View, bytes: [u8]) {
+  claim view.part_to_read(view.part_to_read(bytes)) == view.part_to_read(bytes)
+
+  if bytes.size > 0 { part_is_read_whole(view, bytes[..bytes.size - 1]) }
 }
 
 spec fn View.behind(self, earlier: [List<u8>]) -> View { View { ..self, rows: earlier + @rows } }
@@ -140,6 +162,15 @@ proof fn earlier_rows_are_kept(view: View, earlier: [List<u8>], bytes: [u8]) {
 
   if bytes.size > 0 {
     earlier_rows_are_kept(view, earlier, bytes[..bytes.size - 1])
+  }
+}
+
+proof fn earlier_rows_move_no_stop(view: View, earlier: [List<u8>], bytes: [u8]) {
+  claim view.behind(earlier).part_to_read(bytes) == view.part_to_read(bytes)
+
+  if bytes.size > 0 {
+    earlier_rows_move_no_stop(view, earlier, bytes[..bytes.size - 1])
+    earlier_rows_are_kept(view, earlier, view.part_to_read(bytes[..bytes.size - 1]))
   }
 }
 
@@ -187,11 +218,27 @@ pub spec fn Splitter.has_read(self, file: File) -> Bool {
 }
 
 proof fn reading_goes_on(file: File, reader: Splitter, bytes: [u8]) {
+  spec read = reader.view([]).part_to_read(bytes)
   claim if reader.has_read(file) {
-    file.plus(bytes).view() == reader.view([]).after(bytes).behind(file.ended_rows())
+    file.plus(bytes).taken() == file.plus(read)
+      and file.plus(read).taken() == file.plus(read)
+      and file.plus(read).view() == reader.view([]).after(read).behind(file.ended_rows())
   }
 
-  earlier_rows_are_kept(reader.view([]), file.ended_rows(), bytes)
+  parts_add_up(file.start(), file.bytes, bytes)
+  part_is_read_whole(file.start(), file.bytes + bytes)
+  earlier_rows_move_no_stop(reader.view([]), file.ended_rows(), bytes)
+  earlier_rows_are_kept(reader.view([]), file.ended_rows(), read)
+  after_both(file.start(), file.bytes, read)
+}
+
+// A Splitter that has come to a long row, or to the end of a file, has read just what's taken of
+// it.
+pub proof fn reading_stops(reader: Splitter, start: File, rest: [u8]) {
+  require reader.has_read(start) and (reader.has_split_row or rest.size == 0)
+  claim start.plus(rest).taken() == start
+
+  reading_goes_on(start, reader, rest)
 }
 
 // ## No byte is lost or repeated
@@ -204,24 +251,24 @@ spec fn View.has_too_long_row(self) -> Bool {
   any row in @rows { row.size > max_row_size }
 }
 
-// The rows, one after another, are exactly the file without its byte order mark. That leaves out a
-// file with a row over the limit, which is cut short.
+// The rows, one after another, are exactly what was read of the file, without its byte order mark.
+// That leaves out a file with a row over the limit, which is cut short.
 pub fn rows_are_the_file(file: [u8], delimiter: u8) -> ProofOnly<Bool> {
   claim result
 
   var reader = Splitter(delimiter)
   spec start = reader.view([])
-  rows = reader.feed(file)
+  Fed { size, rows } = reader.feed(file)
   spec fed = reader.view(rows)
   spec unreported = reader.view([])
   last_rows = reader.finish()
 
-  proof accounts_for_all(start, file)
-  proof end_line_accounts(fed, file)
+  proof accounts_for_all(start, file[..size])
+  proof end_line_accounts(fed, file[..size])
   prove fed.all_rows() == rows + unreported.all_rows()
   proof_only(
     (any row in rows + last_rows { row.size > max_row_size })
-      or joined(rows + last_rows) == without_mark(file)
+      or joined(rows + last_rows) == without_mark(file[..size])
   )
 }
 

@@ -8,7 +8,7 @@ import ./cells
 import ./imports { Chunk, Import, ImportId }
 import ./layout { KeyValue, Layout, Problem }
 import ./refusal { Refusal }
-import ./splitter { File, Raw, Splitter }
+import ./splitter { Fed, File, Raw, Splitter }
 
 // Other writers wait for a change, so a chunk with more lines than this takes several.
 const lines_per_change = 4_096
@@ -146,16 +146,17 @@ pub fn State.add_chunk(edit self, name: Name, chunk: Chunk) -> Import {
 
   var job = @find(name)
   spec was = job
-  bytes = job.receive(chunk, lines_per_change)
-  if bytes.is_empty() { return job }
+  part = job.next_part(chunk, lines_per_change)
+  if part.is_empty() { return job }
 
   var reader = @splitter_of(job)
 
-  // The chunk that showed this was saved, so that ERRORS lists the row's first line.
+  // A refusal saves nothing, so it comes in the change after the one that read the long row.
   if reader.has_split_row { fail Refusal.long_row }
 
+  Fed { size, rows } = reader.feed(part)
+  job.receive(part[..size])
   spec received = job
-  rows = reader.feed(bytes)
   @add_rows(edit job, rows)
   job.check_header_can_come()
   spec added = self
@@ -166,7 +167,7 @@ pub fn State.add_chunk(edit self, name: Name, chunk: Chunk) -> Import {
   proof still_stores(added, job, unsaved, job)
   proof still_has_read(unsaved, self, job)
   prove every file: File {
-    if (old self).has_read(was, file) { unsaved.has_read(job, file.plus(bytes)) }
+    if (old self).has_read(was, file) { unsaved.has_read(job, file.plus(part[..size])) }
   }
 
   proof saving_is_safe(old self, unsaved, self, name, job)

@@ -134,8 +134,8 @@ inline fn grow<E: Copy + Owned>(
   change(name, (state, own, _) => state.within_quota(own, quota, draft => apply(edit draft, own)))
 }
 
-// A chunk of many lines takes several changes. Between them, its import may be dropped, and another
-// begun under the same name.
+// A chunk takes several changes if it has many lines, or goes past a long row. Between them, its
+// import may be dropped, and another begun under the same name.
 fn add_chunk(name: Name, chunk: Chunk, quota: Quota) -> Import {
   var job = grow(name, quota, (state, own) => state.add_chunk(own, chunk))
   id = job.id
