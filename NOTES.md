@@ -27,7 +27,10 @@ None.
 - A rejected row can't be deleted. If it isn't replaced, it counts against the allowance, and ERRORS still lists it after the commit.
 - A wrong header refuses the request that completes it. If part of it was already saved, drop the import and begin again.
 - A long row refuses the file, since nothing in it says whether the quote was stray. The import takes the file up to the end of its first long row, with that row's line ending, and stays `receiving`. The row's own lines are counted and listed one by one.
-- A chunk that ends with the long row gets its status. One that goes further is saved up to there, and gets `ERR long_row`, as does any later chunk that would add bytes, and an END that fits. ERRORS lists its first line as `unclosed_quote` or `too_long`, unless it's the file's last row. Mend the file, drop the import and begin again.
+- A chunk that ends with the long row gets its status. One that goes further is saved up to there, and gets `ERR long_row ROW`, as does any later chunk that would add bytes, and an END that fits. ROW is the number of the row's first line, which ERRORS lists as `unclosed_quote` or `too_long`. Mend the file, drop the import and begin again.
+- If a long row is the file's last and has no line ending, END gets `ERR long_row ROW` and changes nothing, so ERRORS may not list ROW.
+- A long row in place of the header is a wrong header, and a chunk that shows this gets `ERR header`.
+- `ERR long_row` has no number if the row passed the limits under a build that gave none. That import keeps what it has counted, even past the row.
 - A chunk of over 4,096 lines is saved in parts, so a crash or a refusal can leave just its start saved. STATUS says how much. If its import is dropped meanwhile, it gets `ERR missing`.
 - A chunk that ends before what has been received gets the current status, and isn't checked.
 - The quota counts a file's bytes, its replacements' bytes, and 64 more for each row. It doesn't count keys, and it never refuses END, COMMIT or DROP.

@@ -135,6 +135,11 @@ pub fn Import.next_row_number(self) -> Size {
   @accepted + @rejected + if @layout.has_header { 2 } else { 1 }
 }
 
+// With the header, if that has been read.
+pub fn Import.rows_so_far(self) -> Int {
+  if @awaits_header { 0 } else { @next_row_number() - 1 }
+}
+
 pub fn Import.count_row(edit self, is_accepted: Bool) {
   require @phase is :receiving
 

@@ -1,6 +1,7 @@
 // Parses requests and writes replies. README.md lists them.
 import ./imports { Chunk, Import }
 import ./layout { Column, Delimiter, Layout, Problem, UniqueKey }
+import ./refusal { Refusal }
 import ./state { InvalidReplacement, Name, Page, Replacement }
 import ./values { Kind }
 
@@ -151,6 +152,11 @@ pub fn page_reply(page: Page) -> List<u8> {
   }
 
   reply
+}
+
+pub fn refusal_reply(reason: Refusal) -> List<u8> {
+  detail = if reason is :long_row(some(number)) { " {number}" } else { "" }
+  concat(["ERR {reason.name}{detail}\n"])
 }
 
 pub fn invalid_reply(invalid: InvalidReplacement) -> List<u8> {

@@ -5,7 +5,7 @@ pub type Refusal =
   | gap             // The chunk starts past what has been received.
   | checksum        // The bytes are damaged, or aren't from the same file as the earlier ones.
   | header          // The file doesn't begin with the names of the layout's columns.
-  | long_row        // A row of several lines is over the limits, so the file can't be imported.
+  | long_row(Int?)  // A row of several lines is over the limits. The client gets its number too.
   | size            // The file's size isn't the number of bytes that were received.
   | ended           // The file has ended, so it can't grow.
   | not_ended       // The file is still arriving.

@@ -4,6 +4,10 @@ part of state
 
 spec type Outcome = taken(Import) | refused(Refusal) | invalid(InvalidReplacement)
 
+spec fn Outcome.is_long_row_of(self, file: File) -> Bool {
+  self is :refused(:long_row(number)) and number == file.long_row_number()
+}
+
 // The chunk has the file's next bytes, and they pass its checksum.
 spec fn goes_on_from(job: Import, chunk: Chunk) -> Bool {
   chunk.offset <= job.received < chunk.offset + chunk.bytes.size
@@ -50,7 +54,11 @@ spec fn reads_chunk(
     return outcome is :taken(job) and job == was and identical(after, before)
   }
 
-  if before.has_split_row(was) { return outcome is :refused(:long_row) }
+  if before.has_split_row(was) {
+    return outcome is :refused(:long_row(_)) and every file: File {
+      if before.has_read(was, file) { outcome.is_long_row_of(file) }
+    }
+  }
 
   was.phase is :receiving and every file: File {
     if before.has_read(was, file) {
@@ -88,7 +96,7 @@ spec fn ends_file(
   every file: File {
     if before.has_read(was, file) {
       if file.has_split_row() {
-        outcome is :refused(:long_row)
+        outcome.is_long_row_of(file)
       } else if was.awaits_header
           and not (file.rows().first() is some(row) and was.layout.is_named_by(row)) {
         outcome is :refused(:header)

@@ -11,6 +11,7 @@ part splitter_spec
 
 import server/store
 import ./cells { Mode, max_row_size }
+import ./refusal { Refusal }
 
 pub const max_row_lines = 10_000
 
@@ -32,6 +33,10 @@ pub type Splitter {
   has_lost_odd_quotes: Bool = false,  // In the part of `line` that was too long to keep.
   is_past_limits: Bool = false,  // A cell is still open, but its row was too large to hold.
   pub readonly has_split_row: Bool = false,  // One row's lines have been returned as several rows.
+
+  // How many lines of the row that's past the limits have been returned. It's none if there's no
+  // such row, or if it passed them under a build that didn't count.
+  split_lines: Size? = none,
 }
 
 pub Splitter is store.Row
@@ -93,6 +98,14 @@ pub fn Splitter.finish(edit self) -> List<Raw> {
   rows
 }
 
+// Fails if it has come to a long row, whose last line is then the last of the rows that it
+// returned.
+pub fn Splitter.check_no_long_row(self, rows_returned: Int) fails Refusal {
+  if @has_split_row {
+    fail Refusal.long_row(@split_lines.map(count => rows_returned - count + 1))
+  }
+}
+
 fn Splitter.end_line(edit self, edit rows: List<Raw>) {
   claim @view(rows) == (old self).view(old rows).end_line()
 
@@ -117,6 +130,7 @@ fn Splitter.add_line(edit self, take line: Raw, edit rows: List<Raw>) {
 
     @release_held(edit rows)
     @is_past_limits = false
+    @split_lines = none
   }
 
   if @mode_after(:cell_start, line) is :quoted {
@@ -142,6 +156,12 @@ fn Splitter.add_to_row(edit self, take line: Raw, is_last: Bool, edit rows: List
     @hold(line)
     if is_last { rows.push(@take_held().join([])) }
   } else {
+    @split_lines = if @is_past_limits {
+      @split_lines.map(count => count + 1)
+    } else {
+      @held.size + 1
+    }
+
     @release_held(edit rows)
     rows.push(line)
     @is_past_limits = not is_last

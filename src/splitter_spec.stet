@@ -12,6 +12,7 @@ spec data View {
   has_lost_odd_quotes: Bool = false,
   is_past_limits: Bool = false,
   has_split_row: Bool = false,
+  split_lines: Int? = none,
   rows: List<List<u8>>,
 }
 
@@ -25,6 +26,7 @@ spec fn Splitter.view(self, rows: [Raw]) -> View {
     has_lost_odd_quotes: @has_lost_odd_quotes,
     is_past_limits: @is_past_limits,
     has_split_row: @has_split_row,
+    split_lines: if @split_lines is some(count) { count } else { none },
     rows,
   }
 }
@@ -71,7 +73,7 @@ spec fn View.add_line(self, line: [u8]) -> View {
   if @held.size == 0 and not @is_past_limits { return @begin_row(line) }
 
   if cells.mode_at_end(:quoted, line, @delimiter) is :broken {
-    return View { ..@released(), is_past_limits: false }.begin_row(line)
+    return View { ..@released(), is_past_limits: false, split_lines: none }.begin_row(line)
   }
 
   @add_to_row(line, is_last: not @leaves_open(:quoted, line))
@@ -93,12 +95,17 @@ spec fn View.add_to_row(self, line: [u8], is_last: Bool) -> View {
       ..@released(),
       is_past_limits: not is_last,
       has_split_row: @has_split_row or is_last,
+      split_lines: @split_lines_with_next(),
       rows: @rows + @held + [line],
     }
   }
 
   if not is_last { return @holding(line) }
   View { ..self, held: [], held_size: 0, rows: @rows + [(@held + [line]).join([])] }
+}
+
+spec fn View.split_lines_with_next(self) -> Int? {
+  if @is_past_limits { (try @split_lines) + 1 } else { @held.size + 1 }
 }
 
 spec fn View.fits(self, line: [u8]) -> Bool {
@@ -211,6 +218,13 @@ pub spec fn File.has_split_row(self) -> Bool {
   @view().end_line().has_split_row
 }
 
+// The number of the first line of its long row, if it ends with one. A header is row 1.
+pub spec fn File.long_row_number(self) -> Int? {
+  opaque
+  ended = if @view().has_split_row { @view() } else { @view().end_line() }
+  ended.rows.size - (try ended.split_lines) + 1
+}
+
 // It holds just the file's half-read row, and hasn't read past a long row.
 pub spec fn Splitter.has_read(self, file: File) -> Bool {
   opaque
@@ -239,6 +253,38 @@ pub proof fn reading_stops(reader: Splitter, start: File, rest: [u8]) {
   claim start.plus(rest).taken() == start
 
   reading_goes_on(start, reader, rest)
+}
+
+// ## A long row's number
+
+// A long row always has a number, which is that of one of the file's rows, and not of the last.
+pub proof fn long_row_is_numbered(file: File) {
+  require file.taken() == file and file.has_split_row()
+  claim file.long_row_number() is some(number) and 1 <= number < file.rows().size
+
+  lines_are_counted(file.start(), file.bytes)
+  end_line_counts(file.view())
+}
+
+spec fn View.counts_lines(self) -> Bool {
+  if @is_past_limits or @has_split_row {
+    @split_lines is some(count) and (if @has_split_row { 2 } else { 1 }) <= count <= @rows.size
+  }
+}
+
+proof fn lines_are_counted(start: View, bytes: [u8]) {
+  require start.counts_lines()
+  claim start.after(start.part_to_read(bytes)).counts_lines()
+
+  if bytes.last() is some(last) {
+    earlier = bytes[..bytes.size - 1]
+    lines_are_counted(start, earlier)
+    end_line_counts(start.after(earlier).grown(last))
+  }
+}
+
+proof fn end_line_counts(view: View) {
+  claim if view.counts_lines() and not view.has_split_row { view.end_line().counts_lines() }
 }
 
 // ## No byte is lost or repeated

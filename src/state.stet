@@ -138,7 +138,7 @@ pub fn State.add_chunk(edit self, name: Name, chunk: Chunk) -> Import {
     if was.phase is :receiving and goes_on_from(was, chunk) {
       (succeeds and result.received > was.received)
         or (was.awaits_header and fails Refusal(:header))
-        or ((old self).has_split_row(was) and fails Refusal(:long_row))
+        or ((old self).has_split_row(was) and fails Refusal(:long_row(_)))
     } else {
       if succeeds { result == was }
     }
@@ -152,7 +152,7 @@ pub fn State.add_chunk(edit self, name: Name, chunk: Chunk) -> Import {
   var reader = @splitter_of(job)
 
   // A refusal saves nothing, so it comes in the change after the one that read the long row.
-  if reader.has_split_row { fail Refusal.long_row }
+  reader.check_no_long_row(job.rows_so_far())
 
   Fed { size, rows } = reader.feed(part)
   job.receive(part[..size])
@@ -198,7 +198,7 @@ pub fn State.end_file(edit self, name: Name, size: Size, checksum: u32) -> Impor
   // that was split can refuse that. `ends_file` says which files have one.
   claim if (old self).imports.row(name) is some(was) {
     if size == was.received and checksum == was.checksum {
-      succeeds or (was.awaits_header and fails Refusal(:header)) or fails Refusal(:long_row)
+      succeeds or (was.awaits_header and fails Refusal(:header)) or fails Refusal(:long_row(_))
     } else {
       fails
     }
@@ -210,8 +210,12 @@ pub fn State.end_file(edit self, name: Name, size: Size, checksum: u32) -> Impor
 
   spec was = job
   var reader = @splitter_of(job)
+
+  // A long row was either read already, or is the file's last and has no line ending.
+  reader.check_no_long_row(job.rows_so_far())
   rows = reader.finish()
-  if reader.has_split_row { fail Refusal.long_row }
+  reader.check_no_long_row(job.rows_so_far() + rows.size)
+
   @add_rows(edit job, rows)
   spec (added, counted) = (self, job)
   job.end_file()

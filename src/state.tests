@@ -378,8 +378,9 @@ fn check_extremes(extremes: [(Extreme, Bool)], framing: Framing, offsets: [Exces
 
   var whole = framing.begun(0), cut = framing.begun(0)
   if extremes.find_where(((extreme, _)) => extreme.is_refused()) is some(long) {
-    expect upload_in_pieces(edit whole, file, []) fails Refusal(:long_row)
-    expect upload_in_pieces(edit cut, file, cuts) fails Refusal(:long_row)
+    refusal = Refusal.long_row(expected[long].number)
+    expect upload_in_pieces(edit whole, file, []) fails Refusal(reason) and reason == refusal
+    expect upload_in_pieces(edit cut, file, cuts) fails Refusal(reason) and reason == refusal
     expect_has_taken(whole, file[..ends[long]])
     expect_same_import(cut, whole)
     return check_extremes(
@@ -471,7 +472,7 @@ test "a well-formed file's rows are counted one for one, or else it stops at a l
   _ = state.begin(first, Layout { delimiter: :comma, has_header: false, columns }, 0)
   upload_in_pieces(edit state, file, [file.size * cut / 12]) catch Refusal(reason) {
     long = first_long else panic("only a long row refuses a well-formed file")
-    expect reason == :long_row
+    expect reason == :long_row(long + 1)
     expect_has_taken(state, written[..long + 1].join(""))
     return
   }

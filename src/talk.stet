@@ -50,7 +50,7 @@ pub fn handle_connection(
 
     reply = respond(customer, request, quota) catch e {
       match e {
-        Refusal(reason) => concat(["ERR {reason.name}\n"])
+        Refusal(reason) => protocol.refusal_reply(reason)
         InvalidReplacement(invalid) => protocol.invalid_reply(invalid)
         error.Error(failure) => {
           Log.line("the store failed: {failure}")
