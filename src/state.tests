@@ -1,3 +1,4 @@
+import bytes { read_row, write_row }
 import csv
 import ./layout { Column }
 import ./protocol
@@ -486,4 +487,63 @@ test "a well-formed file's rows are counted one for one, or else it stops at a l
       expect row.problem is none and row.text == written[at].trim_end().bytes
     }
   }
+}
+
+// ## Imports that an earlier build saved
+
+// A Splitter as it was saved before it counted a long row's lines.
+data EarlierSplitter {
+  delimiter: u8 = ',',
+  is_on_first_line: Bool = false,
+  line: Raw = [],
+  held: List<Raw> = [],
+  held_size: Size = 0,
+  has_lost_odd_quotes: Bool = false,
+  is_past_limits: Bool = false,
+  has_split_row: Bool = false,
+}
+
+const earlier_rows = "1,a\n2,b\n"
+
+// It has counted two rows. The rest of what it received is only in its splitter.
+fn saved_earlier(earlier: EarlierSplitter) -> State {
+  var state = State {}, saved = List<u8>()
+  _ = state.begin(first, parts_layout(), 0)
+  job = state.add_chunk(first, chunk_of(earlier_rows, 0, earlier_rows.size))
+  write_row(earlier, edit saved)
+  state.splitters.put(job.id, read_row<Splitter>(saved) else panic("it can still be read"))
+  state
+}
+
+test "an import that was past a row's limits is refused without a number, and not a wrong one" {
+  var state = saved_earlier(EarlierSplitter { is_past_limits: true })
+  file = earlier_rows + "a\nb\"\n5,e\n"
+  expect upload_in_pieces(edit state, file, []) fails Refusal(:long_row(none))
+  expect_has_taken(state, earlier_rows + "a\nb\"\n")
+  expect state.find(first).accepted == 2 and state.find(first).rejected == 2
+}
+
+test "an import that went past one long row isn't given the number of the next" {
+  var state = saved_earlier(EarlierSplitter {
+    has_split_row: true,
+    held: ["3,\"a\n"],
+    held_size: 5,
+    line: "a".repeat(cells.max_row_size - 1).into_bytes() + "\"",
+  })
+
+  before = state.find(first)
+  expect upload_in_pieces(edit state, earlier_rows + each("", "\n"), []) fails Refusal(
+    :long_row(none)
+  )
+  expect state.find(first) == before
+}
+
+test "a row that passes the limits after the upgrade has its number" {
+  long_end = "a".repeat(cells.max_row_size) + "\"\n"
+  (earlier, rest) = each(
+    (EarlierSplitter { held: ["3,\"a\n"], held_size: 5 }, long_end),
+    (EarlierSplitter { is_past_limits: true }, "3,\"a\n" + long_end),
+  )
+  var state = saved_earlier(earlier)
+  expect upload_in_pieces(edit state, earlier_rows + rest, []) fails Refusal(:long_row(3))
 }
