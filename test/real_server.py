@@ -9,6 +9,7 @@ import subprocess
 import sys
 import threading
 import time
+import zlib
 from concurrent.futures import ThreadPoolExecutor
 
 sys.dont_write_bytecode = True
@@ -123,6 +124,40 @@ def most_rows_in_a_chunk():
     assert status.endswith(f"accepted=0 rejected={MAX_CHUNK_SIZE - 1}"), status
 
 
+def stop_at_long_row(name, file, chunk_size):
+    """Returns the refusal, the status, and each error's number and reason."""
+    client = connect()
+    client.ask(f"BEGIN {name} comma no_header 5 id:int,name:text id")
+    reply = refusal(lambda: client.upload(name, io.BytesIO(file), chunk_size))
+    errors = [error[:2] for error in client.pages("ERRORS", name)]
+    return reply, client.ask(f"STATUS {name}"), errors
+
+
+def long_rows_in_tiny_chunks():
+    others = {2: b'2,"nut\n', 15_000: b'15000,bolt 5"\n', 16_000: b"x,bad\n"}
+    file = b"".join(others.get(n, b"%d,part %d\n" % (n, n)) for n in range(1, 20_001))
+    assert stop_at_long_row("parts", file, 97) == (
+        "ERR long_row 2",
+        "OK receiving bytes=232783 crc=e46907f4 accepted=14998 rejected=2",
+        [(2, "unclosed_quote"), (15_000, "bad_quoting")],
+    )
+
+    file = b'1,"a\n' + b"a\n" * 9_999 + b'"\n2,b\nx,bad\n'
+    assert stop_at_long_row("lines", file, 3)[:2] == (
+        "ERR long_row 1",
+        "OK receiving bytes=20005 crc=54468975 accepted=0 rejected=10001",
+    )
+
+
+def long_row_of_the_largest_chunks():
+    start = b'1,a\n2,"' + (b"a" * 99 + b"\n") * 30_000 + b'"\r\n'
+    reply, status, _ = stop_at_long_row("longest", start + b"\n" * MAX_CHUNK_SIZE, MAX_CHUNK_SIZE)
+    assert reply == "ERR long_row 2", reply
+    assert status == (
+        f"OK receiving bytes={len(start)} crc={zlib.crc32(start):08x} accepted=1 rejected=30001"
+    ), status
+
+
 def most_columns_and_keys():
     columns = ",".join(f"c{at}:text" for at in range(2000))
     keys = " ".join(f"c0+c{at}" for at in range(1, 9))
@@ -172,6 +207,8 @@ try:
         large_file_survives_kills,
         largest_rows,
         most_rows_in_a_chunk,
+        long_rows_in_tiny_chunks,
+        long_row_of_the_largest_chunks,
         most_columns_and_keys,
         many_clients,
         large_rows_in_little_memory,
