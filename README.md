@@ -44,7 +44,7 @@ ERRORS and ROWS reply `OK COUNT`, with up to 1,000 rows, or fewer if they or the
 
     OK receiving bytes=1048576 crc=1a2b3c4d accepted=9120 rejected=2
 
-A refusal is `ERR WORD`, and src/refusal.stet explains the words. There are also `ERR invalid REASON` for a replacement that fails the checks, and `ERR down` if the disk fails or is full. After `ERR down` or no reply, send the request again, which is always safe. `ERR auth`, `ERR malformed PART` and `ERR busy` close the connection.
+A refusal is `ERR WORD`, and src/refusal.stet explains the words. There are also `ERR long_row ROW` (see Limits), `ERR invalid REASON` for a replacement that fails the checks, and `ERR down` if the disk fails or is full. After `ERR down` or no reply, send the request again, which is always safe. `ERR auth`, `ERR malformed PART` and `ERR busy` close the connection.
 
 ### Describing a file
 - NAME is up to 64 letters, digits, `-`, `_` and `.`.
@@ -56,7 +56,9 @@ A refusal is `ERR WORD`, and src/refusal.stet explains the words. There are also
 A REASON is `wrong_type COLUMN`, `empty COLUMN`, `duplicate KEY ROW`, `key_too_long KEY`, `cell_count FOUND`, `bad_quoting`, `unclosed_quote`, `not_utf8` or `too_long`.
 
 ### Limits
-A chunk may have 1 MiB, a row 256 KiB and 10,000 lines, a key's value 1,024 bytes, and a request's line 64 KiB. A row that's over its limit is rejected as `too_long` if it's one line. If it's several, the file is refused with `ERR long_row`. A layout may have 2,000 columns and 8 keys. Each customer may keep 1,000 imports (`--max-imports`) and 100 GB (`--max-bytes`). Rows are kept on disk: a 650 MB file of ten million rows with one key took about 80 seconds and 200 MB of memory. The quota doesn't count keys, and with long ones an import can take ten times its file's size on disk.
+A chunk may have 1 MiB, a row 256 KiB and 10,000 lines, a key's value 1,024 bytes, and a request's line 64 KiB. A layout may have 2,000 columns and 8 keys. Each customer may keep 1,000 imports (`--max-imports`) and 100 GB (`--max-bytes`). Rows are kept on disk: a 650 MB file of ten million rows with one key took about 80 seconds and 200 MB of memory. The quota doesn't count keys, and with long ones an import can take ten times its file's size on disk.
+
+A row that's over its limit is rejected as `too_long` if it's one line. If it's several, it's a *long row*, and the file is refused. The import takes the file up to the end of that row and no further, wherever the chunks end. A chunk that goes further, or an END that fits, gets `ERR long_row ROW`, where ROW is the number of the row's first line, as ERRORS numbers rows. Mend the file there, drop the import and begin again.
 
 A stray quote that a later one closes, within the limits, makes all the lines between them one row, which may be accepted.
 
@@ -66,6 +68,7 @@ Layouts are kept in memory, and take up to 240 KB each. A page of the largest ro
 The numbers are those of the rules in NOTES.md, and the files that are named are in src/.
 
 - **Cuts (1).** What an import stores depends only on its layout and the bytes that it has received. Each chunk leaves just the rows, errors, counts, keys and half-read row that a plain model without chunks gives for the file so far, and END adds the last rows. So two uploads of one file end with the same accepted rows and errors (file_spec.stet).
+- **Long rows (1, 8).** An import takes its file up to the end of the first long row, and not a byte more, so two uploads that it stops have the same counts and errors. After that, a chunk with new bytes that pass its CRC, or an END that fits, is refused with a row number that depends on the file alone. No file with a long row ends, so none is committed. That the number is that of the long row's first line is only tested.
 - **Counting (2).** After END, each of the file's rows but a header is stored once under its number, with the text that was read. Put end to end, those rows and the header are exactly the file without its byte order mark, unless one is too long. After every change, each row is accepted or rejected, never both, and the two counts match what's stored.
 - **Allowance (3).** A commit succeeds exactly when the file has ended and the rejected rows are within the allowance, which never changes. ROWS is refused for any import that isn't committed.
 - **Listing.** For a committed table, ROWS gives its next accepted rows, as they're stored. ERRORS gives any import's next rejected rows. A client that reads on until a page is empty gets each row once and in order, if the import doesn't change meanwhile (page_spec.stet).
@@ -73,19 +76,20 @@ The numbers are those of the rules in NOTES.md, and the files that are named are
 - **Finality (5).** Until an import is dropped, no change alters an accepted row, and a rejected row can only become an accepted one, between END and COMMIT. A replacement changes only the row that it names, which then has the text that was sent. A committed table doesn't change at all.
 - **Chunks (6).** The bytes that are taken from a chunk come next in the file, and passed its CRC. A replacement passed its own.
 - **Customers (7).** A request changes no import but one of the customer's who signed in on that connection. That customer's replies and refusals, including LIST and `ERR quota`, are the same whatever other customers have stored (privacy.stet).
-- **Good requests are taken.** A chunk or an END that fits what was received is refused only for a wrong header or a row of several lines that's over the limits, and a valid replacement for a rejected row is taken between END and COMMIT. A quota can still refuse a chunk or a replacement, and counts only that customer's imports.
+- **Good requests are taken.** A chunk or an END that fits what was received is refused only for a wrong header or a long row, and a valid replacement for a rejected row is taken between END and COMMIT. A quota can still refuse a chunk or a replacement, and counts only that customer's imports.
 
 ### Where the proofs stop
 - They take the store library's word for how its tables work, and that a change which fails is discarded whole. They say nothing of a request that panics.
-- The rules about stored data are proved of a new server and of each change. Nothing checks them as the server runs, or checks a data folder that something else wrote.
+- The rules about stored data are proved of a new server and of each change. Nothing checks them as the server runs, or checks a data folder that something else wrote, such as one in which an earlier build went past a row's limits.
 - Where a row ends, how its cells are read, and how each type is spelled are proved to match the descriptions in splitter_spec.stet, cells_spec.stet and values.stet. Those descriptions follow the code closely, and share its table of quoting rules and its limits.
 - They begin at a parsed request and end at a status or a page of rows, apart from the proof about customers' replies, which covers their bytes. That one repeats talk.stet's choice of what to call for each request, so keep the two in step.
 - Customers share the disk, the memory and the connections. So one's load can slow another's requests, or get them `ERR busy` or `ERR down`.
 
 ## What's only tested
-- That the descriptions of rows, cells and types are the right ones: RFC 4180's quoting against the csv library, that a well-formed file of any size is either refused or cut into just its rows, which decimals are equal, and rows at their limits. Whole imports are compared with a second model, on drawn files with headers and byte order marks.
+- That the descriptions of rows, cells and types are the right ones: RFC 4180's quoting against the csv library, that a well-formed file of any size is either cut into just its rows or stopped at its first long row with that row's number, which decimals are equal, and rows at their limits. Whole imports are compared with a second model, on drawn files with headers and byte order marks.
 - That confirmed requests survive crashes and disk faults, and that clients can race safely. An upload is resumed after a power failure at every byte of a small file.
-- That each request is parsed, passed to the right function, and has its reply written correctly, and that a long chunk is read to its end, all into one import. The whole server is also run with and without a second customer, and has to tell the first the same.
+- That each request is parsed, passed to the right function, and has its reply written correctly, and that a long chunk is read to its end, all into one import, or else gets the refusal. The whole server is also run with and without a second customer, and has to tell the first the same.
+- That an import which an earlier build took past a row's limits keeps its counts, and is refused without a number.
 - Which tokens are valid, the timeouts, when a quota is checked, and the removal of dropped rows.
 
-test/real_server.py runs the built server with a large file, kills, 50 clients and the largest requests. test/lost_connection.py cuts the client off at every byte of a page.
+test/real_server.py runs the built server with a large file, kills, 50 clients, long rows and the largest requests. test/lost_connection.py cuts the client off at every byte of a page.
