@@ -276,11 +276,7 @@ proof fn lines_are_counted(start: View, bytes: [u8]) {
   require start.counts_lines()
   claim start.after(start.part_to_read(bytes)).counts_lines()
 
-  if bytes.last() is some(last) {
-    earlier = bytes[..bytes.size - 1]
-    lines_are_counted(start, earlier)
-    end_line_counts(start.after(earlier).grown(last))
-  }
+  if bytes.size > 0 { lines_are_counted(start, bytes[..bytes.size - 1]) }
 }
 
 proof fn end_line_counts(view: View) {
