@@ -7,19 +7,25 @@ None.
 1. I get the same accepted rows, the same errors and the same refusal wherever my file was split or interrupted, even if it has a long row.
 2. If my file ends, every row of it is counted exactly once, as accepted or as rejected.
 3. If more rows are rejected than I allowed, none of my rows are published.
-4. Every accepted row has the right types, and no two share a unique key.
+4. Every accepted row has the right types, and no two share a unique key, however their values are written.
 5. A replacement changes only the rejected row that it names, and a committed table never changes.
 6. What the server has confirmed is still there after a crash, and a damaged chunk is never used.
 7. No other customer can see or change my imports.
 8. A file with a long row is never published. That's a row of several lines that's over the limits.
+9. EXPORT gives each published row once, and never changes a value.
 
 ## Other rules
 - A stray quote spoils its own line, and the following lines are rows of their own. A row with broken quotes is judged line by line too, so its first line is rejected, and a later one that looks valid is accepted.
 - A blank line is a row with one empty cell, so it's usually rejected. The line ending after the last row doesn't begin another.
 - A rejected row has one reason, which is the first that's found. It holds no keys.
-- Cells aren't trimmed, and `""` is the same as an empty cell. A NUL makes a row `not_utf8`.
-- Keys compare by value, so `007` is `7` and `1.50` is `1.5`. Text compares exactly. A key with an empty cell clashes with nothing.
-- Rows are listed as they were sent, without their line endings. A `too_long` row is cut short.
+- Cells aren't trimmed, and `""` is the same as an empty cell. A NUL makes a row `not_utf8`, or `bad_encoding` in Windows-1252.
+- Keys compare by value, so `007` is `7`, `1.50` is `1.5`, and with `dates=dmy`, `1.2.2027` is `2027-02-01`. Text compares exactly. A key with an empty cell clashes with nothing.
+- ERRORS and ROWS list rows as they were sent, without their line endings. A `too_long` row is cut short.
+- An import's options say how its dates, numbers and characters are written. They're fixed when it begins, and apply to its header and its replacements too. Nothing is guessed from the file.
+- The options are the words with `=` that come straight after the name. The defaults have no names, so `encoding=utf8` gets `ERR malformed option`.
+- With `numbers=1.234,5`, a point is only ever a group mark, so `1.5` is `wrong_type`. An `int` has no fraction, even `,0`.
+- A page of EXPORT has the same rows as that page of ROWS, so it can be three times the size. A row whose only cell is empty has size 0.
+- The client's `fix` converts each character as it's typed, so for Windows-1252 it fails on a letter that's followed by a combining accent.
 - Replacements are taken only after END.
 - A replacement that fails the checks changes nothing, and the row keeps its first error.
 - The allowance is a number of rejected rows, fixed when the import begins.
