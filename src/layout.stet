@@ -2,6 +2,7 @@
 part layout_spec
 
 import ./cells { Unreadable }
+import ./options { Options }
 import ./values { Kind }
 
 pub const max_columns = 2_000
@@ -25,6 +26,7 @@ pub data Layout {
   has_header: Bool,
   columns: List<Column>,
   keys: List<UniqueKey> = [],
+  options: Options = Options {},
 }
 
 // Why a row was rejected. A `column` or a `key` is a position in the layout.
@@ -68,12 +70,12 @@ fn Layout.values_of(self, row: [u8]) -> List<Text> fails Problem {
   var normal = List<Text>()
   for at, column in @columns {
     invariant normal.size == at and every done in 0..at {
-      @columns[done].takes(found[done])
-        and normal[done].bytes == @columns[done].spelling_of(found[done])
+      @columns[done].takes(@options, found[done])
+        and normal[done].bytes == @columns[done].spelling_of(@options, found[done])
     }
 
     if not found[at].is_empty() {
-      normal.push(column.kind.normalize(found[at]) else fail Problem.wrong_type(at))
+      normal.push(@options.normalize(column.kind, found[at]) else fail Problem.wrong_type(at))
     } else if column.is_optional {
       normal.push("")
     } else {

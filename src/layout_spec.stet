@@ -33,19 +33,19 @@ spec fn Layout.normal_cells(self, text: [u8]) -> [List<u8>] fails Problem {
   if found.size != @columns.size { fail :cell_count(found.size) }
 
   positions = range_list(0, found.size)
-  if positions.find_where(at => not @columns[at].takes(found[at])) is some(at) {
+  if positions.find_where(at => not @columns[at].takes(@options, found[at])) is some(at) {
     fail if found[at].size == 0 { :empty(at) } else { :wrong_type(at) }
   }
 
-  positions.map(at => @columns[at].spelling_of(found[at]))
+  positions.map(at => @columns[at].spelling_of(@options, found[at]))
 }
 
-pub spec fn Column.takes(self, cell: [u8]) -> Bool {
-  if cell.size == 0 { @is_optional } else { @kind.normal_form(cell) is not none }
+pub spec fn Column.takes(self, options: Options, cell: [u8]) -> Bool {
+  if cell.size == 0 { @is_optional } else { options.normal_form(@kind, cell) is not none }
 }
 
-spec fn Column.spelling_of(self, cell: [u8]) -> [u8] {
-  if cell.size == 0 { cell } else { @kind.normal_form(cell) else cell }
+spec fn Column.spelling_of(self, options: Options, cell: [u8]) -> [u8] {
+  if cell.size == 0 { cell } else { options.normal_form(@kind, cell) else cell }
 }
 
 spec fn key_cells(normal: [List<u8>], positions: [Size]) -> [List<u8>] {
@@ -87,7 +87,7 @@ proof fn long_key_is_final(normal: [List<u8>], keys: [UniqueKey], count: Int) {
 pub spec fn Layout.has_right_types(self, text: [u8]) -> Bool {
   cells.cells_of(text, @delimiter.byte) returns found
     and found.size == @columns.size
-    and every at, column in @columns { column.takes(found[at]) }
+    and every at, column in @columns { column.takes(@options, found[at]) }
 }
 
 // Two rows have equal values in all of a key's columns, and none of those is empty.

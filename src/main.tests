@@ -840,3 +840,28 @@ test "no request that came before a DROP touches the import that takes its name"
     expect dropped == "OK\n" and begun == nothing_yet and ask("STATUS parts") == nothing_yet
   })
 }
+
+// ## Options
+
+// The status of an import that has these options.
+fn with_options(plain_status: Str, options: Str) -> Text { "{plain_status.trim_end()} {options}\n" }
+
+test "dates are read in the order that was named, even after a power failure" {
+  with_server(() => {
+    file = "14.3.2026\n3/14/2026\n2026-03-14\n"
+    expect ask("BEGIN parts dates=dmy comma no_header 0 day:date day")
+      == with_options(nothing_yet, "dates=dmy")
+    cut_power()
+    expect send_whole(file) == with_options(status("receiving", file, 1, 2), "dates=dmy")
+    expect ask("ERRORS parts 0")
+      == "OK 2\n2 9 wrong_type day\n3/14/2026\n3 10 duplicate day 1\n2026-03-14\n"
+  })
+}
+
+test "a column or a key whose name looks like an option isn't one" {
+  with_server(() => {
+    expect ask("BEGIN parts comma header 0 dates=dmy:int dates=dmy") == nothing_yet
+    _ = send_whole("dates=dmy\n1\n1\n")
+    expect ask("ERRORS parts 0") == "OK 1\n3 1 duplicate dates%3Ddmy 2\n1\n"
+  })
+}

@@ -1,6 +1,7 @@
 // Parses requests and writes replies. README.md lists them.
 import ./imports { Chunk, Import }
 import ./layout { Column, Delimiter, Layout, Problem, UniqueKey }
+import ./options { DateOrder, Options }
 import ./refusal { Refusal }
 import ./state { InvalidReplacement, Name, Page, Replacement }
 import ./values { Kind }
@@ -22,7 +23,17 @@ pub type Command =
   | drop
 
 // The part of a line that couldn't be understood.
-pub type Malformed = command | name | number | size | checksum | delimiter | header | columns | keys
+pub type Malformed =
+  | command
+  | name
+  | number
+  | size
+  | checksum
+  | option
+  | delimiter
+  | header
+  | columns
+  | keys
 
 // ## Requests
 
@@ -33,8 +44,7 @@ pub fn parse<E>(line: [u8], read_payload: fn(Size) -> List<u8> fails E) -> Reque
   words = (line.utf8() else fail Malformed.command).words().list()
   command: Command = match words[..] {
     ["LIST"] => return :list
-    ["BEGIN", _, delimiter, header, allowance, columns, ..] =>
-      :begin(parse_layout(delimiter, header, columns, words[6..]), parse_number(allowance))
+    ["BEGIN", _, ..] => parse_begin(words[2..])
     ["STATUS", _] => :status
     ["CHUNK", _, offset, size, checksum] => :chunk(Chunk {
       offset: parse_number(offset),
@@ -77,7 +87,35 @@ fn parse_checksum(word: Str) -> u32 {
   u32.of(word.parse_digits(16) else fail Malformed.checksum) else fail Malformed.checksum
 }
 
-fn parse_layout(delimiter: Str, header: Str, column_list: Str, keys: [Str]) -> Layout {
+// The options end at the first word without "=", since a column's name may have one too.
+fn parse_begin(words: [Str]) -> Command {
+  count = words.find_where(word => not word.has('=')) else words.size
+  options = parse_options(words[..count])
+  rest = words[count..]
+  [delimiter, header, allowance, columns, ..] = rest else fail Malformed.command
+  :begin(parse_layout(options, delimiter, header, columns, rest[4..]), parse_number(allowance))
+}
+
+fn parse_options(words: [Str]) -> Options {
+  var options = Options {}
+  for word in words {
+    match word.cut('=') {
+      ("dates", some(name)) if options.dates is none =>
+        options.dates = DateOrder.from_name(name) else fail Malformed.option
+      else => fail Malformed.option
+    }
+  }
+
+  options
+}
+
+fn parse_layout(
+  options: Options,
+  delimiter: Str,
+  header: Str,
+  column_list: Str,
+  keys: [Str],
+) -> Layout {
   columns = parse_columns(column_list)
   if keys.size > layout.max_keys { fail Malformed.keys }
   Layout {
@@ -89,6 +127,7 @@ fn parse_layout(delimiter: Str, header: Str, column_list: Str, keys: [Str]) -> L
     },
     keys: keys.map(key => parse_key(key, columns) else fail Malformed.keys),
     columns,
+    options,
   }
 }
 
@@ -132,7 +171,14 @@ fn parse_key(word: Str, columns: [Column]) -> UniqueKey? {
 
 fn status_of(job: Import) -> Text {
   "{job.phase.name} bytes={job.received} crc={job.checksum.hex(8)} "
-    + "accepted={job.accepted} rejected={job.rejected}"
+    + "accepted={job.accepted} rejected={job.rejected}{options_of(job.layout.options)}"
+}
+
+// Each has a space before it.
+fn options_of(options: Options) -> Text {
+  var words = ""
+  if options.dates is some(order) { words.add(" dates={order.name}") }
+  words
 }
 
 pub fn status_reply(job: Import) -> List<u8> { concat(["OK {status_of(job)}\n"]) }

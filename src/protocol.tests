@@ -21,6 +21,12 @@ test "a malformed line is told which part is wrong" {
     ("CHUNK a 0 1048577 0", "size"),
     ("CHUNK a 0 1 100000000", "checksum"),
     ("END a 1 xyz", "checksum"),
+    ("BEGIN a", "command"),
+    ("BEGIN a dates=dmy header 0 id:int", "command"),
+    ("BEGIN a dates=ymd comma header 0 id:int", "option"),
+    ("BEGIN a dates= comma header 0 id:int", "option"),
+    ("BEGIN a dates=dmy dates=dmy comma header 0 id:int", "option"),
+    ("BEGIN a colour=red comma header 0 id:int", "option"),
     ("BEGIN a colon header 0 id:int", "delimiter"),
     ("BEGIN a comma yes 0 id:int", "header"),
     ("BEGIN a comma header -1 id:int", "number"),

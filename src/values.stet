@@ -76,6 +76,6 @@ spec fn normal_decimal(cell: [u8]) -> [u8]? {
   if cell.first() == '-' and digits != ['.'] { ['-'] + digits } else { digits }
 }
 
-spec fn are_digits(bytes: [u8]) -> Bool {
+pub spec fn are_digits(bytes: [u8]) -> Bool {
   bytes.size > 0 and every c in bytes { '0' <= c <= '9' }
 }
