@@ -865,3 +865,84 @@ test "a column or a key whose name looks like an option isn't one" {
     expect ask("ERRORS parts 0") == "OK 1\n3 1 duplicate dates%3Ddmy 2\n1\n"
   })
 }
+
+test "a repeated BEGIN has to have the same options, in any order" {
+  with_server(() => {
+    rest = "comma header 0 a:int"
+    begun = "OK receiving bytes=0 crc=00000000 accepted=0 rejected=0 dates=dmy numbers=1.234,5\n"
+    expect ask("BEGIN t numbers=1.234,5 dates=dmy {rest}") == begun
+    expect ask("BEGIN t dates=dmy numbers=1.234,5 {rest}") == begun
+    for options in ["numbers=1.234,5 dates=mdy", "numbers=1,234.5 dates=dmy", "dates=dmy", ""] {
+      expect ask("BEGIN t {options} {rest}") == "ERR exists\n"
+    }
+
+    expect ask("LIST") == "OK 1\nt {begun[3..]}"
+    malformed = each("dates=ymd", "dates=dmy dates=dmy", "colour=red")
+    reply = write_bytes("ann", "BEGIN t {malformed} {rest}\n", 1s)
+    expect reply.bytes() == "ERR malformed option\n" and reply.is_closed()
+  })
+}
+
+fn file_with(lines: [Text]) -> Text { lines.map(line => "{line}\n").join("") }
+
+// Begins the import, and returns the reply to its END.
+fn upload(terms: Str, file: [u8]) -> Text {
+  expect ask("BEGIN parts {terms}").starts_with("OK")
+  _ = send_whole(file)
+  ask(end(file))
+}
+
+// A page's rows all have this reason, if any, and are numbered from `first` on.
+fn rows_from(first: Int, rows: [Text], reason: Str = "") -> Text {
+  lines = List.filled_by(
+    rows.size,
+    at => "{first + at} {rows[at].size} {reason}".trim_end() + "\n{rows[at]}\n",
+  )
+  lines.join("")
+}
+
+test "an American file's dates and numbers are checked" {
+  with_server(() => {
+    lines: List<Text> = [
+      `3/4/2027,"12,345,678.90"`,
+      "2027-03-05,",
+      "12-31-2027,+007.10",
+      "31/12/2027,1",
+      "2/29/2027,1",
+      "3/4/27,1",
+      "3/4-2027,1",
+      `3/4/2027,"1,5"`,
+    ]
+    expect upload(
+      "numbers=1,234.5 dates=mdy comma no_header 9 day:date,sum:decimal?",
+      file_with(lines),
+    ) == "OK correcting bytes=116 crc=266e15f0 accepted=3 rejected=5 dates=mdy numbers=1,234.5\n"
+    expect ask("ERRORS parts 0")
+      == "OK 5\n"
+        + rows_from(4, lines[3..7], "wrong_type day")
+        + rows_from(8, lines[7..], "wrong_type sum")
+  })
+}
+
+test "a German number's points have to mark groups" {
+  with_server(() => {
+    lines: List<Text> = [
+      "1.500", "1234,5", "1.5", "0.500", "1234.567", "12.34.567", "1,234.5", ",5",
+    ]
+    _ = upload("numbers=1.234,5 pipe no_header 9 n:decimal", file_with(lines))
+    expect ask("ERRORS parts 0") == "OK 6\n" + rows_from(3, lines[2..], "wrong_type n")
+  })
+}
+
+test "keys compare by value however they're written, in replacements too" {
+  with_server(() => {
+    file = file_with(["1.2.2027;1.000", "01/02/2027;1000,00", "2027-02-01;1,000"])
+    options = "dates=dmy numbers=1.234,5"
+    _ = upload("{options} semicolon no_header 0 day:date,n:decimal day+n", file)
+    expect ask("ERRORS parts 0") == "OK 1\n2 18 duplicate day+n 1\n01/02/2027;1000,00\n"
+    expect ask("COMMIT parts") == "ERR over_allowance\n"
+    expect fix(2, "1-2-2027;1") == "ERR invalid duplicate day+n 3\n"
+    expect fix(2, "2.1.2027;1.000") == with_options(status("correcting", file, 3, 0), options)
+    expect ask("COMMIT parts") == with_options(status("committed", file, 3, 0), options)
+  })
+}

@@ -51,3 +51,60 @@ test "no other way of writing a date is taken" {
     expect options.normalize(:date, cell) is none
   }
 }
+
+// ## Numbers
+
+const american = Options { numbers: :decimal_point }
+const german = Options { numbers: :decimal_comma }
+
+fn with_marks_swapped(number: Str) -> Text {
+  number.replace(",", "_").replace(".", ",").replace("_", ".")
+}
+
+expect american.standardize(:decimal, "+12,345,678.90") == "+12345678.90"
+expect german.standardize(:decimal, "-007,10") == "-007.10"
+expect german.normalize(:int, "1.500") == "1500"
+expect german.normalize(:int, each("1,0", "1.000,0", "9.223.372.036.854.775.808")) is none
+expect american.normalize(:int, "1.500") is none
+expect german.normalize(:text, "1.500") == "1.500"
+expect german.normalize(:date, "1.2.2027") is none
+expect day_first.normalize(:int, "1,000") is none
+
+test "a number has the same value with its group marks as without" (drawn: Int, cents: u8) {
+  number = each(drawn, Int.min_value(), Int.max_value())
+  for (kind, fraction) in [(Kind.int, ""), (Kind.decimal, ".{cents}")] {
+    value = kind.normalize("{number}{fraction}") else panic("it's of that kind")
+    for cell in ["{number}{fraction}", "{number.with_commas()}{fraction}"] {
+      expect american.normalize(kind, cell) == value
+      expect german.normalize(kind, with_marks_swapped(cell)) == value
+    }
+  }
+}
+
+// The rule in the ticket's words, for a number like 1,234.5.
+fn is_american(cell: Str) -> Bool {
+  unsigned = cell.strip_prefix("-") else cell.trim_prefix("+")
+  (whole, fraction) = unsigned.cut('.')
+  groups = whole.split(',').list()
+  (fraction else "0").parse_digits(10) is not none
+    and groups.all(group => group.parse_digits(10) is not none)
+    and (groups.size == 1
+      or (groups[0].size <= 3
+        and not groups[0].starts_with("0")
+        and groups[1..].all(group => group.size == 3)))
+}
+
+test "a number is taken exactly when its marks are in the right places" {
+  pieces = ["0", "1", "234", ",", ".", "-"]
+  var cells: List<Text> = [""]
+  for _ in 0..6 {
+    cells = cells.flat_map(start => pieces.map(piece => start + piece))
+    for cell in cells {
+      expect (american.normalize(:decimal, cell) is not none) == is_american(cell)
+      expect german.normalize(:decimal, with_marks_swapped(cell))
+        == american.normalize(:decimal, cell)
+    }
+  }
+}
+
+expect american.normalize(:decimal, each("1 234", "1,23é", "é,234", "1,234e3", "+-1,234")) is none

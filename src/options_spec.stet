@@ -8,11 +8,13 @@ pub spec fn Options.normal_form(self, kind: Kind, cell: [u8]) -> [u8]? {
   claim if not cell.has(0) and result is some(normal) { not normal.has(0) }
   claim if cell.size > 0 and result is some(normal) { normal.size > 0 }
 
-  kind.normal_form(@standard_form(kind, cell))
+  kind.normal_form(try @standard_form(kind, cell))
 }
 
-pub spec fn Options.standard_form(self, kind: Kind, cell: [u8]) -> [u8] {
-  if kind is :date and @dates is some(order) { order.standard_form(cell) else cell } else { cell }
+pub spec fn Options.standard_form(self, kind: Kind, cell: [u8]) -> [u8]? {
+  if kind is :date and @dates is some(order) { return order.standard_form(cell) else cell }
+  if kind is :int | :decimal and @numbers is some(marks) { return marks.standard_form(cell) }
+  cell
 }
 
 // Two numbers of one or two digits and one of four, with the same separator both times.
@@ -37,6 +39,33 @@ spec fn DateOrder.standard_form(self, cell: [u8]) -> [u8]? {
 spec fn padded(digits: [u8]) -> [u8] {
   if digits.size == 1 { ['0'] + digits } else { digits }
 }
+
+// A sign if any, a whole part with all of its group marks or none, and a fraction if any.
+spec fn NumberMarks.standard_form(self, cell: [u8]) -> [u8]? {
+  opaque
+
+  claim if result is some(number) { is_printable(number) }
+
+  // **Digits.** A number keeps its sign and its digits, in their order.
+  claim if result is some(number) { without_marks(number) == without_marks(cell) }
+
+  start = if cell.first() is some('-' | '+') { 1 } else { 0 }
+  end = start + (cell[start..].find(@decimal) else cell.size - start)
+  whole = cell[start..end]
+  if not are_digits(whole) and not has_groups(whole, @group) { return none }
+
+  plain = cell[..start] + whole.filter(c => c != @group)
+  if end == cell.size { return plain }
+  if are_digits(cell[end + 1..]) { plain + ['.'] + cell[end + 1..] } else { none }
+}
+
+spec fn has_groups(whole: [u8], mark: u8) -> Bool {
+  whole.size % 4 != 0 and whole[0] != '0' and every at, c in whole {
+    if (whole.size - at) % 4 == 0 { c == mark } else { '0' <= c <= '9' }
+  }
+}
+
+spec fn without_marks(number: [u8]) -> [u8] { number.filter(c => c != '.' and c != ',') }
 
 spec fn is_printable(bytes: [u8]) -> Bool {
   bytes.size > 0 and every c in bytes { ' ' <= c <= '~' }

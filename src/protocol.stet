@@ -1,7 +1,7 @@
 // Parses requests and writes replies. README.md lists them.
 import ./imports { Chunk, Import }
 import ./layout { Column, Delimiter, Layout, Problem, UniqueKey }
-import ./options { DateOrder, Options }
+import ./options { DateOrder, NumberMarks, Options }
 import ./refusal { Refusal }
 import ./state { InvalidReplacement, Name, Page, Replacement }
 import ./values { Kind }
@@ -102,6 +102,8 @@ fn parse_options(words: [Str]) -> Options {
     match word.cut('=') {
       ("dates", some(name)) if options.dates is none =>
         options.dates = DateOrder.from_name(name) else fail Malformed.option
+      ("numbers", some(sample)) if options.numbers is none => options.numbers =
+        NumberMarks.all.first_where(marks => marks.sample == sample) else fail Malformed.option
       else => fail Malformed.option
     }
   }
@@ -178,6 +180,7 @@ fn status_of(job: Import) -> Text {
 fn options_of(options: Options) -> Text {
   var words = ""
   if options.dates is some(order) { words.add(" dates={order.name}") }
+  if options.numbers is some(marks) { words.add(" numbers={marks.sample}") }
   words
 }
 

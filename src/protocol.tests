@@ -26,6 +26,8 @@ test "a malformed line is told which part is wrong" {
     ("BEGIN a dates=ymd comma header 0 id:int", "option"),
     ("BEGIN a dates= comma header 0 id:int", "option"),
     ("BEGIN a dates=dmy dates=dmy comma header 0 id:int", "option"),
+    ("BEGIN a numbers=1.234 comma header 0 id:int", "option"),
+    ("BEGIN a numbers=1,234.5 dates=dmy numbers=1.234,5 comma header 0 id:int", "option"),
     ("BEGIN a colour=red comma header 0 id:int", "option"),
     ("BEGIN a colon header 0 id:int", "delimiter"),
     ("BEGIN a comma yes 0 id:int", "header"),

@@ -32,7 +32,7 @@ fn normalize_decimal(cell: Str) -> Text? {
   if cell.starts_with("-") and digits != "." { "-{digits}" } else { digits }
 }
 
-fn is_digits(text: Str) -> Bool { not text.is_empty() and text.bytes.all(c => c.is_digit()) }
+pub fn is_digits(bytes: [u8]) -> Bool { not bytes.is_empty() and bytes.all(c => c.is_digit()) }
 
 // ## For claims
 
