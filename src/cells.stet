@@ -3,6 +3,8 @@ must only panic explicitly
 
 part cells_spec
 
+import ./encoding { Encoding, is_text }
+
 // With its line ending. Rows of a megabyte make the store's reads take hundreds of megabytes.
 pub const max_row_size = 256 << 10
 
@@ -52,17 +54,17 @@ pub fn mode_after(start: Mode, line: [u8], delimiter: u8) -> Mode {
 }
 
 // Why a row has no cells to check.
-pub type Unreadable = too_long | not_utf8 | bad_quoting | unclosed_quote
+pub type Unreadable = too_long | not_utf8 | bad_quoting | unclosed_quote | bad_encoding
 
 // Returns a row's cells, with their quotes taken off. No cell contains a NUL.
-pub fn read(row: [u8], delimiter: u8) -> List<Text> fails Unreadable {
+pub fn read(row: [u8], delimiter: u8, encoding: Encoding) -> List<Text> fails Unreadable {
   claim if row.size > max_row_size {
     fails :too_long
   } else if fails reason {
-    cells_of(content_of(row), delimiter) fails reason
+    cells_of(content_of(row), delimiter, encoding) fails reason
   } else {
     succeeds
-      and cells_of(content_of(row), delimiter) returns found
+      and cells_of(content_of(row), delimiter, encoding) returns found
       and result.map(cell => cell.bytes) == found
   }
 
@@ -71,13 +73,13 @@ pub fn read(row: [u8], delimiter: u8) -> List<Text> fails Unreadable {
   text = without_line_ending(row)
   var cells = List<Text>(), cell = List<u8>(), mode = Mode.cell_start
   for at, byte in text {
-    invariant read_past(text[..at], delimiter) returns so_far
+    invariant read_past(text[..at], delimiter, encoding) returns so_far
       and so_far == Reading { mode, cells: cells.map(done => done.bytes), cell }
 
-    proof failure_is_final(text, at + 1, delimiter)
+    proof failure_is_final(text, at + 1, delimiter, encoding)
     next = next_mode(mode, symbol_of(byte, delimiter))
     match next {
-      :cell_start => cells.push(to_text(replace(edit cell, [])))
+      :cell_start => cells.push(to_text(replace(edit cell, []), encoding))
       :plain => cell.push(byte)
       :quoted => if mode is not :cell_start { cell.push(byte) }
       :after_quote => {}
@@ -88,12 +90,15 @@ pub fn read(row: [u8], delimiter: u8) -> List<Text> fails Unreadable {
   }
 
   if mode is :quoted { fail Unreadable.unclosed_quote }
-  cells.push(to_text(cell))
+  cells.push(to_text(cell, encoding))
   cells
 }
 
-// A NUL is valid UTF-8, but in practice it means that the file is UTF-16, or isn't text.
-fn to_text(take cell: List<u8>) -> Text fails Unreadable {
-  if cell.has(0) { fail Unreadable.not_utf8 }
-  cell.into_text() else fail Unreadable.not_utf8
+fn to_text(take cell: List<u8>, encoding: Encoding) -> Text fails Unreadable {
+  encoding.decode(cell) else fail reason_for_bad_bytes(encoding)
+}
+
+table reason_for_bad_bytes(encoding: Encoding) -> Unreadable {
+  :utf8        => :not_utf8
+  :windows1252 => :bad_encoding
 }

@@ -1,22 +1,33 @@
 import csv
 
-expect read("a,b\n", ',') == ["a", "b"]
-expect read("a,b\r\n", ';') == ["a,b"]
-expect read("\n", ',') == [""]
-expect read(` a ,,"",`, ',') == [" a ", "", "", ""]
-expect read("\"a,\"\"b\"\"\r\nc\",é\r\n", ',') == ["a,\"b\"\r\nc", "é"]
+expect read("a,b\n", ',', :utf8) == ["a", "b"]
+expect read("a,b\r\n", ';', :utf8) == ["a,b"]
+expect read("\n", ',', :utf8) == [""]
+expect read(` a ,,"",`, ',', :utf8) == [" a ", "", "", ""]
+expect read("\"a,\"\"b\"\"\r\nc\",é\r\n", ',', :utf8) == ["a,\"b\"\r\nc", "é"]
 
-expect read(`5" nail,x`, ',') fails :bad_quoting
-expect read(`"a"b,x`, ',') fails :bad_quoting
-expect read(each("a\rb\n", "a\nb\n"), ',') fails :bad_quoting
-expect read("a,\"b\n", ',') fails :unclosed_quote
-expect read(`"a""`, ',') fails :unclosed_quote
-expect read("a\u{0}", ',') fails :not_utf8
-expect read([0xc3, ',', 0xa9], ',') fails :not_utf8
+expect read(`5" nail,x`, ',', :utf8) fails :bad_quoting
+expect read(`"a"b,x`, ',', :utf8) fails :bad_quoting
+expect read(each("a\rb\n", "a\nb\n"), ',', :utf8) fails :bad_quoting
+expect read("a,\"b\n", ',', :utf8) fails :unclosed_quote
+expect read(`"a""`, ',', :utf8) fails :unclosed_quote
+expect read("a\u{0}", ',', :utf8) fails :not_utf8
+expect read([0xc3, ',', 0xa9], ',', :utf8) fails :not_utf8
+
+expect read([0xc3, ',', '"', 0x80, '"'], ',', :windows1252) == ["Ã", "€"]
+expect read(['a', ',', each(u8(0), 0x81)], ',', :windows1252) fails :bad_encoding
+
+test "bad bytes rank among a row's problems alike in either encoding" {
+  (encoding, reason) =
+    each((Encoding.utf8, Unreadable.not_utf8), (Encoding.windows1252, Unreadable.bad_encoding))
+  expect read([0x81, ',', 'a', '"'], ',', encoding) fails found and found == reason
+  expect read([0x81, '"'], ',', encoding) fails :bad_quoting
+  expect read(['"', 0x81], ',', encoding) fails :unclosed_quote
+}
 
 test "a row may be as large as the limit, and no larger" {
-  expect read("a".repeat(max_row_size - 1) + "\n", ',').size == 1
-  expect read("a".repeat(max_row_size) + "\n", ',') fails :too_long
+  expect read("a".repeat(max_row_size - 1) + "\n", ',', :utf8).size == 1
+  expect read("a".repeat(max_row_size) + "\n", ',', :utf8) fails :too_long
 }
 
 type Piece = Int where 0 <= it < 7
@@ -27,5 +38,5 @@ test "a row that the csv library wrote reads back the same" (first: [Piece], res
   )
   var text = ""
   csv.add_exact_row(edit text, row, ',', each(csv.LineEnding.all))
-  expect read(text, ',') == row
+  expect read(text, ',', :utf8) == row
 }

@@ -19,49 +19,53 @@ pub spec fn mode_at_end(start: Mode, line: [u8], delimiter: u8) -> Mode {
 spec data Reading { mode: Mode = :cell_start, cells: List<List<u8>> = [], cell: List<u8> = [] }
 
 // The cells in a row's text, which is the row without its line ending.
-pub spec fn cells_of(text: [u8], delimiter: u8) -> [List<u8>] fails Unreadable {
+pub spec fn cells_of(text: [u8], delimiter: u8, encoding: Encoding) -> [List<u8>] fails Unreadable {
   opaque
 
   claim if succeeds { result.size <= text.size + 1 }
   claim if succeeds {
-    every cell in result { is_text(cell) and cell.size <= text.size }
+    every cell in result {
+      is_text(cell) and cell.size <= encoding.max_text_size(text.size)
+    }
   }
 
-  reading = read_past(text, delimiter)
+  reading = read_past(text, delimiter, encoding)
   if reading.mode is :quoted { fail :unclosed_quote }
-  reading.end_cell().cells
+  reading.end_cell(encoding).cells
 }
 
-pub spec fn is_text(cell: [u8]) -> Bool { is_utf8(cell) and not cell.has(0) }
-
-spec fn read_past(text: [u8], delimiter: u8) -> Reading fails Unreadable {
+spec fn read_past(text: [u8], delimiter: u8, encoding: Encoding) -> Reading fails Unreadable {
   claim if succeeds {
     result.cells.size <= text.size and result.cell.size <= text.size
   }
 
   claim if succeeds {
-    every cell in result.cells { is_text(cell) and cell.size <= text.size }
+    every cell in result.cells {
+      is_text(cell) and cell.size <= encoding.max_text_size(text.size)
+    }
   }
 
   byte = text.last() else return Reading {}
-  before = read_past(text[..text.size - 1], delimiter)
+  before = read_past(text[..text.size - 1], delimiter, encoding)
   mode = next_mode(before.mode, symbol_of(byte, delimiter))
   if mode is :broken { fail :bad_quoting }
-  if mode is :cell_start { return before.end_cell() }
+  if mode is :cell_start { return before.end_cell(encoding) }
   is_cells_own = mode is :plain or (mode is :quoted and before.mode is not :cell_start)
   Reading { ..before, mode, cell: if is_cells_own { before.cell + [byte] } else { before.cell } }
 }
 
-spec fn Reading.end_cell(self) -> Reading fails Unreadable {
-  if not is_text(@cell) { fail :not_utf8 }
-  Reading { cells: @cells + [@cell] }
+spec fn Reading.end_cell(self, encoding: Encoding) -> Reading fails Unreadable {
+  text = encoding.text_of(@cell) else fail reason_for_bad_bytes(encoding)
+  Reading { cells: @cells + [text] }
 }
 
-proof fn failure_is_final(text: [u8], count: Int, delimiter: u8) {
+proof fn failure_is_final(text: [u8], count: Int, delimiter: u8, encoding: Encoding) {
   require 0 <= count <= text.size
-  claim if read_past(text[..count], delimiter) fails reason {
-    read_past(text, delimiter) fails reason
+  claim if read_past(text[..count], delimiter, encoding) fails reason {
+    read_past(text, delimiter, encoding) fails reason
   }
 
-  if count < text.size { failure_is_final(text[..text.size - 1], count, delimiter) }
+  if count < text.size {
+    failure_is_final(text[..text.size - 1], count, delimiter, encoding)
+  }
 }

@@ -2,6 +2,7 @@
 part layout_spec
 
 import ./cells { Unreadable }
+import ./encoding { is_text }
 import ./options { Options }
 import ./values { Kind }
 
@@ -48,7 +49,7 @@ pub fn Layout.longest_name(self) -> Int {
 pub fn Layout.is_header(self, row: [u8]) -> Bool {
   claim result == @is_named_by(row)
 
-  names = cells.read(row, @delimiter.byte) catch _ { return false }
+  names = cells.read(row, @delimiter.byte, @options.encoding) catch _ { return false }
   names == @columns.map(column => column.name)
 }
 
@@ -64,7 +65,10 @@ fn Layout.values_of(self, row: [u8]) -> List<Text> fails Problem {
       and result.map(cell => cell.bytes) == normal
   }
 
-  found = cells.read(row, @delimiter.byte) catch reason { fail Problem.unreadable(reason) }
+  found = cells.read(row, @delimiter.byte, @options.encoding) catch reason {
+    fail Problem.unreadable(reason)
+  }
+
   if found.size != @columns.size { fail Problem.cell_count(found.size) }
 
   var normal = List<Text>()

@@ -4,7 +4,7 @@ part of layout
 pub spec fn Layout.is_named_by(self, row: [u8]) -> Bool {
   opaque
   row.size <= cells.max_row_size
-    and cells.cells_of(cells.content_of(row), @delimiter.byte) returns names
+    and cells.cells_of(cells.content_of(row), @delimiter.byte, @options.encoding) returns names
     and names == @columns.map(column => column.name.bytes)
 }
 
@@ -25,11 +25,14 @@ spec fn Layout.normal_cells(self, text: [u8]) -> [List<u8>] fails Problem {
   opaque
 
   claim if succeeds {
-    every cell in result { cells.is_text(cell) }
+    every cell in result { is_text(cell) }
   }
 
   if text.size > cells.max_row_size { fail :unreadable(:too_long) }
-  found = cells.cells_of(text, @delimiter.byte) catch reason { fail :unreadable(reason) }
+  found = cells.cells_of(text, @delimiter.byte, @options.encoding) catch reason {
+    fail :unreadable(reason)
+  }
+
   if found.size != @columns.size { fail :cell_count(found.size) }
 
   positions = range_list(0, found.size)
@@ -85,7 +88,7 @@ proof fn long_key_is_final(normal: [List<u8>], keys: [UniqueKey], count: Int) {
 
 // The row has a cell for each column, of that column's type.
 pub spec fn Layout.has_right_types(self, text: [u8]) -> Bool {
-  cells.cells_of(text, @delimiter.byte) returns found
+  cells.cells_of(text, @delimiter.byte, @options.encoding) returns found
     and found.size == @columns.size
     and every at, column in @columns { column.takes(@options, found[at]) }
 }

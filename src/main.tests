@@ -257,8 +257,8 @@ test "the first accepted row keeps a unique key, even through a power failure" {
   })
 }
 
-fn fix(number: Int, row: Str, connection: Str = "ann") -> Text {
-  send(connection, "FIX parts {number} {row.size} {checksum(row)}\n{row}")
+fn fix(number: Int, row: [u8], connection: Str = "ann") -> Text {
+  send(connection, concat(["FIX parts {number} {row.size} {checksum(row)}\n", row]))
 }
 
 // Rows 3 and 4 are rejected.
@@ -944,5 +944,80 @@ test "keys compare by value however they're written, in replacements too" {
     expect fix(2, "1-2-2027;1") == "ERR invalid duplicate day+n 3\n"
     expect fix(2, "2.1.2027;1.000") == with_options(status("correcting", file, 3, 0), options)
     expect ask("COMMIT parts") == with_options(status("committed", file, 3, 0), options)
+  })
+}
+
+// These tests' only character that isn't in Latin-1 is the euro sign.
+fn in_windows1252(text: Str) -> List<u8> {
+  text.char_list().map(char => if char == '€' { u8(0x80) } else { u8(Int(char)) })
+}
+
+fn ask_for_bytes(line: Str) -> List<u8> { copy write_bytes("ann", "{line}\n", 10s).bytes() }
+
+const german_options = "encoding=windows1252 dates=dmy numbers=1.234,5"
+
+const german_lines: List<Text> = [
+  "id;Straße;day;sum",
+  "1;Zoë, 5 €;31.01.2027;1.234,50",
+  `1.000;"a;b";1.2.2027;-0,5`,
+]
+
+test "a German file is read the same whole, or a byte at a time with a power failure" {
+  with_server(() => {
+    file = in_windows1252(file_with(german_lines))
+    _ = ask(
+      "BEGIN parts {german_options} semicolon header 0 id:int,Stra%C3%9Fe:text,day:date,sum:decimal id"
+    )
+    if each(true, false) {
+      _ = send_whole(file)
+    } else {
+      for at in 0..file.size {
+        if at == 27 { cut_power() }
+        expect send("ann", chunk(file, at, at + 1)).starts_with("OK")
+      }
+    }
+
+    expect ask(end(file))
+      == "OK correcting bytes=75 crc=56971fe9 accepted=2 rejected=0 {german_options}\n"
+    _ = ask("COMMIT parts")
+    expect ask_for_bytes("ROWS parts 0")
+      == in_windows1252("OK 2\n2 30\n{german_lines[1]}\n3 25\n{german_lines[2]}\n")
+  })
+}
+
+test "a byte order mark is skipped, and doesn't make a Windows-1252 file UTF-8" {
+  with_server(() => {
+    _ = ask("BEGIN parts encoding=windows1252 comma header 0 Stra%C3%9Fe:int")
+    expect send_whole("\u{feff}Straße\n") == "ERR header\n"
+    _ = send_whole(concat(["\u{feff}", in_windows1252("Straße\nx\n")]))
+    expect ask("ERRORS parts 0") == "OK 1\n2 1 wrong_type Stra%C3%9Fe\nx\n"
+  })
+}
+
+test "a key's limit counts its value in UTF-8" {
+  with_server(() => {
+    lines: List<Text> = ["ë\u{81}", "é".repeat(512), "é".repeat(513), "Ã©"]
+    _ = upload(
+      "encoding=windows1252 comma no_header 1 name:text name",
+      in_windows1252(file_with(lines)),
+    )
+    expect ask_for_bytes("ERRORS parts 0")
+      == in_windows1252("OK 2\n1 2 bad_encoding\n{lines[0]}\n3 513 key_too_long name\n{lines[2]}\n")
+    expect fix(1, [0x9d]) == "ERR invalid bad_encoding\n"
+    expect fix(1, "é") == "ERR invalid duplicate name 4\n"
+    expect fix(1, in_windows1252("Zoë")).starts_with("OK")
+    _ = ask("COMMIT parts")
+    expect ask_for_bytes("ROWS parts 0")
+      == in_windows1252("OK 3\n1 3\nZoë\n2 512\n{lines[1]}\n4 2\nÃ©\n")
+  })
+}
+
+test "a row's limit counts its bytes as they were sent" {
+  with_server(() => {
+    lines = ["€".repeat(262_143), "€".repeat(262_144)]
+    reply =
+      upload("encoding=windows1252 comma no_header 1 name:text", in_windows1252(file_with(lines)))
+    expect reply.ends_with(" accepted=1 rejected=1 encoding=windows1252\n")
+    expect ask("ERRORS parts 0").starts_with("OK 1\n2 262144 too_long\n")
   })
 }

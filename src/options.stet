@@ -3,6 +3,7 @@ must only panic explicitly
 
 part options_spec
 
+import ./encoding { Encoding }
 import ./values { Kind, are_digits, is_digits }
 
 pub type DateOrder = dmy | mdy
@@ -13,7 +14,11 @@ pub table NumberMarks | sample: Str | group: u8 | decimal: u8 {
 }
 
 // Without an option, only the standard form is taken.
-pub data Options { dates: DateOrder? = none, numbers: NumberMarks? = none }
+pub data Options {
+  encoding: Encoding = :utf8,
+  dates: DateOrder? = none,
+  numbers: NumberMarks? = none,
+}
 
 // Returns the spelling that all equal values share, however each is written. Returns none if the
 // cell isn't of this kind.

@@ -100,6 +100,8 @@ fn parse_options(words: [Str]) -> Options {
   var options = Options {}
   for word in words {
     match word.cut('=') {
+      ("encoding", some("windows1252")) if options.encoding is :utf8 =>
+        options.encoding = :windows1252
       ("dates", some(name)) if options.dates is none =>
         options.dates = DateOrder.from_name(name) else fail Malformed.option
       ("numbers", some(sample)) if options.numbers is none => options.numbers =
@@ -179,6 +181,7 @@ fn status_of(job: Import) -> Text {
 // Each has a space before it.
 fn options_of(options: Options) -> Text {
   var words = ""
+  if options.encoding is not :utf8 { words.add(" encoding={options.encoding.name}") }
   if options.dates is some(order) { words.add(" dates={order.name}") }
   if options.numbers is some(marks) { words.add(" numbers={marks.sample}") }
   words

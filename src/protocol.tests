@@ -28,6 +28,8 @@ test "a malformed line is told which part is wrong" {
     ("BEGIN a dates=dmy dates=dmy comma header 0 id:int", "option"),
     ("BEGIN a numbers=1.234 comma header 0 id:int", "option"),
     ("BEGIN a numbers=1,234.5 dates=dmy numbers=1.234,5 comma header 0 id:int", "option"),
+    ("BEGIN a encoding=utf8 comma header 0 id:int", "option"),
+    ("BEGIN a encoding=windows1252 encoding=windows1252 comma header 0 id:int", "option"),
     ("BEGIN a colour=red comma header 0 id:int", "option"),
     ("BEGIN a colon header 0 id:int", "delimiter"),
     ("BEGIN a comma yes 0 id:int", "header"),
