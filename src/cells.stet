@@ -1,4 +1,4 @@
-// The quoting rules of RFC 4180, and reading one whole row's cells by them.
+// The quoting rules of RFC 4180, and reading and writing one whole row's cells by them.
 must only panic explicitly
 
 part cells_spec
@@ -101,4 +101,35 @@ fn to_text(take cell: List<u8>, encoding: Encoding) -> Text fails Unreadable {
 table reason_for_bad_bytes(encoding: Encoding) -> Unreadable {
   :utf8        => :not_utf8
   :windows1252 => :bad_encoding
+}
+
+// Returns a row with commas between its cells, and no line ending.
+pub fn write(cells: [Text]) -> List<u8> {
+  claim result == row_of(cells.map(cell => cell.bytes))
+
+  var row = List<u8>()
+  for at, cell in cells {
+    invariant row == row_of(cells[..at].map(done => done.bytes))
+
+    if at > 0 { row.push(',') }
+    write_cell(cell, edit row)
+  }
+
+  row
+}
+
+fn write_cell(cell: [u8], edit row: List<u8>) {
+  claim row == old row + written(cell)
+
+  if not cell.any(byte => byte is ',' | '"' | '\r' | '\n') { return row.extend(cell) }
+
+  row.push('"')
+  for at, byte in cell {
+    invariant row == old row + ['"'] + with_quotes_doubled(cell[..at])
+
+    if byte == '"' { row.push('"') }
+    row.push(byte)
+  }
+
+  row.push('"')
 }

@@ -32,11 +32,25 @@ test "a row may be as large as the limit, and no larger" {
 
 type Piece = Int where 0 <= it < 7
 
+fn text_of_pieces(cell: [Piece]) -> Text {
+  cell.map(piece => ["a", "é", ",", "\"", "\n", "\r", " "][piece]).join("")
+}
+
 test "a row that the csv library wrote reads back the same" (first: [Piece], rest: [List<Piece>]) {
-  row = ([copy first] + rest).map(
-    cell => cell.map(piece => ["a", "é", ",", "\"", "\n", "\r", " "][piece]).join("")
-  )
+  row = ([copy first] + rest).map(cell => text_of_pieces(cell))
   var text = ""
   csv.add_exact_row(edit text, row, ',', each(csv.LineEnding.all))
   expect read(text, ',', :utf8) == row
+}
+
+expect write(["a", "", " b;\t|", "\u{feff}é", ""]) == "a,, b;\t|,\u{feff}é,"
+expect write(["a,b", `"`, "\r", "\n"]) == "\"a,b\",\"\"\"\",\"\r\",\"\n\""
+expect write([""]) == ""
+
+test "a row is written as the csv library writes it" (first: [Piece], rest: [List<Piece>]) {
+  // The library quotes a row's only cell if it's empty.
+  row = ([copy first, []] + rest).map(cell => text_of_pieces(cell))
+  var text = ""
+  csv.add_exact_row(edit text, row, ',', :lf)
+  expect write(row) + "\n" == text.bytes
 }

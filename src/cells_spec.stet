@@ -1,4 +1,5 @@
-// What reading a row gives, as functions of its bytes. None of this is built into the program.
+// What reading and writing a row give, as functions of bytes. None of this is built into the
+// program.
 part of cells
 
 spec fn without_last(bytes: [u8], byte: u8) -> [u8] {
@@ -68,4 +69,28 @@ proof fn failure_is_final(text: [u8], count: Int, delimiter: u8, encoding: Encod
   if count < text.size {
     failure_is_final(text[..text.size - 1], count, delimiter, encoding)
   }
+}
+
+// ## Writing
+
+pub spec fn row_of(cells: [List<u8>]) -> [u8] {
+  last = cells.last() else return []
+  if cells.size == 1 {
+    written(last)
+  } else {
+    row_of(cells[..cells.size - 1]) + [','] + written(last)
+  }
+}
+
+spec fn needs_quotes(cell: [u8]) -> Bool {
+  any byte in cell { byte is ',' | '"' | '\r' | '\n' }
+}
+
+spec fn written(cell: [u8]) -> [u8] {
+  if needs_quotes(cell) { ['"'] + with_quotes_doubled(cell) + ['"'] } else { cell }
+}
+
+spec fn with_quotes_doubled(cell: [u8]) -> [u8] {
+  last = cell.last() else return []
+  with_quotes_doubled(cell[..cell.size - 1]) + if last == '"' { ['"', '"'] } else { [last] }
 }

@@ -120,3 +120,24 @@ pub fn Layout.check(self, row: [u8]) -> List<KeyValue> fails Problem {
 
   key_values
 }
+
+// Returns an accepted row's text in the standard form. It may return none for any other.
+pub fn Layout.standardize(self, text: [u8]) -> List<u8>? {
+  claim if @keys_of(text) succeeds { result is some(row) and row == @standard_row(text) }
+
+  found = cells.read(text, @delimiter.byte, @options.encoding) catch _ { return none }
+  if found.size != @columns.size { return none }
+
+  var standard = List<Text>()
+  for at, column in @columns {
+    invariant standard.size == at and every done in 0..at {
+      standard[done].bytes == @columns[done].standard_cell(@options, found[done])
+    }
+
+    standard.push(
+      if found[at].is_empty() { "" } else { try @options.standardize(column.kind, found[at]) }
+    )
+  }
+
+  cells.write(standard)
+}

@@ -145,3 +145,20 @@ proof fn joining_keeps_cells_apart(one: [List<u8>], other: [List<u8>]) {
     every cell in other { not cell.has(0) }
   claim if joined(one) == joined(other) { one == other }
 }
+
+// ## The standard form
+
+pub spec fn Layout.standard_row(self, text: [u8]) -> [u8] {
+  opaque
+  found = cells.cells_of(text, @delimiter.byte, @options.encoding) catch _ { return [] }
+  cells.row_of(@standard_cells(found))
+}
+
+spec fn Layout.standard_cells(self, found: [List<u8>]) -> [List<u8>] {
+  range_list(0, min(found.size, @columns.size))
+    .map(at => @columns[at].standard_cell(@options, found[at]))
+}
+
+spec fn Column.standard_cell(self, options: Options, cell: [u8]) -> [u8] {
+  if cell.size == 0 { cell } else { options.standard_form(@kind, cell) else cell }
+}

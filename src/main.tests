@@ -568,13 +568,14 @@ test "every request for another customer's import finds nothing, and changes not
       expect ask("COMMIT parts") == status("committed", two_bad, 2, 1)
     }
 
-    views = ["STATUS parts", "ERRORS parts 0", "ROWS parts 0", "LIST"]
+    views = ["STATUS parts", "ERRORS parts 0", "ROWS parts 0", "EXPORT parts 0", "LIST"]
     before = views.map(line => ask(line))
     connect("bob", "bob")
     for line in [
       "STATUS parts",
       "ERRORS parts 0",
       "ROWS parts 0",
+      "EXPORT parts 0",
       end(two_bad)[..],
       "COMMIT parts",
       "DROP parts",
@@ -638,7 +639,7 @@ fn told_to_ann(deeds: [(Deed?, Deed?)]) -> List<Text> {
     for (annas, anns) in deeds {
       if annas is some(deed) { _ = do_deed("anna", deed) }
       if anns is some(deed) { told.push(do_deed("ann", deed)) }
-      told.push(ask("LIST\nSTATUS parts\nERRORS parts 0\nROWS parts 0"))
+      told.push(ask("LIST\nSTATUS parts\nERRORS parts 0\nROWS parts 0\nEXPORT parts 0"))
     }
   })
 
@@ -901,6 +902,10 @@ fn rows_from(first: Int, rows: [Text], reason: Str = "") -> Text {
   lines.join("")
 }
 
+fn expect_export(first: Int, rows: [Text]) {
+  expect ask("EXPORT parts 0") == "OK {rows.size}\n" + rows_from(first, rows)
+}
+
 test "an American file's dates and numbers are checked" {
   with_server(() => {
     lines: List<Text> = [
@@ -921,6 +926,8 @@ test "an American file's dates and numbers are checked" {
       == "OK 5\n"
         + rows_from(4, lines[3..7], "wrong_type day")
         + rows_from(8, lines[7..], "wrong_type sum")
+    _ = ask("COMMIT parts")
+    expect_export(1, ["2027-03-04,12345678.90", "2027-03-05,", "2027-12-31,+007.10"])
   })
 }
 
@@ -931,6 +938,8 @@ test "a German number's points have to mark groups" {
     ]
     _ = upload("numbers=1.234,5 pipe no_header 9 n:decimal", file_with(lines))
     expect ask("ERRORS parts 0") == "OK 6\n" + rows_from(3, lines[2..], "wrong_type n")
+    _ = ask("COMMIT parts")
+    expect_export(1, ["1500", "1234.5"])
   })
 }
 
@@ -941,9 +950,11 @@ test "keys compare by value however they're written, in replacements too" {
     _ = upload("{options} semicolon no_header 0 day:date,n:decimal day+n", file)
     expect ask("ERRORS parts 0") == "OK 1\n2 18 duplicate day+n 1\n01/02/2027;1000,00\n"
     expect ask("COMMIT parts") == "ERR over_allowance\n"
+    expect ask("EXPORT parts 0") == "ERR not_committed\n"
     expect fix(2, "1-2-2027;1") == "ERR invalid duplicate day+n 3\n"
     expect fix(2, "2.1.2027;1.000") == with_options(status("correcting", file, 3, 0), options)
     expect ask("COMMIT parts") == with_options(status("committed", file, 3, 0), options)
+    expect_export(1, ["2027-02-01,1000", "2027-01-02,1000", "2027-02-01,1.000"])
   })
 }
 
@@ -982,6 +993,8 @@ test "a German file is read the same whole, or a byte at a time with a power fai
     _ = ask("COMMIT parts")
     expect ask_for_bytes("ROWS parts 0")
       == in_windows1252("OK 2\n2 30\n{german_lines[1]}\n3 25\n{german_lines[2]}\n")
+    expect ask("EXPORT parts 0")
+      == "OK 2\n2 34\n1,\"Zoë, 5 €\",2027-01-31,1234.50\n3 24\n1000,a;b,2027-02-01,-0.5\n"
   })
 }
 
@@ -1009,6 +1022,7 @@ test "a key's limit counts its value in UTF-8" {
     _ = ask("COMMIT parts")
     expect ask_for_bytes("ROWS parts 0")
       == in_windows1252("OK 3\n1 3\nZoë\n2 512\n{lines[1]}\n4 2\nÃ©\n")
+    expect ask("EXPORT parts 0") == "OK 3\n1 4\nZoë\n2 1024\n{lines[1]}\n4 4\nÃ©\n"
   })
 }
 
@@ -1019,5 +1033,32 @@ test "a row's limit counts its bytes as they were sent" {
       upload("encoding=windows1252 comma no_header 1 name:text", in_windows1252(file_with(lines)))
     expect reply.ends_with(" accepted=1 rejected=1 encoding=windows1252\n")
     expect ask("ERRORS parts 0").starts_with("OK 1\n2 262144 too_long\n")
+    _ = ask("COMMIT parts")
+    expect ask("EXPORT parts 0") == "OK 1\n1 786429\n{lines[0]}\n"
+  })
+}
+
+test "a table with no options is exported too, with just the quotes that it needs" {
+  with_server(() => {
+    file = file_with([
+      "\"x\"\t\"\"\tTRUE\t007",
+      "a,b\t\"say \"\"hi\"\"\"\tfalse\t-1",
+      "y\tz\ttrue\t1,000",
+    ])
+    expect upload("tab no_header 1 a:text,b:text?,c:bool,d:int", file)
+      == "OK correcting bytes=57 crc=4ee528c0 accepted=2 rejected=1\n"
+    expect ask("ERRORS parts 0") == "OK 1\n3 14 wrong_type d\ny\tz\ttrue\t1,000\n"
+    _ = ask("COMMIT parts")
+    expect_export(1, ["x,,TRUE,007", `"a,b","say ""hi""",false,-1`])
+  })
+}
+
+test "an export comes a thousand rows at a time, and an empty row stays empty" {
+  with_server(() => {
+    _ = upload("numbers=1.234,5 pipe no_header 1 n:int?", "1.000\n".repeat(1_000) + "x\n\"\"\n")
+    _ = ask("COMMIT parts")
+    expect_export(1, List.filled(1_000, copy "1000"))
+    expect ask("EXPORT parts 1000") == "OK 1\n1002 0\n\n"
+    expect ask("EXPORT parts 1002") == "OK 0\n"
   })
 }

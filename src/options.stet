@@ -40,7 +40,7 @@ fn Options.applies_to(self, kind: Kind) -> Bool {
 
 // Returns a cell as a file with no options would have it. If it isn't of this kind, the result is
 // none, or isn't of this kind either.
-fn Options.standardize(self, kind: Kind, cell: Str) -> Text? {
+pub fn Options.standardize(self, kind: Kind, cell: Str) -> Text? {
   claim result?.bytes == @standard_form(kind, cell)
 
   match kind {

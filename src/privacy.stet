@@ -35,6 +35,7 @@ pub fn answers_agree(
     :fix(replacement) => fixes_agree(edit one, edit other, name, replacement, quota)
     :commit => agree(edit one, edit other, name, state => status_reply(state.commit(name)))
     :rows(after) => rows_agree(edit one, edit other, name, after)
+    :export(after) => exports_agree(edit one, edit other, name, after)
     :drop => agree(edit one, edit other, name, state => {
       state.drop(name, now)
       concat(["OK\n"])
@@ -125,6 +126,14 @@ fn rows_agree(edit one: State, edit other: State, name: Name, after: Size) -> Pr
   claim result
 
   agree(edit one, edit other, name, state => page_reply(state.published(name, after)))
+}
+
+fn exports_agree(edit one: State, edit other: State, name: Name, after: Size) -> ProofOnly<Bool>
+    fails nothing {
+  proved require agree_for(one, other, name.0)
+  claim result
+
+  agree(edit one, edit other, name, state => page_reply(state.published(name, after).standardize()))
 }
 
 // The store discards a change that's refused, so only a reply has to leave them in agreement.

@@ -20,6 +20,7 @@ pub type Command =
   | fix(Replacement)
   | commit
   | rows(after: Size)
+  | export(after: Size)
   | drop
 
 // The part of a line that couldn't be understood.
@@ -60,6 +61,7 @@ pub fn parse<E>(line: [u8], read_payload: fn(Size) -> List<u8> fails E) -> Reque
     })
     ["COMMIT", _] => :commit
     ["ROWS", _, after] => :rows(parse_number(after))
+    ["EXPORT", _, after] => :export(parse_number(after))
     ["DROP", _] => :drop
     else => fail Malformed.command
   }

@@ -21,6 +21,8 @@ test "a malformed line is told which part is wrong" {
     ("CHUNK a 0 1048577 0", "size"),
     ("CHUNK a 0 1 100000000", "checksum"),
     ("END a 1 xyz", "checksum"),
+    ("EXPORT a", "command"),
+    ("EXPORT a -1", "number"),
     ("BEGIN a", "command"),
     ("BEGIN a dates=dmy header 0 id:int", "command"),
     ("BEGIN a dates=ymd comma header 0 id:int", "option"),

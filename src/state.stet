@@ -492,6 +492,25 @@ pub fn State.published(self, name: Name, after: Size) -> Page {
   Page { layout: job.layout, rows: rows_after(@accepted, job.id, after, rows_per_page) }
 }
 
+// Rewrites a page of published rows in the standard form.
+pub fn Page.standardize(self) -> Page {
+  // **Exporting.** It has the same rows, in the same order and under the same numbers.
+  claim result.rows.size == @rows.size and every at, row in @rows {
+    result.rows[at].number == row.number
+      and result.rows[at].problem is none
+      and if @layout.keys_of(row.text) succeeds {
+        result.rows[at].text == @layout.standard_row(row.text)
+      }
+  }
+
+  rows = @rows.map(row => Listed {
+    number: row.number,
+    text: @layout.standardize(row.text) else panic("a published row fits its layout"),
+  })
+
+  Page { layout: @layout, rows }
+}
+
 // ## Quotas
 
 // What each customer may keep.

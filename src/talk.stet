@@ -103,6 +103,10 @@ fn run(name: Name, command: Command, quota: Quota) -> List<u8> {
     :commit => status_reply(change(name, (state, own, _) => state.commit(own)))
     :rows(after) =>
       page_reply(store.read_state(database.state(), state => state.published(name, after)))
+    :export(after) => {
+      page = store.read_state(database.state(), state => state.published(name, after))
+      page_reply(page.standardize())
+    }
     :drop => {
       change(name, (state, own, tx) => {
         tx.allow_when_full()
