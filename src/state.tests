@@ -1,6 +1,7 @@
 import bytes { read_row, write_row }
 import csv
-import ./layout { Column }
+import ./layout { Column, Delimiter, UniqueKey }
+import ./options { Options }
 import ./protocol
 
 const first: Name = ("ann", "first")
@@ -489,7 +490,108 @@ test "a well-formed file's rows are counted one for one, or else it stops at a l
   }
 }
 
+// ## Options and the standard form
+
+// A row's values, and how a spreadsheet happens to show them. There are few, so keys often clash.
+data Shown {
+  day: Int where 1 <= it <= 2,
+  month: Int where 1 <= it <= 2,
+  millions: Int where -1 <= it <= 1,
+  note: List<Step>,
+  date_mark: Int where 0 <= it <= 3,  // The last one is for the standard form.
+  is_padded: Bool,
+  is_grouped: Bool,
+}
+
+fn Shown.note_text(self) -> Text {
+  @note
+    .map(at => ["1.000", "1.2.2027", "é", "€", ",", ";", "\t", "|", "\"", "\r", "\n", " "][at])
+    .join("")
+}
+
+fn Shown.standard_cells(self) -> List<Text> {
+  sum = "{@millions * 1_000_000}{if @is_padded { ".50" } else { ".5" }}"
+  ["2027-0{@month}-0{@day}", sum, @note_text()]
+}
+
+fn Shown.sent_cells(self, options: Options) -> List<Text> {
+  var sent = @standard_cells()
+  if options.dates is some(order) and ["/", ".", "-"].get(@date_mark) is some(mark) {
+    parts = if order is :dmy { [@day, @month, 2027] } else { [@month, @day, 2027] }
+    sent[0] = parts.map(number => number.zero_pad(if @is_padded { 2 } else { 1 })).join(mark)
+  }
+
+  if options.numbers is some(marks) {
+    (group, decimal) = if marks is :decimal_point { (",", ".") } else { (".", ",") }
+    sent[1] = sent[1].replace(".", decimal)
+    if @is_grouped { sent[1] = sent[1].replace("000000", "{group}000{group}000") }
+  }
+
+  sent
+}
+
+fn csv_line(row: [Text], delimiter: Delimiter) -> Text {
+  var line = ""
+  match delimiter {
+    :comma => csv.add_exact_row(edit line, row, ',', :lf)
+    :semicolon => csv.add_exact_row(edit line, row, ';', :lf)
+    :tab => csv.add_exact_row(edit line, row, '\t', :lf)
+    :pipe => csv.add_exact_row(edit line, row, '|', :lf)
+  }
+
+  line
+}
+
+test "the same values have the same duplicates and the same export, however they're written" (
+  sheet: [Shown],
+  options: Options,
+  delimiter: Delimiter,
+  steps: [(Step, Step)],
+) {
+  var file = List<u8>(), expected = List<Listed>(), keys = Set<(Int, Int, Int)>()
+  for at, shown in sheet {
+    file.extend(csv_line(shown.sent_cells(options), delimiter))
+    if keys.add((shown.day, shown.month, shown.millions)) {
+      line = csv_line(shown.standard_cells(), :comma)
+      expected.push(Listed { number: at + 1, text: line.bytes[..line.size - 1] })
+    }
+  }
+
+  if options.encoding is :windows1252 { file = file.replace("é", [0xe9]).replace("€", [0x80]) }
+  columns: List<Column> = [
+    Column { name: "day", kind: :date, is_optional: false },
+    Column { name: "sum", kind: :decimal, is_optional: false },
+    Column { name: "note", kind: :text, is_optional: true },
+  ]
+
+  var state = State {}
+  _ = state.begin(
+    first,
+    Layout { delimiter, has_header: false, columns, keys: [[0, 1]], options },
+    sheet.size,
+  )
+  upload(edit state, file, steps)
+  _ = state.commit(first)
+  expect state.published(first, 0).standardize().rows == expected
+  expect listed(state.rejected).all(row => row.problem is some(:duplicate(_, _)))
+}
+
 // ## Imports that an earlier build saved
+
+// A Layout as it was saved before it had options.
+data EarlierLayout {
+  delimiter: Delimiter,
+  has_header: Bool,
+  columns: List<Column>,
+  keys: List<UniqueKey> = [],
+}
+
+test "a layout that was saved before there were options has none" {
+  Layout { delimiter, has_header, columns, keys, .. } = parts_layout()
+  var saved = List<u8>()
+  write_row(EarlierLayout { delimiter, has_header, columns, keys }, edit saved)
+  expect read_row<Layout>(saved) == parts_layout()
+}
 
 // A Splitter as it was saved before it counted a long row's lines.
 data EarlierSplitter {
