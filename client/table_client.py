@@ -4,7 +4,8 @@
     table_client.py HOST:PORT upload NAME FILE    sends the file, or the rest of it
     table_client.py HOST:PORT fix NAME ROW TEXT   replaces a rejected row
     table_client.py HOST:PORT errors NAME         prints every error
-    table_client.py HOST:PORT rows NAME           prints a committed table
+    table_client.py HOST:PORT rows NAME           prints a committed table as it was sent
+    table_client.py HOST:PORT export NAME         prints it in the standard form
     table_client.py HOST:PORT WORD...             sends BEGIN, STATUS, COMMIT, DROP or LIST
 """
 import os
@@ -44,10 +45,15 @@ class Client:
             raise Refused(reply)
         return reply
 
+    def status(self, name):
+        return dict(word.split("=") for word in self.ask(f"STATUS {name}").split()[2:])
+
+    def is_windows1252(self, name):
+        return self.status(name).get("encoding") == "windows1252"
+
     def upload(self, name, file, chunk_size=MAX_CHUNK_SIZE):
         """Sends the part of a binary file that the server doesn't have, and ends it."""
-        status = dict(word.split("=") for word in self.ask(f"STATUS {name}").split()[2:])
-        received = int(status["bytes"])
+        received = int(self.status(name)["bytes"])
         offset = crc = 0
         while chunk := file.read(chunk_size):
             crc = zlib.crc32(chunk, crc)
@@ -60,7 +66,7 @@ class Client:
         return self.ask(f"FIX {name} {number} {len(row)} {zlib.crc32(row):08x}", row)
 
     def pages(self, command, name):
-        """Yields the number, the reason and the text of each row of ERRORS or ROWS."""
+        """Yields the number, the reason and the text of each row of ERRORS, ROWS or EXPORT."""
         number = 0
         while count := int(self.ask(f"{command} {name} {number}").split()[1]):
             for _ in range(count):
@@ -68,18 +74,27 @@ class Client:
                 yield int(number), " ".join(reason), self.read_text(int(size))
 
 
+def to_windows1252(text):
+    try:
+        return text.encode("cp1252")
+    except UnicodeEncodeError as error:
+        raise Refused(f"Windows-1252 has no {text[error.start]!r}, so the row wasn't sent")
+
+
 def run(client, words):
     match words:
         case ["upload", name, path]:
             with open(path, "rb") as file:
                 print(client.upload(name, file))
-        case ["fix", name, number, row]:
-            print(client.fix(name, number, os.fsencode(row)))
+        case ["fix", name, number, text]:
+            encode = to_windows1252 if client.is_windows1252(name) else os.fsencode
+            print(client.fix(name, number, encode(text)))
         case ["errors", name]:
+            encoding = "cp1252" if client.is_windows1252(name) else "utf-8"
             for number, reason, text in client.pages("ERRORS", name):
-                print(f"row {number}: {reason}: {text[:200].decode(errors='replace')!r}")
-        case ["rows", name]:
-            for _, _, text in client.pages("ROWS", name):
+                print(f"row {number}: {reason}: {text[:200].decode(encoding, errors='replace')!r}")
+        case ["rows" | "export" as listing, name]:
+            for _, _, text in client.pages(listing.upper(), name):
                 sys.stdout.buffer.write(text + b"\n")
         case ["LIST"]:
             for _ in range(int(client.ask("LIST").split()[1])):
