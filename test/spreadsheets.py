@@ -1,6 +1,10 @@
 #!/usr/bin/env python3
 """Sends files with options to the built server, by the client's own commands."""
+import csv
+import datetime
+import io
 import os
+import random
 import subprocess
 import sys
 import time
@@ -8,6 +12,8 @@ import time
 CLIENT = os.path.join(os.path.dirname(os.path.abspath(__file__)), "..", "client", "table_client.py")
 ADDRESS = f"127.0.0.1:{os.environ['PORT']}"
 TOKEN = "token-of-ann-0123456789"
+ROWS = int(os.environ.get("ROWS", 100_000))
+MAX_ROW_SIZE = 256 << 10
 
 
 def run_client(*words):
@@ -59,6 +65,56 @@ def client_leaves_utf8_alone():
     assert client("export", "plain").decode() == "1,Łódź\n"
 
 
+def as_csv(rows, **style):
+    text = io.StringIO()
+    csv.writer(text, **style).writerows(rows)
+    return text.getvalue()
+
+
+def large_file_in_each_style():
+    """Python writes the dates, the numbers, the quotes and the encoding, on both sides."""
+    rng = random.Random(1)
+    chars = bytes(range(1, 256)).decode("cp1252", errors="ignore").replace("\r", "")
+    standard, american, german = [], [], []
+    swap_marks = str.maketrans(",.", ".,")
+    for number in range(1, ROWS + 1):
+        name = "".join(rng.choices(chars, k=12))
+        day = datetime.date(1900, 1, 1) + datetime.timedelta(rng.randrange(80_000))
+        price = rng.randrange(-10**9, 10**9) / 10 ** rng.randrange(9)
+        standard.append([number, name, day.isoformat(), f"{price:.2f}"])
+        count, total = f"{number:,}", f"{price:,.2f}"
+        american.append([count, name, f"{day.month}/{day.day}/{day.year}", total])
+        count, total = count.translate(swap_marks), total.translate(swap_marks)
+        german.append([count, name, f"{day:%d.%m.%Y}", total])
+
+    for name, terms, file in [
+        ("american", "dates=mdy numbers=1,234.5 comma", as_csv(american).encode()),
+        (
+            "german",
+            "encoding=windows1252 dates=dmy numbers=1.234,5 semicolon",
+            as_csv(german, delimiter=";").encode("cp1252"),
+        ),
+    ]:
+        status = upload(name, f"{terms} no_header 0 id:int,name:text,day:date,sum:decimal id", file)
+        assert f"accepted={ROWS} rejected=0" in status, status
+        client("COMMIT", name)
+        assert client("export", name).decode() == as_csv(standard, lineterminator="\n")
+
+
+def largest_exports():
+    widest = ",".join(f"c{at}:date" for at in range(2000))
+    groups = (MAX_ROW_SIZE - 2) // 4
+    for name, columns, sent, exported, count in [
+        ("euros", "a:text", "€" * (MAX_ROW_SIZE - 1), "€" * (MAX_ROW_SIZE - 1), 20),
+        ("digits", "a:decimal", "1" + ".000" * groups, "1" + "000" * groups, 20),
+        ("widest", widest, ";".join(["1.2.2027"] * 2000), ",".join(["2027-02-01"] * 2000), 200),
+    ]:
+        terms = f"encoding=windows1252 dates=dmy numbers=1.234,5 semicolon no_header 0 {columns}"
+        upload(name, terms, f"{sent}\n".encode("cp1252") * count)
+        client("COMMIT", name)
+        assert client("export", name).decode() == f"{exported}\n" * count
+
+
 server = subprocess.Popen(
     [os.environ["PROGRAM"], "--listen", ADDRESS],
     env={**os.environ, "TOKENS": f"ann:{TOKEN}", "BACKUP_SENT": "none"},
@@ -69,6 +125,8 @@ try:
     for check in [
         client_converts_windows1252,
         client_leaves_utf8_alone,
+        large_file_in_each_style,
+        largest_exports,
     ]:
         began = time.monotonic()
         check()
