@@ -94,3 +94,9 @@ spec fn with_quotes_doubled(cell: [u8]) -> [u8] {
   last = cell.last() else return []
   with_quotes_doubled(cell[..cell.size - 1]) + if last == '"' { ['"', '"'] } else { [last] }
 }
+
+// A row's text has lost its line ending already, so reading it again takes nothing more off.
+pub proof fn readable_text_has_no_ending(text: [u8], delimiter: u8, encoding: Encoding) {
+  require delimiter is not '\r' | '\n'
+  claim if cells_of(text, delimiter, encoding) succeeds { content_of(text) == text }
+}

@@ -125,6 +125,8 @@ pub fn Layout.check(self, row: [u8]) -> List<KeyValue> fails Problem {
 pub fn Layout.standardize(self, text: [u8]) -> List<u8>? {
   claim if @keys_of(text) succeeds { result is some(row) and row == @standard_row(text) }
 
+  proof passing_needs_right_types(self, text)
+  proof cells.readable_text_has_no_ending(text, @delimiter.byte, @options.encoding)
   found = cells.read(text, @delimiter.byte, @options.encoding) catch _ { return none }
   if found.size != @columns.size { return none }
 
@@ -134,6 +136,7 @@ pub fn Layout.standardize(self, text: [u8]) -> List<u8>? {
       standard[done].bytes == @columns[done].standard_cell(@options, found[done])
     }
 
+    proof options.value_has_standard_form(@options, column.kind, found[at])
     standard.push(
       if found[at].is_empty() { "" } else { try @options.standardize(column.kind, found[at]) }
     )

@@ -17,6 +17,13 @@ pub spec fn Options.standard_form(self, kind: Kind, cell: [u8]) -> [u8]? {
   cell
 }
 
+pub proof fn value_has_standard_form(options: Options, kind: Kind, cell: [u8]) {
+  claim if options.normal_form(kind, cell) is some(value) {
+    options.standard_form(kind, cell) is some(standard)
+      and Options {}.normal_form(kind, standard) == value
+  }
+}
+
 // Two numbers of one or two digits and one of four, with the same separator both times.
 spec fn DateOrder.standard_form(self, cell: [u8]) -> [u8]? {
   opaque
@@ -55,8 +62,12 @@ spec fn NumberMarks.standard_form(self, cell: [u8]) -> [u8]? {
   if not are_digits(whole) and not has_groups(whole, @group) { return none }
 
   plain = cell[..start] + whole.filter(c => c != @group)
+  prove without_marks(plain) == without_marks(cell[..end])
   if end == cell.size { return plain }
-  if are_digits(cell[end + 1..]) { plain + ['.'] + cell[end + 1..] } else { none }
+
+  fraction = cell[end + 1..]
+  prove cell == cell[..end] + [@decimal] + fraction
+  if are_digits(fraction) { plain + ['.'] + fraction } else { none }
 }
 
 spec fn has_groups(whole: [u8], mark: u8) -> Bool {
