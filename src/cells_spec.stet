@@ -23,7 +23,7 @@ spec data Reading { mode: Mode = :cell_start, cells: List<List<u8>> = [], cell: 
 pub spec fn cells_of(text: [u8], delimiter: u8, encoding: Encoding) -> [List<u8>] fails Unreadable {
   opaque
 
-  claim if succeeds { result.size <= text.size + 1 }
+  claim if succeeds { 1 <= result.size <= text.size + 1 }
   claim if succeeds {
     every cell in result {
       is_text(cell) and cell.size <= encoding.max_text_size(text.size)
@@ -99,4 +99,64 @@ spec fn with_quotes_doubled(cell: [u8]) -> [u8] {
 pub proof fn readable_text_has_no_ending(text: [u8], delimiter: u8, encoding: Encoding) {
   require delimiter is not '\r' | '\n'
   claim if cells_of(text, delimiter, encoding) succeeds { content_of(text) == text }
+}
+
+// **Round trip.** A row that was written reads back as the same cells.
+pub proof fn row_reads_back(cells: [List<u8>]) {
+  require cells.size > 0, every cell in cells { is_text(cell) }
+  claim cells_of(row_of(cells), ',', :utf8) returns found and found == cells
+
+  row_is_read(cells)
+}
+
+// The reader has these whole cells, and then this one, which a comma would end.
+spec fn has_read(text: [u8], cells: [List<u8>], cell: [u8]) -> Bool {
+  read_past(text, ',', :utf8) returns reading
+    and reading.cells == cells
+    and reading.cell == cell
+    and reading.mode is :cell_start | :plain | :after_quote
+}
+
+spec fn is_before_cell(text: [u8], cells: [List<u8>]) -> Bool {
+  read_past(text, ',', :utf8) returns reading and reading == Reading { cells }
+}
+
+proof fn row_is_read(cells: [List<u8>]) {
+  require cells.size > 0, every cell in cells { is_text(cell) }
+  claim has_read(row_of(cells), cells[..cells.size - 1], cells[cells.size - 1])
+
+  (earlier, last) = (cells[..cells.size - 1], cells[cells.size - 1])
+  if earlier.size == 0 {
+    cell_is_read([], earlier, last)
+  } else {
+    row_is_read(earlier)
+    cell_is_read(row_of(earlier) + [','], earlier, last)
+  }
+}
+
+proof fn cell_is_read(start: [u8], cells: [List<u8>], cell: [u8]) {
+  require is_before_cell(start, cells)
+  claim has_read(start + written(cell), cells, cell)
+
+  if needs_quotes(cell) {
+    quoted_cell_is_read(start, cells, cell)
+  } else {
+    plain_cell_is_read(start, cells, cell)
+  }
+}
+
+proof fn plain_cell_is_read(start: [u8], cells: [List<u8>], cell: [u8]) {
+  require is_before_cell(start, cells), not needs_quotes(cell)
+  claim read_past(start + cell, ',', :utf8) returns reading
+    and reading == Reading { mode: if cell.size == 0 { :cell_start } else { :plain }, cells, cell }
+
+  if cell.size > 0 { plain_cell_is_read(start, cells, cell[..cell.size - 1]) }
+}
+
+proof fn quoted_cell_is_read(start: [u8], cells: [List<u8>], cell: [u8]) {
+  require is_before_cell(start, cells)
+  claim read_past(start + ['"'] + with_quotes_doubled(cell), ',', :utf8) returns reading
+    and reading == Reading { mode: :quoted, cells, cell }
+
+  if cell.size > 0 { quoted_cell_is_read(start, cells, cell[..cell.size - 1]) }
 }

@@ -162,3 +162,34 @@ spec fn Layout.standard_cells(self, found: [List<u8>]) -> [List<u8>] {
 spec fn Column.standard_cell(self, options: Options, cell: [u8]) -> [u8] {
   if cell.size == 0 { cell } else { options.standard_form(@kind, cell) else cell }
 }
+
+// Read as UTF-8 with commas and no options, the second row has the first one's values.
+pub spec fn Layout.has_same_values(self, text: [u8], exported: [u8]) -> Bool {
+  @normal_cells(text) returns normal
+    and cells.cells_of(exported, ',', :utf8) returns found
+    and found.size == @columns.size
+    and every at, column in @columns {
+      column.takes(Options {}, found[at])
+        and column.spelling_of(Options {}, found[at]) == normal[at]
+    }
+}
+
+pub proof fn standard_row_has_same_values(shape: Layout, text: [u8]) {
+  require shape.keys_of(text) succeeds
+  claim shape.has_same_values(text, shape.standard_row(text))
+
+  passing_needs_right_types(shape, text)
+  if cells.cells_of(text, shape.delimiter.byte, shape.options.encoding) returns found {
+    standard = shape.standard_cells(found)
+    prove every at, column in shape.columns {
+      is_text(standard[at])
+        and column.takes(Options {}, standard[at])
+        and column.spelling_of(Options {}, standard[at])
+          == column.spelling_of(shape.options, found[at])
+    } by {
+      options.value_has_standard_form(shape.options, column.kind, found[at])
+    }
+
+    cells.row_reads_back(standard)
+  }
+}

@@ -102,3 +102,18 @@ proof fn none_is_skipped(rows: [Listed], stored: Rows, id: ImportId) {
 
   if rows.size > 0 { none_is_skipped(rows[..rows.size - 1], stored, id) }
 }
+
+// **Values.** Every accepted row has a standard form, and that has the values that were sent.
+pub proof fn export_keeps_values(state: State, name: Name, number: Size) {
+  require state.is_valid()
+  claim if state.imports.row(name) is some(job)
+      and state.accepted.row((job.id, number)) is some(row) {
+    job.layout.keys_of(row.text) succeeds
+      and job.layout.has_same_values(row.text, job.layout.standard_row(row.text))
+  }
+
+  if state.imports.row(name) is some(job) and state.accepted.row((job.id, number)) is some(row) {
+    prove state.has_right_keys(job.id, job.layout)
+    layout.standard_row_has_same_values(job.layout, row.text)
+  }
+}
