@@ -23,13 +23,19 @@ In another terminal, with the client in client/ (Python 3.10 or later):
     client COMMIT parts                  # OK committed … accepted=2 rejected=1
     client rows parts                    # 1,nut and 2,bolt
 
+    printf '14.03.2026;1.234,50\n' > /tmp/sales.csv
+    client BEGIN sales dates=dmy numbers=1.234,5 semicolon no_header 0 day:date,sum:decimal
+    client upload sales /tmp/sales.csv
+    client COMMIT sales
+    client export sales                  # 2026-03-14,1234.50
+
 ## The protocol
 A request is one line of words. CHUNK and FIX are followed by exactly SIZE bytes. A CRC is zlib's CRC-32, in hex.
 
 | Request | What it does |
 |-|-|
 | `AUTH TOKEN` | Comes first on each connection. Replies `OK`. |
-| `BEGIN NAME DELIMITER HEADER ALLOWANCE COLUMNS [KEY…]` | Begins an import. |
+| `BEGIN NAME [OPTION…] DELIMITER HEADER ALLOWANCE COLUMNS [KEY…]` | Begins an import. |
 | `CHUNK NAME OFFSET SIZE CRC` | Adds bytes to the file. **The CRC is of the file from its start to the end of this chunk,** so it also catches a resume with another file. Bytes that were already received are skipped. |
 | `END NAME SIZE CRC` | Ends the file, given its whole size and CRC. |
 | `STATUS NAME` | Says where to resume. |
@@ -37,10 +43,11 @@ A request is one line of words. CHUNK and FIX are followed by exactly SIZE bytes
 | `FIX NAME ROW SIZE CRC` | After END, replaces one rejected row. The CRC is of the new row. |
 | `COMMIT NAME` | Publishes the accepted rows, if no more than ALLOWANCE are rejected. Otherwise more can be fixed. |
 | `ROWS NAME AFTER` | Lists a committed table's rows whose numbers are over AFTER. |
+| `EXPORT NAME AFTER` | Lists the same rows as ROWS, each rewritten in the standard form. |
 | `DROP NAME` | Deletes an import, even a committed one. Replies `OK`. |
 | `LIST` | Replies `OK COUNT`, and then a name and a status on each line. |
 
-ERRORS and ROWS reply `OK COUNT`, with up to 1,000 rows, or fewer if they or their reasons are long, and a count of 0 when there are no more. Each row is then a line `NUMBER SIZE [REASON]`, SIZE bytes as they were sent, and a line feed. The other requests reply with a status, whose phase is `receiving`, `correcting` or `committed`:
+ERRORS, ROWS and EXPORT reply `OK COUNT`, with up to 1,000 rows, or fewer if they or their reasons are long, and a count of 0 when there are no more. Each row is then a line `NUMBER SIZE [REASON]`, SIZE bytes, and a line feed. ERRORS and ROWS give the bytes as they were sent. The other requests reply with a status, whose phase is `receiving`, `correcting` or `committed`:
 
     OK receiving bytes=1048576 crc=1a2b3c4d accepted=9120 rejected=2
 
@@ -48,15 +55,29 @@ A refusal is `ERR WORD`, and src/refusal.stet explains the words. There are also
 
 ### Describing a file
 - NAME is up to 64 letters, digits, `-`, `_` and `.`.
-- DELIMITER is `comma`, `semicolon`, `tab` or `pipe`. The file is UTF-8, quoted as in RFC 4180, with LF or CR LF line endings.
+- DELIMITER is `comma`, `semicolon`, `tab` or `pipe`. The file is quoted as in RFC 4180, with LF or CR LF line endings, and is UTF-8 unless an option says otherwise.
 - HEADER is `header` or `no_header`. A header has to match the columns' names exactly, and is row 1, as in a spreadsheet.
 - COLUMNS is like `id:int,Born%20on:date?`, with percent-encoded names. `?` allows an empty cell. The types are `text`, `int` (64 bits), `decimal` (`-12.50`), `date` (`2027-01-31`) and `bool` (`true` or `false`, in any case).
 - Each KEY is a column, or several joined by `+`, that has to be unique. The first accepted row keeps a value.
 
-A REASON is `wrong_type COLUMN`, `empty COLUMN`, `duplicate KEY ROW`, `key_too_long KEY`, `cell_count FOUND`, `bad_quoting`, `unclosed_quote`, `not_utf8` or `too_long`.
+A REASON is `wrong_type COLUMN`, `empty COLUMN`, `duplicate KEY ROW`, `key_too_long KEY`, `cell_count FOUND`, `bad_quoting`, `unclosed_quote`, `not_utf8`, `bad_encoding` or `too_long`.
+
+### Options
+Options say how a file and its replacements are written. They come in any order, and an unknown one or a second of a kind gets `ERR malformed option`. They're fixed when the import begins, and its status ends with them, in this order:
+
+- **`encoding=windows1252`.** Each byte is one character. A NUL or an unused byte (81, 8D, 8F, 90 or 9D in hex) rejects its row as `bad_encoding`. The header is matched by its characters, and names in requests and reasons are still percent-encoded UTF-8. The client's `errors` shows the right characters, and its `fix` converts your text, or fails without sending it.
+- **`dates=dmy` or `dates=mdy`.** A `date` is a day and a month of one or two digits each, in that order, and a year of four. They're separated by `.`, `/` or `-`, the same both times. `2027-01-31` is still taken.
+- **`numbers=1,234.5` or `numbers=1.234,5`.** The sample shows the group mark and the decimal mark of `int` and `decimal` columns. Group marks may be left out. If there are any, the whole part is one to three digits that don't begin with 0, and then marked groups of exactly three. A fraction has none.
+
+### The standard form
+EXPORT gives any committed table's rows in UTF-8, with commas between cells. A date is written like `2027-01-31`. A number loses its group marks and has a point for its decimal mark, but keeps its sign and digits. Every other cell keeps its characters. A cell is quoted just when it holds a comma, a quote, a CR or an LF.
 
 ### Limits
+Nothing is guessed from the file, even from a byte order mark, which is skipped. `03/04/2027`, `1.500` and accents are read as you declared them, right or wrong.
+
 A chunk may have 1 MiB, a row 256 KiB and 10,000 lines, a key's value 1,024 bytes, and a request's line 64 KiB. A layout may have 2,000 columns and 8 keys. Each customer may keep 1,000 imports (`--max-imports`) and 100 GB (`--max-bytes`). Rows are kept on disk: a 650 MB file of ten million rows with one key took about 80 seconds and 200 MB of memory. The quota doesn't count keys, and with long ones an import can take ten times its file's size on disk.
+
+A row's limit counts its bytes as they were sent, and a key's counts its value in UTF-8. An exported row may be over the limit on rows, at up to three times its size.
 
 A row that's over its limit is rejected as `too_long` if it's one line. If it's several, it's a *long row*, and the file is refused. The import takes the file up to the end of that row and no further, wherever the chunks end. A chunk that goes further, or an END that fits, gets `ERR long_row ROW`, where ROW is the number of the row's first line, as ERRORS numbers rows. Mend the file there, drop the import and begin again.
 
@@ -72,7 +93,8 @@ The numbers are those of the rules in NOTES.md, and the files that are named are
 - **Counting (2).** After END, each of the file's rows but a header is stored once under its number, with the text that was read. Put end to end, those rows and the header are exactly the file without its byte order mark, unless one is too long. After every change, each row is accepted or rejected, never both, and the two counts match what's stored.
 - **Allowance (3).** A commit succeeds exactly when the file has ended and the rejected rows are within the allowance, which never changes. ROWS is refused for any import that isn't committed.
 - **Listing.** For a committed table, ROWS gives its next accepted rows, as they're stored. ERRORS gives any import's next rejected rows. A client that reads on until a page is empty gets each row once and in order, if the import doesn't change meanwhile (page_spec.stet).
-- **Good rows (4).** After every change, each accepted row has a cell of the right type for each column, and no two have equal values for a unique key. A row is accepted exactly when it passes its layout and none of its key values is taken, and one that's called a duplicate does clash with the row that's named (state_spec.stet, layout_spec.stet).
+- **Exporting (9).** Rewriting a page of ROWS keeps its rows, their order and their numbers. Every accepted row can be rewritten, and the result, read as UTF-8 with commas and no options, has the values that the import's options give to what was sent. A number keeps its sign and digits (page_spec.stet, layout_spec.stet, options_spec.stet).
+- **Good rows (4).** After every change, each accepted row has a cell of the right type for each column, and no two have equal values for a unique key, as the import's options read them. A row is accepted exactly when it passes its layout and none of its key values is taken, and one that's called a duplicate does clash with the row that's named (state_spec.stet, layout_spec.stet).
 - **Finality (5).** Until an import is dropped, no change alters an accepted row, and a rejected row can only become an accepted one, between END and COMMIT. A replacement changes only the row that it names, which then has the text that was sent. A committed table doesn't change at all.
 - **Chunks (6).** The bytes that are taken from a chunk come next in the file, and passed its CRC. A replacement passed its own.
 - **Customers (7).** A request changes no import but one of the customer's who signed in on that connection. That customer's replies and refusals, including LIST and `ERR quota`, are the same whatever other customers have stored (privacy.stet).
@@ -81,15 +103,16 @@ The numbers are those of the rules in NOTES.md, and the files that are named are
 ### Where the proofs stop
 - They take the store library's word for how its tables work, and that a change which fails is discarded whole. They say nothing of a request that panics.
 - The rules about stored data are proved of a new server and of each change. Nothing checks them as the server runs, or checks a data folder that something else wrote, such as one in which an earlier build went past a row's limits.
-- Where a row ends, how its cells are read, and how each type is spelled are proved to match the descriptions in splitter_spec.stet, cells_spec.stet and values.stet. Those descriptions follow the code closely, and share its table of quoting rules and its limits.
+- Where a row ends, how its cells are read and written, how each type is spelled and what each option means are proved to match the descriptions in splitter_spec.stet, cells_spec.stet, values.stet, options_spec.stet and encoding.stet. Those descriptions follow the code closely, and share its limits and its tables of quoting rules, number marks and Windows-1252's characters.
 - They begin at a parsed request and end at a status or a page of rows, apart from the proof about customers' replies, which covers their bytes. That one repeats talk.stet's choice of what to call for each request, so keep the two in step.
 - Customers share the disk, the memory and the connections. So one's load can slow another's requests, or get them `ERR busy` or `ERR down`.
 
 ## What's only tested
 - That the descriptions of rows, cells and types are the right ones: RFC 4180's quoting against the csv library, that a well-formed file of any size is either cut into just its rows or stopped at its first long row with that row's number, which decimals are equal, and rows at their limits. Whole imports are compared with a second model, on drawn files with headers and byte order marks.
+- That the descriptions of the options are the right ones: which day a date names, where a number's marks may go, and which character each byte is. Drawn values have to give the same duplicates and the same export however they're written.
 - That confirmed requests survive crashes and disk faults, and that clients can race safely. An upload is resumed after a power failure at every byte of a small file.
 - That each request is parsed, passed to the right function, and has its reply written correctly, and that a long chunk is read to its end, all into one import, or else gets the refusal. The whole server is also run with and without a second customer, and has to tell the first the same.
-- That an import which an earlier build took past a row's limits keeps its counts, and is refused without a number.
+- That an import which an earlier build took past a row's limits keeps its counts, and is refused without a number, and that a layout which was saved before there were options has none.
 - Which tokens are valid, the timeouts, when a quota is checked, and the removal of dropped rows.
 
-test/real_server.py runs the built server with a large file, kills, 50 clients, long rows and the largest requests. test/lost_connection.py cuts the client off at every byte of a page.
+test/real_server.py runs the built server with a large file, kills, 50 clients, long rows and the largest requests. test/spreadsheets.py runs the client's commands on it, with 100,000 rows in each style and the largest exports, and compares those with what Python writes. test/lost_connection.py cuts the client off at every byte of a page.

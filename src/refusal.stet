@@ -1,7 +1,7 @@
 // Why a request was refused. The client gets "ERR" and the case's name.
 pub type Refusal =
   | missing         // The customer has no import with that name.
-  | exists          // An import has that name, and a different layout or allowance.
+  | exists          // An import has that name, and a different layout, options or allowance.
   | gap             // The chunk starts past what has been received.
   | checksum        // The bytes are damaged, or aren't from the same file as the earlier ones.
   | header          // The file doesn't begin with the names of the layout's columns.
