@@ -109,8 +109,6 @@ pub fn write(cells: [Text]) -> List<u8> {
 
   var row = List<u8>()
   for at, cell in cells {
-    invariant row == row_of(cells[..at].map(done => done.bytes))
-
     if at > 0 { row.push(',') }
     write_cell(cell, edit row)
   }

@@ -130,6 +130,8 @@ proof fn row_is_read(cells: [List<u8>]) {
     cell_is_read([], earlier, last)
   } else {
     row_is_read(earlier)
+
+    // The comma ends the cell before it, so the last one is read as a first one would be.
     cell_is_read(row_of(earlier) + [','], earlier, last)
   }
 }

@@ -178,7 +178,6 @@ pub proof fn standard_row_has_same_values(shape: Layout, text: [u8]) {
   require shape.keys_of(text) succeeds
   claim shape.has_same_values(text, shape.standard_row(text))
 
-  passing_needs_right_types(shape, text)
   if cells.cells_of(text, shape.delimiter.byte, shape.options.encoding) returns found {
     standard = shape.standard_cells(found)
     prove every at, column in shape.columns {
@@ -187,6 +186,7 @@ pub proof fn standard_row_has_same_values(shape: Layout, text: [u8]) {
         and column.spelling_of(Options {}, standard[at])
           == column.spelling_of(shape.options, found[at])
     } by {
+      // A cell's value was taken from its standard form in the first place.
       options.value_has_standard_form(shape.options, column.kind, found[at])
     }
 

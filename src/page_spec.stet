@@ -113,7 +113,6 @@ pub proof fn export_keeps_values(state: State, name: Name, number: Size) {
   }
 
   if state.imports.row(name) is some(job) and state.accepted.row((job.id, number)) is some(row) {
-    prove state.has_right_keys(job.id, job.layout)
     layout.standard_row_has_same_values(job.layout, row.text)
   }
 }

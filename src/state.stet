@@ -551,11 +551,6 @@ fn State.check_quota(self, customer: Str, quota: Quota, is_new: Bool, has_grown:
   claim if @is_over_quota(customer, quota, is_new, has_grown) { fails :quota } else { succeeds }
 
   names = @names_of(customer)
-  prove every listed: List<Name> {
-    if @are_names_of(customer, listed) { listed == names }
-  } by {
-    names_agree(self, self, customer, listed, names)
-  }
 
   if is_new and names.size > quota.imports { fail Refusal.quota }
   if not has_grown { return }
