@@ -1,7 +1,7 @@
 # Notes
 
 ## Open questions about the spec
-None.
+- Should ALLOW be able to take back a commit? It may lower the allowance "at any time", but a committed table's rows are already published, so going below its rejected rows would break rule 3, and withdrawing the rows would break rule 5. For now just that ALLOW gets `ERR committed`, and changes nothing. DROP still withdraws a table.
 
 ## Rules that must always hold
 1. I get the same accepted rows, the same errors and the same refusal wherever my file was split or interrupted, even if it has a long row.
@@ -13,6 +13,8 @@ None.
 7. No other customer can see or change my imports.
 8. A file with a long row is never published. That's a row of several lines that's over the limits.
 9. EXPORT gives each published row once, and never changes a value.
+10. Only my own ALLOW changes my import's allowance, and once it's confirmed, it survives a crash.
+11. ALLOW changes no row, error or count, and an upload goes on from where it was.
 
 ## Other rules
 - A stray quote spoils its own line, and the following lines are rows of their own. A row with broken quotes is judged line by line too, so its first line is rejected, and a later one that looks valid is accepted.
@@ -28,7 +30,9 @@ None.
 - The client's `fix` converts each character as it's typed, so for Windows-1252 it fails on a letter that's followed by a combining accent.
 - Replacements are taken only after END.
 - A replacement that fails the checks changes nothing, and the row keeps its first error.
-- The allowance is a number of rejected rows, fixed when the import begins.
+- The allowance is a number of rejected rows. BEGIN gives the first, and each ALLOW replaces it. Until the commit, it may be lower than the number that are rejected so far.
+- COMMIT goes by the latest allowance, and ALLOW commits nothing itself. A repeated BEGIN with any other allowance gets `ERR exists`, and never sets it back.
+- After the commit, ALLOW takes any number that covers the rejected rows. The table stays as it is, so only a repeated BEGIN shows the difference.
 - To publish is to let the customer read the accepted rows back. Nothing is sent anywhere else.
 - A rejected row can't be deleted. If it isn't replaced, it counts against the allowance, and ERRORS still lists it after the commit.
 - A wrong header refuses the request that completes it. If part of it was already saved, drop the import and begin again.
@@ -39,7 +43,7 @@ None.
 - `ERR long_row` has no number if the row passed the limits under a build that gave none. That import keeps what it has counted, even past the row.
 - A chunk of over 4,096 lines is saved in parts, so a crash or a refusal can leave just its start saved. STATUS says how much. If its import is dropped meanwhile, it gets `ERR missing`.
 - A chunk that ends before what has been received gets the current status, and isn't checked.
-- The quota counts a file's bytes, its replacements' bytes, and 64 more for each row. It doesn't count keys, and it never refuses END, COMMIT or DROP.
+- The quota counts a file's bytes, its replacements' bytes, and 64 more for each row. It doesn't count keys, and it never refuses END, ALLOW, COMMIT or DROP.
 - Keeping customers apart (rule 7) is about their data. They share connections, memory and disk, so one's load can get the others `ERR busy` or `ERR down`.
 - An import stays until it's dropped. Its name and quota are free at once, and its rows are removed in the background. A repeated DROP gets `ERR missing`.
 - A connection is closed after five idle minutes, a minute's silence within a request, or five minutes on one request.
