@@ -166,6 +166,12 @@ pub fn Import.count_replacement(edit self, size: Size) fails Refusal {
   @accepted += 1
 }
 
+// A committed table's rows are already published, so its allowance has to go on covering the rest.
+pub fn Import.allow(edit self, allowance: Size) fails Refusal {
+  if @phase is :committed and @rejected > allowance { fail Refusal.committed }
+  @allowance = allowance
+}
+
 pub fn Import.commit(edit self) fails Refusal {
   // It's committed exactly when the file has ended and few enough errors remain.
   claim succeeds == (old @phase is not :receiving and old @rejected <= old @allowance)

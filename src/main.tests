@@ -1062,3 +1062,107 @@ test "an export comes a thousand rows at a time, and an empty row stays empty" {
     expect ask("EXPORT parts 1002") == "OK 0\n"
   })
 }
+
+// ## Changing the allowance
+
+test "a raised allowance lets a file be committed without its totals" {
+  with_server(() => {
+    file = file_with(["id,name", "1,nut", "2,bolt", "Total,2"])
+    ended = "OK correcting bytes=29 crc=ab1eb7d0 accepted=2 rejected=1\n"
+    expect upload("comma header 0 id:int,name:text id", file) == ended
+    expect ask("COMMIT parts") == "ERR over_allowance\n"
+    expect ask("ALLOW parts 1") == ended
+    expect ask("ROWS parts 0") == "ERR not_committed\n"
+    expect ask("COMMIT parts") == "OK committed bytes=29 crc=ab1eb7d0 accepted=2 rejected=1\n"
+    expect ask("ROWS parts 0") == "OK 2\n2 5\n1,nut\n3 6\n2,bolt\n"
+    expect ask("ERRORS parts 0") == "OK 1\n4 7 wrong_type id\nTotal,2\n"
+  })
+}
+
+test "an allowance can be lowered below the errors so far, and the ALLOW sent again" {
+  with_server(() => {
+    _ = upload("comma no_header 5 n:int", "1\nx\ny\n")
+    for _ in 0..2 {
+      expect ask("ALLOW parts 1") == "OK correcting bytes=6 crc=89604b0e accepted=1 rejected=2\n"
+    }
+
+    expect ask("COMMIT parts") == "ERR over_allowance\n"
+    _ = fix(2, "2")
+    expect ask("COMMIT parts") == "OK committed bytes=6 crc=89604b0e accepted=2 rejected=1\n"
+  })
+}
+
+test "an ALLOW in the middle of a row outlasts a power failure, and the upload goes on" {
+  with_server(() => {
+    file = "1.2.2027;\"a;b\"\n\n"
+    _ = ask("BEGIN parts dates=dmy semicolon no_header 0 day:date,note:text")
+    _ = send("ann", chunk(file, 0, 11))
+    expect ask("ALLOW parts 1")
+      == "OK receiving bytes=11 crc=076e0bd4 accepted=0 rejected=0 dates=dmy\n"
+    cut_power()
+    _ = send("ann", chunk(file, 11, 16))
+    _ = ask(end(file))
+    expect ask("COMMIT parts")
+      == "OK committed bytes=16 crc=0673fc6d accepted=1 rejected=1 dates=dmy\n"
+    expect_export(1, ["2027-02-01,a;b"])
+  })
+}
+
+test "a repeated BEGIN is compared with the latest allowance, which a DROP forgets" {
+  with_server(() => {
+    expect ask("BEGIN parts comma header 0 a:int") == nothing_yet
+    expect ask("ALLOW parts 3") == nothing_yet
+    expect ask("BEGIN parts comma header 0 a:int") == "ERR exists\n"
+    expect ask("BEGIN parts comma header 3 a:int") == nothing_yet
+    expect ask("DROP parts") == "OK\n"
+    _ = upload("comma header 0 a:int", "a\nx\n")
+    expect ask("COMMIT parts") == "ERR over_allowance\n"
+  })
+}
+
+test "an ALLOW that's malformed, or from another customer, changes nothing" {
+  with_server(() => {
+    expect ask("ALLOW parts 1") == "ERR missing\n"
+    _ = upload("comma no_header 0 n:int", "x\n")
+    connect("bob", "bob")
+    expect ask("ALLOW parts 1", "bob") == "ERR missing\n"
+    for (words, part) in [("-1", "number"), ("5%", "number"), ("", "command"), ("1 2", "command")] {
+      expect ask("ALLOW parts {words}".trim_end()) == "ERR malformed {part}\n"
+      reconnect()
+    }
+
+    expect ask("COMMIT parts") == "ERR over_allowance\n"
+  })
+}
+
+test "a customer who is over their quota can still change an allowance" {
+  with_flags(["--max-bytes", "10"], () => {
+    _ = upload("comma no_header 0 n:int", "x")
+    expect fix(1, "1") == "ERR quota\n"
+    expect ask("ALLOW parts 1") == "OK correcting bytes=1 crc=8cdc1683 accepted=0 rejected=1\n"
+    expect ask("COMMIT parts") == "OK committed bytes=1 crc=8cdc1683 accepted=0 rejected=1\n"
+  })
+}
+
+// No reply shows the allowance, but a repeated BEGIN is refused with any other.
+fn has_allowance(allowance: Int) -> Bool {
+  ask("BEGIN parts comma header {allowance} id:int,name:text id").starts_with("OK")
+}
+
+test "a committed table takes any allowance that covers its rejected rows, and stays as it is" {
+  with_server(() => {
+    upload_two_bad()
+    _ = ask("ALLOW parts 3")
+    committed = status("committed", two_bad, 1, 2)
+    expect ask("COMMIT parts") == committed
+    views = "STATUS parts\nERRORS parts 0\nROWS parts 0\nEXPORT parts 0\nCOMMIT parts"
+    before = ask(views)
+
+    allowance = each(0..=4)
+    expect ask("ALLOW parts {allowance}")
+      == if allowance < 2 { "ERR committed\n" } else { committed }
+    cut_power()
+    expect has_allowance(if allowance < 2 { 3 } else { allowance })
+    expect ask(views) == before
+  })
+}

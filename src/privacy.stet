@@ -33,6 +33,8 @@ pub fn answers_agree(
       agree(edit one, edit other, name, state => status_reply(state.end_file(name, size, checksum)))
     :errors(after) => errors_agree(edit one, edit other, name, after)
     :fix(replacement) => fixes_agree(edit one, edit other, name, replacement, quota)
+    :allow(allowance) =>
+      agree(edit one, edit other, name, state => status_reply(state.allow(name, allowance)))
     :commit => agree(edit one, edit other, name, state => status_reply(state.commit(name)))
     :rows(after) => rows_agree(edit one, edit other, name, after)
     :export(after) => exports_agree(edit one, edit other, name, after)

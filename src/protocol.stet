@@ -18,6 +18,7 @@ pub type Command =
   | end(size: Size, checksum: u32)
   | errors(after: Size)
   | fix(Replacement)
+  | allow(allowance: Size)
   | commit
   | rows(after: Size)
   | export(after: Size)
@@ -59,6 +60,7 @@ pub fn parse<E>(line: [u8], read_payload: fn(Size) -> List<u8> fails E) -> Reque
       checksum: parse_checksum(checksum),
       row: read_payload(parse_payload_size(size)),
     })
+    ["ALLOW", _, allowance] => :allow(parse_number(allowance))
     ["COMMIT", _] => :commit
     ["ROWS", _, after] => :rows(parse_number(after))
     ["EXPORT", _, after] => :export(parse_number(after))

@@ -23,6 +23,9 @@ test "a malformed line is told which part is wrong" {
     ("END a 1 xyz", "checksum"),
     ("EXPORT a", "command"),
     ("EXPORT a -1", "number"),
+    ("ALLOW a/b 1", "name"),
+    ("ALLOW a +1", "number"),
+    ("ALLOW a 99999999999999999999", "number"),
     ("BEGIN a", "command"),
     ("BEGIN a dates=dmy header 0 id:int", "command"),
     ("BEGIN a dates=ymd comma header 0 id:int", "option"),

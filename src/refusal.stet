@@ -10,7 +10,7 @@ pub type Refusal =
   | ended           // The file has ended, so it can't grow.
   | not_ended       // The file is still arriving.
   | not_rejected    // No rejected row has that number.
-  | committed       // The table is committed, so it can't change.
+  | committed       // A committed table can't change, or allow fewer rows than it left out.
   | over_allowance  // More rows are rejected than the import allows.
   | not_committed   // No rows are published before the commit.
   | quota           // The customer has too many imports, or they take too much room.

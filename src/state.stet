@@ -400,6 +400,14 @@ pub fn State.replace_row(edit self, name: Name, replacement: Replacement) -> Imp
   job
 }
 
+// Replaces the allowance, which a later commit goes by.
+pub fn State.allow(edit self, name: Name, allowance: Size) -> Import {
+  var job = @find(name)
+  job.allow(allowance)
+  @imports.put(name, job)
+  job
+}
+
 // The rows are already saved, so this publishes all of them at once however many there are.
 pub fn State.commit(edit self, name: Name) -> Import {
   claim if succeeds {

@@ -100,6 +100,7 @@ fn run(name: Name, command: Command, quota: Quota) -> List<u8> {
       page_reply(store.read_state(database.state(), state => state.errors(name, after)))
     :fix(replacement) =>
       status_reply(grow(name, quota, (state, own) => state.replace_row(own, replacement)))
+    :allow(allowance) => status_reply(change(name, (state, own, _) => state.allow(own, allowance)))
     :commit => status_reply(change(name, (state, own, _) => state.commit(own)))
     :rows(after) =>
       page_reply(store.read_state(database.state(), state => state.published(name, after)))
