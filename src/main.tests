@@ -577,6 +577,7 @@ test "every request for another customer's import finds nothing, and changes not
       "ROWS parts 0",
       "EXPORT parts 0",
       end(two_bad)[..],
+      "ALLOW parts 5",
       "COMMIT parts",
       "DROP parts",
     ] {
@@ -586,7 +587,7 @@ test "every request for another customer's import finds nothing, and changes not
     expect send("bob", chunk(two_bad, 0, two_bad.size)) == "ERR missing\n"
     expect fix(3, "3,bolt", "bob") == "ERR missing\n"
     expect ask("LIST", "bob") == "OK 0\n"
-    expect views.map(line => ask(line)) == before
+    expect views.map(line => ask(line)) == before and has_allowance(1)
   })
 }
 
@@ -609,7 +610,17 @@ test "dropping an import leaves another customer's of the same name its rows and
   })
 }
 
-type Deed = begin | begin_other | send_start | send_rest | end | fix | commit | drop
+type Deed =
+  | begin
+  | begin_other
+  | send_start
+  | send_rest
+  | end
+  | fix
+  | tighten
+  | loosen
+  | commit
+  | drop
 
 // Each customer's file has the same keys as the other's, and a different mistake.
 fn file_of(customer: Str) -> Text {
@@ -625,6 +636,8 @@ fn do_deed(customer: Str, deed: Deed) -> Text {
     :send_rest => send(customer, chunk(file, 0, file.size))
     :end => ask(end(file), customer)
     :fix => fix(4, "3,{customer}", customer)
+    :tighten => ask("ALLOW parts 0", customer)
+    :loosen => ask("ALLOW parts 2", customer)
     :commit => ask("COMMIT parts", customer)
     :drop => ask("DROP parts", customer)
   }
@@ -1164,5 +1177,62 @@ test "a committed table takes any allowance that covers its rejected rows, and s
     cut_power()
     expect has_allowance(if allowance < 2 { 3 } else { allowance })
     expect ask(views) == before
+  })
+}
+
+test "whatever fails, a confirmed ALLOW is kept, and the upload goes on from where it was" {
+  with_server(() => {
+    expect ask("BEGIN parts comma header 0 id:int,name:text id") == nothing_yet
+    before = send("ann", chunk(parts, 0, 14))
+    reply = simulate(() => ask("ALLOW parts 1"))
+    reconnect()
+    expect ask("STATUS parts") == before
+    expect has_allowance(1) or (has_allowance(0) and not reply.starts_with("OK"))
+    expect ask("ALLOW parts 1") == before
+    finish_parts()
+  })
+}
+
+test "when a COMMIT and a stricter ALLOW are sent at once, just one of them is taken" {
+  with_server(() => {
+    upload_two_bad()
+    _ = ask("ALLOW parts 2")
+    connect("other")
+    replies = simulate(
+      only: [],
+      () => tasks.all(() => ask("COMMIT parts"), () => ask("ALLOW parts 1", "other")),
+    )
+    if ask("ROWS parts 0") == "ERR not_committed\n" {
+      expect replies == ("ERR over_allowance\n", status("correcting", two_bad, 1, 2))
+      expect has_allowance(1)
+    } else {
+      expect replies == (status("committed", two_bad, 1, 2), "ERR committed\n")
+      expect has_allowance(2)
+    }
+  })
+}
+
+test "an ALLOW between two parts of a chunk loses neither the allowance nor the chunk" {
+  with_server(() => {
+    expect ask("{begin} id") == nothing_yet
+    connect("uploader")
+    scenarios.set_disk_fault(:slow(100ms))
+    (uploaded, allowed) = tasks.all(
+      () => send("uploader", long_chunk()),
+      () => after_delay(20ms, "ann", "ALLOW parts 7\n"),
+    )
+    expect allowed.starts_with("OK receiving bytes=4106 ")
+    expect uploaded.starts_with("OK receiving bytes=9011 ") and ask("STATUS parts") == uploaded
+    expect has_allowance(7)
+  })
+}
+
+test "an ALLOW doesn't let a file with a long row be published" {
+  with_server(() => {
+    begin_parts("header")
+    expect send_whole(wide_parts) == "ERR long_row 3\n"
+    expect ask("ALLOW parts 99") == wide_parts_status
+    expect ask(end(wide_parts.bytes[..300_023])) == "ERR long_row 3\n"
+    expect ask("COMMIT parts") == "ERR not_ended\n"
   })
 }

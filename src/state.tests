@@ -221,10 +221,11 @@ test "an import agrees with the model, however its file is cut" (
   samples: [(Sample, Bool)],
   steps: [(Step, Step)],
   replacements: [(Step, Sample)],
-  allowance: Step,
+  first_allowance: Step,
+  later_allowances: [Step],
   framing: Framing,
 ) {
-  var state = framing.begun(allowance), file = framing.start()
+  var state = framing.begun(first_allowance), file = framing.start()
   var model = Model { first_number: framing.first_number() }
   for at, (sample, has_cr) in samples {
     // Without its line ending, a blank row wouldn't be there at all.
@@ -235,6 +236,7 @@ test "an import agrees with the model, however its file is cut" (
   }
 
   upload(edit state, file, steps)
+  for allowance in later_allowances { _ = state.allow(first, allowance) }
   expect state.errors(first, 0).rows == model.listed(is_accepted: false)
 
   for (number, sample) in replacements {
@@ -251,7 +253,7 @@ test "an import agrees with the model, however its file is cut" (
   (accepted, rejected) = (model.listed(is_accepted: true), model.listed(is_accepted: false))
   expect state.errors(first, 0).rows == rejected
   expect state.find(first).accepted == accepted.size and state.find(first).rejected == rejected.size
-  if rejected.size > allowance {
+  if rejected.size > (later_allowances.last() else first_allowance) {
     expect state.commit(first) fails Refusal(:over_allowance)
     expect state.published(first, 0) fails Refusal(:not_committed)
   } else {
