@@ -23,9 +23,10 @@ In another terminal, with the client in client/ (Python 3.10 or later):
     client COMMIT parts                  # OK committed … accepted=2 rejected=1
     client rows parts                    # 1,nut and 2,bolt
 
-    printf '14.03.2026;1.234,50\n' > /tmp/sales.csv
+    printf '14.03.2026;1.234,50\nTotal;1.234,50\n' > /tmp/sales.csv
     client BEGIN sales dates=dmy numbers=1.234,5 semicolon no_header 0 day:date,sum:decimal
     client upload sales /tmp/sales.csv
+    client ALLOW sales 1                 # to leave out the totals
     client COMMIT sales
     client export sales                  # 2026-03-14,1234.50
 
@@ -35,13 +36,14 @@ A request is one line of words. CHUNK and FIX are followed by exactly SIZE bytes
 | Request | What it does |
 |-|-|
 | `AUTH TOKEN` | Comes first on each connection. Replies `OK`. |
-| `BEGIN NAME [OPTION…] DELIMITER HEADER ALLOWANCE COLUMNS [KEY…]` | Begins an import. |
+| `BEGIN NAME [OPTION…] DELIMITER HEADER ALLOWANCE COLUMNS [KEY…]` | Begins an import. If it's repeated, it has to give the latest allowance. |
 | `CHUNK NAME OFFSET SIZE CRC` | Adds bytes to the file. **The CRC is of the file from its start to the end of this chunk,** so it also catches a resume with another file. Bytes that were already received are skipped. |
 | `END NAME SIZE CRC` | Ends the file, given its whole size and CRC. |
 | `STATUS NAME` | Says where to resume. |
 | `ERRORS NAME AFTER` | Lists rejected rows whose numbers are over AFTER, at any time. |
 | `FIX NAME ROW SIZE CRC` | After END, replaces one rejected row. The CRC is of the new row. |
-| `COMMIT NAME` | Publishes the accepted rows, if no more than ALLOWANCE are rejected. Otherwise more can be fixed. |
+| `ALLOW NAME ALLOWANCE` | Raises or lowers the allowance, at any time, and commits nothing. After the commit, one that's below the number of rejected rows gets `ERR committed`. |
+| `COMMIT NAME` | Publishes the accepted rows, if no more are rejected than the latest ALLOWANCE. Otherwise more can be fixed, or allowed. |
 | `ROWS NAME AFTER` | Lists a committed table's rows whose numbers are over AFTER. |
 | `EXPORT NAME AFTER` | Lists the same rows as ROWS, each rewritten in the standard form. |
 | `DROP NAME` | Deletes an import, even a committed one. Replies `OK`. |

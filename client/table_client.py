@@ -6,7 +6,7 @@
     table_client.py HOST:PORT errors NAME         prints every error
     table_client.py HOST:PORT rows NAME           prints a committed table as it was sent
     table_client.py HOST:PORT export NAME         prints it in the standard form
-    table_client.py HOST:PORT WORD...             sends BEGIN, STATUS, COMMIT, DROP or LIST
+    table_client.py HOST:PORT WORD...             sends BEGIN, STATUS, ALLOW, COMMIT, DROP or LIST
 """
 import os
 import socket

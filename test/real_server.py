@@ -17,6 +17,7 @@ sys.path.insert(0, os.path.join(os.path.dirname(os.path.abspath(__file__)), ".."
 from table_client import MAX_CHUNK_SIZE, Client, Refused
 
 MAX_ROW_SIZE = 256 << 10
+MAX_ALLOWANCE = 1 << 56
 PORT = int(os.environ["PORT"])
 TOKEN = "token-of-ann-0123456789"
 ROWS = int(os.environ.get("ROWS", 200_000))
@@ -124,6 +125,17 @@ def most_rows_in_a_chunk():
     assert status.endswith(f"accepted=0 rejected={MAX_CHUNK_SIZE - 1}"), status
 
 
+def allowance_for_most_errors():
+    """This goes on with the import of blank lines, which has a million errors."""
+    connect().ask(f"ALLOW blank {MAX_ALLOWANCE}")
+    connect().ask(f"ALLOW blank {MAX_CHUNK_SIZE - 2}")
+    restart()
+    assert refusal(lambda: connect().ask("COMMIT blank")) == "ERR over_allowance"
+    connect().ask(f"ALLOW blank {MAX_CHUNK_SIZE - 1}")
+    restart()
+    assert connect().ask("COMMIT blank").startswith("OK committed")
+
+
 def stop_at_long_row(name, file, chunk_size):
     """Returns the refusal, the status, and each error's number and reason."""
     client = connect()
@@ -207,6 +219,7 @@ try:
         large_file_survives_kills,
         largest_rows,
         most_rows_in_a_chunk,
+        allowance_for_most_errors,
         long_rows_in_tiny_chunks,
         long_row_of_the_largest_chunks,
         most_columns_and_keys,

@@ -65,6 +65,16 @@ def client_leaves_utf8_alone():
     assert client("export", "plain").decode() == "1,Łódź\n"
 
 
+def client_changes_the_allowance():
+    file = b"id,name\n1,nut\n2,bolt\nTotal,2\n"
+    status = upload("totals", "comma header 0 id:int,name:text id", file)
+    assert run_client("COMMIT", "totals").stderr == b"ERR over_allowance\n"
+    assert client("ALLOW", "totals", "1").decode() == status
+    client("COMMIT", "totals")
+    assert client("rows", "totals") == b"1,nut\n2,bolt\n"
+    assert b"ALLOW" in run_client().stderr
+
+
 def as_csv(rows, **style):
     text = io.StringIO()
     csv.writer(text, **style).writerows(rows)
@@ -125,6 +135,7 @@ try:
     for check in [
         client_converts_windows1252,
         client_leaves_utf8_alone,
+        client_changes_the_allowance,
         large_file_in_each_style,
         largest_exports,
     ]:
