@@ -90,14 +90,15 @@ Layouts are kept in memory, and take up to 240 KB each. A page of the largest ro
 ## What's proved
 The numbers are those of the rules in NOTES.md, and the files that are named are in src/.
 
-- **Cuts (1).** What an import stores depends only on its layout and the bytes that it has received. Each chunk leaves just the rows, errors, counts, keys and half-read row that a plain model without chunks gives for the file so far, and END adds the last rows. So two uploads of one file end with the same accepted rows and errors (file_spec.stet).
+- **Cuts (1).** The rows that an import stores depend only on its layout and the bytes that it has received. Each chunk leaves just the rows, errors, counts, keys and half-read row that a plain model without chunks gives for the file so far, and END adds the last rows. So two uploads of one file end with the same accepted rows and errors (file_spec.stet).
 - **Long rows (1, 8).** An import takes its file up to the end of the first long row, and not a byte more, so two uploads that it stops have the same counts and errors. After that, a chunk with new bytes that pass its CRC, or an END that fits, is refused with a row number that depends on the file alone. No file with a long row ends, so none is committed. That the number is that of the long row's first line is only tested.
 - **Counting (2).** After END, each of the file's rows but a header is stored once under its number, with the text that was read. Put end to end, those rows and the header are exactly the file without its byte order mark, unless one is too long. After every change, each row is accepted or rejected, never both, and the two counts match what's stored.
-- **Allowance (3).** A commit succeeds exactly when the file has ended and the rejected rows are within the allowance, which never changes. ROWS is refused for any import that isn't committed.
+- **Allowance (3).** A commit succeeds exactly when the file has ended and the rejected rows are within the latest allowance. No committed table is ever over its allowance, and ROWS is refused for any import that isn't committed.
+- **Changing the allowance (10, 11).** No request but its owner's ALLOW changes an import's allowance. ALLOW sets it to the number that was given, and changes nothing else that's stored. It's refused only if the import is missing, or is committed with more rejected rows than that. That it survives a crash is only tested.
 - **Listing.** For a committed table, ROWS gives its next accepted rows, as they're stored. ERRORS gives any import's next rejected rows. A client that reads on until a page is empty gets each row once and in order, if the import doesn't change meanwhile (page_spec.stet).
 - **Exporting (9).** Rewriting a page of ROWS keeps its rows, their order and their numbers. Every accepted row can be rewritten, and the result, read as UTF-8 with commas and no options, has the values that the import's options give to what was sent. A number keeps its sign and digits (page_spec.stet, layout_spec.stet, options_spec.stet).
 - **Good rows (4).** After every change, each accepted row has a cell of the right type for each column, and no two have equal values for a unique key, as the import's options read them. A row is accepted exactly when it passes its layout and none of its key values is taken, and one that's called a duplicate does clash with the row that's named (state_spec.stet, layout_spec.stet).
-- **Finality (5).** Until an import is dropped, no change alters an accepted row, and a rejected row can only become an accepted one, between END and COMMIT. A replacement changes only the row that it names, which then has the text that was sent. A committed table doesn't change at all.
+- **Finality (5).** Until an import is dropped, no change alters an accepted row, and a rejected row can only become an accepted one, between END and COMMIT. A replacement changes only the row that it names, which then has the text that was sent. Nothing of a committed import changes but its allowance.
 - **Chunks (6).** The bytes that are taken from a chunk come next in the file, and passed its CRC. A replacement passed its own.
 - **Customers (7).** A request changes no import but one of the customer's who signed in on that connection. That customer's replies and refusals, including LIST and `ERR quota`, are the same whatever other customers have stored (privacy.stet).
 - **Good requests are taken.** A chunk or an END that fits what was received is refused only for a wrong header or a long row, and a valid replacement for a rejected row is taken between END and COMMIT. A quota can still refuse a chunk or a replacement, and counts only that customer's imports.

@@ -209,6 +209,10 @@ pub spec fn Import.room(self) -> Int { @received + @replaced_bytes + 64 * (@acce
 // The same in all but its id, which clients don't see.
 pub spec fn Import.is_like(self, other: Import) -> Bool { self == Import { ..other, id: @id } }
 
+pub spec fn Import.differs_only_in_allowance(self, was: Import) -> Bool {
+  self == Import { ..was, allowance: @allowance }
+}
+
 // It's `was`, after a replacement of this size.
 pub spec fn Import.has_replaced(self, was: Import, size: Int) -> Bool {
   self

@@ -67,14 +67,15 @@ pub State is saved_state.Stored {
 
 pub fn State.find(self, name: Name) -> Import { @imports.get(name) else fail Refusal.missing }
 
-// Just calls `apply`, but each caller has to prove that it changes no import but the named one.
+// Just calls `apply`, but each caller has to prove that it changes no import but the named one,
+// and no allowance.
 pub inline fn State.confined_to<T: Owned, E>(
   edit self,
   name: Name,
   apply: fn(edit State) -> T fails E,
 ) -> T {
   answer = apply(edit self)
-  holds(proof_only(changes_only(old self, self, name)))
+  holds(proof_only(changes_only(old self, self, name) and keeps_allowances(old self, self)))
   answer
 }
 
@@ -85,7 +86,9 @@ fn holds(fact: ProofOnly<Bool>) {
 // Repeating this returns the same import, as far as it has got.
 pub fn State.begin(edit self, name: Name, layout: Layout, allowance: Size) -> Import {
   claim if succeeds {
-    is_safe_change(old self, self) and changes_only(old self, self, name)
+    is_safe_change(old self, self)
+      and changes_only(old self, self, name)
+      and keeps_allowances(old self, self)
   }
 
   claim if (old self).is_valid() and (old self).imports.row(name) is none {
@@ -115,7 +118,9 @@ pub fn State.begin(edit self, name: Name, layout: Layout, allowance: Size) -> Im
 // together, so wherever an upload is interrupted, it can go on from `Import.received`.
 pub fn State.add_chunk(edit self, name: Name, chunk: Chunk) -> Import {
   claim if succeeds {
-    is_safe_change(old self, self) and changes_only(old self, self, name)
+    is_safe_change(old self, self)
+      and changes_only(old self, self, name)
+      and keeps_allowances(old self, self)
   }
 
   // Whatever start of a file was stored, it's now that and the part of the chunk that was taken.
@@ -176,7 +181,9 @@ pub fn State.add_chunk(edit self, name: Name, chunk: Chunk) -> Import {
 
 pub fn State.end_file(edit self, name: Name, size: Size, checksum: u32) -> Import {
   claim if succeeds {
-    is_safe_change(old self, self) and changes_only(old self, self, name)
+    is_safe_change(old self, self)
+      and changes_only(old self, self, name)
+      and keeps_allowances(old self, self)
   }
 
   // The half-read row is counted too, so all of the file's rows are now stored.
@@ -340,7 +347,9 @@ pub data InvalidReplacement { problem: Problem, layout: Layout }
 // Accepts a new row in place of a rejected one. Repeating a replacement changes nothing.
 pub fn State.replace_row(edit self, name: Name, replacement: Replacement) -> Import {
   claim if succeeds {
-    is_safe_change(old self, self) and changes_only(old self, self, name)
+    is_safe_change(old self, self)
+      and changes_only(old self, self, name)
+      and keeps_allowances(old self, self)
   }
 
   // **Replacing.** Only the named row changes, and only if it was rejected.
@@ -402,6 +411,26 @@ pub fn State.replace_row(edit self, name: Name, replacement: Replacement) -> Imp
 
 // Replaces the allowance, which a later commit goes by.
 pub fn State.allow(edit self, name: Name, allowance: Size) -> Import {
+  claim if succeeds {
+    is_safe_change(old self, self) and changes_only(old self, self, name)
+  }
+
+  // **Allowing.** It sets the allowance, and changes no count, position, row, error or key.
+  claim identical(self, State { ..old self, imports: @imports })
+  claim if succeeds {
+    (old self).imports.row(name) is some(was)
+      and @imports.row(name) == result
+      and result.allowance == allowance
+      and result.differs_only_in_allowance(was)
+  }
+
+  // It's refused only if rows that are already published would be over the allowance.
+  claim match (old self).imports.row(name) {
+    some(was) if was.phase is :committed and was.rejected > allowance => fails Refusal(:committed)
+    some(_) => succeeds
+    none => fails Refusal(:missing)
+  }
+
   var job = @find(name)
   job.allow(allowance)
   @imports.put(name, job)
@@ -411,7 +440,9 @@ pub fn State.allow(edit self, name: Name, allowance: Size) -> Import {
 // The rows are already saved, so this publishes all of them at once however many there are.
 pub fn State.commit(edit self, name: Name) -> Import {
   claim if succeeds {
-    is_safe_change(old self, self) and changes_only(old self, self, name)
+    is_safe_change(old self, self)
+      and changes_only(old self, self, name)
+      and keeps_allowances(old self, self)
   }
 
   claim succeeds
@@ -578,7 +609,9 @@ fn State.check_quota(self, customer: Str, quota: Quota, is_new: Bool, has_grown:
 // Frees the name at once. There may be too many rows for one change, so they're left to `sweep`.
 pub fn State.drop(edit self, name: Name, now: Moment) {
   claim if succeeds {
-    is_safe_change(old self, self) and changes_only(old self, self, name)
+    is_safe_change(old self, self)
+      and changes_only(old self, self, name)
+      and keeps_allowances(old self, self)
   }
 
   claim succeeds == ((old self).imports.row(name) is not none) and @imports.row(name) is none

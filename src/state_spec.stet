@@ -123,17 +123,19 @@ spec fn has_same_data(before: State, after: State, id: ImportId) -> Bool {
   has_same_rows(before, after, id) and after.splitters.row(id) == before.splitters.row(id)
 }
 
-// **Finality.** A committed table stays exactly as it is, until it's dropped.
+// **Finality.** A committed table stays exactly as it is, until it's dropped. Its import's
+// allowance may change, but `Import`'s own claim has that cover the rejected rows.
 spec fn keeps_committed_tables(before: State, after: State) -> Bool {
   every name: Name {
     if before.imports.row(name) is some(job) and job.phase is :committed {
-      after.imports.row(name) is none
-        or (after.imports.row(name) == job and has_same_rows(before, after, job.id))
+      if after.imports.row(name) is some(kept) {
+        kept.differs_only_in_allowance(job) and has_same_rows(before, after, job.id)
+      }
     }
   }
 }
 
-// **Progress.** Until an import is dropped, it keeps its terms and all that it has stored, except
+// **Progress.** Until an import is dropped, it keeps its layout and all that it has stored, except
 // that a rejected row may be replaced between the end of the file and the commit.
 spec fn keeps_progress(before: State, after: State) -> Bool {
   every name: Name {
@@ -147,7 +149,6 @@ spec fn keeps_progress(before: State, after: State) -> Bool {
 spec fn moves_on(was: Import, job: Import) -> Bool {
   job.id == was.id
     and job.layout == was.layout
-    and job.allowance == was.allowance
     and if was.phase is :receiving {
       job.received >= was.received
     } else {
@@ -165,6 +166,15 @@ spec fn keeps_rows(before: State, after: State, id: ImportId, may_replace: Bool)
         after.rejected.row((id, number)) == row
           or (may_replace and after.accepted.row((id, number)) is not none)
       }
+  }
+}
+
+// **Own allowance.** This holds of every change but ALLOW's.
+spec fn keeps_allowances(before: State, after: State) -> Bool {
+  every name: Name {
+    if before.imports.row(name) is some(was) and after.imports.row(name) is some(job) {
+      job.allowance == was.allowance
+    }
   }
 }
 

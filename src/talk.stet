@@ -76,7 +76,8 @@ fn sign_in(edit connection: listener.Connection, tokens: config.Tokens) -> Text?
 fn respond(customer: Str, request: Request, quota: Quota) -> List<u8> {
   // **Apart.** A request changes no import but one of this customer's.
   claim before change(name, _) { name.0 == customer }
-  claim never uses saved_state.Database.change except [change]
+  claim before set_allowance(name, _) { name.0 == customer }
+  claim never uses saved_state.Database.change except [change, set_allowance]
 
   // Each import is looked up, or listed, under this customer's name.
   claim before run(name, _, _) { name.0 == customer }
@@ -89,6 +90,9 @@ fn respond(customer: Str, request: Request, quota: Quota) -> List<u8> {
 }
 
 fn run(name: Name, command: Command, quota: Quota) -> List<u8> {
+  // **Own allowance.** Only ALLOW sets an allowance, and to the number that it gives.
+  claim before set_allowance(_, allowance) { command is :allow(asked) and asked == allowance }
+
   match command {
     :begin(layout, allowance) =>
       status_reply(grow(name, quota, (state, own) => state.begin(own, layout, allowance)))
@@ -100,7 +104,7 @@ fn run(name: Name, command: Command, quota: Quota) -> List<u8> {
       page_reply(store.read_state(database.state(), state => state.errors(name, after)))
     :fix(replacement) =>
       status_reply(grow(name, quota, (state, own) => state.replace_row(own, replacement)))
-    :allow(allowance) => status_reply(change(name, (state, own, _) => state.allow(own, allowance)))
+    :allow(allowance) => status_reply(set_allowance(name, allowance))
     :commit => status_reply(change(name, (state, own, _) => state.commit(own)))
     :rows(after) =>
       page_reply(store.read_state(database.state(), state => state.published(name, after)))
@@ -128,6 +132,13 @@ inline fn change<T: Copy + Owned, E: Copy + Owned>(
   database.change(rules.no_caller(), (state, tx) => {
     state.confined_to(name, draft => apply(edit draft, name, edit tx))
   })
+}
+
+// This doesn't go through `change`, whose callers have to prove that they keep every allowance.
+fn set_allowance(name: Name, allowance: Size) -> Import {
+  claim before State.allow(_, own, given) { own == name and given == allowance }
+
+  database.change(rules.no_caller(), (state, _) => state.allow(name, allowance))
 }
 
 // A change that may add to what the customer keeps.
