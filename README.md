@@ -90,25 +90,26 @@ Layouts are kept in memory, and take up to 240 KB each. A page of the largest ro
 ## What's proved
 The numbers are those of the rules in NOTES.md, and the files that are named are in src/.
 
-- **Cuts (1).** The rows that an import stores depend only on its layout and the bytes that it has received. Each chunk leaves just the rows, errors, counts, keys and half-read row that a plain model without chunks gives for the file so far, and END adds the last rows. So two uploads of one file end with the same accepted rows and errors (file_spec.stet).
-- **Long rows (1, 8).** An import takes its file up to the end of the first long row, and not a byte more, so two uploads that it stops have the same counts and errors. After that, a chunk with new bytes that pass its CRC, or an END that fits, is refused with a row number that depends on the file alone. No file with a long row ends, so none is committed. That the number is that of the long row's first line is only tested.
-- **Counting (2).** After END, each of the file's rows but a header is stored once under its number, with the text that was read. Put end to end, those rows and the header are exactly the file without its byte order mark, unless one is too long. After every change, each row is accepted or rejected, never both, and the two counts match what's stored.
+- **Cuts (1).** Two uploads of one file with one layout end with the same accepted rows and errors, wherever they were split. After each chunk, the import holds just what a plain model without chunks gives for the file so far (file_spec.stet).
+- **Long rows (1, 8).** Once the server finds a long row, it takes nothing past that row's end, and the file can't be ended or committed. Where it stops, and the number in `ERR long_row`, depend on the file alone. Finding long rows isn't proved (see below), and that the number is that of the row's first line is only tested.
+- **Counting (2).** After END, each of the file's rows but a header is stored once under its number, with the text that was read. If no row is too long, nothing of the file is lost or repeated: the header and the rows, with their line endings, are the whole file after any byte order mark. After every change, each row is accepted or rejected, never both, and the two counts match what's stored.
 - **Allowance (3).** A commit succeeds exactly when the file has ended and the rejected rows are within the latest allowance. No committed table is ever over its allowance, and ROWS is refused for any import that isn't committed.
-- **Changing the allowance (10, 11).** No request but its owner's ALLOW changes an import's allowance. ALLOW sets it to the number that was given, and changes nothing else that's stored. It's refused only if the import is missing, or is committed with more rejected rows than that. That it survives a crash is only tested.
-- **Listing.** For a committed table, ROWS gives its next accepted rows, as they're stored. ERRORS gives any import's next rejected rows. A client that reads on until a page is empty gets each row once and in order, if the import doesn't change meanwhile (page_spec.stet).
-- **Exporting (9).** Rewriting a page of ROWS keeps its rows, their order and their numbers. Every accepted row can be rewritten, and the result, read as UTF-8 with commas and no options, has the values that the import's options give to what was sent. A number keeps its sign and digits (page_spec.stet, layout_spec.stet, options_spec.stet).
-- **Good rows (4).** After every change, each accepted row has a cell of the right type for each column, and no two have equal values for a unique key, as the import's options read them. A row is accepted exactly when it passes its layout and none of its key values is taken, and one that's called a duplicate does clash with the row that's named (state_spec.stet, layout_spec.stet).
+- **Changing the allowance (10, 11).** No request but its owner's ALLOW changes an import's allowance. ALLOW sets it to the number that was given, and changes nothing else that's stored. It's refused only if the import is missing, or is committed with more rejected rows than that.
+- **Listing.** ROWS gives a committed table's accepted rows, and ERRORS gives any import's rejected rows, as they're stored. A client that reads on until a page is empty gets each row once and in order, if the import isn't changed or replaced meanwhile. Nothing tells the client if it was (page_spec.stet).
+- **Exporting (9).** Rewriting a page of ROWS in the standard form keeps its rows, their order and their numbers. Every accepted row can be rewritten, and reads back with the values that the server read from your file. A number keeps its sign and digits. That the server reads the right day and month, and puts the decimal point in the right place, is only tested (page_spec.stet, layout_spec.stet, options_spec.stet).
+- **Good rows (4).** Each accepted row has a cell of the right type for each column, and no two have equal values for a unique key. A key with an empty cell doesn't count, so any number of rows may have one. A row is accepted exactly when it fits its layout and none of its keys is taken, and one that's called a duplicate does clash with the row that's named (state_spec.stet, layout_spec.stet).
 - **Finality (5).** Until an import is dropped, no change alters an accepted row, and a rejected row can only become an accepted one, between END and COMMIT. A replacement changes only the row that it names, which then has the text that was sent. Nothing of a committed import changes but its allowance.
 - **Chunks (6).** The bytes that are taken from a chunk come next in the file, and passed its CRC. A replacement passed its own.
-- **Customers (7).** A request changes no import but one of the customer's who signed in on that connection. That customer's replies and refusals, including LIST and `ERR quota`, are the same whatever other customers have stored (privacy.stet).
-- **Good requests are taken.** A chunk or an END that fits what was received is refused only for a wrong header or a long row, and a valid replacement for a rejected row is taken between END and COMMIT. A quota can still refuse a chunk or a replacement, and counts only that customer's imports.
+- **Customers (7).** A request can change only the imports of the customer who signed in on that connection. That customer's replies and refusals, including LIST and `ERR quota`, are the same whatever other customers have stored (privacy.stet).
+- **Good requests are taken.** A chunk or an END that fits what was received is refused only if the server finds a wrong header or a long row. A valid replacement for a rejected row is taken between END and COMMIT. A quota can still refuse a chunk or a replacement, and counts only that customer's imports.
 
 ### Where the proofs stop
-- They take the store library's word for how its tables work, and that a change which fails is discarded whole. They say nothing of a request that panics.
-- The rules about stored data are proved of a new server and of each change. Nothing checks them as the server runs, or checks a data folder that something else wrote, such as one in which an earlier build went past a row's limits.
-- Where a row ends, how its cells are read and written, how each type is spelled and what each option means are proved to match the descriptions in splitter_spec.stet, cells_spec.stet, values.stet, options_spec.stet and encoding.stet. Those descriptions follow the code closely, and share its limits and its tables of quoting rules, number marks and Windows-1252's characters.
-- They begin at a parsed request and end at a status or a page of rows, apart from the proof about customers' replies, which covers their bytes. That one repeats talk.stet's choice of what to call for each request, so keep the two in step.
-- Customers share the disk, the memory and the connections. So one's load can slow another's requests, or get them `ERR busy` or `ERR down`.
+- **A row is whatever the server takes for one.** That those are the rows you meant, and that a long row really is one, is only tested. With broken quotes they may not be. Lines from inside a cell can be published as rows, even from a cell that's over the limits, and two stray quotes can join several rows into one. A single line that's too long and has a stray quote can be mistaken for the start of a long row (REVIEWS.md).
+- **The formats are proved only to match their descriptions.** Those say where a row ends, how cells are read and written, how each type is spelled and what each option means. They follow the code closely and share its limits and tables, so a mistake could be in both (splitter_spec.stet, cells_spec.stet, values.stet, options_spec.stet, encoding.stet).
+- **Any request can still fail** with `ERR down`, `ERR busy` or a reset connection, for want of disk, memory or connections. Customers share those, so one's load can slow or fail another's requests. The proofs also say nothing of a request that panics.
+- **The store library is trusted,** for how its tables work and to discard a failed change whole. That what was confirmed survives a crash (6, 10) is only tested.
+- **Nothing checks a data folder.** The rules about stored data are proved of a new server and of each change that it makes. They may not hold of data that something else wrote, such as an earlier build that went past a row's limits.
+- **Reading requests and writing replies are only tested.** The proofs begin at a parsed request, and end at a status or a page of rows. Only the one about customers covers a reply's bytes. It works on a copy of talk.stet's choice of what to call for each request, so keep the two in step.
 
 ## What's only tested
 - That the descriptions of rows, cells and types are the right ones: RFC 4180's quoting against the csv library, that a well-formed file of any size is either cut into just its rows or stopped at its first long row with that row's number, which decimals are equal, and rows at their limits. Whole imports are compared with a second model, on drawn files with headers and byte order marks.
