@@ -5,36 +5,12 @@ import datetime
 import io
 import os
 import random
-import subprocess
 import sys
-import time
 
-CLIENT = os.path.join(os.path.dirname(os.path.abspath(__file__)), "..", "client", "table_client.py")
-ADDRESS = f"127.0.0.1:{os.environ['PORT']}"
-TOKEN = "token-of-ann-0123456789"
+sys.dont_write_bytecode = True
+from harness import MAX_ROW_SIZE, client, run_checks, run_client, upload
+
 ROWS = int(os.environ.get("ROWS", 100_000))
-MAX_ROW_SIZE = 256 << 10
-
-
-def run_client(*words):
-    return subprocess.run(
-        [sys.executable, CLIENT, ADDRESS, *words],
-        env={**os.environ, "TOKEN": TOKEN, "PYTHONUTF8": "1"},
-        capture_output=True,
-    )
-
-
-def client(*words):
-    done = run_client(*words)
-    assert done.returncode == 0, done.stderr
-    return done.stdout
-
-
-def upload(name, terms, file):
-    client("BEGIN", name, *terms.split())
-    with open("upload.csv", "wb") as saved:
-        saved.write(file)
-    return client("upload", name, "upload.csv").decode()
 
 
 def client_converts_windows1252():
@@ -125,22 +101,10 @@ def largest_exports():
         assert client("export", name).decode() == f"{exported}\n" * count
 
 
-server = subprocess.Popen(
-    [os.environ["PROGRAM"], "--listen", ADDRESS],
-    env={**os.environ, "TOKENS": f"ann:{TOKEN}", "BACKUP_SENT": "none"},
-    stdout=subprocess.PIPE,
+run_checks(
+    client_converts_windows1252,
+    client_leaves_utf8_alone,
+    client_changes_the_allowance,
+    large_file_in_each_style,
+    largest_exports,
 )
-try:
-    assert server.stdout.readline().startswith(b"listening"), "the server didn't start"
-    for check in [
-        client_converts_windows1252,
-        client_leaves_utf8_alone,
-        client_changes_the_allowance,
-        large_file_in_each_style,
-        largest_exports,
-    ]:
-        began = time.monotonic()
-        check()
-        print(f"{check.__name__}: {time.monotonic() - began:.1f} s", flush=True)
-finally:
-    server.kill()
