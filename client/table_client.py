@@ -14,6 +14,7 @@ import sys
 import zlib
 
 MAX_CHUNK_SIZE = 1 << 20
+TOO_LONG_SHOWN = 200  # How many bytes of a too_long row are printed.
 
 
 class Refused(Exception):
@@ -81,6 +82,11 @@ def to_windows1252(text):
         raise Refused(f"Windows-1252 has no {text[error.start]!r}, so the row wasn't sent")
 
 
+def quote_row(text, reason, encoding):
+    shown, mark = (text[:TOO_LONG_SHOWN], " (cut short)") if reason == "too_long" else (text, "")
+    return repr(shown.decode(encoding, errors="replace")) + mark
+
+
 def run(client, words):
     match words:
         case ["upload", name, path]:
@@ -92,7 +98,7 @@ def run(client, words):
         case ["errors", name]:
             encoding = "cp1252" if client.is_windows1252(name) else "utf-8"
             for number, reason, text in client.pages("ERRORS", name):
-                print(f"row {number}: {reason}: {text[:200].decode(encoding, errors='replace')!r}")
+                print(f"row {number}: {reason}: {quote_row(text, reason, encoding)}")
         case ["rows" | "export" as listing, name]:
             for _, _, text in client.pages(listing.upper(), name):
                 sys.stdout.buffer.write(text + b"\n")

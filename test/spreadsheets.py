@@ -17,7 +17,7 @@ def client_converts_windows1252():
     lines = [b"\xeb\x81", b"\xe9" * 512, b"\xe9" * 513, b"\xc3\xa9"]
     terms = "encoding=windows1252 comma no_header 1 name:text name"
     status = upload("t", terms, b"".join(line + b"\n" for line in lines))
-    errors = f"row 1: bad_encoding: 'ë\ufffd'\nrow 3: key_too_long name: '{'é' * 200}'\n"
+    errors = f"row 1: bad_encoding: 'ë\ufffd'\nrow 3: key_too_long name: '{'é' * 513}'\n"
     assert client("errors", "t").decode() == errors
 
     for text, missing in [("Łódź", "Ł"), ("Zoe\u0308", "\u0308"), (b"Zo\xeb", "\udceb")]:
