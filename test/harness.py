@@ -1,10 +1,18 @@
 """For the scripts that run the client's own commands on the built server."""
+import contextlib
 import os
+import select
+import socket
 import subprocess
 import sys
+import threading
 import time
+import zlib
 
-CLIENT = os.path.join(os.path.dirname(os.path.abspath(__file__)), "..", "client", "table_client.py")
+sys.path.insert(0, os.path.join(os.path.dirname(os.path.abspath(__file__)), "..", "client"))
+import table_client
+from table_client import MAX_CHUNK_SIZE, Client
+
 PORT = int(os.environ["PORT"])
 TOKEN = "token-of-ann-0123456789"
 MAX_ROW_SIZE = 256 << 10
@@ -12,7 +20,7 @@ MAX_ROW_SIZE = 256 << 10
 
 def start_client(*words, port=PORT):
     return subprocess.Popen(
-        [sys.executable, CLIENT, f"127.0.0.1:{port}", *words],
+        [sys.executable, table_client.__file__, f"127.0.0.1:{port}", *words],
         env={**os.environ, "TOKEN": TOKEN, "PYTHONUTF8": "1"},
         stdin=subprocess.PIPE,
         stdout=subprocess.PIPE,
@@ -40,6 +48,50 @@ def upload(name, terms, file):
     with open("upload.csv", "wb") as saved:
         saved.write(file)
     return client("upload", name, "upload.csv").decode()
+
+
+def send_start(name, start):
+    """Sends the start of a file, and tries each chunk just once."""
+    sender, crc = Client("127.0.0.1", PORT, TOKEN), 0
+    for offset in range(0, len(start), MAX_CHUNK_SIZE):
+        chunk = start[offset:offset + MAX_CHUNK_SIZE]
+        crc = zlib.crc32(chunk, crc)
+        sender.ask(f"CHUNK {name} {offset} {len(chunk)} {crc:08x}", chunk)
+
+
+class Relay:
+    """Passes connections on to the server, and ends them as it does idle ones, but when it's told
+    to. So no test has to wait five minutes."""
+
+    def __init__(self):
+        self.listener = socket.create_server(("127.0.0.1", 0))
+        self.port = self.listener.getsockname()[1]
+        self.clients = []
+        threading.Thread(target=self.accept, daemon=True).start()
+
+    def accept(self):
+        with contextlib.suppress(OSError):
+            while True:
+                self.clients.append(self.listener.accept()[0])
+                threading.Thread(target=self.pass_on, args=self.clients[-1:], daemon=True).start()
+
+    def pass_on(self, near):
+        with contextlib.suppress(OSError), near:
+            with socket.create_connection(("127.0.0.1", PORT)) as far:
+                while True:
+                    [source, *_], _, _ = select.select([near, far], [], [])
+                    if not (data := source.recv(1 << 16)):
+                        return
+                    (far if source is near else near).sendall(data)
+
+    def hang_up(self):
+        for near in self.clients:
+            with contextlib.suppress(OSError):
+                near.shutdown(socket.SHUT_RDWR)
+
+    def stop(self):
+        self.listener.shutdown(socket.SHUT_RDWR)
+        self.hang_up()
 
 
 def run_checks(*checks):
