@@ -67,6 +67,7 @@ class Relay:
         self.listener = socket.create_server(("127.0.0.1", 0))
         self.port = self.listener.getsockname()[1]
         self.clients = []
+        self.has_replied = threading.Event()
         threading.Thread(target=self.accept, daemon=True).start()
 
     def accept(self):
@@ -83,6 +84,8 @@ class Relay:
                     if not (data := source.recv(1 << 16)):
                         return
                     (far if source is near else near).sendall(data)
+                    if source is far:
+                        self.has_replied.set()
 
     def hang_up(self):
         for near in self.clients:
