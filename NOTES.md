@@ -16,6 +16,7 @@
 10. Only my own ALLOW changes my import's allowance, and once it's confirmed, it survives a crash.
 11. ALLOW changes no row, error or count, and an upload goes on from where it was.
 12. The client never shows part of a row as all of it.
+13. I can resume an upload however slowly my file is read.
 
 ## Other rules
 - A stray quote spoils its own line, and the following lines are rows of their own. A row with broken quotes is judged line by line too, so its first line is rejected, and a later one that looks valid is accepted.

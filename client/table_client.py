@@ -23,9 +23,13 @@ class Refused(Exception):
 
 class Client:
     def __init__(self, host, port, token):
-        self.socket = socket.create_connection((host, port), timeout=120)
+        self.address, self.token = (host, port), token
+        self.connect()
+
+    def connect(self):
+        self.socket = socket.create_connection(self.address, timeout=120)
         self.replies = self.socket.makefile("rb")
-        self.ask(f"AUTH {token}")
+        self.ask(f"AUTH {self.token}")
 
     def read_line(self):
         line = self.replies.readline()
@@ -46,8 +50,19 @@ class Client:
             raise Refused(reply)
         return reply
 
+    def ask_after_wait(self, line, payload=b""):
+        """The server closes an idle connection, so this tries once more on a new one. It's only
+        for requests that can arrive twice."""
+        try:
+            return self.ask(line, payload)
+        except ConnectionError:
+            self.replies.close()
+            self.socket.close()
+            self.connect()
+            return self.ask(line, payload)
+
     def status(self, name):
-        return dict(word.split("=") for word in self.ask(f"STATUS {name}").split()[2:])
+        return dict(word.split("=") for word in self.ask_after_wait(f"STATUS {name}").split()[2:])
 
     def is_windows1252(self, name):
         return self.status(name).get("encoding") == "windows1252"
@@ -59,9 +74,9 @@ class Client:
         while chunk := file.read(chunk_size):
             crc = zlib.crc32(chunk, crc)
             if offset + len(chunk) > received:
-                self.ask(f"CHUNK {name} {offset} {len(chunk)} {crc:08x}", chunk)
+                self.ask_after_wait(f"CHUNK {name} {offset} {len(chunk)} {crc:08x}", chunk)
             offset += len(chunk)
-        return self.ask(f"END {name} {offset} {crc:08x}")
+        return self.ask_after_wait(f"END {name} {offset} {crc:08x}")
 
     def fix(self, name, number, row):
         return self.ask(f"FIX {name} {number} {len(row)} {zlib.crc32(row):08x}", row)
