@@ -2,10 +2,11 @@
 """Checks what the client's errors, rows and export print."""
 import ast
 import random
+import select
 import sys
 
 sys.dont_write_bytecode = True
-from harness import MAX_ROW_SIZE, client, run_checks, upload
+from harness import MAX_ROW_SIZE, client, finish, run_checks, start_client, upload
 
 TERMS = "comma no_header 9 id:int,note:text"
 
@@ -42,7 +43,56 @@ def errors_are_whole_or_marked():
                 assert line == f"row {number}: too_long: '{row[:200]}' (cut short)", line
 
 
+def numbered(word, count):
+    return b"".join(b"%d,%s\n" % (number, word) for number in range(1, count + 1))
+
+
+def publish(file, last_row=None):
+    upload("t", TERMS, file)
+    if last_row:
+        client("fix", "t", str(file.count(b"\n")), last_row)
+    client("COMMIT", "t")
+
+
+def start_waiting(*words):
+    """Returns once the client has begun to print, to a pipe that's too small for the rest."""
+    lister = start_client(*words)
+    assert select.select([lister.stdout], [], [], 60)[0]
+    return lister
+
+
+def assert_stopped(done, whole):
+    """It printed just the first lines of `whole`, and said why."""
+    assert (done.returncode, done.stderr) == (1, b"ERR missing\n"), (done.returncode, done.stderr)
+    lines = done.stdout.splitlines(keepends=True)
+    assert lines == whole.splitlines(keepends=True)[:len(lines)]
+
+
+def table_is_replaced_under_a_listing():
+    old, new = numbered(b"old", 100_000), numbered(b"new", 100_000)
+    publish(old)
+    listers = [start_waiting(command, "t") for command in ["export", "rows"]]
+    client("DROP", "t")
+    publish(new)
+    for lister in listers:
+        assert_stopped(finish(lister), old)
+    assert client("export", "t") == new
+    client("DROP", "t")
+
+
+def same_file_is_another_import():
+    start = numbered(b"old", 99_999)
+    publish(start + b"x,old\n", "100000,first")
+    lister = start_waiting("export", "t")
+    client("DROP", "t")
+    publish(start + b"x,old\n", "100000,second")
+    assert_stopped(finish(lister), start)
+    client("DROP", "t")
+
+
 run_checks(
     errors_are_whole_or_marked,
     printed_row_can_be_mended,
+    table_is_replaced_under_a_listing,
+    same_file_is_another_import,
 )
