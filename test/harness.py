@@ -61,9 +61,10 @@ def send_start(name, start):
 
 class Relay:
     """Passes connections on to the server, and ends them as it does idle ones, but when it's told
-    to. So no test has to wait five minutes."""
+    to. So no test has to wait five minutes. It calls `before_request` whenever a client sends."""
 
-    def __init__(self):
+    def __init__(self, before_request=lambda: None):
+        self.before_request = before_request
         self.listener = socket.create_server(("127.0.0.1", 0))
         self.port = self.listener.getsockname()[1]
         self.clients = []
@@ -83,6 +84,8 @@ class Relay:
                     [source, *_], _, _ = select.select([near, far], [], [])
                     if not (data := source.recv(1 << 16)):
                         return
+                    if source is near:
+                        self.before_request()
                     (far if source is near else near).sendall(data)
                     if source is far:
                         self.has_replied.set()

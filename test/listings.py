@@ -1,12 +1,13 @@
 #!/usr/bin/env python3
 """Checks what the client's errors, rows and export print."""
 import ast
+import itertools
 import random
 import select
 import sys
 
 sys.dont_write_bytecode = True
-from harness import MAX_ROW_SIZE, client, finish, run_checks, start_client, upload
+from harness import MAX_ROW_SIZE, Relay, client, finish, run_checks, start_client, upload
 
 TERMS = "comma no_header 9 id:int,note:text"
 
@@ -90,7 +91,39 @@ def same_file_is_another_import():
     client("DROP", "t")
 
 
+def every_listing_is_of_one_import():
+    """The import is replaced before each of a command's requests in turn, after its first two.
+    Those sign in and choose the import."""
+    file = numbered("é".encode(), 1_001) + "x,é\n".encode() * 1_001
+
+    def publish_file():
+        upload("t", "comma no_header 1001 id:int,note:text", file)
+        client("COMMIT", "t")
+
+    def receive_in_other_encoding():
+        upload("t", f"encoding=windows1252 {TERMS}", file)
+
+    def replace_if_due():
+        if next(requests) == due:
+            client("DROP", "t")
+            replace()
+
+    for command, replace in itertools.product(
+        ["errors", "rows", "export"], [publish_file, receive_in_other_encoding]
+    ):
+        for due in itertools.count(2):
+            publish_file()
+            whole, requests = client(command, "t"), itertools.count()
+            done = finish(start_client(command, "t", port=Relay(replace_if_due).port))
+            client("DROP", "t")
+            if next(requests) <= due:
+                assert (done.returncode, done.stdout) == (0, whole)
+                break
+            assert_stopped(done, whole)
+
+
 run_checks(
+    every_listing_is_of_one_import,
     errors_are_whole_or_marked,
     printed_row_can_be_mended,
     table_is_replaced_under_a_listing,
