@@ -47,5 +47,6 @@
 - A chunk that ends before what has been received gets the current status, and isn't checked.
 - The quota counts a file's bytes, its replacements' bytes, and 64 more for each row. It doesn't count keys, and it never refuses END, ALLOW, COMMIT or DROP.
 - Keeping customers apart (rule 7) is about their data. They share connections, memory and disk, so one's load can get the others `ERR busy` or `ERR down`.
+- A serial counts the imports that its customer has begun, from 1. One that was begun before there were serials has 0.
 - An import stays until it's dropped. Its name and quota are free at once, and its rows are removed in the background. A repeated DROP gets `ERR missing`.
 - A connection is closed after five idle minutes, a minute's silence within a request, or five minutes on one request.

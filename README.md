@@ -44,18 +44,21 @@ A request is one line of words. CHUNK and FIX are followed by exactly SIZE bytes
 | `CHUNK NAME OFFSET SIZE CRC` | Adds bytes to the file. **The CRC is of the file from its start to the end of this chunk,** so it also catches a resume with another file. Bytes that were already received are skipped. |
 | `END NAME SIZE CRC` | Ends the file, given its whole size and CRC. |
 | `STATUS NAME` | Says where to resume. |
-| `ERRORS NAME AFTER` | Lists rejected rows whose numbers are over AFTER, at any time. |
+| `SERIAL NAME` | Replies `OK SERIAL`, a number that no later import of that name will have. |
+| `ERRORS NAME AFTER [SERIAL]` | Lists rejected rows whose numbers are over AFTER, at any time. |
 | `FIX NAME ROW SIZE CRC` | After END, replaces one rejected row. The CRC is of the new row. |
 | `ALLOW NAME ALLOWANCE` | Raises or lowers the allowance, at any time, and commits nothing. After the commit, one that's below the number of rejected rows gets `ERR committed`. |
 | `COMMIT NAME` | Publishes the accepted rows, if no more are rejected than the latest ALLOWANCE. Otherwise more can be fixed, or allowed. |
-| `ROWS NAME AFTER` | Lists a committed table's rows whose numbers are over AFTER. |
-| `EXPORT NAME AFTER` | Lists the same rows as ROWS, each rewritten in the standard form. |
+| `ROWS NAME AFTER [SERIAL]` | Lists a committed table's rows whose numbers are over AFTER. |
+| `EXPORT NAME AFTER [SERIAL]` | Lists the same rows as ROWS, each rewritten in the standard form. |
 | `DROP NAME` | Deletes an import, even a committed one. Replies `OK`. |
 | `LIST` | Replies `OK COUNT`, and then a name and a status on each line. |
 
 ERRORS, ROWS and EXPORT reply `OK COUNT`, with up to 1,000 rows, or fewer if they or their reasons are long, and a count of 0 when there are no more. Each row is then a line `NUMBER SIZE [REASON]`, SIZE bytes, and a line feed. ERRORS and ROWS give the bytes as they were sent. The other requests reply with a status, whose phase is `receiving`, `correcting` or `committed`:
 
     OK receiving bytes=1048576 crc=1a2b3c4d accepted=9120 rejected=2
+
+**To list one import only,** send SERIAL first, and give its number in each ERRORS, ROWS or EXPORT. Once that import is dropped they get `ERR missing`, even if another has taken its name, and even on a new connection or after a restart. Without the number, each page is of whichever import has the name then. If you need the import's options, send STATUS after SERIAL and before the first page.
 
 A refusal is `ERR WORD`, and src/refusal.stet explains the words. There are also `ERR long_row ROW` (see Limits), `ERR invalid REASON` for a replacement that fails the checks, and `ERR down` if the disk fails or is full. After `ERR down` or no reply, send the request again, which is always safe. `ERR auth`, `ERR malformed PART` and `ERR busy` close the connection.
 

@@ -8,8 +8,13 @@ import ./splitter
 // Without this, a file of empty lines would take far more of the disk than of its quota.
 const row_overhead = 64
 
-// An id is never used twice, though a name may be. Clients don't see ids.
+// An id is never used twice, though a name may be. Clients don't see ids, which would show how
+// many imports other customers have begun.
 pub type ImportId = distinct Int
+
+// What a client sees in place of an id. It counts just its own customer's imports, from 1. Those
+// that an earlier build began all have 0.
+pub type Serial = Size
 
 pub type Phase = receiving | correcting | committed
 
@@ -24,14 +29,15 @@ pub type Import {
   pub readonly accepted: Size = 0,
   pub readonly rejected: Size = 0,
   pub readonly replaced_bytes: Size = 0,
+  pub readonly serial: Serial = 0,
 }
   // **Allowance.** No table is committed with more rejected rows than its import allows.
   claim @phase is not :committed or @rejected <= @allowance
 
 pub Import is store.Row
 
-pub fn Import.new(id: ImportId, layout: Layout, allowance: Size) -> Import {
-  Import { id, layout: Frozen.of(layout), allowance, awaits_header: layout.has_header }
+pub fn Import.new(id: ImportId, serial: Serial, layout: Layout, allowance: Size) -> Import {
+  Import { id, serial, layout: Frozen.of(layout), allowance, awaits_header: layout.has_header }
 }
 
 // How much of its customer's quota this takes.

@@ -573,6 +573,8 @@ test "every request for another customer's import finds nothing, and changes not
     connect("bob", "bob")
     for line in [
       "STATUS parts",
+      "SERIAL parts",
+      "ERRORS parts 0 1",
       "ERRORS parts 0",
       "ROWS parts 0",
       "EXPORT parts 0",
@@ -652,7 +654,9 @@ fn told_to_ann(deeds: [(Deed?, Deed?)]) -> List<Text> {
     for (annas, anns) in deeds {
       if annas is some(deed) { _ = do_deed("anna", deed) }
       if anns is some(deed) { told.push(do_deed("ann", deed)) }
-      told.push(ask("LIST\nSTATUS parts\nERRORS parts 0\nROWS parts 0\nEXPORT parts 0"))
+      told.push(
+        ask("LIST\nSTATUS parts\nSERIAL parts\nERRORS parts 0\nROWS parts 0\nEXPORT parts 0")
+      )
     }
   })
 
@@ -1234,5 +1238,44 @@ test "an ALLOW doesn't let a file with a long row be published" {
     expect ask("ALLOW parts 99") == wide_parts_status
     expect ask(end(wide_parts.bytes[..300_023])) == "ERR long_row 3\n"
     expect ask("COMMIT parts") == "ERR not_ended\n"
+  })
+}
+
+// ## Listing one import
+
+fn publish_one_bad() {
+  _ = upload("comma no_header 1 n:int", "1\nx\n")
+  expect ask("COMMIT parts").starts_with("OK")
+}
+
+test "a page that's asked for by serial is never of a later import, even of the same file" {
+  with_server(() => {
+    listing = "{each("ERRORS", "ROWS", "EXPORT")} parts 0"
+    publish_one_bad()
+    page = ask(listing)
+    expect ask("SERIAL parts") == "OK 1\n"
+    cut_power()
+    expect page.starts_with("OK 1\n") and ask("{listing} 1") == page
+
+    expect ask("DROP parts") == "OK\n"
+    cut_power()
+    expect ask("SERIAL parts") == "ERR missing\n" and ask("{listing} 1") == "ERR missing\n"
+    _ = ask("BEGIN parts comma no_header 1 n:int")
+    expect ask("{listing} 1") == "ERR missing\n"
+    publish_one_bad()
+    expect ask("{listing} 1") == "ERR missing\n"
+    expect ask("SERIAL parts") == "OK 2\n" and ask("{listing} 2") == page and ask(listing) == page
+  })
+}
+
+test "a page that races with a DROP and a BEGIN is of the old import, or is missing" {
+  with_server(() => {
+    publish_one_bad()
+    connect("other")
+    (page, _) = simulate(
+      only: [],
+      () => tasks.all(() => ask("ERRORS parts 0 1"), () => ask("DROP parts\n{begin}", "other")),
+    )
+    expect page == "OK 1\n2 1 wrong_type n\nx\n" or page == "ERR missing\n"
   })
 }

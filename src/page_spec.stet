@@ -3,6 +3,12 @@ part of state
 
 type Rows = store.Table<RowKey, Row, store.OnDisk>
 
+// The import that a request for a page is about, if it's still there.
+spec fn State.import_meant(self, name: Name, serial: Serial?) -> Import? {
+  job = try @imports.row(name)
+  if serial is none or serial == job.serial { job } else { none }
+}
+
 // What a client passes as `after` to get the page that follows these rows.
 spec fn last_number(rows: [Listed], after: Size) -> Size { rows.last()?.number else after }
 

@@ -3,9 +3,9 @@
 // Take two servers that have the same imports for one customer, and anything at all for the rest.
 // That customer's requests get the same answers from both, and leave them in agreement, as this
 // file shows. So does whatever is done for others in between (`others_make_no_difference`).
-import ./imports { Chunk }
+import ./imports { Chunk, Serial }
 import ./layout { Layout }
-import ./protocol { Request, list_reply, page_reply, status_reply }
+import ./protocol { Request, list_reply, page_reply, serial_reply, status_reply }
 import ./refusal { Refusal }
 import ./state { InvalidReplacement, Name, Quota, Replacement, State, agree_for }
 
@@ -28,16 +28,17 @@ pub fn answers_agree(
   match command {
     :begin(layout, allowance) => begins_agree(edit one, edit other, name, layout, allowance, quota)
     :status => agree(edit one, edit other, name, state => status_reply(state.find(name)))
+    :serial => agree(edit one, edit other, name, state => serial_reply(state.find(name)))
     :chunk(chunk) => chunks_agree(edit one, edit other, name, chunk, quota)
     :end(size, checksum) =>
       agree(edit one, edit other, name, state => status_reply(state.end_file(name, size, checksum)))
-    :errors(after) => errors_agree(edit one, edit other, name, after)
+    :errors(after, serial) => errors_agree(edit one, edit other, name, after, serial)
     :fix(replacement) => fixes_agree(edit one, edit other, name, replacement, quota)
     :allow(allowance) =>
       agree(edit one, edit other, name, state => status_reply(state.allow(name, allowance)))
     :commit => agree(edit one, edit other, name, state => status_reply(state.commit(name)))
-    :rows(after) => rows_agree(edit one, edit other, name, after)
-    :export(after) => exports_agree(edit one, edit other, name, after)
+    :rows(after, serial) => rows_agree(edit one, edit other, name, after, serial)
+    :export(after, serial) => exports_agree(edit one, edit other, name, after, serial)
     :drop => agree(edit one, edit other, name, state => {
       state.drop(name, now)
       concat(["OK\n"])
@@ -114,28 +115,48 @@ fn fixes_agree(
   )
 }
 
-fn errors_agree(edit one: State, edit other: State, name: Name, after: Size) -> ProofOnly<Bool>
-    fails nothing {
+fn errors_agree(
+  edit one: State,
+  edit other: State,
+  name: Name,
+  after: Size,
+  serial: Serial?,
+) -> ProofOnly<Bool> fails nothing {
   proved require agree_for(one, other, name.0)
   claim result
 
-  agree(edit one, edit other, name, state => page_reply(state.errors(name, after)))
+  agree(edit one, edit other, name, state => page_reply(state.errors(name, after, serial)))
 }
 
-fn rows_agree(edit one: State, edit other: State, name: Name, after: Size) -> ProofOnly<Bool>
-    fails nothing {
+fn rows_agree(
+  edit one: State,
+  edit other: State,
+  name: Name,
+  after: Size,
+  serial: Serial?,
+) -> ProofOnly<Bool> fails nothing {
   proved require agree_for(one, other, name.0)
   claim result
 
-  agree(edit one, edit other, name, state => page_reply(state.published(name, after)))
+  agree(edit one, edit other, name, state => page_reply(state.published(name, after, serial)))
 }
 
-fn exports_agree(edit one: State, edit other: State, name: Name, after: Size) -> ProofOnly<Bool>
-    fails nothing {
+fn exports_agree(
+  edit one: State,
+  edit other: State,
+  name: Name,
+  after: Size,
+  serial: Serial?,
+) -> ProofOnly<Bool> fails nothing {
   proved require agree_for(one, other, name.0)
   claim result
 
-  agree(edit one, edit other, name, state => page_reply(state.published(name, after).standardize()))
+  agree(
+    edit one,
+    edit other,
+    name,
+    state => page_reply(state.published(name, after, serial).standardize()),
+  )
 }
 
 // The store discards a change that's refused, so only a reply has to leave them in agreement.

@@ -1,5 +1,5 @@
 // Parses requests and writes replies. README.md lists them.
-import ./imports { Chunk, Import }
+import ./imports { Chunk, Import, Serial }
 import ./layout { Column, Delimiter, Layout, Problem, UniqueKey }
 import ./options { DateOrder, NumberMarks, Options }
 import ./refusal { Refusal }
@@ -14,14 +14,15 @@ pub type Request = list | on_import(title: Text, command: Command)
 pub type Command =
   | begin(layout: Layout, allowance: Size)
   | status
+  | serial
   | chunk(Chunk)
   | end(size: Size, checksum: u32)
-  | errors(after: Size)
+  | errors(after: Size, serial: Serial?)
   | fix(Replacement)
   | allow(allowance: Size)
   | commit
-  | rows(after: Size)
-  | export(after: Size)
+  | rows(after: Size, serial: Serial?)
+  | export(after: Size, serial: Serial?)
   | drop
 
 // The part of a line that couldn't be understood.
@@ -48,13 +49,14 @@ pub fn parse<E>(line: [u8], read_payload: fn(Size) -> List<u8> fails E) -> Reque
     ["LIST"] => return :list
     ["BEGIN", _, ..] => parse_begin(words[2..])
     ["STATUS", _] => :status
+    ["SERIAL", _] => :serial
     ["CHUNK", _, offset, size, checksum] => :chunk(Chunk {
       offset: parse_number(offset),
       checksum: parse_checksum(checksum),
       bytes: read_payload(parse_payload_size(size)),
     })
     ["END", _, size, checksum] => :end(parse_number(size), parse_checksum(checksum))
-    ["ERRORS", _, after] => :errors(parse_number(after))
+    ["ERRORS", _, after, ..] => :errors(parse_number(after), parse_serial(words[3..]))
     ["FIX", _, number, size, checksum] => :fix(Replacement {
       number: parse_number(number),
       checksum: parse_checksum(checksum),
@@ -62,8 +64,8 @@ pub fn parse<E>(line: [u8], read_payload: fn(Size) -> List<u8> fails E) -> Reque
     })
     ["ALLOW", _, allowance] => :allow(parse_number(allowance))
     ["COMMIT", _] => :commit
-    ["ROWS", _, after] => :rows(parse_number(after))
-    ["EXPORT", _, after] => :export(parse_number(after))
+    ["ROWS", _, after, ..] => :rows(parse_number(after), parse_serial(words[3..]))
+    ["EXPORT", _, after, ..] => :export(parse_number(after), parse_serial(words[3..]))
     ["DROP", _] => :drop
     else => fail Malformed.command
   }
@@ -79,6 +81,14 @@ fn parse_title(word: Str) -> Text {
 
 fn parse_number(word: Str) -> Size {
   Size.of(word.parse_digits(10) else fail Malformed.number) else fail Malformed.number
+}
+
+fn parse_serial(last_words: [Str]) -> Serial? {
+  match last_words {
+    [] => none
+    [serial] => parse_number(serial)
+    else => fail Malformed.command
+  }
 }
 
 fn parse_payload_size(word: Str) -> Size {
@@ -192,6 +202,8 @@ fn options_of(options: Options) -> Text {
 }
 
 pub fn status_reply(job: Import) -> List<u8> { concat(["OK {status_of(job)}\n"]) }
+
+pub fn serial_reply(job: Import) -> List<u8> { concat(["OK {job.serial}\n"]) }
 
 pub fn list_reply(jobs: [(Name, Import)]) -> List<u8> {
   lines = jobs.map((((_, title), job)) => "{title} {status_of(job)}\n")

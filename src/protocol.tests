@@ -23,6 +23,9 @@ test "a malformed line is told which part is wrong" {
     ("END a 1 xyz", "checksum"),
     ("EXPORT a", "command"),
     ("EXPORT a -1", "number"),
+    ("EXPORT a 0 -1", "number"),
+    ("ROWS a 0 1 2", "command"),
+    ("SERIAL a 1", "command"),
     ("ALLOW a/b 1", "name"),
     ("ALLOW a +1", "number"),
     ("ALLOW a 99999999999999999999", "number"),

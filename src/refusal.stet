@@ -1,6 +1,6 @@
 // Why a request was refused. The client gets "ERR" and the case's name.
 pub type Refusal =
-  | missing         // The customer has no import with that name.
+  | missing         // The customer has no import with that name, or with that name and serial.
   | exists          // An import has that name, and a different layout, options or allowance.
   | gap             // The chunk starts past what has been received.
   | checksum        // The bytes are damaged, or aren't from the same file as the earlier ones.

@@ -5,7 +5,7 @@ import crc
 import server/saved_state
 import server/store
 import ./cells
-import ./imports { Chunk, Import, ImportId }
+import ./imports { Chunk, Import, ImportId, Serial }
 import ./layout { KeyValue, Layout, Problem }
 import ./refusal { Refusal }
 import ./splitter { Fed, File, Raw, Splitter }
@@ -29,6 +29,8 @@ data Row { text: List<u8>, problem: Problem? = none }
 // The accepted row that has a value of a unique key.
 data Owner { number: Size }
 
+data Customer { last_serial: Serial }
+
 // An import that nobody can reach any more, but whose rows aren't all removed yet.
 pub data Dropped { next_sweep: Moment }
 pub data DroppedIndexes { next_sweep: store.Due }
@@ -40,6 +42,7 @@ pub DroppedIndexes is store.Indexes<ImportId, Dropped> {
 pub type State {
   imports: store.Table<Name, Import> = store.Table(),
   imports_begun: Int = 0,
+  customers: store.Table<Text, Customer> = store.Table(),
   pub readonly dropped: store.Table<ImportId, Dropped, store.InMemory, DroppedIndexes> =
     store.Table(),
 
@@ -106,7 +109,9 @@ pub fn State.begin(edit self, name: Name, layout: Layout, allowance: Size) -> Im
   }
 
   @imports_begun += 1
-  begun = Import(ImportId(@imports_begun), layout, allowance)
+  serial = (@customers.get(name.0)?.last_serial else 0) + 1
+  @customers.put(name.0, Customer { last_serial: serial })
+  begun = Import(ImportId(@imports_begun), serial, layout, allowance)
   @imports.insert(name, begun)
   @splitters.insert(begun.id, Splitter(layout.delimiter.byte))
   begun
@@ -495,14 +500,21 @@ fn errors_per_page(shape: Layout) -> Size {
   (bytes_per_page / max(3 * shape.longest_name(), 1)).clamp(1, rows_per_page)
 }
 
+// A listing that gives a serial finds no later import of the same name.
+fn State.find_for_page(self, name: Name, serial: Serial?) -> Import {
+  job = @find(name)
+  if serial is some(wanted) and wanted != job.serial { fail Refusal.missing }
+  job
+}
+
 // Returns the first rejected rows whose numbers are over `after`.
-pub fn State.errors(self, name: Name, after: Size) -> Page {
-  claim match @imports.row(name) {
+pub fn State.errors(self, name: Name, after: Size, serial: Serial? = none) -> Page {
+  claim match @import_meant(name, serial) {
     some(shown) => succeeds and result.shows(@rejected, shown, after, errors_per_page(shown.layout))
     none => fails Refusal(:missing)
   }
 
-  job = @find(name)
+  job = @find_for_page(name, serial)
   Page {
     layout: job.layout,
     rows: rows_after(@rejected, job.id, after, errors_per_page(job.layout)),
@@ -510,7 +522,7 @@ pub fn State.errors(self, name: Name, after: Size) -> Page {
 }
 
 // Returns a committed table's first rows whose numbers are over `after`.
-pub fn State.published(self, name: Name, after: Size) -> Page {
+pub fn State.published(self, name: Name, after: Size, serial: Serial? = none) -> Page {
   // **Publishing.** An import that's over its allowance, or isn't committed, shows no rows.
   claim if succeeds {
     @imports.row(name) is some(shown)
@@ -519,14 +531,14 @@ pub fn State.published(self, name: Name, after: Size) -> Page {
   }
 
   // A committed table always answers, and with its accepted rows.
-  claim match @imports.row(name) {
+  claim match @import_meant(name, serial) {
     some(shown) if shown.phase is :committed =>
       succeeds and result.shows(@accepted, shown, after, rows_per_page)
     some(_) => fails Refusal(:not_committed)
     none => fails Refusal(:missing)
   }
 
-  job = @find(name)
+  job = @find_for_page(name, serial)
   if job.phase is not :committed { fail Refusal.not_committed }
   Page { layout: job.layout, rows: rows_after(@accepted, job.id, after, rows_per_page) }
 }

@@ -9,7 +9,7 @@ import server/rules
 import server/saved_state
 import server/store
 import ./imports { Chunk, Import }
-import ./protocol { Command, Malformed, Request, page_reply, status_reply }
+import ./protocol { Command, Malformed, Request, page_reply, serial_reply, status_reply }
 import ./refusal { Refusal }
 import ./state { InvalidReplacement, Name, Quota, State, database }
 
@@ -97,19 +97,20 @@ fn run(name: Name, command: Command, quota: Quota) -> List<u8> {
     :begin(layout, allowance) =>
       status_reply(grow(name, quota, (state, own) => state.begin(own, layout, allowance)))
     :status => status_reply(database.state().find(name))
+    :serial => serial_reply(database.state().find(name))
     :chunk(chunk) => status_reply(add_chunk(name, chunk, quota))
     :end(size, checksum) =>
       status_reply(change(name, (state, own, _) => state.end_file(own, size, checksum)))
-    :errors(after) =>
-      page_reply(store.read_state(database.state(), state => state.errors(name, after)))
+    :errors(after, serial) =>
+      page_reply(store.read_state(database.state(), state => state.errors(name, after, serial)))
     :fix(replacement) =>
       status_reply(grow(name, quota, (state, own) => state.replace_row(own, replacement)))
     :allow(allowance) => status_reply(set_allowance(name, allowance))
     :commit => status_reply(change(name, (state, own, _) => state.commit(own)))
-    :rows(after) =>
-      page_reply(store.read_state(database.state(), state => state.published(name, after)))
-    :export(after) => {
-      page = store.read_state(database.state(), state => state.published(name, after))
+    :rows(after, serial) =>
+      page_reply(store.read_state(database.state(), state => state.published(name, after, serial)))
+    :export(after, serial) => {
+      page = store.read_state(database.state(), state => state.published(name, after, serial))
       page_reply(page.standardize())
     }
     :drop => {
