@@ -15,7 +15,7 @@
 9. EXPORT gives each published row once, and never changes a value.
 10. Only my own ALLOW changes my import's allowance, and once it's confirmed, it survives a crash.
 11. ALLOW changes no row, error or count, and an upload goes on from where it was.
-12. The client never shows part of a row as all of it.
+12. The client never shows part of a row as all of it, or rows of two imports as one.
 13. I can resume an upload however slowly my file is read.
 
 ## Other rules

@@ -30,7 +30,7 @@ In another terminal, with the client in client/ (Python 3.10 or later):
     client COMMIT sales
     client export sales                  # 2026-03-14,1234.50
 
-`upload` may take any time to read its file. If its connection has been closed meanwhile, it opens another, and fails if that doesn't work either.
+`upload` may take any time to read its file, and `errors`, `rows` and `export` to print. If the connection has been closed meanwhile, they open another, and fail if that doesn't work either. Those three each list one import. If it's dropped before they've read it all, they stop with `ERR missing` and exit with 1.
 
 `errors` prints each row whole, between quotes and with Python's escapes: `\\` for a backslash, `\t`, `\r` and `\n`, `\'` if the row has both kinds of quote, and the likes of `\x00` or `\u200b` for a character that can't be printed. Bytes that aren't text show as `�`. `fix` takes its text as it is, so undo the escapes in a row that you copy. Only a `too_long` row is cut, at 200 bytes, and its line ends with ` (cut short)`.
 

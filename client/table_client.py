@@ -81,13 +81,22 @@ class Client:
     def fix(self, name, number, row):
         return self.ask(f"FIX {name} {number} {len(row)} {zlib.crc32(row):08x}", row)
 
-    def pages(self, command, name):
-        """Yields the number, the reason and the text of each row of ERRORS, ROWS or EXPORT."""
-        number = 0
-        while count := int(self.ask(f"{command} {name} {number}").split()[1]):
-            for _ in range(count):
-                number, size, *reason = self.read_line().split()
-                yield int(number), " ".join(reason), self.read_text(int(size))
+    def serial(self, name):
+        return self.ask(f"SERIAL {name}").split()[1]
+
+    def pages(self, command, name, serial=None):
+        """Yields the number, the reason and the text of each row of ERRORS, ROWS or EXPORT. They're
+        all of the import with this serial, or else of the one that has the name at the start."""
+        number, serial = 0, serial or self.serial(name)
+        while count := int(self.ask_after_wait(f"{command} {name} {number} {serial}").split()[1]):
+            # The caller may wait for longer than the server would, so the page is read first.
+            rows = []
+            try:
+                for _ in range(count):
+                    number, size, *reason = self.read_line().split()
+                    rows.append((int(number), " ".join(reason), self.read_text(int(size))))
+            finally:
+                yield from rows
 
 
 def to_windows1252(text):
@@ -111,8 +120,9 @@ def run(client, words):
             encode = to_windows1252 if client.is_windows1252(name) else os.fsencode
             print(client.fix(name, number, encode(text)))
         case ["errors", name]:
+            serial = client.serial(name)  # First, so that the encoding is of the same import.
             encoding = "cp1252" if client.is_windows1252(name) else "utf-8"
-            for number, reason, text in client.pages("ERRORS", name):
+            for number, reason, text in client.pages("ERRORS", name, serial):
                 print(f"row {number}: {reason}: {quote_row(text, reason, encoding)}")
         case ["rows" | "export" as listing, name]:
             for _, _, text in client.pages(listing.upper(), name):

@@ -7,7 +7,7 @@ import select
 import sys
 
 sys.dont_write_bytecode = True
-from harness import MAX_ROW_SIZE, Relay, client, finish, run_checks, start_client, upload
+from harness import MAX_ROW_SIZE, PORT, Relay, client, finish, run_checks, start_client, upload
 
 TERMS = "comma no_header 9 id:int,note:text"
 
@@ -55,9 +55,9 @@ def publish(file, last_row=None):
     client("COMMIT", "t")
 
 
-def start_waiting(*words):
+def start_waiting(*words, port=PORT):
     """Returns once the client has begun to print, to a pipe that's too small for the rest."""
-    lister = start_client(*words)
+    lister = start_client(*words, port=port)
     assert select.select([lister.stdout], [], [], 60)[0]
     return lister
 
@@ -122,10 +122,26 @@ def every_listing_is_of_one_import():
             assert_stopped(done, whole)
 
 
+def listing_outlasts_its_connection():
+    """The server closes a connection that waits too long, even partway through a page."""
+    file = (b"1,%s\n" % (b"a" * 200_000)) * 20
+    publish(file)
+    relay = Relay()
+    patient, late = [start_waiting("export", "t", port=relay.port) for _ in range(2)]
+    relay.hang_up()
+    done = finish(patient)
+    assert done.returncode == 0 and done.stdout == file, done.stderr
+    client("DROP", "t")
+    publish(file)
+    assert_stopped(finish(late), file)
+    client("DROP", "t")
+
+
 run_checks(
     every_listing_is_of_one_import,
     errors_are_whole_or_marked,
     printed_row_can_be_mended,
     table_is_replaced_under_a_listing,
     same_file_is_another_import,
+    listing_outlasts_its_connection,
 )

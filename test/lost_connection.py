@@ -13,8 +13,9 @@ from table_client import Client
 def rows_before_hanging_up(reply):
     def serve():
         connection, _ = listener.accept()
+        listener.close()
         with connection, connection.makefile("rb") as requests:
-            for answer in [b"OK\n", reply]:
+            for answer in [b"OK\n", b"OK 1\n", reply]:
                 requests.readline()
                 connection.sendall(answer)
 
