@@ -109,6 +109,15 @@ proof fn none_is_skipped(rows: [Listed], stored: Rows, id: ImportId) {
   if rows.size > 0 { none_is_skipped(rows[..rows.size - 1], stored, id) }
 }
 
+// **One import.** Whatever has happened since a client asked for an import's serial, a page that it
+// asks for by that serial is of the same import, or else is refused.
+pub proof fn serial_means_one_import(then: State, now: State, name: Name) {
+  require then.is_valid(), reuses_no_serial(then, now)
+  claim if then.imports.row(name) is some(was) and now.import_meant(name, was.serial) is some(job) {
+    job.id == was.id
+  }
+}
+
 // **Values.** Every accepted row has a standard form, and that has the values that were sent.
 pub proof fn export_keeps_values(state: State, name: Name, number: Size) {
   require state.is_valid()

@@ -50,7 +50,10 @@ fn lists_agree(one: State, other: State, customer: Str) -> ProofOnly<Bool> fails
   proved require agree_for(one, other, customer)
   claim result
 
-  is_same = list_reply(one.imports_of(customer)) == list_reply(other.imports_of(customer))
+  (a, b) = (one.imports_of(customer), other.imports_of(customer))
+  prove a.map(entry => entry.0) == b.map(entry => entry.0)
+  prove every at, (name, job) in a { name == b[at].0 and job.is_like(b[at].1) }
+  is_same = list_reply(a) == list_reply(b)
   proof_only(is_same)
 }
 

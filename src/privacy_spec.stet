@@ -31,9 +31,12 @@ spec fn State.room_of(self, names: [Name]) -> Int { names.sum(name => @room_at(n
 // Two servers have the same imports for this customer, though maybe under other ids. Nothing is
 // said of what they have for anyone else.
 pub spec fn agree_for(one: State, other: State, customer: Str) -> Bool {
-  one.is_valid() and other.is_valid() and every name: Name {
-    if name.0 == customer { agree_on(one, other, name) }
-  }
+  one.is_valid()
+    and other.is_valid()
+    and one.last_serial(customer) == other.last_serial(customer)
+    and every name: Name {
+      if name.0 == customer { agree_on(one, other, name) }
+    }
 }
 
 spec fn agree_on(one: State, other: State, name: Name) -> Bool {

@@ -114,6 +114,7 @@ spec fn ends_file(
 
 spec fn has_same_terms(was: Import, job: Import) -> Bool {
   job.id == was.id
+    and job.serial == was.serial
     and job.layout == was.layout
     and job.allowance == was.allowance
     and job.replaced_bytes == was.replaced_bytes

@@ -64,6 +64,7 @@ pub State is saved_state.Stored {
       proved require if before.is_valid() { after.is_valid() }
       proved require if before.is_valid() { keeps_progress(before, after) }
       proved require if before.is_valid() { keeps_committed_tables(before, after) }
+      proved require if before.is_valid() { reuses_no_serial(before, after) }
     }
   }
 }
@@ -95,7 +96,9 @@ pub fn State.begin(edit self, name: Name, layout: Layout, allowance: Size) -> Im
   }
 
   claim if (old self).is_valid() and (old self).imports.row(name) is none {
-    succeeds and @has_read(result, File { delimiter: layout.delimiter.byte, bytes: [] })
+    succeeds
+      and @has_read(result, File { delimiter: layout.delimiter.byte, bytes: [] })
+      and result.serial == (old self).last_serial(name.0) + 1
   }
 
   claim if (old self).imports.row(name) is not none { identical(self, old self) }
@@ -437,8 +440,14 @@ pub fn State.allow(edit self, name: Name, allowance: Size) -> Import {
   }
 
   var job = @find(name)
+  spec was = job
   job.allow(allowance)
   @imports.put(name, job)
+  proof still_stores(old self, was, self, job)
+  prove every file: File {
+    if (old self).has_read(was, file) { @has_read(job, file) }
+  }
+
   job
 }
 

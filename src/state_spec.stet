@@ -91,9 +91,13 @@ spec fn State.ids_are_apart(self) -> Bool {
     }
 }
 
+spec fn State.last_serial(self, customer: Text) -> Int {
+  @customers.row(customer)?.last_serial else 0
+}
+
 spec fn State.is_valid(self) -> Bool {
   @ids_are_apart() and every name: Name {
-    if @imports.row(name) is some(job) { @is_sound(job) }
+    if @imports.row(name) is some(job) { @is_sound(job) and job.serial <= @last_serial(name.0) }
   }
 }
 
@@ -148,6 +152,7 @@ spec fn keeps_progress(before: State, after: State) -> Bool {
 
 spec fn moves_on(was: Import, job: Import) -> Bool {
   job.id == was.id
+    and job.serial == was.serial
     and job.layout == was.layout
     and if was.phase is :receiving {
       job.received >= was.received
@@ -178,22 +183,51 @@ spec fn keeps_allowances(before: State, after: State) -> Bool {
   }
 }
 
+// **Serials.** An import either had its name and its serial before, or has a serial that's new.
+spec fn reuses_no_serial(before: State, after: State) -> Bool {
+  (every customer: Text { after.last_serial(customer) >= before.last_serial(customer) })
+    and every name: Name {
+      if after.imports.row(name) is some(job) and job.serial <= before.last_serial(name.0) {
+        before.imports.row(name) is some(was) and was.serial == job.serial and was.id == job.id
+      }
+    }
+}
+
+// So it holds across any number of changes.
+pub proof fn serials_stay_unused(first: State, second: State, third: State) {
+  require reuses_no_serial(first, second), reuses_no_serial(second, third)
+  claim reuses_no_serial(first, third)
+}
+
 spec fn is_safe_change(before: State, after: State) -> Bool {
   if before.is_valid() {
-    after.is_valid() and keeps_progress(before, after) and keeps_committed_tables(before, after)
+    after.is_valid()
+      and keeps_progress(before, after)
+      and keeps_committed_tables(before, after)
+      and reuses_no_serial(before, after)
   }
 }
 
 // **Apart.** Every import but the named one is just as it was, with its rows, its keys and its
-// half-read row, and no other has been added.
+// half-read row, and no other has been added. A customer's serials count only their own imports.
 spec fn changes_only(before: State, after: State, changed: Name?) -> Bool {
   if before.is_valid() {
-    every name: Name {
+    counts_own_serials(before, after, changed) and every name: Name {
       if name != changed {
         after.imports.row(name) == before.imports.row(name)
           and if before.imports.row(name) is some(job) { has_same_data(before, after, job.id) }
       }
     }
+  }
+}
+
+spec fn counts_own_serials(before: State, after: State, changed: Name?) -> Bool {
+  every customer: Text {
+    has_begun = changed is some(name)
+      and name.0 == customer
+      and before.imports.row(name) is none
+      and after.imports.row(name) is not none
+    after.last_serial(customer) == before.last_serial(customer) + if has_begun { 1 } else { 0 }
   }
 }
 
@@ -208,6 +242,7 @@ spec fn adds_rows(before: State, was: Import, after: State, job: Import, count: 
     and (if before.counts_each_row_once(was) { after.counts_each_row_once(job) })
     and (if before.has_right_keys(job.id, job.layout) { after.has_right_keys(job.id, job.layout) })
     and job.id == was.id
+    and job.serial == was.serial
     and job.layout == was.layout
     and job.allowance == was.allowance
     and job.replaced_bytes == was.replaced_bytes
@@ -221,6 +256,7 @@ spec fn adds_rows(before: State, was: Import, after: State, job: Import, count: 
 spec fn changes_only_rows_of(before: State, after: State, changed: ImportId) -> Bool {
   identical(after.imports, before.imports)
     and identical(after.dropped, before.dropped)
+    and identical(after.customers, before.customers)
     and after.imports_begun == before.imports_begun
     and every id: ImportId {
       if id != changed { has_same_data(before, after, id) }
