@@ -557,6 +557,60 @@ test "a stray quote that was open past the limits doesn't shift a later long row
   })
 }
 
+// ## Quotes in a line that's too long
+
+const notes = "comma no_header 9 id:int,note:text"
+const too_many: Text = "x".repeat(300_000)
+
+// Each error's number and reason. No row in these files begins with a number and a space.
+fn reasons() -> List<Text> {
+  ask("ERRORS parts 0").lines()[1..].filter_map(line => match line.words().list()[..] {
+    [number, _, reason] if number.to_int() is not none => some("{number} {reason}")
+    else => none
+  })
+}
+
+test "a stray quote late in a line that's too long spoils just that line" {
+  with_server(() => {
+    file = file_with(["1,{too_many} 5\" nail", "2,ok", "3,pipe 12\"", "4,ok"])
+    _ = ask("BEGIN parts {notes}")
+    if each(true, false) {
+      _ = send_in_chunks(file.bytes[..4 * 70_001], 70_001)
+      cut_power()
+      _ = send("ann", chunk(file, 4 * 70_001, file.size))
+    } else {
+      _ = send_whole(file)
+    }
+
+    expect ask(end(file)) == "OK correcting bytes=300032 crc=8a077b0d accepted=2 rejected=2\n"
+    expect reasons() == ["1 too_long", "3 bad_quoting"]
+  })
+}
+
+test "a quoted cell that's broken late in a line that's too long opens no row" {
+  with_server(() => {
+    file = file_with(["1,\"{too_many} 5\" nail\"", "2,ok", "3,\"", "ok\"", "4,ok"])
+    expect upload(notes, file) == "OK correcting bytes=300031 crc=10beb4ac accepted=3 rejected=1\n"
+    expect reasons() == ["1 too_long"]
+  })
+}
+
+test "a line that's too long can show that an earlier quote was a stray one" {
+  with_server(() => {
+    file = file_with(["1,\"a", "{too_many} 5\" nail\"", "3,ok", "4,pipe 12\""])
+    expect upload(notes, file) == "OK correcting bytes=300031 crc=d8df10d6 accepted=1 rejected=3\n"
+    expect reasons() == ["1 unclosed_quote", "2 too_long", "4 bad_quoting"]
+  })
+}
+
+test "a cell that opens late in a line that's too long still makes a long row" {
+  with_server(() => {
+    _ = ask("BEGIN parts {notes}")
+    expect send_whole(file_with(["1,{too_many},\"a", "b\"", "2,ok"])) == "ERR long_row 1\n"
+    expect ask("STATUS parts") == "OK receiving bytes=300009 crc=b8580f4b accepted=0 rejected=2\n"
+  })
+}
+
 // ## Keeping customers apart
 
 test "every request for another customer's import finds nothing, and changes nothing" {
