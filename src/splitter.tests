@@ -75,3 +75,28 @@ test "a file that the csv library wrote has the same rows" (table_rows: [([Piece
 
   expect rows_of(written.join("")) == written
 }
+
+// Two files differ in a run of letters, which is so long in the second that no more than `kept` of
+// its line's later bytes are kept.
+test "a quote means the same however long its line is" (
+  before: [Piece],
+  after: [Piece],
+  kept: Piece,
+) {
+  set_time_limit(120s)
+  start = each("", "\u{feff}", "1,\"a\n") + text_of(before) + each("", ",", ",\"")
+  rest = text_of(after) + each("", "\r", "\r\nb\"\n2,b\n")
+  used = start.size - (start.find_last('\n').map(at => at + 1) else 0)
+  run = "z".repeat(
+    max_line_size + 1 - used - min(kept, rest.find('\n').map(at => at + 1) else rest.size)
+  )
+
+  short_rows = rows_of("{start}z{rest}")
+  at = short_rows.find_where(row => row.has('z')) else panic("every byte is in a row")
+  is_one_line = not short_rows[at].trim_suffix("\n").has('\n')
+  expect splits_a_row(start + run + rest) == not is_one_line
+  if is_one_line {
+    long_rows = rows_of(start + run + rest)
+    expect long_rows[..at] == short_rows[..at] and long_rows[at + 1..] == short_rows[at + 1..]
+  }
+}

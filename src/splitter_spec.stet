@@ -62,8 +62,12 @@ spec fn without_mark(bytes: [u8]) -> [u8] {
   if bytes.size >= 3 and bytes[..3] == [0xef, 0xbb, 0xbf] { bytes[3..] } else { bytes }
 }
 
+spec fn View.unmarked(self, line: [u8]) -> [u8] {
+  if @is_on_first_line { without_mark(line) } else { line }
+}
+
 spec fn View.end_line(self) -> View {
-  line = if @is_on_first_line { without_mark(@line) } else { @line[..] }
+  line = @unmarked(@line)
   next = View { ..self, is_on_first_line: false, line: [] }
   added = if line.size == 0 { next } else { next.add_line(line) }
   View { ..added, has_lost_odd_quotes: false }
@@ -72,21 +76,22 @@ spec fn View.end_line(self) -> View {
 spec fn View.add_line(self, line: [u8]) -> View {
   if @held.size == 0 and not @is_past_limits { return @begin_row(line) }
 
-  if cells.mode_at_end(:quoted, line, @delimiter) is :broken {
+  if @mode_after(:quoted, line) is :broken {
     return View { ..@released(), is_past_limits: false, split_lines: none }.begin_row(line)
   }
 
-  @add_to_row(line, is_last: not @leaves_open(:quoted, line))
+  @add_to_row(line, is_last: @mode_after(:quoted, line) is not :quoted)
 }
 
 spec fn View.begin_row(self, line: [u8]) -> View {
-  if @leaves_open(:cell_start, line) { return @add_to_row(line, is_last: false) }
+  if @mode_after(:cell_start, line) is :quoted { return @add_to_row(line, is_last: false) }
   View { ..self, rows: @rows + [line] }
 }
 
-spec fn View.leaves_open(self, start: Mode, line: [u8]) -> Bool {
+spec fn View.mode_after(self, start: Mode, line: [u8]) -> Mode {
   mode = cells.mode_at_end(start, line, @delimiter)
-  mode is not :broken and (mode is :quoted) != @has_lost_odd_quotes
+  if mode is :broken or not @has_lost_odd_quotes { return mode }
+  if mode is :quoted { :after_quote } else { :quoted }
 }
 
 spec fn View.add_to_row(self, line: [u8], is_last: Bool) -> View {
@@ -255,6 +260,22 @@ pub proof fn reading_stops(reader: Splitter, start: File, rest: [u8]) {
   reading_goes_on(start, reader, rest)
 }
 
+// ## A line's length makes no difference to its quotes
+
+// What's kept of the line ends in the same mode as all of it, whether it begins a row or not.
+spec fn View.reads_as(self, whole: [u8]) -> Bool {
+  [Mode.cell_start, Mode.quoted].all(start => {
+    @mode_after(start, @unmarked(@line)) == cells.mode_at_end(start, @unmarked(whole), @delimiter)
+  })
+}
+
+// **Quotes.** That holds of any line of any file, whether a line feed ends it or the file's end.
+pub proof fn quotes_are_read_in_whole_lines(earlier: File, line: [u8]) {
+  require earlier.bytes.last() is none | some('\n'), not line.has('\n')
+  claim earlier.plus(line).view().reads_as(line)
+  claim earlier.plus(line).view().grown('\n').reads_as(line + ['\n'])
+}
+
 // ## A long row's number
 
 // A long row always has a number, which is that of one of the file's rows, and not of the last.
@@ -362,8 +383,7 @@ proof fn end_line_accounts(view: View, file: [u8]) {
   claim view.end_line().has_too_long_row() or view.end_line().bytes() == without_mark(file)
   claim view.end_line().held_size >= 0
 
-  line = if view.is_on_first_line { without_mark(view.line) } else { view.line[..] }
-  add_line_accounts(View { ..view, is_on_first_line: false, line: [] }, line)
+  add_line_accounts(View { ..view, is_on_first_line: false, line: [] }, view.unmarked(view.line))
 }
 
 proof fn add_line_accounts(view: View, line: [u8]) {
