@@ -20,6 +20,7 @@
 
 ## Other rules
 - A stray quote spoils its own line, and the following lines are rows of their own. A row with broken quotes is judged line by line too, so its first line is rejected, and a later one that looks valid is accepted.
+- A quote means the same wherever it is in a line, even one that's `too_long`. But if an earlier build took part of such a line, the quotes past its limit are only counted, so a stray one there can still get `ERR long_row`.
 - A blank line is a row with one empty cell, so it's usually rejected. The line ending after the last row doesn't begin another.
 - A rejected row has one reason, which is the first that's found. It holds no keys.
 - Cells aren't trimmed, and `""` is the same as an empty cell. A NUL makes a row `not_utf8`, or `bad_encoding` in Windows-1252.

@@ -111,7 +111,7 @@ The numbers are those of the rules in NOTES.md, and the files that are named are
 - **Good requests are taken.** A chunk or an END that fits what was received is refused only if the server finds a wrong header or a long row. A valid replacement for a rejected row is taken between END and COMMIT. A quota can still refuse a chunk or a replacement, and counts only that customer's imports.
 
 ### Where the proofs stop
-- **A row is whatever the server takes for one.** That those are the rows you meant, and that a long row really is one, is only tested. With broken quotes they may not be. Lines from inside a cell can be published as rows, even from a cell that's over the limits, and two stray quotes can join several rows into one. A single line that's too long and has a stray quote can be mistaken for the start of a long row (REVIEWS.md).
+- **A row is whatever the server takes for one.** That those are the rows you meant, and that a long row really is one, is only tested. With broken quotes they may not be. Lines from inside a cell can be published as rows, even from a cell that's over the limits, and two stray quotes can join several rows into one.
 - **The formats are proved only to match their descriptions.** Those say where a row ends, how cells are read and written, how each type is spelled and what each option means. They follow the code closely and share its limits and tables, so a mistake could be in both (splitter_spec.stet, cells_spec.stet, values.stet, options_spec.stet, encoding.stet).
 - **Any request can still fail** with `ERR down`, `ERR busy` or a reset connection, for want of disk, memory or connections. Customers share those, so one's load can slow or fail another's requests. The proofs also say nothing of a request that panics.
 - **The store library is trusted,** for how its tables work and to discard a failed change whole. That what was confirmed survives a crash (6, 10) is only tested.

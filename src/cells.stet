@@ -53,6 +53,18 @@ pub fn mode_after(start: Mode, line: [u8], delimiter: u8) -> Mode {
   mode
 }
 
+// Works out `mode_after` a byte at a time, for a line that's too long to keep. The two modes differ
+// after a CR, which may yet be the line's ending.
+pub data Scan { if_line_ends: Mode, if_line_goes_on: Mode }
+
+pub fn Scan.new(start: Mode) -> Scan { Scan { if_line_ends: start, if_line_goes_on: start } }
+
+pub fn Scan.after(self, byte: u8, delimiter: u8) -> Scan {
+  if byte == '\n' { return self }
+  next = next_mode(@if_line_goes_on, symbol_of(byte, delimiter))
+  Scan { if_line_ends: if byte == '\r' { @if_line_goes_on } else { next }, if_line_goes_on: next }
+}
+
 // Why a row has no cells to check.
 pub type Unreadable = too_long | not_utf8 | bad_quoting | unclosed_quote | bad_encoding
 

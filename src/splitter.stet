@@ -10,7 +10,7 @@
 part splitter_spec
 
 import server/store
-import ./cells { Mode, max_row_size }
+import ./cells { Mode, Scan, max_row_size }
 import ./refusal { Refusal }
 
 pub const max_row_lines = 10_000
@@ -24,13 +24,30 @@ pub const max_line_size = max_row_size + byte_order_mark.size
 // short, but stays over it.
 pub type Raw = List<u8>
 
+// The quotes of a line that's too long to keep. Only its end shows whether it goes on with an open
+// cell or begins a row, so it's read both ways.
+data LongLine { as_first: Scan = Scan(:cell_start), in_cell: Scan = Scan(:quoted) }
+
+fn LongLine.after(self, byte: u8, delimiter: u8) -> LongLine {
+  LongLine { as_first: @as_first.after(byte, delimiter), in_cell: @in_cell.after(byte, delimiter) }
+}
+
+fn LongLine.mode_after(self, start: Mode) -> Mode {
+  if start is :quoted { @in_cell.if_line_ends } else { @as_first.if_line_ends }
+}
+
 pub type Splitter {
   delimiter: u8,
   is_on_first_line: Bool = true,
   line: Raw = [],        // The line that hasn't ended yet.
   held: List<Raw> = [],  // The lines before it, if they left a quoted cell open.
   held_size: Size = 0,
-  has_lost_odd_quotes: Bool = false,  // In the part of `line` that was too long to keep.
+  long_line: LongLine? = none,  // From when `line` is full.
+
+  // An earlier build only counted the quotes that didn't fit in `line`. So that goes on to the end
+  // of a line that it filled, which has no `long_line`.
+  has_lost_odd_quotes: Bool = false,
+
   is_past_limits: Bool = false,  // A cell is still open, but its row was too large to hold.
   pub readonly has_split_row: Bool = false,  // One row's lines have been returned as several rows.
 
@@ -73,6 +90,9 @@ pub fn Splitter.feed(edit self, bytes: [u8]) -> Fed {
 
     if @line.size <= max_line_size {
       @line.push(byte)
+      if @line.size > max_line_size { @long_line = @scan_line() }
+    } else if @long_line is some(so_far) {
+      @long_line = so_far.after(byte, @delimiter)
     } else if byte == '"' {
       @has_lost_odd_quotes = not @has_lost_odd_quotes
     }
@@ -106,16 +126,26 @@ pub fn Splitter.check_no_long_row(self, rows_returned: Int) fails Refusal {
   }
 }
 
+fn Splitter.mark_size(self) -> Size {
+  if @is_on_first_line and @line.starts_with(byte_order_mark) { byte_order_mark.size } else { 0 }
+}
+
+fn Splitter.scan_line(self) -> LongLine {
+  claim result == scanned(@view([]).unmarked(@line), @delimiter)
+
+  var so_far = LongLine {}
+  for byte in @line[@mark_size()..] { so_far = so_far.after(byte, @delimiter) }
+  so_far
+}
+
 fn Splitter.end_line(edit self, edit rows: List<Raw>) {
   claim @view(rows) == (old self).view(old rows).end_line()
 
-  var line = replace(edit @line, [])
-  if @is_on_first_line and line.starts_with(byte_order_mark) {
-    line.remove_range(0, byte_order_mark.size)
-  }
-
+  if @is_on_first_line { @line.remove_range(0, @mark_size()) }
+  line = replace(edit @line, [])
   @is_on_first_line = false
   if not line.is_empty() { @add_line(line, edit rows) }
+  @long_line = none
   @has_lost_odd_quotes = false
 }
 
@@ -140,9 +170,10 @@ fn Splitter.add_line(edit self, take line: Raw, edit rows: List<Raw>) {
   }
 }
 
-// Each quote in a well-formed line opens or closes a cell, or is one of a pair. So of the part
-// that's lost from a long line, it's enough to know whether it had an odd number.
+// `start` is `:cell_start` or `:quoted`.
 fn Splitter.mode_after(self, start: Mode, line: [u8]) -> Mode {
+  if @long_line is some(whole) { return whole.mode_after(start) }
+
   mode = cells.mode_after(start, line, @delimiter)
   if mode is :broken or not @has_lost_odd_quotes { return mode }
   if mode is :quoted { :after_quote } else { :quoted }

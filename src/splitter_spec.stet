@@ -9,6 +9,7 @@ spec data View {
   line: List<u8>,
   held: List<List<u8>>,
   held_size: Int,
+  long_line: LongLine? = none,
   has_lost_odd_quotes: Bool = false,
   is_past_limits: Bool = false,
   has_split_row: Bool = false,
@@ -23,6 +24,7 @@ spec fn Splitter.view(self, rows: [Raw]) -> View {
     line: @line,
     held: @held,
     held_size: @held_size,
+    long_line: @long_line,
     has_lost_odd_quotes: @has_lost_odd_quotes,
     is_past_limits: @is_past_limits,
     has_split_row: @has_split_row,
@@ -41,8 +43,22 @@ spec fn View.after_byte(self, byte: u8) -> View {
 }
 
 spec fn View.grown(self, byte: u8) -> View {
-  if @line.size <= max_line_size { return View { ..self, line: @line + [byte] } }
+  if @line.size <= max_line_size {
+    line = @line + [byte]
+    if line.size <= max_line_size { return View { ..self, line } }
+    return View { ..self, line, long_line: scanned(@unmarked(line), @delimiter) }
+  }
+
+  if @long_line is some(so_far) {
+    return View { ..self, long_line: so_far.after(byte, @delimiter) }
+  }
+
   View { ..self, has_lost_odd_quotes: @has_lost_odd_quotes != (byte == '"') }
+}
+
+spec fn scanned(line: [u8], delimiter: u8) -> LongLine {
+  last = line.last() else return LongLine {}
+  scanned(line[..line.size - 1], delimiter).after(last, delimiter)
 }
 
 // All of the bytes, or else those up to the end of the first long row.
@@ -70,7 +86,7 @@ spec fn View.end_line(self) -> View {
   line = @unmarked(@line)
   next = View { ..self, is_on_first_line: false, line: [] }
   added = if line.size == 0 { next } else { next.add_line(line) }
-  View { ..added, has_lost_odd_quotes: false }
+  View { ..added, long_line: none, has_lost_odd_quotes: false }
 }
 
 spec fn View.add_line(self, line: [u8]) -> View {
@@ -89,6 +105,8 @@ spec fn View.begin_row(self, line: [u8]) -> View {
 }
 
 spec fn View.mode_after(self, start: Mode, line: [u8]) -> Mode {
+  if @long_line is some(whole) { return whole.mode_after(start) }
+
   mode = cells.mode_at_end(start, line, @delimiter)
   if mode is :broken or not @has_lost_odd_quotes { return mode }
   if mode is :quoted { :after_quote } else { :quoted }

@@ -642,6 +642,15 @@ test "an import that went past one long row isn't given the number of the next" 
   expect state.find(first) == before
 }
 
+// The line's cell opens before the upgrade or after it, and is past what's kept either way.
+test "a long row is still found if an earlier build filled its first line" {
+  (has_lost_odd_quotes, rest) = each((true, "a\n"), (false, "\"a\n"))
+  line = "3,".pad_end(splitter.max_line_size + 1, 'a').into_bytes()
+  var state = saved_earlier(EarlierSplitter { line, has_lost_odd_quotes })
+  file = earlier_rows + rest + "b\"\n5,e\n"
+  expect upload_in_pieces(edit state, file, []) fails Refusal(:long_row(3))
+}
+
 test "a row that passes the limits after the upgrade has its number" {
   long_end = "a".repeat(cells.max_row_size) + "\"\n"
   (earlier, rest) = each(
