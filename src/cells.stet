@@ -37,6 +37,9 @@ fn symbol_of(byte: u8, delimiter: u8) -> Symbol {
   }
 }
 
+// A run of these leaves a reader where the first of them does.
+pub fn is_ordinary(byte: u8, delimiter: u8) -> Bool { symbol_of(byte, delimiter) is :other }
+
 pub fn without_line_ending(row: [u8]) -> [u8] {
   claim result == content_of(row)
 

@@ -84,8 +84,18 @@ pub fn Splitter.feed(edit self, bytes: [u8]) -> Fed {
     reading_goes_on(file, old self, bytes)
   }
 
-  var rows = List<Raw>()
+  var rows = List<Raw>(), is_in_lost_run = false
   for at, byte in bytes {
+    invariant @view(rows) == (old self).view([]).after(bytes[..at])
+    invariant (old self).view([]).part_to_read(bytes[..at]) == bytes[..at]
+    invariant if is_in_lost_run {
+      not @has_split_row
+        and @line.size > max_line_size
+        and @long_line is some(so_far)
+        and so_far.is_in_run()
+    }
+
+    if is_in_lost_run and cells.is_ordinary(byte, @delimiter) { continue }
     if @has_split_row { return Fed { size: at, rows } }
 
     if @line.size <= max_line_size {
@@ -93,6 +103,7 @@ pub fn Splitter.feed(edit self, bytes: [u8]) -> Fed {
       if @line.size > max_line_size { @long_line = @scan_line() }
     } else if @long_line is some(so_far) {
       @long_line = so_far.after(byte, @delimiter)
+      is_in_lost_run = cells.is_ordinary(byte, @delimiter)
     } else if byte == '"' {
       @has_lost_odd_quotes = not @has_lost_odd_quotes
     }

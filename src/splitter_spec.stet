@@ -61,6 +61,8 @@ spec fn scanned(line: [u8], delimiter: u8) -> LongLine {
   scanned(line[..line.size - 1], delimiter).after(last, delimiter)
 }
 
+spec fn LongLine.is_in_run(self) -> Bool { @as_first.is_in_run() and @in_cell.is_in_run() }
+
 // All of the bytes, or else those up to the end of the first long row.
 spec fn View.part_to_read(self, bytes: [u8]) -> [u8] {
   claim result.is_prefix_of(bytes)
@@ -292,6 +294,49 @@ pub proof fn quotes_are_read_in_whole_lines(earlier: File, line: [u8]) {
   require earlier.bytes.last() is none | some('\n'), not line.has('\n')
   claim earlier.plus(line).view().reads_as(line)
   claim earlier.plus(line).view().grown('\n').reads_as(line + ['\n'])
+
+  start = earlier.view()
+  after_both(earlier.start(), earlier.bytes, line)
+  line_is_followed(start, line)
+  byte_is_followed(start.after(line), line, '\n')
+  scan_reads_line(start.unmarked(line), start.delimiter)
+  scan_reads_line(start.unmarked(line + ['\n']), start.delimiter)
+}
+
+// It has kept this line so far, or else has scanned all of it.
+spec fn View.follows(self, line: [u8]) -> Bool {
+  not @has_lost_odd_quotes
+    and if line.size <= max_line_size {
+      @line == line and @long_line is none
+    } else {
+      @line.size > max_line_size and @long_line == scanned(@unmarked(line), @delimiter)
+    }
+}
+
+proof fn byte_is_followed(view: View, line: [u8], byte: u8) {
+  require view.follows(line)
+  claim view.grown(byte).follows(line + [byte])
+}
+
+proof fn line_is_followed(start: View, line: [u8]) {
+  require start.follows([]), not line.has('\n')
+  claim start.after(line).follows(line)
+  claim start.after(line).delimiter == start.delimiter
+    and start.after(line).is_on_first_line == start.is_on_first_line
+
+  if line.last() is some(last) {
+    earlier = line[..line.size - 1]
+    line_is_followed(start, earlier)
+    byte_is_followed(start.after(earlier), earlier, last)
+  }
+}
+
+proof fn scan_reads_line(line: [u8], delimiter: u8) {
+  require every at in 0..line.size - 1 { line[at] != '\n' }
+  claim scanned(line, delimiter).as_first.has_read(:cell_start, line, delimiter)
+  claim scanned(line, delimiter).in_cell.has_read(:quoted, line, delimiter)
+
+  if line.size > 0 { scan_reads_line(line[..line.size - 1], delimiter) }
 }
 
 // ## A long row's number
