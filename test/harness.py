@@ -100,17 +100,24 @@ class Relay:
         self.hang_up()
 
 
-def run_checks(*checks):
+@contextlib.contextmanager
+def running_server(data="data", **settings):
     server = subprocess.Popen(
-        [os.environ["PROGRAM"], "--listen", f"127.0.0.1:{PORT}"],
-        env={**os.environ, "TOKENS": f"ann:{TOKEN}", "BACKUP_SENT": "none"},
+        [os.environ["PROGRAM"], "--listen", f"127.0.0.1:{PORT}", "--data", data],
+        env={**os.environ, "TOKENS": f"ann:{TOKEN}", "BACKUP_SENT": "none", **settings},
         stdout=subprocess.PIPE,
     )
     try:
         assert server.stdout.readline().startswith(b"listening"), "the server didn't start"
+        yield server
+    finally:
+        server.kill()
+        server.wait()
+
+
+def run_checks(*checks):
+    with running_server():
         for check in checks:
             began = time.monotonic()
             check()
             print(f"{check.__name__}: {time.monotonic() - began:.1f} s", flush=True)
-    finally:
-        server.kill()
