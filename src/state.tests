@@ -578,6 +578,42 @@ test "the same values have the same duplicates and the same export, however they
   expect listed(state.rejected).all(row => row.problem is some(:duplicate(_, _)))
 }
 
+// ## Long keys
+
+type KeySize = Int where 0 <= it < 8
+
+// Two values of one size differ in a single letter, at their start or at their end.
+fn key_text(size: KeySize, is_marked_first: Bool, is_marked_last: Bool) -> Text {
+  letters = "a".repeat([2, 45, 64, 65, 256, 257, 1_023, 1_024][size] - 2)
+  "{if is_marked_first { "b" } else { "a" }}{letters}{if is_marked_last { "b" } else { "a" }}"
+}
+
+type KeyPosition = Int where 0 <= it < layout.max_keys
+
+test "a key of any length and position is a duplicate just when its value is the same" (
+  drawn: [(KeySize, Bool, Bool)],
+  key: KeyPosition,
+) {
+  // The keys before it are on the first column, which is empty.
+  columns = ["none", "a"].map(name => Column { name, kind: :text, is_optional: true })
+  keys: List<UniqueKey> = List.filled_by(key + 1, at => [if at < key { 0 } else { 1 }])
+  texts = drawn.map(((size, at_start, at_end)) => key_text(size, at_start, at_end))
+  var state = State {}, expected = List<Listed>()
+  for at, text in texts {
+    if texts[..at].find(text) is some(owner) {
+      expected.push(Listed {
+        number: at + 1,
+        text: ",{text}".bytes,
+        problem: :duplicate(key, owner + 1),
+      })
+    }
+  }
+
+  _ = state.begin(first, Layout { delimiter: :comma, has_header: false, columns, keys }, 0)
+  upload(edit state, texts.map(text => ",{text}\n").join(""), [])
+  expect listed(state.rejected) == expected
+}
+
 // ## Imports that an earlier build saved
 
 // A Layout as it was saved before it had options.
