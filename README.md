@@ -9,6 +9,8 @@ A TCP server that validates a huge delimited file as its chunks arrive. It repor
 
 TOKENS lists the customers, as `name:token,name:token`. Make each token from 16 random bytes. There's no TLS, so put a proxy that has it in front of any public address.
 
+The first start on data from a build that stored long keys whole rewrites every key, which takes about ten seconds for each million, and may need as much disk again. Take a backup first, since that build can't open the data afterwards.
+
 In another terminal, with the client in client/ (Python 3.10 or later):
 
     export TOKEN=change-me-0123456789
@@ -84,7 +86,9 @@ EXPORT gives any committed table's rows in UTF-8, with commas between cells. A d
 ### Limits
 Nothing is guessed from the file, even from a byte order mark, which is skipped. `03/04/2027`, `1.500` and accents are read as you declared them, right or wrong.
 
-A chunk may have 1 MiB, a row 256 KiB and 10,000 lines, a key's value 1,024 bytes, and a request's line 64 KiB. A layout may have 2,000 columns and 8 keys. Each customer may keep 1,000 imports (`--max-imports`) and 100 GB (`--max-bytes`). Rows are kept on disk: a 650 MB file of ten million rows with one key took about 80 seconds and 200 MB of memory. The quota doesn't count keys, and with long ones an import can take ten times its file's size on disk.
+A chunk may have 1 MiB, a row 256 KiB and 10,000 lines, a key's value 1,024 bytes, and a request's line 64 KiB. A layout may have 2,000 columns and 8 keys. Each customer may keep 1,000 imports (`--max-imports`) and 100 GB (`--max-bytes`). Rows are kept on disk: a 650 MB file of ten million rows with one key took about 80 seconds and 200 MB of memory.
+
+The quota doesn't count keys. With eight of them, in either encoding and however long, an import can take ten times its file's size on disk, or 2 KB for each row if that's more. The data folder also has a journal of up to about 100 MB, and holds up to 350 MB in reserve. A key's value is stored as its SHA-256 if it's over 256 bytes, or over 64 in a layout's third key and later ones.
 
 A row's limit counts its bytes as they were sent, and a key's counts its value in UTF-8. An exported row may be over the limit on rows, at up to three times its size.
 
@@ -92,7 +96,7 @@ A row that's over its limit is rejected as `too_long` if it's one line. If it's 
 
 A stray quote that a later one closes, within the limits, makes all the lines between them one row, which may be accepted.
 
-Layouts are kept in memory, and take up to 240 KB each. A page of the largest rows takes about 25 MB to read, and a chunk with eight long keys about 50 MB to save. If many of those at once use up the memory, some connections are reset, and their requests can be sent again.
+Layouts are kept in memory, and take up to 240 KB each. A page of the largest rows takes about 25 MB to read, and a chunk with eight keys of over 256 bytes about 50 MB to save, in either encoding. Shorter rows come more at a time, so with eight keys they can take 120 MB. The store's caches add to that as the data grows, and `STET_MEMORY=256M` is enough for one such upload. If many of those at once use up the memory, some connections are reset, and their requests can be sent again.
 
 ## What's proved
 The numbers are those of the rules in NOTES.md, and the files that are named are in src/.
@@ -104,7 +108,7 @@ The numbers are those of the rules in NOTES.md, and the files that are named are
 - **Changing the allowance (10, 11).** No request but its owner's ALLOW changes an import's allowance. ALLOW sets it to the number that was given, and changes nothing else that's stored. It's refused only if the import is missing, or is committed with more rejected rows than that.
 - **Listing.** ROWS gives a committed table's accepted rows, and ERRORS gives any import's rejected rows, as they're stored. A client that reads on until a page is empty gets each row once and in order, if the import isn't changed or replaced meanwhile. Nothing tells the client if it was (page_spec.stet).
 - **Exporting (9).** Rewriting a page of ROWS in the standard form keeps its rows, their order and their numbers. Every accepted row can be rewritten, and reads back with the values that the server read from your file. A number keeps its sign and digits. That the server reads the right day and month, and puts the decimal point in the right place, is only tested (page_spec.stet, layout_spec.stet, options_spec.stet).
-- **Good rows (4).** Each accepted row has a cell of the right type for each column, and no two have equal values for a unique key. A key with an empty cell doesn't count, so any number of rows may have one. A row is accepted exactly when it fits its layout and none of its keys is taken, and one that's called a duplicate does clash with the row that's named (state_spec.stet, layout_spec.stet).
+- **Good rows (4).** Each accepted row has a cell of the right type for each column, and no two have equal values for a unique key. A key with an empty cell doesn't count, so any number of rows may have one. A row is accepted exactly when it fits its layout and none of its keys is taken, and one that's called a duplicate does clash with the row that's named, unless their two long values have the same SHA-256. Nobody has ever found such a pair (state_spec.stet, layout_spec.stet, key_form.stet).
 - **Finality (5).** Until an import is dropped, no change alters an accepted row, and a rejected row can only become an accepted one, between END and COMMIT. A replacement changes only the row that it names, which then has the text that was sent. Nothing of a committed import changes but its allowance.
 - **Chunks (6).** The bytes that are taken from a chunk come next in the file, and passed its CRC. A replacement passed its own.
 - **Customers (7).** A request can change only the imports of the customer who signed in on that connection. That customer's replies and refusals, including LIST and `ERR quota`, are the same whatever other customers have stored (privacy.stet).

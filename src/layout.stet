@@ -3,6 +3,7 @@ part layout_spec
 
 import ./cells { Unreadable }
 import ./encoding { is_text }
+import ./key_form
 import ./options { Options }
 import ./values { Kind }
 
@@ -90,7 +91,7 @@ fn Layout.values_of(self, row: [u8]) -> List<Text> fails Problem {
   normal
 }
 
-// A row's value for the key at this position in the layout.
+// A row's value for the key at this position in the layout, as it's stored.
 pub data KeyValue { key: Size, text: Text }
 
 // Checks all that can be told from the row alone, and returns the key values that it would take.
@@ -115,7 +116,7 @@ pub fn Layout.check(self, row: [u8]) -> List<KeyValue> fails Problem {
     // No cell contains a NUL, so different values can't join into the same text.
     text = positions.map(at => copy normal[at]).join("\u{0}")
     if text.size > max_key_size { fail Problem.key_too_long(key) }
-    key_values.push(KeyValue { key, text })
+    key_values.push(KeyValue { key, text: key_form.stored(key, text) })
   }
 
   key_values

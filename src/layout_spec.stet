@@ -66,7 +66,7 @@ spec fn key_values_of(normal: [List<u8>], keys: [UniqueKey]) -> [KeyValue] fails
 
   text = joined(parts)
   if text.size > max_key_size { fail :key_too_long(key) }
-  earlier + [KeyValue { key, text }]
+  earlier + [KeyValue { key, text: key_form.stored_form(key, text) }]
 }
 
 spec fn joined(parts: [List<u8>]) -> [u8] {
@@ -106,18 +106,34 @@ pub proof fn passing_needs_right_types(shape: Layout, text: [u8]) {
   claim if shape.keys_of(text) succeeds { shape.has_right_types(text) }
 }
 
-// Two rows want the same key value exactly when they clash.
+// Two rows' long values for a key differ, but have the same SHA-256.
+spec fn Layout.has_collision(self, key: Int, one: [u8], other: [u8]) -> Bool {
+  @keys.get(key) is some(positions)
+    and @normal_cells(one) returns a
+    and @normal_cells(other) returns b
+    and key_form.collide(joined(key_cells(a, positions)), joined(key_cells(b, positions)))
+}
+
+// Two rows want the same key value if they clash, and otherwise only by a collision in SHA-256.
 pub proof fn clash_is_seen(shape: Layout, key: Int, one: [u8], other: [u8]) {
   claim if shape.keys_of(one) returns wanted and shape.keys_of(other) returns taken {
-    shape.has_clash(key, one, other)
-      == any value in wanted { value.key == key and taken.has(value) }
+    is_seen = any value in wanted { value.key == key and taken.has(value) }
+    if shape.has_clash(key, one, other) {
+      is_seen
+    } else {
+      not is_seen or shape.has_collision(key, one, other)
+    }
   }
 
   if shape.normal_cells(one) returns a and shape.normal_cells(other) returns b {
     lists_each_key(a, shape.keys)
     lists_each_key(b, shape.keys)
     if shape.keys.get(key) is some(positions) {
-      joining_keeps_cells_apart(key_cells(a, positions), key_cells(b, positions))
+      (x, y) = (key_cells(a, positions), key_cells(b, positions))
+      joining_keeps_cells_apart(x, y)
+      if not (x + y).any(cell => cell.size == 0) {
+        key_form.values_stay_apart(key, joined(x), joined(y))
+      }
     }
   }
 }
@@ -128,7 +144,8 @@ proof fn lists_each_key(normal: [List<u8>], keys: [UniqueKey]) {
     (every value in values {
       keys.get(value.key) is some(positions)
         and not key_cells(normal, positions).any(cell => cell.size == 0)
-        and value.text.bytes == joined(key_cells(normal, positions))
+        and value.text.bytes
+          == key_form.stored_form(value.key, joined(key_cells(normal, positions)))
     })
       and every key, positions in keys {
         key_cells(normal, positions).any(cell => cell.size == 0)

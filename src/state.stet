@@ -6,6 +6,7 @@ import server/saved_state
 import server/store
 import ./cells
 import ./imports { Chunk, Import, ImportId, Serial }
+import ./key_form
 import ./layout { KeyValue, Layout, Problem }
 import ./refusal { Refusal }
 import ./splitter { Fed, File, Raw, Splitter }
@@ -53,7 +54,13 @@ pub type State {
   owners: store.Table<(ImportId, Size, Text), Owner, store.OnDisk> = store.Table(),
 }
 
-pub State is store.Tables
+pub State is store.Tables { owners as store.key_version(2, by: from_whole_value) }
+
+// Earlier builds stored every value whole.
+fn from_whole_value(earlier: (ImportId, Size, Text)) -> (ImportId, Size, Text)? {
+  (id, key, value) = earlier
+  (id, key, key_form.stored(key, value))
+}
 
 pub const database = saved_state.Database<State>.new()
 

@@ -631,6 +631,16 @@ test "a layout that was saved before there were options has none" {
   expect read_row<Layout>(saved) == parts_layout()
 }
 
+test "a value that was saved whole still has its owner after the upgrade" (
+  size: KeySize,
+  key: KeyPosition,
+) {
+  text = key_text(size, true, false)
+  shape = Layout { ..parts_layout(), keys: List.filled(layout.max_keys, [1]) }
+  wanted = shape.check("1,{text}")[key]
+  expect from_whole_value((ImportId(1), key, text)) == (ImportId(1), key, wanted.text)
+}
+
 // A Splitter as it was saved before it counted a long row's lines.
 data EarlierSplitter {
   delimiter: u8 = ',',
