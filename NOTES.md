@@ -1,7 +1,7 @@
 # Notes
 
 ## Open questions about the spec
-- Should ALLOW be able to take back a commit? It may lower the allowance "at any time", but a committed table's rows are already published, so going below its rejected rows would break rule 3, and withdrawing the rows would break rule 5. For now just that ALLOW gets `ERR committed`, and changes nothing. DROP still withdraws a table.
+None.
 
 ## Rules that must always hold
 1. I get the same accepted rows, the same errors and the same refusal wherever my file was split or interrupted, even if it has a long row.
@@ -35,7 +35,7 @@
 - A replacement that fails the checks changes nothing, and the row keeps its first error.
 - The allowance is a number of rejected rows. BEGIN gives the first, and each ALLOW replaces it. Until the commit, it may be lower than the number that are rejected so far.
 - COMMIT goes by the latest allowance, and ALLOW commits nothing itself. A repeated BEGIN with any other allowance gets `ERR exists`, and never sets it back.
-- After the commit, ALLOW takes any number that covers the rejected rows. The table stays as it is, so only a repeated BEGIN shows the difference.
+- ALLOW never takes back a commit. After one, it takes any number that covers the rejected rows, and a lower one gets `ERR committed`. The table stays as it is, so only a repeated BEGIN shows the difference.
 - To publish is to let the customer read the accepted rows back. Nothing is sent anywhere else.
 - A rejected row can't be deleted. If it isn't replaced, it counts against the allowance, and ERRORS still lists it after the commit.
 - A wrong header refuses the request that completes it. If part of it was already saved, drop the import and begin again.
@@ -50,4 +50,5 @@
 - Keeping customers apart (rule 7) is about their data. They share connections, memory and disk, so one's load can get the others `ERR busy` or `ERR down`.
 - A serial counts the imports that its customer has begun, from 1. One that was begun before there were serials has 0.
 - An import stays until it's dropped. Its name and quota are free at once, and its rows are removed in the background. A repeated DROP gets `ERR missing`.
+- A request that's held up takes effect when it arrives, even an ALLOW or a DROP that was sent again meanwhile.
 - A connection is closed after five idle minutes, a minute's silence within a request, or five minutes on one request.

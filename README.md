@@ -62,7 +62,7 @@ ERRORS, ROWS and EXPORT reply `OK COUNT`, with up to 1,000 rows, or fewer if the
 
 **To list one import only,** send SERIAL first, and give its number in each ERRORS, ROWS or EXPORT. Once that import is dropped they get `ERR missing`, even if another has taken its name, and even on a new connection or after a restart. Without the number, each page is of whichever import has the name then. If you need the import's options, send STATUS after SERIAL and before the first page.
 
-A refusal is `ERR WORD`, and src/refusal.stet explains the words. There are also `ERR long_row ROW` (see Limits), `ERR invalid REASON` for a replacement that fails the checks, and `ERR down` if the disk fails or is full. After `ERR down` or no reply, send the request again, which is always safe. `ERR auth`, `ERR malformed PART` and `ERR busy` close the connection.
+A refusal is `ERR WORD`, and src/refusal.stet explains the words. There are also `ERR long_row ROW` (see Limits), `ERR invalid REASON` for a replacement that fails the checks, and `ERR down` if the disk fails or is full. After `ERR down` or no reply, send the request again, which never counts a row twice. But one that was only held up takes effect when it arrives, even an ALLOW or a DROP. `ERR auth`, `ERR malformed PART` and `ERR busy` close the connection.
 
 ### Describing a file
 - NAME is up to 64 letters, digits, `-`, `_` and `.`.
@@ -103,15 +103,16 @@ The numbers are those of the rules in NOTES.md, and the files that are named are
 
 - **Cuts (1).** Two uploads of one file with one layout end with the same accepted rows and errors, wherever they were split. After each chunk, the import holds just what a plain model without chunks gives for the file so far (file_spec.stet).
 - **Long rows (1, 8).** Once the server finds a long row, it takes nothing past that row's end, and the file can't be ended or committed. Where it stops, and the number in `ERR long_row`, depend on the file alone. Finding long rows isn't proved (see below), and that the number is that of the row's first line is only tested.
+- **Long lines.** Whether a line leaves a quoted cell open, closes one or has broken quotes is worked out from all of it, however long it is (splitter_spec.stet).
 - **Counting (2).** After END, each of the file's rows but a header is stored once under its number, with the text that was read. If no row is too long, nothing of the file is lost or repeated: the header and the rows, with their line endings, are the whole file after any byte order mark. After every change, each row is accepted or rejected, never both, and the two counts match what's stored.
 - **Allowance (3).** A commit succeeds exactly when the file has ended and the rejected rows are within the latest allowance. No committed table is ever over its allowance, and ROWS is refused for any import that isn't committed.
 - **Changing the allowance (10, 11).** No request but its owner's ALLOW changes an import's allowance. ALLOW sets it to the number that was given, and changes nothing else that's stored. It's refused only if the import is missing, or is committed with more rejected rows than that.
-- **Listing.** ROWS gives a committed table's accepted rows, and ERRORS gives any import's rejected rows, as they're stored. A client that reads on until a page is empty gets each row once and in order, if the import isn't changed or replaced meanwhile. Nothing tells the client if it was (page_spec.stet).
+- **Listing (12).** ROWS gives a committed table's accepted rows, and ERRORS gives any import's rejected rows, as they're stored. A client that reads on until a page is empty gets each row once and in order, if the import isn't changed or replaced meanwhile. No two imports of one name ever have the same serial, so a page that's asked for by serial is of that import or is refused. That the client asks in that way is only tested (page_spec.stet).
 - **Exporting (9).** Rewriting a page of ROWS in the standard form keeps its rows, their order and their numbers. Every accepted row can be rewritten, and reads back with the values that the server read from your file. A number keeps its sign and digits. That the server reads the right day and month, and puts the decimal point in the right place, is only tested (page_spec.stet, layout_spec.stet, options_spec.stet).
 - **Good rows (4).** Each accepted row has a cell of the right type for each column, and no two have equal values for a unique key. A key with an empty cell doesn't count, so any number of rows may have one. A row is accepted exactly when it fits its layout and none of its keys is taken, and one that's called a duplicate does clash with the row that's named, unless their two long values have the same SHA-256. Nobody has ever found such a pair (state_spec.stet, layout_spec.stet, key_form.stet).
 - **Finality (5).** Until an import is dropped, no change alters an accepted row, and a rejected row can only become an accepted one, between END and COMMIT. A replacement changes only the row that it names, which then has the text that was sent. Nothing of a committed import changes but its allowance.
 - **Chunks (6).** The bytes that are taken from a chunk come next in the file, and passed its CRC. A replacement passed its own.
-- **Customers (7).** A request can change only the imports of the customer who signed in on that connection. That customer's replies and refusals, including LIST and `ERR quota`, are the same whatever other customers have stored (privacy.stet).
+- **Customers (7).** A request can change only the imports of the customer who signed in on that connection. That customer's replies and refusals, including LIST, SERIAL and `ERR quota`, are the same whatever other customers have stored (privacy.stet).
 - **Good requests are taken.** A chunk or an END that fits what was received is refused only if the server finds a wrong header or a long row. A valid replacement for a rejected row is taken between END and COMMIT. A quota can still refuse a chunk or a replacement, and counts only that customer's imports.
 
 ### Where the proofs stop
@@ -127,7 +128,7 @@ The numbers are those of the rules in NOTES.md, and the files that are named are
 - That the descriptions of the options are the right ones: which day a date names, where a number's marks may go, and which character each byte is. Drawn values have to give the same duplicates and the same export however they're written.
 - That confirmed requests survive crashes and disk faults, and that clients can race safely. An upload is resumed after a power failure at every byte of a small file.
 - That each request is parsed, passed to the right function, and has its reply written correctly, and that a long chunk is read to its end, all into one import, or else gets the refusal. The whole server is also run with and without a second customer, and has to tell the first the same.
-- That an import which an earlier build took past a row's limits keeps its counts, and is refused without a number, and that a layout which was saved before there were options has none.
+- That an import which an earlier build took past a row's limits keeps its counts, and is refused without a number, that a layout which was saved before there were options has none, and that a long row is still found if an earlier build took part of its first line. Of the upgrade that rewrites keys, only the conversion of each key is tested.
 - Which tokens are valid, the timeouts, when a quota is checked, and the removal of dropped rows.
 
-test/real_server.py runs the built server with a large file, kills, 50 clients, long rows and the largest requests. test/spreadsheets.py runs the client's commands on it, with 100,000 rows in each style and the largest exports, and compares those with what Python writes. test/lost_connection.py cuts the client off at every byte of a page.
+test/real_server.py runs the built server with a large file, kills, 50 clients, long rows and the largest requests. test/spreadsheets.py runs the client's commands on it, with 100,000 rows in each style and the largest exports, and compares those with what Python writes. test/lost_connection.py cuts the client off at every byte of a page. test/listings.py reads back what `errors` prints, and replaces an import before each request of a listing (12). test/slow_sources.py closes an upload's connection while it waits for its file (13), and slow/slow_sources.py, which the gate doesn't run, waits for the server to do that. test/long_keys.py measures the memory and disk that eight keys take.
