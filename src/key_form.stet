@@ -42,6 +42,7 @@ pub proof fn values_stay_apart(key: Size, one: [u8], other: [u8]) {
   require one.first() != 0, other.first() != 0
   claim if stored_form(key, one) == stored_form(key, other) { one == other or collide(one, other) }
 
+  // Both digests can be read back from their base64, so equal forms have equal digests.
   codec.base64_round_trip(sha256.sha256_of(one), codec.base64_standard)
   codec.base64_round_trip(sha256.sha256_of(other), codec.base64_standard)
 }

@@ -324,11 +324,7 @@ proof fn line_is_followed(start: View, line: [u8]) {
   claim start.after(line).delimiter == start.delimiter
     and start.after(line).is_on_first_line == start.is_on_first_line
 
-  if line.last() is some(last) {
-    earlier = line[..line.size - 1]
-    line_is_followed(start, earlier)
-    byte_is_followed(start.after(earlier), earlier, last)
-  }
+  if line.size > 0 { line_is_followed(start, line[..line.size - 1]) }
 }
 
 proof fn scan_reads_line(line: [u8], delimiter: u8) {
