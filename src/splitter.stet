@@ -95,6 +95,7 @@ pub fn Splitter.feed(edit self, bytes: [u8]) -> Fed {
         and so_far.is_in_run()
     }
 
+    // This only saves time, in a line that's mostly text and far too long.
     if is_in_lost_run and cells.is_ordinary(byte, @delimiter) { continue }
     if @has_split_row { return Fed { size: at, rows } }
 
