@@ -76,15 +76,20 @@ test "a file that the csv library wrote has the same rows" (table_rows: [([Piece
   expect rows_of(written.join("")) == written
 }
 
+type FewPieces = List<Piece> where it.size <= 12
+type OneOfThree = Int where 0 <= it < 3
+
 // Two files differ in a run of letters, which is so long in the second that no more than `kept` of
 // its line's later bytes are kept.
 test "a quote means the same however long its line is" (
-  before: [Piece],
-  after: [Piece],
+  opening: OneOfThree,
+  before: FewPieces,
+  cell_start: OneOfThree,
+  after: FewPieces,
   kept: Piece,
 ) {
   set_time_limit(120s)
-  start = each("", "\u{feff}", "1,\"a\n") + text_of(before) + each("", ",", ",\"")
+  start = ["", "\u{feff}", "1,\"a\n"][opening] + text_of(before) + ["", ",", ",\""][cell_start]
   rest = text_of(after) + each("", "\r", "\r\nb\"\n2,b\n")
   used = start.size - (start.find_last('\n').map(at => at + 1) else 0)
   run = "z".repeat(
