@@ -9,7 +9,7 @@ A TCP server that validates a huge delimited file as its chunks arrive. It repor
 
 TOKENS lists the customers, as `name:token,name:token`. Make each token from 16 random bytes. There's no TLS, so put a proxy that has it in front of any public address.
 
-The first start on data from a build that stored long keys whole rewrites every key, which takes about ten seconds for each million, and may need as much disk again. Take a backup first, since that build can't open the data afterwards.
+The first start on data from a build that stored long keys whole rewrites every key, which takes four to ten seconds for each million, and may need as much disk again. Take a backup first, since that build can't open the data afterwards.
 
 In another terminal, with the client in client/ (Python 3.10 or later):
 
