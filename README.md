@@ -9,8 +9,6 @@ A TCP server that validates a huge delimited file as its chunks arrive. It repor
 
 TOKENS lists the customers, as `name:token,name:token`. Make each token from 16 random bytes. There's no TLS, so put a proxy that has it in front of any public address.
 
-The first start on data from a build that stored long keys whole rewrites every key, which takes four to ten seconds for each million, and may need as much disk again. Take a backup first, since that build can't open the data afterwards.
-
 In another terminal, with the client in client/ (Python 3.10 or later):
 
     export TOKEN=change-me-0123456789
@@ -120,7 +118,7 @@ The numbers are those of the rules in NOTES.md, and the files that are named are
 - **The formats are proved only to match their descriptions.** Those say where a row ends, how cells are read and written, how each type is spelled and what each option means. They follow the code closely and share its limits and tables, so a mistake could be in both (splitter_spec.stet, cells_spec.stet, values.stet, options_spec.stet, encoding.stet).
 - **Any request can still fail** with `ERR down`, `ERR busy` or a reset connection, for want of disk, memory or connections. Customers share those, so one's load can slow or fail another's requests. The proofs also say nothing of a request that panics.
 - **The store library is trusted,** for how its tables work and to discard a failed change whole. That what was confirmed survives a crash (6, 10) is only tested.
-- **Nothing checks a data folder.** The rules about stored data are proved of a new server and of each change that it makes. They may not hold of data that something else wrote, such as an earlier build that went past a row's limits.
+- **Nothing checks a data folder.** The rules about stored data are proved of a new server and of each change that it makes. They may not hold of data that something else wrote.
 - **Reading requests and writing replies are only tested.** The proofs begin at a parsed request, and end at a status or a page of rows. Only the one about customers covers a reply's bytes. It works on a copy of talk.stet's choice of what to call for each request, so keep the two in step.
 
 ## What's only tested
@@ -128,7 +126,17 @@ The numbers are those of the rules in NOTES.md, and the files that are named are
 - That the descriptions of the options are the right ones: which day a date names, where a number's marks may go, and which character each byte is. Drawn values have to give the same duplicates and the same export however they're written.
 - That confirmed requests survive crashes and disk faults, and that clients can race safely. An upload is resumed after a power failure at every byte of a small file.
 - That each request is parsed, passed to the right function, and has its reply written correctly, and that a long chunk is read to its end, all into one import, or else gets the refusal. The whole server is also run with and without a second customer, and has to tell the first the same.
-- That an import which an earlier build took past a row's limits keeps its counts, and is refused without a number, that a layout which was saved before there were options has none, and that a long row is still found if an earlier build took part of its first line. Of the upgrade that rewrites keys, only the conversion of each key is tested.
 - Which tokens are valid, the timeouts, when a quota is checked, and the removal of dropped rows.
 
 test/real_server.py runs the built server with a large file, kills, 50 clients, long rows and the largest requests. test/spreadsheets.py runs the client's commands on it, with 100,000 rows in each style and the largest exports, and compares those with what Python writes. test/lost_connection.py cuts the client off at every byte of a page. test/listings.py reads back what `errors` prints, and replaces an import before each request of a listing (12). test/slow_sources.py closes an upload's connection while it waits for its file (13), and slow/slow_sources.py, which the gate doesn't run, waits for the server to do that. test/long_keys.py measures the memory and disk that eight keys take.
+
+## Data from earlier builds
+This build opens the data of any earlier one. **Take a backup before you upgrade.** If the earlier build stored long keys whole, the first start rewrites every key, and that build can't open the data afterwards. The rewriting takes four to ten seconds for each million keys, and may need as much disk again.
+
+An import that an earlier build began can differ from a new one in these ways:
+
+- If it was begun before there were options, it has none. If it was begun before there were serials, its serial is 0.
+- If a row passed the limits under a build that didn't number long rows, `ERR long_row` has no number. The import keeps what it has counted, even past that row.
+- If an earlier build took part of a line that's too long, the quotes past that line's limit are only counted. So a stray one there can still get `ERR long_row`.
+
+The proofs start from a new server, so their rules may not hold of such data, as when an earlier build went past a row's limits. The tests cover the missing options, the missing number and the counted quotes. Of the upgrade that rewrites keys, they cover only the conversion of each key.
