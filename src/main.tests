@@ -10,7 +10,8 @@ with scenarios
 const tokens = "TOKENS=ann:token-of-ann-0123456789,bob:token-of-bob-0123456789,"
   + "anna:token-of-anna-0123456789"
 
-const begin = "BEGIN parts comma header 1 id:int,name:text"
+const parts_terms = "comma header 1 id:int,name:text"
+const keyed_terms = parts_terms + " id"
 const nothing_yet = "OK receiving bytes=0 crc=00000000 accepted=0 rejected=0\n"
 
 fn with_server(scene: fn()) { with_flags([], scene) }
@@ -63,10 +64,10 @@ const parts: [u8] = "id,name\r\n1,\"cé\r\nb\"\r\nx,nut\r\n3,bolt"
 test "an import outlasts a power failure, and beginning it again finds it" {
   with_server(() => {
     expect ask("STATUS parts") == "ERR missing\n"
-    expect ask(begin) == nothing_yet
+    begin(parts_terms)
     cut_power()
     expect ask("STATUS parts") == nothing_yet
-    expect ask(begin) == nothing_yet
+    expect ask("BEGIN parts {parts_terms}") == nothing_yet
     expect ask("BEGIN parts comma header 2 id:int,name:text") == "ERR exists\n"
     expect ask("BEGIN parts comma header 1 id:int,name:text?") == "ERR exists\n"
   })
@@ -74,7 +75,11 @@ test "an import outlasts a power failure, and beginning it again finds it" {
 
 test "nothing is done for a client without a token" {
   with_server(() => {
-    reply = write_bytes("stranger", "{each("AUTH wrong", "AUTH ", "STATUS parts")}\n{begin}\n", 1s)
+    reply = write_bytes(
+      "stranger",
+      "{each("AUTH wrong", "AUTH ", "STATUS parts")}\nBEGIN parts {parts_terms}\n",
+      1s,
+    )
     expect reply.bytes() == "ERR auth\n" and reply.is_closed()
     expect ask("STATUS parts") == "ERR missing\n"
   })
@@ -82,16 +87,16 @@ test "nothing is done for a client without a token" {
 
 test "customers can't reach each other's imports" {
   with_server(() => {
-    expect ask(begin) == nothing_yet
+    begin(parts_terms)
     connect("bob", "bob")
     expect ask("STATUS parts", "bob") == "ERR missing\n"
-    expect ask("BEGIN parts tab no_header 0 id:text", "bob") == nothing_yet
+    begin("tab no_header 0 id:text", "bob")
   })
 }
 
 test "a malformed line closes the connection, and the lines after it aren't run" {
   with_server(() => {
-    reply = write_bytes("ann", "HELLO\n{begin}\n", 1s)
+    reply = write_bytes("ann", "HELLO\nBEGIN parts {parts_terms}\n", 1s)
     expect reply.bytes() == "ERR malformed command\n" and reply.is_closed()
     reconnect()
     expect ask("STATUS parts") == "ERR missing\n"
@@ -118,7 +123,7 @@ test "a shutdown doesn't wait for an idle client" {
 test "a half-read row outlasts a power failure, wherever the chunk ends" {
   with_server(() => {
     cut = each(1..parts.size)
-    expect ask(begin) == nothing_yet
+    begin(parts_terms)
     confirmed = send("ann", chunk(parts, 0, cut))
     cut_power()
     expect ask("STATUS parts") == confirmed
@@ -130,7 +135,7 @@ test "a half-read row outlasts a power failure, wherever the chunk ends" {
 
 test "a chunk that's sent again, or overlaps an earlier one, counts no row twice" {
   with_server(() => {
-    expect ask(begin) == nothing_yet
+    begin(parts_terms)
     for (from, to) in [(0, 25), (0, 25), (0, 10), (25, 25)] {
       expect send("ann", chunk(parts, from, to)) == status("receiving", parts[..25], 1, 0)
     }
@@ -144,7 +149,7 @@ test "a chunk that's sent again, or overlaps an earlier one, counts no row twice
 
 test "a chunk that's damaged, misplaced, cut off or from another file changes nothing" {
   with_server(() => {
-    expect ask(begin) == nothing_yet
+    begin(parts_terms)
     before = send("ann", chunk(parts, 0, 10))
 
     var damaged = chunk(parts, 10, 30)
@@ -162,7 +167,7 @@ test "a chunk that's damaged, misplaced, cut off or from another file changes no
 
 test "a file without the right header is refused" {
   with_server(() => {
-    expect ask(begin) == nothing_yet
+    begin(parts_terms)
     expect send("ann", chunk("name,id\n1,a\n", 0, 12)) == "ERR header\n"
     expect ask(end("")) == "ERR header\n"
     expect send("ann", chunk("id,name", 0, 7)) == status("receiving", "id,name", 0, 0)
@@ -173,7 +178,7 @@ test "a file without the right header is refused" {
 test "a chunk with more lines than one change takes is read to its end" {
   with_server(() => {
     file = "id,name\n" + "1,a\n".repeat(4_200)
-    expect ask(begin) == nothing_yet
+    begin(parts_terms)
     expect send("ann", chunk(file, 0, file.size)) == status("receiving", file, 4_200, 0)
   })
 }
@@ -182,7 +187,7 @@ fn send_whole(file: [u8]) -> Text { send("ann", chunk(file, 0, file.size)) }
 
 test "errors are listed with their row numbers while the file is still arriving" {
   with_server(() => {
-    expect ask("BEGIN parts pipe no_header 0 id:int,Part%20name:text") == nothing_yet
+    begin("pipe no_header 0 id:int,Part%20name:text")
     _ = send_whole("1|\n2|\"a\nb\"\n\n4|\"d\n5|\"e\"\n6|f\"\n7")
     expect ask("ERRORS parts 0") == """
       OK 4
@@ -205,7 +210,7 @@ test "the lines inside a row that's over the limits are never published as rows"
   with_server(() => {
     line = "7,{"b".repeat(30_000)}\n"
     file = "id,name\n1,nut\n2,\"a\n{line.repeat(10)}c\"\n"
-    expect ask("BEGIN parts comma header 2 id:int,name:text") == nothing_yet
+    begin("comma header 2 id:int,name:text")
     _ = send_whole(file)
     cut_power()
     expect ask(end(file)) == "ERR long_row 3\n"
@@ -219,14 +224,14 @@ test "each delimiter separates cells, and the others are plain text" {
   with_server(() => {
     (name, delimiter) = each(("comma", ","), ("semicolon", ";"), ("tab", "\t"), ("pipe", "|"))
     file = "1{delimiter}a{",;\t|".replace(delimiter, "")}\n"
-    expect ask("BEGIN parts {name} no_header 0 id:int,name:text") == nothing_yet
+    begin("{name} no_header 0 id:int,name:text")
     expect send_whole(file) == status("receiving", file, 1, 0)
   })
 }
 
 test "errors come a thousand at a time" {
   with_server(() => {
-    expect ask(begin) == nothing_yet
+    begin(parts_terms)
     _ = send_whole("id,name\n" + "x\n".repeat(1_001))
     first_page = ask("ERRORS parts 0")
     expect first_page.starts_with("OK 1000\n2 1 cell_count 1\nx\n")
@@ -236,7 +241,7 @@ test "errors come a thousand at a time" {
 
 test "a long column name doesn't make a page of errors huge" {
   with_server(() => {
-    expect ask("BEGIN parts comma no_header 0 {"!".repeat(60_000)}:int") == nothing_yet
+    begin("comma no_header 0 {"!".repeat(60_000)}:int")
     _ = send_whole("x\n".repeat(40))
     page = ask("ERRORS parts 0")
     expect page.starts_with("OK ") and page.ends_with("\nx\n")
@@ -246,7 +251,7 @@ test "a long column name doesn't make a page of errors huge" {
 
 test "the first accepted row keeps a unique key, even through a power failure" {
   with_server(() => {
-    expect ask("BEGIN parts comma no_header 0 id:int,a:text,b:text? id a+b") == nothing_yet
+    begin("comma no_header 0 id:int,a:text,b:text? id a+b")
     first_half = "1,x,yz\n2,,\n"
     file = first_half + "01,p,q\n2,xy,z\n3,x,yz\n3,p,q\n4,p,\n5,p,\n"
     _ = send_whole(first_half)
@@ -265,9 +270,7 @@ fn fix(number: Int, row: [u8], connection: Str = "ann") -> Text {
 const two_bad = "id,name\n1,nut\nx,bolt\n1,pin\n"
 
 fn upload_two_bad() {
-  expect ask("{begin} id") == nothing_yet
-  _ = send_whole(two_bad)
-  expect ask(end(two_bad)) == status("correcting", two_bad, 1, 2)
+  expect upload(keyed_terms, two_bad) == status("correcting", two_bad, 1, 2)
 }
 
 test "a replacement clears its row's error, and can be sent again" {
@@ -297,7 +300,7 @@ test "only a rejected row can be replaced, and only by one valid row" {
 
 test "no row is replaced while the file is still arriving" {
   with_server(() => {
-    expect ask(begin) == nothing_yet
+    begin(parts_terms)
     _ = send_whole(two_bad)
     expect fix(3, "2,bolt") == "ERR not_ended\n"
   })
@@ -343,7 +346,7 @@ test "no rows are published until few enough errors remain, and then they never 
 
 test "a file that hasn't ended can't be committed" {
   with_server(() => {
-    expect ask(begin) == nothing_yet
+    begin(parts_terms)
     _ = send_whole("id,name\n1,nut\n")
     expect ask("COMMIT parts") == "ERR not_ended\n"
     expect ask("ROWS parts 0") == "ERR not_committed\n"
@@ -355,7 +358,7 @@ test "imports share neither keys nor rows, even under one name" {
     upload_two_bad()
     connect("bob", "bob")
     file = "id,name\n1,cog\n"
-    expect ask("{begin} id", "bob") == nothing_yet
+    begin(keyed_terms, "bob")
     _ = send("bob", chunk(file, 0, file.size))
     _ = ask(end(file), "bob")
     expect fix(3, "2,bolt", "bob") == "ERR not_rejected\n"
@@ -388,7 +391,7 @@ test "a customer's imports are listed, and limited in number" {
     expect ask("LIST")
       == "OK 2\nother {nothing_yet[3..]}parts {status("correcting", two_bad, 1, 2)[3..]}"
     expect ask("LIST", "bob") == "OK 0\n"
-    expect ask(begin, "bob") == nothing_yet
+    begin(parts_terms, "bob")
 
     expect ask("DROP other") == "OK\n"
     expect ask("BEGIN third tab header 0 a:text") == nothing_yet
@@ -411,9 +414,8 @@ test "a customer's files, rows and replacements share one quota" {
 
 // ## Stray quotes and long rows
 
-fn begin_parts(header: Str) {
-  expect ask("BEGIN parts comma {header} 5 id:int,name:text id") == nothing_yet
-}
+const with_header = "comma header 5 id:int,name:text id"
+const without_header = "comma no_header 5 id:int,name:text id"
 
 // A file of 20,000 lines, whose line N is `N,part N` unless another is given.
 fn parts_with(others: [(Int, Text)]) -> Text {
@@ -424,9 +426,8 @@ fn parts_with(others: [(Int, Text)]) -> Text {
 test "a stray quote that a later one closes within the limits makes one row of the lines between" {
   with_server(() => {
     file = parts_with([(2, "2,\"nut"), (5_000, "5000,bolt 5\"")])
-    begin_parts("no_header")
-    _ = send_whole(file)
-    expect ask(end(file)) == "OK correcting bytes=317784 crc=2a04bc76 accepted=15002 rejected=0\n"
+    expect upload(without_header, file)
+      == "OK correcting bytes=317784 crc=2a04bc76 accepted=15002 rejected=0\n"
   })
 }
 
@@ -452,7 +453,7 @@ const long_parts_status = "OK receiving bytes=232783 crc=e46907f4 accepted=14998
 test "a file stops at the end of its long row, whatever the size of its chunks" {
   set_time_limit(120s)
   with_server(() => {
-    begin_parts("no_header")
+    begin(without_header)
     expect send_in_chunks(long_parts(), each(317_772, 65_536, 1_000)) == "ERR long_row 2\n"
     expect ask("STATUS parts") == long_parts_status
     expect ask("ERRORS parts 0")
@@ -463,7 +464,7 @@ test "a file stops at the end of its long row, whatever the size of its chunks" 
 test "a chunk may end with a long row, and the refusal that follows outlasts a power failure" {
   with_server(() => {
     file = long_parts()
-    begin_parts("no_header")
+    begin(without_header)
     expect send("ann", chunk(file, 0, 232_783)) == long_parts_status
     cut_power()
     expect send("ann", chunk(file, 232_783, 232_784)) == "ERR long_row 2\n"
@@ -476,7 +477,7 @@ test "a chunk may end with a long row, and the refusal that follows outlasts a p
 
 test "a row of 10,001 lines is a long row, and one of 10,000 isn't" {
   with_server(() => {
-    begin_parts("no_header")
+    begin(without_header)
     inner_lines = each(9_999, 9_998)
     file = "1,\"a\n" + "a\n".repeat(inner_lines) + "\"\n2,b\nx,bad\n"
     reply = send_whole(file)
@@ -499,7 +500,7 @@ const wide_parts_status = "OK receiving bytes=300023 crc=01b00874 accepted=1 rej
 
 test "a long row is numbered as its first line is in the errors" {
   with_server(() => {
-    begin_parts("header")
+    begin(with_header)
     expect send_whole(wide_parts) == "ERR long_row 3\n"
     expect ask("STATUS parts") == wide_parts_status
     expect ask("ERRORS parts 0").replace(filler, "A")
@@ -511,7 +512,7 @@ test "END finds a last long row that has no line ending, and changes nothing" {
   with_server(() => {
     file = wide_parts.bytes[..300_022]
     unfinished = "OK receiving bytes=300022 crc=6413026d accepted=1 rejected=0\n"
-    begin_parts("header")
+    begin(with_header)
     expect send_whole(file) == unfinished
     for _ in 0..2 { expect ask(end(file)) == "ERR long_row 3\n" }
     expect ask("STATUS parts") == unfinished
@@ -523,7 +524,7 @@ test "a long row doesn't hide a damaged chunk, a gap, a repeat or a wrong size" 
   with_server(() => {
     var damaged = chunk(wide_parts, 0, wide_parts.size)
     damaged[damaged.size - 3] ^= 1
-    begin_parts("header")
+    begin(with_header)
     expect send("ann", damaged) == "ERR checksum\n"
     expect ask("STATUS parts") == nothing_yet
 
@@ -542,7 +543,7 @@ test "a long row doesn't hide a damaged chunk, a gap, a repeat or a wrong size" 
 test "a long row in place of the header is a wrong header, unless only END can find it" {
   with_server(() => {
     row = "id,\"" + "\n".repeat(10_000) + "\""
-    begin_parts("header")
+    begin(with_header)
     expect send_whole(row + "\n1,nut\n") == "ERR header\n"
     expect send_whole(row) == status("receiving", row, 0, 0)
     expect ask(end(row)) == "ERR long_row 1\n"
@@ -552,7 +553,7 @@ test "a long row in place of the header is a wrong header, unless only END can f
 test "a stray quote that was open past the limits doesn't shift a later long row's number" {
   with_server(() => {
     lines = "{filler}\n".repeat(3)
-    begin_parts("no_header")
+    begin(without_header)
     expect send_whole("1,\"a\n{lines}5,\"a\n{lines}\"\n10,b\n") == "ERR long_row 5\n"
   })
 }
@@ -573,7 +574,7 @@ fn reasons() -> List<Text> {
 test "a stray quote late in a line that's too long spoils just that line" {
   with_server(() => {
     file = file_with(["1,{too_many} 5\" nail", "2,ok", "3,pipe 12\"", "4,ok"])
-    _ = ask("BEGIN parts {notes}")
+    begin(notes)
     if each(true, false) {
       _ = send_in_chunks(file.bytes[..4 * 70_001], 70_001)
       cut_power()
@@ -605,7 +606,7 @@ test "a line that's too long can show that an earlier quote was a stray one" {
 
 test "a cell that opens late in a line that's too long still makes a long row" {
   with_server(() => {
-    _ = ask("BEGIN parts {notes}")
+    begin(notes)
     expect send_whole(file_with(["1,{too_many},\"a", "b\"", "2,ok"])) == "ERR long_row 1\n"
     expect ask("STATUS parts") == "OK receiving bytes=300009 crc=b8580f4b accepted=0 rejected=2\n"
   })
@@ -651,7 +652,7 @@ test "dropping an import leaves another customer's of the same name its rows and
   with_server(() => {
     upload_two_bad()
     connect("bob", "bob")
-    expect ask("{begin} id", "bob") == nothing_yet
+    begin(keyed_terms, "bob")
     _ = send("bob", chunk(two_bad, 0, two_bad.size))
 
     // Ann's replacement races with Bob's DROP and its sweep.
@@ -686,7 +687,7 @@ fn file_of(customer: Str) -> Text {
 fn do_deed(customer: Str, deed: Deed) -> Text {
   file = file_of(customer)
   match deed {
-    :begin => ask("{begin} id", customer)
+    :begin => ask("BEGIN parts {keyed_terms}", customer)
     :begin_other => ask("BEGIN other tab header 0 {customer}:text", customer)
     :send_start => send(customer, chunk(file, 0, 17))
     :send_rest => send(customer, chunk(file, 0, file.size))
@@ -751,7 +752,7 @@ fn finish_parts() {
 
 test "whatever fails, a chunk is saved whole or not at all, and the upload ends the same" {
   with_server(() => {
-    expect ask("{begin} id") == nothing_yet
+    begin(keyed_terms)
     before = send("ann", chunk(parts, 0, 14))
     reply = simulate(() => send("ann", chunk(parts, 14, 31)))
     reconnect()
@@ -764,7 +765,7 @@ test "whatever fails, a chunk is saved whole or not at all, and the upload ends 
 
 test "whatever fails, the end of a file counts its last row once" {
   with_server(() => {
-    expect ask("{begin} id") == nothing_yet
+    begin(keyed_terms)
     _ = send_whole(parts)
     _ = simulate(() => ask(end(parts)))
     reconnect()
@@ -809,7 +810,7 @@ test "whatever fails, a chunk that's saved in parts goes on from between two of 
     // The first part's 4,096 lines end inside the quoted cell.
     start = "id,name\n1,nut\n2,\"" + "\n".repeat(4_094)
     file = start + "\"\n1,pin\n"
-    expect ask("{begin} id") == nothing_yet
+    begin(keyed_terms)
     reply = simulate(() => send_whole(file))
     reconnect()
     found = ask("STATUS parts")
@@ -823,7 +824,7 @@ test "whatever fails, a chunk that's saved in parts goes on from between two of 
 
 test "when an old connection and its retry send overlapping chunks at once, no row counts twice" {
   with_server(() => {
-    expect ask("{begin} id") == nothing_yet
+    begin(keyed_terms)
     for client in 0..3 { connect("client-{client}") }
     replies = simulate(
       only: [],
@@ -838,7 +839,7 @@ test "when an old connection and its retry send overlapping chunks at once, no r
 test "whatever fails, a file stops at its long row, and the refusal has its number" {
   set_time_limit(120s)
   with_server(() => {
-    begin_parts("header")
+    begin(with_header)
     before = send("ann", chunk(wide_parts, 0, 300_000))
     reply = simulate(() => send("ann", chunk(wide_parts, 300_000, wide_parts.size)))
     reconnect()
@@ -852,7 +853,7 @@ test "whatever fails, a file stops at its long row, and the refusal has its numb
 test "when chunks that go past a long row are sent at once, each gets the same refusal" {
   set_time_limit(120s)
   with_server(() => {
-    begin_parts("header")
+    begin(with_header)
     _ = send("ann", chunk(wide_parts, 0, 300_000))
     for client in 0..3 { connect("client-{client}") }
     replies = simulate(
@@ -880,7 +881,7 @@ fn after_delay(delay: Duration, connection: Str, bytes: [u8]) -> Text {
 
 test "the rest of a dropped import's chunk doesn't go to a new import of the same name" {
   with_server(() => {
-    expect ask(begin) == nothing_yet
+    begin(parts_terms)
     for client in ["uploader", "dropper"] { connect(client) }
 
     // The DROP and the BEGIN arrive while the first part is being saved.
@@ -888,7 +889,7 @@ test "the rest of a dropped import's chunk doesn't go to a new import of the sam
     replies = tasks.all(
       () => send("uploader", long_chunk()),
       () => after_delay(20ms, "dropper", "DROP parts\n"),
-      () => after_delay(40ms, "ann", "{begin}\n"),
+      () => after_delay(40ms, "ann", "BEGIN parts {parts_terms}\n"),
     )
     expect replies == ("ERR missing\n", "OK\n", nothing_yet)
     expect ask("STATUS parts") == nothing_yet
@@ -898,7 +899,7 @@ test "the rest of a dropped import's chunk doesn't go to a new import of the sam
 test "no request that came before a DROP touches the import that takes its name" {
   set_time_limit(120s)
   with_server(() => {
-    expect ask(begin) == nothing_yet
+    begin(parts_terms)
     for client in ["early", "dropper"] { connect(client) }
     request =
       each(long_chunk(), chunk(parts, 0, 20), concat([end(""), "\n"]), concat(["COMMIT parts\n"]))
@@ -916,13 +917,14 @@ test "no request that came before a DROP touches the import that takes its name"
 // ## Options
 
 // The status of an import that has these options.
-fn with_options(plain_status: Str, options: Str) -> Text { "{plain_status.trim_end()} {options}\n" }
+fn with_options(plain_status: Str, options: Str) -> Text {
+  "{plain_status.trim_end()} {options}".trim_end() + "\n"
+}
 
 test "dates are read in the order that was named, even after a power failure" {
   with_server(() => {
     file = "14.3.2026\n3/14/2026\n2026-03-14\n"
-    expect ask("BEGIN parts dates=dmy comma no_header 0 day:date day")
-      == with_options(nothing_yet, "dates=dmy")
+    begin("dates=dmy comma no_header 0 day:date day")
     cut_power()
     expect send_whole(file) == with_options(status("receiving", file, 1, 2), "dates=dmy")
     expect ask("ERRORS parts 0")
@@ -957,9 +959,17 @@ test "a repeated BEGIN has to have the same options, in any order" {
 
 fn file_with(lines: [Text]) -> Text { lines.map(line => "{line}\n").join("") }
 
-// Begins the import, and returns the reply to its END.
+// Begins the import `parts`, and expects its first status. `terms` is all that follows the name.
+fn begin(terms: Str, connection: Str = "ann") {
+  options = ["encoding=", "dates=", "numbers="].filter_map(
+    kind => terms.words().first_where(word => word.starts_with(kind))
+  )
+  expect ask("BEGIN parts {terms}", connection) == with_options(nothing_yet, options.join(" "))
+}
+
+// Begins the import, sends the file in one chunk, and returns the reply to its END.
 fn upload(terms: Str, file: [u8]) -> Text {
-  expect ask("BEGIN parts {terms}").starts_with("OK")
+  begin(terms)
   _ = send_whole(file)
   ask(end(file))
 }
@@ -1047,9 +1057,7 @@ const german_lines: List<Text> = [
 test "a German file is read the same whole, or a byte at a time with a power failure" {
   with_server(() => {
     file = in_windows1252(file_with(german_lines))
-    _ = ask(
-      "BEGIN parts {german_options} semicolon header 0 id:int,Stra%C3%9Fe:text,day:date,sum:decimal id"
-    )
+    begin("{german_options} semicolon header 0 id:int,Stra%C3%9Fe:text,day:date,sum:decimal id")
     if each(true, false) {
       _ = send_whole(file)
     } else {
@@ -1071,7 +1079,7 @@ test "a German file is read the same whole, or a byte at a time with a power fai
 
 test "a byte order mark is skipped, and doesn't make a Windows-1252 file UTF-8" {
   with_server(() => {
-    _ = ask("BEGIN parts encoding=windows1252 comma header 0 Stra%C3%9Fe:int")
+    begin("encoding=windows1252 comma header 0 Stra%C3%9Fe:int")
     expect send_whole("\u{feff}Straße\n") == "ERR header\n"
     _ = send_whole(concat(["\u{feff}", in_windows1252("Straße\nx\n")]))
     expect ask("ERRORS parts 0") == "OK 1\n2 1 wrong_type Stra%C3%9Fe\nx\n"
@@ -1166,7 +1174,7 @@ test "an allowance can be lowered below the errors so far, and the ALLOW sent ag
 test "an ALLOW in the middle of a row outlasts a power failure, and the upload goes on" {
   with_server(() => {
     file = "1.2.2027;\"a;b\"\n\n"
-    _ = ask("BEGIN parts dates=dmy semicolon no_header 0 day:date,note:text")
+    begin("dates=dmy semicolon no_header 0 day:date,note:text")
     _ = send("ann", chunk(file, 0, 11))
     expect ask("ALLOW parts 1")
       == "OK receiving bytes=11 crc=076e0bd4 accepted=0 rejected=0 dates=dmy\n"
@@ -1181,7 +1189,7 @@ test "an ALLOW in the middle of a row outlasts a power failure, and the upload g
 
 test "a repeated BEGIN is compared with the latest allowance, which a DROP forgets" {
   with_server(() => {
-    expect ask("BEGIN parts comma header 0 a:int") == nothing_yet
+    begin("comma header 0 a:int")
     expect ask("ALLOW parts 3") == nothing_yet
     expect ask("BEGIN parts comma header 0 a:int") == "ERR exists\n"
     expect ask("BEGIN parts comma header 3 a:int") == nothing_yet
@@ -1240,7 +1248,7 @@ test "a committed table takes any allowance that covers its rejected rows, and s
 
 test "whatever fails, a confirmed ALLOW is kept, and the upload goes on from where it was" {
   with_server(() => {
-    expect ask("BEGIN parts comma header 0 id:int,name:text id") == nothing_yet
+    begin("comma header 0 id:int,name:text id")
     before = send("ann", chunk(parts, 0, 14))
     reply = simulate(() => ask("ALLOW parts 1"))
     reconnect()
@@ -1272,7 +1280,7 @@ test "when a COMMIT and a stricter ALLOW are sent at once, just one of them is t
 
 test "an ALLOW between two parts of a chunk loses neither the allowance nor the chunk" {
   with_server(() => {
-    expect ask("{begin} id") == nothing_yet
+    begin(keyed_terms)
     connect("uploader")
     scenarios.set_disk_fault(:slow(100ms))
     (uploaded, allowed) = tasks.all(
@@ -1287,7 +1295,7 @@ test "an ALLOW between two parts of a chunk loses neither the allowance nor the 
 
 test "an ALLOW doesn't let a file with a long row be published" {
   with_server(() => {
-    begin_parts("header")
+    begin(with_header)
     expect send_whole(wide_parts) == "ERR long_row 3\n"
     expect ask("ALLOW parts 99") == wide_parts_status
     expect ask(end(wide_parts.bytes[..300_023])) == "ERR long_row 3\n"
@@ -1314,7 +1322,7 @@ test "a page that's asked for by serial is never of a later import, even of the 
     expect ask("DROP parts") == "OK\n"
     cut_power()
     expect ask("SERIAL parts") == "ERR missing\n" and ask("{listing} 1") == "ERR missing\n"
-    _ = ask("BEGIN parts comma no_header 1 n:int")
+    begin("comma no_header 1 n:int")
     expect ask("{listing} 1") == "ERR missing\n"
     publish_one_bad()
     expect ask("{listing} 1") == "ERR missing\n"
@@ -1328,7 +1336,10 @@ test "a page that races with a DROP and a BEGIN is of the old import, or is miss
     connect("other")
     (page, _) = simulate(
       only: [],
-      () => tasks.all(() => ask("ERRORS parts 0 1"), () => ask("DROP parts\n{begin}", "other")),
+      () => tasks.all(
+        () => ask("ERRORS parts 0 1"),
+        () => ask("DROP parts\nBEGIN parts {parts_terms}", "other"),
+      ),
     )
     expect page == "OK 1\n2 1 wrong_type n\nx\n" or page == "ERR missing\n"
   })
