@@ -2,17 +2,15 @@
 import crc
 import tasks
 import server/scenarios {
-  becomes_true, checkpoint, close, power_loss, send_sigterm, start, stored_rows, write_bytes,
+  becomes_true, checkpoint, close, power_loss, send_sigterm, start, write_bytes,
 }
 
 with scenarios
 
+// ## The server and its connections
+
 const tokens = "TOKENS=ann:token-of-ann-0123456789,bob:token-of-bob-0123456789,"
   + "anna:token-of-anna-0123456789"
-
-const parts_terms = "comma header 1 id:int,name:text"
-const keyed_terms = parts_terms + " id"
-const nothing_yet = "OK receiving bytes=0 crc=00000000 accepted=0 rejected=0\n"
 
 fn with_server(scene: fn()) { with_flags([], scene) }
 
@@ -46,7 +44,26 @@ fn cut_power() {
   reconnect()
 }
 
+fn after_delay(delay: Duration, connection: Str, bytes: [u8]) -> Text {
+  _ = tasks.sleep(delay)
+  send(connection, bytes)
+}
+
+// ## Requests and replies
+// These are about the import `parts`, and use Ann's connection unless they're given another.
+
 fn checksum(bytes: [u8]) -> Text { crc.crc32(0, bytes).hex(8) }
+
+fn status(phase: Str, read: [u8], accepted: Int, rejected: Int) -> Text {
+  "OK {phase} bytes={read.size} crc={checksum(read)} accepted={accepted} rejected={rejected}\n"
+}
+
+const nothing_yet = "OK receiving bytes=0 crc=00000000 accepted=0 rejected=0\n"
+
+// The status of an import that has these options.
+fn with_options(plain_status: Str, options: Str) -> Text {
+  "{plain_status.trim_end()} {options}".trim_end() + "\n"
+}
 
 fn chunk(file: [u8], from: Size, to: Size) -> List<u8> {
   concat(["CHUNK parts {from} {to - from} {checksum(file[..to])}\n", file[from..to]])
@@ -54,12 +71,77 @@ fn chunk(file: [u8], from: Size, to: Size) -> List<u8> {
 
 fn end(file: [u8]) -> Text { "END parts {file.size} {checksum(file)}" }
 
-fn status(phase: Str, read: [u8], accepted: Int, rejected: Int) -> Text {
-  "OK {phase} bytes={read.size} crc={checksum(read)} accepted={accepted} rejected={rejected}\n"
+// Begins the import `parts`, and expects its first status. `terms` is all that follows the name.
+fn begin(terms: Str, connection: Str = "ann") {
+  options = ["encoding=", "dates=", "numbers="].filter_map(
+    kind => terms.words().first_where(word => word.starts_with(kind))
+  )
+  expect ask("BEGIN parts {terms}", connection) == with_options(nothing_yet, options.join(" "))
 }
+
+fn send_whole(file: [u8]) -> Text { send("ann", chunk(file, 0, file.size)) }
+
+// Begins the import, sends the file in one chunk, and returns the reply to its END.
+fn upload(terms: Str, file: [u8]) -> Text {
+  begin(terms)
+  _ = send_whole(file)
+  ask(end(file))
+}
+
+fn fix(number: Int, row: [u8], connection: Str = "ann") -> Text {
+  send(connection, concat(["FIX parts {number} {row.size} {checksum(row)}\n", row]))
+}
+
+// A page's rows all have this reason, if any, and are numbered from `first` on.
+fn rows_from(first: Int, rows: [Text], reason: Str = "") -> Text {
+  lines = List.filled_by(
+    rows.size,
+    at => "{first + at} {rows[at].size} {reason}".trim_end() + "\n{rows[at]}\n",
+  )
+  lines.join("")
+}
+
+fn expect_export(first: Int, rows: [Text]) {
+  expect ask("EXPORT parts 0") == "OK {rows.size}\n" + rows_from(first, rows)
+}
+
+// No reply shows the allowance, but a repeated BEGIN is refused with any other.
+fn has_allowance(allowance: Int) -> Bool {
+  ask("BEGIN parts comma header {allowance} id:int,name:text id").starts_with("OK")
+}
+
+// ## Files
+
+const parts_terms = "comma header 1 id:int,name:text"
+const keyed_terms = parts_terms + " id"
+
+fn file_with(lines: [Text]) -> Text { lines.map(line => "{line}\n").join("") }
 
 // Row 2 has two lines and an é at bytes 13 and 14, row 3 is bad, and row 4 has no line ending.
 const parts: [u8] = "id,name\r\n1,\"cé\r\nb\"\r\nx,nut\r\n3,bolt"
+
+fn finish_parts() {
+  _ = send_whole(parts)
+  expect ask(end(parts)) == status("correcting", parts, 2, 1)
+  expect ask("ERRORS parts 0") == "OK 1\n3 5 wrong_type id\nx,nut\n"
+  expect ask("COMMIT parts") == status("committed", parts, 2, 1)
+  expect ask("ROWS parts 0") == "OK 2\n2 10\n1,\"cé\r\nb\"\n4 6\n3,bolt\n"
+}
+
+// Rows 3 and 4 are rejected.
+const two_bad = "id,name\n1,nut\nx,bolt\n1,pin\n"
+
+fn upload_two_bad() {
+  expect upload(keyed_terms, two_bad) == status("correcting", two_bad, 1, 2)
+}
+
+// Its three parts store no rows, since they're all in one quoted cell.
+fn long_chunk() -> List<u8> {
+  file = "id,name\n1,\"" + "\n".repeat(9_000)
+  chunk(file, 0, file.size)
+}
+
+// ## Importing a file
 
 test "an import outlasts a power failure, and beginning it again finds it" {
   with_server(() => {
@@ -183,8 +265,6 @@ test "a chunk with more lines than one change takes is read to its end" {
   })
 }
 
-fn send_whole(file: [u8]) -> Text { send("ann", chunk(file, 0, file.size)) }
-
 test "errors are listed with their row numbers while the file is still arriving" {
   with_server(() => {
     begin("pipe no_header 0 id:int,Part%20name:text")
@@ -260,17 +340,6 @@ test "the first accepted row keeps a unique key, even through a power failure" {
     expect ask("ERRORS parts 2")
       == "OK 2\n3 6 duplicate id 1\n01,p,q\n5 6 duplicate a+b 1\n3,x,yz\n"
   })
-}
-
-fn fix(number: Int, row: [u8], connection: Str = "ann") -> Text {
-  send(connection, concat(["FIX parts {number} {row.size} {checksum(row)}\n", row]))
-}
-
-// Rows 3 and 4 are rejected.
-const two_bad = "id,name\n1,nut\nx,bolt\n1,pin\n"
-
-fn upload_two_bad() {
-  expect upload(keyed_terms, two_bad) == status("correcting", two_bad, 1, 2)
 }
 
 test "a replacement clears its row's error, and can be sent again" {
@@ -742,14 +811,6 @@ test "Ann is told the same whatever Anna does" (drawn: Deeds) {
 // Each of these runs many times, with a crash, a power failure, a full disk or a failed sync at
 // each write inside `simulate`.
 
-fn finish_parts() {
-  _ = send_whole(parts)
-  expect ask(end(parts)) == status("correcting", parts, 2, 1)
-  expect ask("ERRORS parts 0") == "OK 1\n3 5 wrong_type id\nx,nut\n"
-  expect ask("COMMIT parts") == status("committed", parts, 2, 1)
-  expect ask("ROWS parts 0") == "OK 2\n2 10\n1,\"cé\r\nb\"\n4 6\n3,bolt\n"
-}
-
 test "whatever fails, a chunk is saved whole or not at all, and the upload ends the same" {
   with_server(() => {
     begin(keyed_terms)
@@ -868,17 +929,6 @@ test "when chunks that go past a long row are sent at once, each gets the same r
   })
 }
 
-// Its three parts store no rows, since they're all in one quoted cell.
-fn long_chunk() -> List<u8> {
-  file = "id,name\n1,\"" + "\n".repeat(9_000)
-  chunk(file, 0, file.size)
-}
-
-fn after_delay(delay: Duration, connection: Str, bytes: [u8]) -> Text {
-  _ = tasks.sleep(delay)
-  send(connection, bytes)
-}
-
 test "the rest of a dropped import's chunk doesn't go to a new import of the same name" {
   with_server(() => {
     begin(parts_terms)
@@ -916,11 +966,6 @@ test "no request that came before a DROP touches the import that takes its name"
 
 // ## Options
 
-// The status of an import that has these options.
-fn with_options(plain_status: Str, options: Str) -> Text {
-  "{plain_status.trim_end()} {options}".trim_end() + "\n"
-}
-
 test "dates are read in the order that was named, even after a power failure" {
   with_server(() => {
     file = "14.3.2026\n3/14/2026\n2026-03-14\n"
@@ -955,36 +1000,6 @@ test "a repeated BEGIN has to have the same options, in any order" {
     reply = write_bytes("ann", "BEGIN t {malformed} {rest}\n", 1s)
     expect reply.bytes() == "ERR malformed option\n" and reply.is_closed()
   })
-}
-
-fn file_with(lines: [Text]) -> Text { lines.map(line => "{line}\n").join("") }
-
-// Begins the import `parts`, and expects its first status. `terms` is all that follows the name.
-fn begin(terms: Str, connection: Str = "ann") {
-  options = ["encoding=", "dates=", "numbers="].filter_map(
-    kind => terms.words().first_where(word => word.starts_with(kind))
-  )
-  expect ask("BEGIN parts {terms}", connection) == with_options(nothing_yet, options.join(" "))
-}
-
-// Begins the import, sends the file in one chunk, and returns the reply to its END.
-fn upload(terms: Str, file: [u8]) -> Text {
-  begin(terms)
-  _ = send_whole(file)
-  ask(end(file))
-}
-
-// A page's rows all have this reason, if any, and are numbered from `first` on.
-fn rows_from(first: Int, rows: [Text], reason: Str = "") -> Text {
-  lines = List.filled_by(
-    rows.size,
-    at => "{first + at} {rows[at].size} {reason}".trim_end() + "\n{rows[at]}\n",
-  )
-  lines.join("")
-}
-
-fn expect_export(first: Int, rows: [Text]) {
-  expect ask("EXPORT parts 0") == "OK {rows.size}\n" + rows_from(first, rows)
 }
 
 test "an American file's dates and numbers are checked" {
@@ -1221,11 +1236,6 @@ test "a customer who is over their quota can still change an allowance" {
     expect ask("ALLOW parts 1") == "OK correcting bytes=1 crc=8cdc1683 accepted=0 rejected=1\n"
     expect ask("COMMIT parts") == "OK committed bytes=1 crc=8cdc1683 accepted=0 rejected=1\n"
   })
-}
-
-// No reply shows the allowance, but a repeated BEGIN is refused with any other.
-fn has_allowance(allowance: Int) -> Bool {
-  ask("BEGIN parts comma header {allowance} id:int,name:text id").starts_with("OK")
 }
 
 test "a committed table takes any allowance that covers its rejected rows, and stays as it is" {
