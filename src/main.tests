@@ -1,9 +1,7 @@
 // These tests run the real main on a simulated network, disk and clock.
 import crc
 import tasks
-import server/scenarios {
-  becomes_true, checkpoint, close, power_loss, send_sigterm, start, write_bytes,
-}
+import server/scenarios { becomes_true, checkpoint, close, power_loss, start, write_bytes }
 
 with scenarios
 
@@ -12,7 +10,7 @@ with scenarios
 const tokens = "TOKENS=ann:token-of-ann-0123456789,bob:token-of-bob-0123456789,"
   + "anna:token-of-anna-0123456789"
 
-fn with_server(scene: fn()) { with_flags([], scene) }
+pub fn with_server(scene: fn()) { with_flags([], scene) }
 
 fn with_flags(flags: [Text], scene: fn()) {
   settings: List<Text> = ["--listen", "127.0.0.1:8090", tokens]
@@ -23,22 +21,22 @@ fn with_flags(flags: [Text], scene: fn()) {
 }
 
 // Returns the reply, which is empty if there wasn't one.
-fn send(connection: Str, bytes: [u8]) -> Text {
+pub fn send(connection: Str, bytes: [u8]) -> Text {
   write_bytes(connection, bytes, 10s).bytes().utf8_lossy()
 }
 
-fn ask(line: Str, connection: Str = "ann") -> Text { send(connection, "{line}\n") }
+pub fn ask(line: Str, connection: Str = "ann") -> Text { send(connection, "{line}\n") }
 
-fn connect(connection: Str, customer: Str = "ann") {
+pub fn connect(connection: Str, customer: Str = "ann") {
   expect ask("AUTH token-of-{customer}-0123456789", connection) == "OK\n"
 }
 
-fn reconnect() {
+pub fn reconnect() {
   close("ann")
   connect("ann")
 }
 
-fn cut_power() {
+pub fn cut_power() {
   power_loss()
   start([])
   reconnect()
@@ -54,32 +52,32 @@ fn after_delay(delay: Duration, connection: Str, bytes: [u8]) -> Text {
 
 fn checksum(bytes: [u8]) -> Text { crc.crc32(0, bytes).hex(8) }
 
-fn status(phase: Str, read: [u8], accepted: Int, rejected: Int) -> Text {
+pub fn status(phase: Str, read: [u8], accepted: Int, rejected: Int) -> Text {
   "OK {phase} bytes={read.size} crc={checksum(read)} accepted={accepted} rejected={rejected}\n"
 }
 
-const nothing_yet = "OK receiving bytes=0 crc=00000000 accepted=0 rejected=0\n"
+pub const nothing_yet = "OK receiving bytes=0 crc=00000000 accepted=0 rejected=0\n"
 
 // The status of an import that has these options.
 fn with_options(plain_status: Str, options: Str) -> Text {
   "{plain_status.trim_end()} {options}".trim_end() + "\n"
 }
 
-fn chunk(file: [u8], from: Size, to: Size) -> List<u8> {
+pub fn chunk(file: [u8], from: Size, to: Size) -> List<u8> {
   concat(["CHUNK parts {from} {to - from} {checksum(file[..to])}\n", file[from..to]])
 }
 
-fn end(file: [u8]) -> Text { "END parts {file.size} {checksum(file)}" }
+pub fn end(file: [u8]) -> Text { "END parts {file.size} {checksum(file)}" }
 
 // Begins the import `parts`, and expects its first status. `terms` is all that follows the name.
-fn begin(terms: Str, connection: Str = "ann") {
+pub fn begin(terms: Str, connection: Str = "ann") {
   options = ["encoding=", "dates=", "numbers="].filter_map(
     kind => terms.words().first_where(word => word.starts_with(kind))
   )
   expect ask("BEGIN parts {terms}", connection) == with_options(nothing_yet, options.join(" "))
 }
 
-fn send_whole(file: [u8]) -> Text { send("ann", chunk(file, 0, file.size)) }
+pub fn send_whole(file: [u8]) -> Text { send("ann", chunk(file, 0, file.size)) }
 
 // Begins the import, sends the file in one chunk, and returns the reply to its END.
 fn upload(terms: Str, file: [u8]) -> Text {
@@ -112,15 +110,15 @@ fn has_allowance(allowance: Int) -> Bool {
 
 // ## Files
 
-const parts_terms = "comma header 1 id:int,name:text"
-const keyed_terms = parts_terms + " id"
+pub const parts_terms = "comma header 1 id:int,name:text"
+pub const keyed_terms = parts_terms + " id"
 
 fn file_with(lines: [Text]) -> Text { lines.map(line => "{line}\n").join("") }
 
 // Row 2 has two lines and an é at bytes 13 and 14, row 3 is bad, and row 4 has no line ending.
-const parts: [u8] = "id,name\r\n1,\"cé\r\nb\"\r\nx,nut\r\n3,bolt"
+pub const parts: [u8] = "id,name\r\n1,\"cé\r\nb\"\r\nx,nut\r\n3,bolt"
 
-fn finish_parts() {
+pub fn finish_parts() {
   _ = send_whole(parts)
   expect ask(end(parts)) == status("correcting", parts, 2, 1)
   expect ask("ERRORS parts 0") == "OK 1\n3 5 wrong_type id\nx,nut\n"
@@ -143,125 +141,12 @@ fn long_chunk() -> List<u8> {
 
 // ## Importing a file
 
-test "an import outlasts a power failure, and beginning it again finds it" {
-  with_server(() => {
-    expect ask("STATUS parts") == "ERR missing\n"
-    begin(parts_terms)
-    cut_power()
-    expect ask("STATUS parts") == nothing_yet
-    expect ask("BEGIN parts {parts_terms}") == nothing_yet
-    expect ask("BEGIN parts comma header 2 id:int,name:text") == "ERR exists\n"
-    expect ask("BEGIN parts comma header 1 id:int,name:text?") == "ERR exists\n"
-  })
-}
-
-test "nothing is done for a client without a token" {
-  with_server(() => {
-    reply = write_bytes(
-      "stranger",
-      "{each("AUTH wrong", "AUTH ", "STATUS parts")}\nBEGIN parts {parts_terms}\n",
-      1s,
-    )
-    expect reply.bytes() == "ERR auth\n" and reply.is_closed()
-    expect ask("STATUS parts") == "ERR missing\n"
-  })
-}
-
 test "customers can't reach each other's imports" {
   with_server(() => {
     begin(parts_terms)
     connect("bob", "bob")
     expect ask("STATUS parts", "bob") == "ERR missing\n"
     begin("tab no_header 0 id:text", "bob")
-  })
-}
-
-test "a malformed line closes the connection, and the lines after it aren't run" {
-  with_server(() => {
-    reply = write_bytes("ann", "HELLO\nBEGIN parts {parts_terms}\n", 1s)
-    expect reply.bytes() == "ERR malformed command\n" and reply.is_closed()
-    reconnect()
-    expect ask("STATUS parts") == "ERR missing\n"
-  })
-}
-
-test "a client that trickles a chunk is cut off" {
-  with_server(() => {
-    _ = write_bytes("ann", "CHUNK parts 0 99 0\n", 1s)
-    for _ in 0..5 { expect not write_bytes("ann", "a", 55s).is_closed() }
-    expect write_bytes("ann", "a", 55s).is_closed()
-  })
-}
-
-test "a shutdown doesn't wait for an idle client" {
-  with_server(() => {
-    since = checkpoint()
-    send_sigterm()
-    expect since.exit_codes() == [0]
-    expect checkpoint().at - since.at < 1000
-  })
-}
-
-test "a half-read row outlasts a power failure, wherever the chunk ends" {
-  with_server(() => {
-    cut = each(1..parts.size)
-    begin(parts_terms)
-    confirmed = send("ann", chunk(parts, 0, cut))
-    cut_power()
-    expect ask("STATUS parts") == confirmed
-    expect send("ann", chunk(parts, cut, parts.size)) == status("receiving", parts, 1, 1)
-    expect ask(end(parts)) == status("correcting", parts, 2, 1)
-    expect ask("ERRORS parts 0") == "OK 1\n3 5 wrong_type id\nx,nut\n"
-  })
-}
-
-test "a chunk that's sent again, or overlaps an earlier one, counts no row twice" {
-  with_server(() => {
-    begin(parts_terms)
-    for (from, to) in [(0, 25), (0, 25), (0, 10), (25, 25)] {
-      expect send("ann", chunk(parts, from, to)) == status("receiving", parts[..25], 1, 0)
-    }
-
-    expect send("ann", chunk(parts, 5, parts.size)) == status("receiving", parts, 1, 1)
-    for _ in 0..2 { expect ask(end(parts)) == status("correcting", parts, 2, 1) }
-    expect send("ann", chunk(parts, 5, parts.size)) == status("correcting", parts, 2, 1)
-    expect send("ann", chunk(parts + "\n", parts.size, parts.size + 1)) == "ERR ended\n"
-  })
-}
-
-test "a chunk that's damaged, misplaced, cut off or from another file changes nothing" {
-  with_server(() => {
-    begin(parts_terms)
-    before = send("ann", chunk(parts, 0, 10))
-
-    var damaged = chunk(parts, 10, 30)
-    damaged[damaged.size - 3] ^= 1
-    expect send("ann", damaged) == "ERR checksum\n"
-    expect send("ann", chunk(concat(["ID", parts[2..]]), 10, 30)) == "ERR checksum\n"
-    expect send("ann", chunk(parts, 11, 30)) == "ERR gap\n"
-    expect ask(end(parts)) == "ERR size\n"
-    expect ask("END parts 10 0") == "ERR checksum\n"
-    expect send("ann", chunk(parts, 10, 30)[..35]) == ""
-    reconnect()
-    expect ask("STATUS parts") == before
-  })
-}
-
-test "a file without the right header is refused" {
-  with_server(() => {
-    begin(parts_terms)
-    expect send("ann", chunk("name,id\n1,a\n", 0, 12)) == "ERR header\n"
-    expect ask(end("")) == "ERR header\n"
-    expect send("ann", chunk("id,name", 0, 7)) == status("receiving", "id,name", 0, 0)
-    expect ask(end("id,name")) == status("correcting", "id,name", 0, 0)
-  })
-}
-
-test "a chunk with more lines than one change takes is read to its end" {
-  with_server(() => {
-    file = "id,name\n" + "1,a\n".repeat(4_200)
-    begin(parts_terms)
-    expect send("ann", chunk(file, 0, file.size)) == status("receiving", file, 4_200, 0)
   })
 }
 
@@ -300,15 +185,6 @@ test "the lines inside a row that's over the limits are never published as rows"
   })
 }
 
-test "each delimiter separates cells, and the others are plain text" {
-  with_server(() => {
-    (name, delimiter) = each(("comma", ","), ("semicolon", ";"), ("tab", "\t"), ("pipe", "|"))
-    file = "1{delimiter}a{",;\t|".replace(delimiter, "")}\n"
-    begin("{name} no_header 0 id:int,name:text")
-    expect send_whole(file) == status("receiving", file, 1, 0)
-  })
-}
-
 test "errors come a thousand at a time" {
   with_server(() => {
     begin(parts_terms)
@@ -326,19 +202,6 @@ test "a long column name doesn't make a page of errors huge" {
     page = ask("ERRORS parts 0")
     expect page.starts_with("OK ") and page.ends_with("\nx\n")
     expect page.size < 3 << 20
-  })
-}
-
-test "the first accepted row keeps a unique key, even through a power failure" {
-  with_server(() => {
-    begin("comma no_header 0 id:int,a:text,b:text? id a+b")
-    first_half = "1,x,yz\n2,,\n"
-    file = first_half + "01,p,q\n2,xy,z\n3,x,yz\n3,p,q\n4,p,\n5,p,\n"
-    _ = send_whole(first_half)
-    cut_power()
-    expect send("ann", chunk(file, first_half.size, file.size)) == status("receiving", file, 5, 3)
-    expect ask("ERRORS parts 2")
-      == "OK 2\n3 6 duplicate id 1\n01,p,q\n5 6 duplicate a+b 1\n3,x,yz\n"
   })
 }
 
@@ -811,29 +674,6 @@ test "Ann is told the same whatever Anna does" (drawn: Deeds) {
 // Each of these runs many times, with a crash, a power failure, a full disk or a failed sync at
 // each write inside `simulate`.
 
-test "whatever fails, a chunk is saved whole or not at all, and the upload ends the same" {
-  with_server(() => {
-    begin(keyed_terms)
-    before = send("ann", chunk(parts, 0, 14))
-    reply = simulate(() => send("ann", chunk(parts, 14, 31)))
-    reconnect()
-    found = ask("STATUS parts")
-    expect found == status("receiving", parts[..31], 1, 1)
-      or (found == before and not reply.starts_with("OK"))
-    finish_parts()
-  })
-}
-
-test "whatever fails, the end of a file counts its last row once" {
-  with_server(() => {
-    begin(keyed_terms)
-    _ = send_whole(parts)
-    _ = simulate(() => ask(end(parts)))
-    reconnect()
-    finish_parts()
-  })
-}
-
 test "whatever fails, a confirmed replacement or commit is kept, and nothing is published early" {
   with_server(() => {
     upload_two_bad()
@@ -862,38 +702,6 @@ test "whatever fails, a confirmed DROP is kept, and an import is either whole or
     }
 
     expect ask("ERRORS parts 0") == "OK 2\n3 6 wrong_type id\nx,bolt\n4 5 duplicate id 2\n1,pin\n"
-  })
-}
-
-test "whatever fails, a chunk that's saved in parts goes on from between two of them" {
-  set_time_limit(120s)
-  with_server(() => {
-    // The first part's 4,096 lines end inside the quoted cell.
-    start = "id,name\n1,nut\n2,\"" + "\n".repeat(4_094)
-    file = start + "\"\n1,pin\n"
-    begin(keyed_terms)
-    reply = simulate(() => send_whole(file))
-    reconnect()
-    found = ask("STATUS parts")
-    expect found == status("receiving", file, 2, 1)
-      or (not reply.starts_with("OK")
-        and (found == status("receiving", start, 1, 0) or found == nothing_yet))
-    expect send_whole(file) == status("receiving", file, 2, 1)
-    expect ask("ERRORS parts 0") == "OK 1\n4 5 duplicate id 2\n1,pin\n"
-  })
-}
-
-test "when an old connection and its retry send overlapping chunks at once, no row counts twice" {
-  with_server(() => {
-    begin(keyed_terms)
-    for client in 0..3 { connect("client-{client}") }
-    replies = simulate(
-      only: [],
-      () => tasks.map_index(3, i => send("client-{i}", chunk(parts, 0, [14, 31, 31][i]))),
-    )
-    expect replies.all(reply => reply.starts_with("OK"))
-    expect ask("STATUS parts") == status("receiving", parts[..31], 1, 1)
-    finish_parts()
   })
 }
 
