@@ -12,7 +12,7 @@ const tokens = "TOKENS=ann:token-of-ann-0123456789,bob:token-of-bob-0123456789,"
 
 pub fn with_server(scene: fn()) { with_flags([], scene) }
 
-fn with_flags(flags: [Text], scene: fn()) {
+pub fn with_flags(flags: [Text], scene: fn()) {
   settings: List<Text> = ["--listen", "127.0.0.1:8090", tokens]
   scenarios.run(main, settings: settings + flags, () => {
     connect("ann")
@@ -50,7 +50,7 @@ fn after_delay(delay: Duration, connection: Str, bytes: [u8]) -> Text {
 // ## Requests and replies
 // These are about the import `parts`, and use Ann's connection unless they're given another.
 
-fn checksum(bytes: [u8]) -> Text { crc.crc32(0, bytes).hex(8) }
+pub fn checksum(bytes: [u8]) -> Text { crc.crc32(0, bytes).hex(8) }
 
 pub fn status(phase: Str, read: [u8], accepted: Int, rejected: Int) -> Text {
   "OK {phase} bytes={read.size} crc={checksum(read)} accepted={accepted} rejected={rejected}\n"
@@ -86,7 +86,7 @@ pub fn upload(terms: Str, file: [u8]) -> Text {
   ask(end(file))
 }
 
-fn fix(number: Int, row: [u8], connection: Str = "ann") -> Text {
+pub fn fix(number: Int, row: [u8], connection: Str = "ann") -> Text {
   send(connection, concat(["FIX parts {number} {row.size} {checksum(row)}\n", row]))
 }
 
@@ -104,7 +104,7 @@ fn expect_export(first: Int, rows: [Text]) {
 }
 
 // No reply shows the allowance, but a repeated BEGIN is refused with any other.
-fn has_allowance(allowance: Int) -> Bool {
+pub fn has_allowance(allowance: Int) -> Bool {
   ask("BEGIN parts comma header {allowance} id:int,name:text id").starts_with("OK")
 }
 
@@ -127,9 +127,9 @@ pub fn finish_parts() {
 }
 
 // Rows 3 and 4 are rejected.
-const two_bad = "id,name\n1,nut\nx,bolt\n1,pin\n"
+pub const two_bad = "id,name\n1,nut\nx,bolt\n1,pin\n"
 
-fn upload_two_bad() {
+pub fn upload_two_bad() {
   expect upload(keyed_terms, two_bad) == status("correcting", two_bad, 1, 2)
 }
 
@@ -140,15 +140,6 @@ fn long_chunk() -> List<u8> {
 }
 
 // ## Importing a file
-
-test "customers can't reach each other's imports" {
-  with_server(() => {
-    begin(parts_terms)
-    connect("bob", "bob")
-    expect ask("STATUS parts", "bob") == "ERR missing\n"
-    begin("tab no_header 0 id:text", "bob")
-  })
-}
 
 test "errors are listed with their row numbers while the file is still arriving" {
   with_server(() => {
@@ -271,22 +262,6 @@ test "a file that hasn't ended can't be committed" {
   })
 }
 
-test "imports share neither keys nor rows, even under one name" {
-  with_server(() => {
-    upload_two_bad()
-    connect("bob", "bob")
-    file = "id,name\n1,cog\n"
-    begin(keyed_terms, "bob")
-    _ = send("bob", chunk(file, 0, file.size))
-    _ = ask(end(file), "bob")
-    expect fix(3, "2,bolt", "bob") == "ERR not_rejected\n"
-    expect ask("COMMIT parts", "bob") == status("committed", file, 1, 0)
-    expect ask("ROWS parts 0", "bob") == "OK 1\n2 5\n1,cog\n"
-    expect ask("ERRORS parts 0", "bob") == "OK 0\n"
-    expect ask("ROWS parts 0") == "ERR not_committed\n"
-  })
-}
-
 test "a dropped import's name starts afresh, and its rows are swept away" {
   with_server(() => {
     upload_two_bad()
@@ -298,162 +273,6 @@ test "a dropped import's name starts afresh, and its rows are swept away" {
     expect becomes_true(10s, () => since.was_logged("a dropped import has been removed"))
     expect fix(3, "1,bolt") == "ERR invalid duplicate id 2\n"
   })
-}
-
-test "a customer's imports are listed, and limited in number" {
-  with_flags(["--max-imports", "2"], () => {
-    connect("bob", "bob")
-    upload_two_bad()
-    for _ in 0..2 { expect ask("BEGIN other tab header 0 a:text") == nothing_yet }
-    expect ask("BEGIN third tab header 0 a:text") == "ERR quota\n"
-    expect ask("LIST")
-      == "OK 2\nother {nothing_yet[3..]}parts {status("correcting", two_bad, 1, 2)[3..]}"
-    expect ask("LIST", "bob") == "OK 0\n"
-    begin(parts_terms, "bob")
-
-    expect ask("DROP other") == "OK\n"
-    expect ask("BEGIN third tab header 0 a:text") == nothing_yet
-  })
-}
-
-test "a customer's files, rows and replacements share one quota" {
-  with_flags(["--max-bytes", "{two_bad.size + 3 * 64 + 5}"], () => {
-    upload_two_bad()
-    expect fix(3, "2,bolt") == "ERR quota\n"
-    expect fix(3, "2,cog") == status("correcting", two_bad, 2, 1)
-    expect ask("BEGIN other tab header 0 a:text") == nothing_yet
-    expect send("ann", "CHUNK other 0 1 {checksum("a")}\na") == "ERR quota\n"
-    expect ask("COMMIT parts") == status("committed", two_bad, 2, 1)
-
-    expect ask("DROP parts") == "OK\n"
-    expect send("ann", "CHUNK other 0 1 {checksum("a")}\na") == status("receiving", "a", 0, 0)
-  })
-}
-
-// ## Keeping customers apart
-
-test "every request for another customer's import finds nothing, and changes nothing" {
-  with_server(() => {
-    upload_two_bad()
-    is_committed = each(false, true)
-    if is_committed {
-      _ = fix(4, "2,pin")
-      expect ask("COMMIT parts") == status("committed", two_bad, 2, 1)
-    }
-
-    views = ["STATUS parts", "ERRORS parts 0", "ROWS parts 0", "EXPORT parts 0", "LIST"]
-    before = views.map(line => ask(line))
-    connect("bob", "bob")
-    for line in [
-      "STATUS parts",
-      "SERIAL parts",
-      "ERRORS parts 0 1",
-      "ERRORS parts 0",
-      "ROWS parts 0",
-      "EXPORT parts 0",
-      end(two_bad)[..],
-      "ALLOW parts 5",
-      "COMMIT parts",
-      "DROP parts",
-    ] {
-      expect ask(line, "bob") == "ERR missing\n"
-    }
-
-    expect send("bob", chunk(two_bad, 0, two_bad.size)) == "ERR missing\n"
-    expect fix(3, "3,bolt", "bob") == "ERR missing\n"
-    expect ask("LIST", "bob") == "OK 0\n"
-    expect views.map(line => ask(line)) == before and has_allowance(1)
-  })
-}
-
-test "dropping an import leaves another customer's of the same name its rows and its keys" {
-  with_server(() => {
-    upload_two_bad()
-    connect("bob", "bob")
-    begin(keyed_terms, "bob")
-    _ = send("bob", chunk(two_bad, 0, two_bad.size))
-
-    // Ann's replacement races with Bob's DROP and its sweep.
-    since = checkpoint()
-    replies =
-      simulate(only: [], () => tasks.all(() => ask("DROP parts", "bob"), () => fix(4, "2,pin")))
-    expect replies == ("OK\n", status("correcting", two_bad, 2, 1))
-    expect becomes_true(10s, () => since.was_logged("a dropped import has been removed"))
-    expect fix(3, "1,bolt") == "ERR invalid duplicate id 2\n"
-    expect ask("COMMIT parts") == status("committed", two_bad, 2, 1)
-    expect ask("ROWS parts 0") == "OK 2\n2 5\n1,nut\n4 5\n2,pin\n"
-  })
-}
-
-type Deed =
-  | begin
-  | begin_other
-  | send_start
-  | send_rest
-  | end
-  | fix
-  | tighten
-  | loosen
-  | commit
-  | drop
-
-// Each customer's file has the same keys as the other's, and a different mistake.
-fn file_of(customer: Str) -> Text {
-  if customer == "ann" { two_bad } else { "id,name\n2,cog\n1,rod\n1,\"a\nb\"" }
-}
-
-fn do_deed(customer: Str, deed: Deed) -> Text {
-  file = file_of(customer)
-  match deed {
-    :begin => ask("BEGIN parts {keyed_terms}", customer)
-    :begin_other => ask("BEGIN other tab header 0 {customer}:text", customer)
-    :send_start => send(customer, chunk(file, 0, 17))
-    :send_rest => send(customer, chunk(file, 0, file.size))
-    :end => ask(end(file), customer)
-    :fix => fix(4, "3,{customer}", customer)
-    :tighten => ask("ALLOW parts 0", customer)
-    :loosen => ask("ALLOW parts 2", customer)
-    :commit => ask("COMMIT parts", customer)
-    :drop => ask("DROP parts", customer)
-  }
-}
-
-// All that Ann is told, if she looks at her imports after each of her deeds and of Anna's. Each
-// quota has room for just one customer's data, and one name begins with the other.
-fn told_to_ann(deeds: [(Deed?, Deed?)]) -> List<Text> {
-  var told = List<Text>()
-  with_flags(["--max-imports", "2", "--max-bytes", "240"], () => {
-    connect("anna", "anna")
-    for (annas, anns) in deeds {
-      if annas is some(deed) { _ = do_deed("anna", deed) }
-      if anns is some(deed) { told.push(do_deed("ann", deed)) }
-      told.push(
-        ask("LIST\nSTATUS parts\nSERIAL parts\nERRORS parts 0\nROWS parts 0\nEXPORT parts 0")
-      )
-    }
-  })
-
-  told
-}
-
-fn without_anna(deeds: [(Deed?, Deed?)]) -> List<(Deed?, Deed?)> {
-  deeds.map(((_, anns)) => (none, anns))
-}
-
-test "Ann is told the same through a whole import, however far ahead Anna's is" {
-  whole: List<Deed> = [:begin, :begin_other, :send_start, :send_rest, :end, :fix, :commit, :drop]
-  lead = each(0, 1, 3, 6)
-  deeds = List.filled_by(whole.size + lead, at => (whole.get(at), whole.get(at - lead)))
-  told = told_to_ann(deeds)
-  expect told.has(status("committed", two_bad, 2, 1))
-  expect told == told_to_ann(without_anna(deeds))
-}
-
-type Deeds = List<(Deed?, Deed?)> where it.size <= 12
-
-test "Ann is told the same whatever Anna does" (drawn: Deeds) {
-  start: List<(Deed?, Deed?)> = [(:begin, :begin), (:send_start, :send_start)]
-  expect told_to_ann(start + drawn) == told_to_ann(without_anna(start + drawn))
 }
 
 // ## Faults
@@ -788,15 +607,6 @@ test "an ALLOW that's malformed, or from another customer, changes nothing" {
     }
 
     expect ask("COMMIT parts") == "ERR over_allowance\n"
-  })
-}
-
-test "a customer who is over their quota can still change an allowance" {
-  with_flags(["--max-bytes", "10"], () => {
-    _ = upload("comma no_header 0 n:int", "x")
-    expect fix(1, "1") == "ERR quota\n"
-    expect ask("ALLOW parts 1") == "OK correcting bytes=1 crc=8cdc1683 accepted=0 rejected=1\n"
-    expect ask("COMMIT parts") == "OK committed bytes=1 crc=8cdc1683 accepted=0 rejected=1\n"
   })
 }
 
