@@ -42,7 +42,7 @@ pub fn cut_power() {
   reconnect()
 }
 
-fn after_delay(delay: Duration, connection: Str, bytes: [u8]) -> Text {
+pub fn after_delay(delay: Duration, connection: Str, bytes: [u8]) -> Text {
   _ = tasks.sleep(delay)
   send(connection, bytes)
 }
@@ -134,7 +134,7 @@ pub fn upload_two_bad() {
 }
 
 // Its three parts store no rows, since they're all in one quoted cell.
-fn long_chunk() -> List<u8> {
+pub fn long_chunk() -> List<u8> {
   file = "id,name\n1,\"" + "\n".repeat(9_000)
   chunk(file, 0, file.size)
 }
@@ -182,86 +182,6 @@ test "a long column name doesn't make a page of errors huge" {
   })
 }
 
-test "a replacement clears its row's error, and can be sent again" {
-  with_server(() => {
-    upload_two_bad()
-    for row in ["2,\"a\nb\"", "2,\"a\nb\"\r\n"] {
-      expect fix(3, row) == status("correcting", two_bad, 2, 1)
-    }
-
-    expect ask("ERRORS parts 0") == "OK 1\n4 5 duplicate id 2\n1,pin\n"
-    expect fix(4, "2,pin") == "ERR invalid duplicate id 3\n"
-  })
-}
-
-test "only a rejected row can be replaced, and only by one valid row" {
-  with_server(() => {
-    upload_two_bad()
-    errors = ask("ERRORS parts 0")
-    for number in [0, 1, 2, 5] { expect fix(number, "9,cog") == "ERR not_rejected\n" }
-    expect fix(3, "y,cog") == "ERR invalid wrong_type id\n"
-    expect fix(3, "8,cog\nrod") == "ERR invalid bad_quoting\n"
-    expect send("ann", "FIX parts 3 5 0\n9,cog") == "ERR checksum\n"
-    expect ask("ERRORS parts 0") == errors
-    expect ask("STATUS parts") == status("correcting", two_bad, 1, 2)
-  })
-}
-
-test "no row is replaced while the file is still arriving" {
-  with_server(() => {
-    begin(parts_terms)
-    _ = send_whole(two_bad)
-    expect fix(3, "2,bolt") == "ERR not_ended\n"
-  })
-}
-
-test "when two replacements want the same key or the same row at once, only one gets it" {
-  with_server(() => {
-    upload_two_bad()
-    for client in 0..2 { connect("client-{client}") }
-    (number, row) = each((4, "2,pin"), (3, "5,pin"))
-    replies = simulate(only: [], () => {
-      tasks.map_index(2, i => if i == 0 {
-        fix(3, "2,bolt", "client-0")
-      } else {
-        fix(number, row, "client-1")
-      })
-    })
-
-    expect replies.count(reply => reply.starts_with("OK")) == 1
-    expect ask("STATUS parts") == status("correcting", two_bad, 2, 1)
-  })
-}
-
-test "no rows are published until few enough errors remain, and then they never change" {
-  with_server(() => {
-    upload_two_bad()
-    expect ask("COMMIT parts") == "ERR over_allowance\n"
-    expect ask("ROWS parts 0") == "ERR not_committed\n"
-    _ = fix(4, "2,pin")
-    expect ask("ROWS parts 0") == "ERR not_committed\n"
-    for _ in 0..2 {
-      expect ask("COMMIT parts") == status("committed", two_bad, 2, 1)
-    }
-
-    cut_power()
-    expect fix(3, "3,bolt") == "ERR committed\n"
-    expect ask(end(two_bad)) == status("committed", two_bad, 2, 1)
-    expect ask("ROWS parts 0") == "OK 2\n2 5\n1,nut\n4 5\n2,pin\n"
-    expect ask("ROWS parts 2") == "OK 1\n4 5\n2,pin\n"
-    expect ask("ERRORS parts 0") == "OK 1\n3 6 wrong_type id\nx,bolt\n"
-  })
-}
-
-test "a file that hasn't ended can't be committed" {
-  with_server(() => {
-    begin(parts_terms)
-    _ = send_whole("id,name\n1,nut\n")
-    expect ask("COMMIT parts") == "ERR not_ended\n"
-    expect ask("ROWS parts 0") == "ERR not_committed\n"
-  })
-}
-
 test "a dropped import's name starts afresh, and its rows are swept away" {
   with_server(() => {
     upload_two_bad()
@@ -278,22 +198,6 @@ test "a dropped import's name starts afresh, and its rows are swept away" {
 // ## Faults
 // Each of these runs many times, with a crash, a power failure, a full disk or a failed sync at
 // each write inside `simulate`.
-
-test "whatever fails, a confirmed replacement or commit is kept, and nothing is published early" {
-  with_server(() => {
-    upload_two_bad()
-    (fixed, committed) = simulate(() => (fix(4, "2,pin"), ask("COMMIT parts")))
-    reconnect()
-    found = ask("STATUS parts")
-    if found == status("committed", two_bad, 2, 1) {
-      expect ask("ROWS parts 0") == "OK 2\n2 5\n1,nut\n4 5\n2,pin\n"
-    } else {
-      expect not committed.starts_with("OK") and ask("ROWS parts 0") == "ERR not_committed\n"
-      expect found == status("correcting", two_bad, 2, 1)
-        or (found == status("correcting", two_bad, 1, 2) and not fixed.starts_with("OK"))
-    }
-  })
-}
 
 test "whatever fails, a confirmed DROP is kept, and an import is either whole or gone" {
   with_server(() => {
@@ -369,143 +273,6 @@ test "an export comes a thousand rows at a time, and an empty row stays empty" {
     expect_export(1, List.filled(1_000, copy "1000"))
     expect ask("EXPORT parts 1000") == "OK 1\n1002 0\n\n"
     expect ask("EXPORT parts 1002") == "OK 0\n"
-  })
-}
-
-// ## Changing the allowance
-
-test "a raised allowance lets a file be committed without its totals" {
-  with_server(() => {
-    file = file_with(["id,name", "1,nut", "2,bolt", "Total,2"])
-    ended = "OK correcting bytes=29 crc=ab1eb7d0 accepted=2 rejected=1\n"
-    expect upload("comma header 0 id:int,name:text id", file) == ended
-    expect ask("COMMIT parts") == "ERR over_allowance\n"
-    expect ask("ALLOW parts 1") == ended
-    expect ask("ROWS parts 0") == "ERR not_committed\n"
-    expect ask("COMMIT parts") == "OK committed bytes=29 crc=ab1eb7d0 accepted=2 rejected=1\n"
-    expect ask("ROWS parts 0") == "OK 2\n2 5\n1,nut\n3 6\n2,bolt\n"
-    expect ask("ERRORS parts 0") == "OK 1\n4 7 wrong_type id\nTotal,2\n"
-  })
-}
-
-test "an allowance can be lowered below the errors so far, and the ALLOW sent again" {
-  with_server(() => {
-    _ = upload("comma no_header 5 n:int", "1\nx\ny\n")
-    for _ in 0..2 {
-      expect ask("ALLOW parts 1") == "OK correcting bytes=6 crc=89604b0e accepted=1 rejected=2\n"
-    }
-
-    expect ask("COMMIT parts") == "ERR over_allowance\n"
-    _ = fix(2, "2")
-    expect ask("COMMIT parts") == "OK committed bytes=6 crc=89604b0e accepted=2 rejected=1\n"
-  })
-}
-
-test "an ALLOW in the middle of a row outlasts a power failure, and the upload goes on" {
-  with_server(() => {
-    file = "1.2.2027;\"a;b\"\n\n"
-    begin("dates=dmy semicolon no_header 0 day:date,note:text")
-    _ = send("ann", chunk(file, 0, 11))
-    expect ask("ALLOW parts 1")
-      == "OK receiving bytes=11 crc=076e0bd4 accepted=0 rejected=0 dates=dmy\n"
-    cut_power()
-    _ = send("ann", chunk(file, 11, 16))
-    _ = ask(end(file))
-    expect ask("COMMIT parts")
-      == "OK committed bytes=16 crc=0673fc6d accepted=1 rejected=1 dates=dmy\n"
-    expect_export(1, ["2027-02-01,a;b"])
-  })
-}
-
-test "a repeated BEGIN is compared with the latest allowance, which a DROP forgets" {
-  with_server(() => {
-    begin("comma header 0 a:int")
-    expect ask("ALLOW parts 3") == nothing_yet
-    expect ask("BEGIN parts comma header 0 a:int") == "ERR exists\n"
-    expect ask("BEGIN parts comma header 3 a:int") == nothing_yet
-    expect ask("DROP parts") == "OK\n"
-    _ = upload("comma header 0 a:int", "a\nx\n")
-    expect ask("COMMIT parts") == "ERR over_allowance\n"
-  })
-}
-
-test "an ALLOW that's malformed, or from another customer, changes nothing" {
-  with_server(() => {
-    expect ask("ALLOW parts 1") == "ERR missing\n"
-    _ = upload("comma no_header 0 n:int", "x\n")
-    connect("bob", "bob")
-    expect ask("ALLOW parts 1", "bob") == "ERR missing\n"
-    for (words, part) in [("-1", "number"), ("5%", "number"), ("", "command"), ("1 2", "command")] {
-      expect ask("ALLOW parts {words}".trim_end()) == "ERR malformed {part}\n"
-      reconnect()
-    }
-
-    expect ask("COMMIT parts") == "ERR over_allowance\n"
-  })
-}
-
-test "a committed table takes any allowance that covers its rejected rows, and stays as it is" {
-  with_server(() => {
-    upload_two_bad()
-    _ = ask("ALLOW parts 3")
-    committed = status("committed", two_bad, 1, 2)
-    expect ask("COMMIT parts") == committed
-    views = "STATUS parts\nERRORS parts 0\nROWS parts 0\nEXPORT parts 0\nCOMMIT parts"
-    before = ask(views)
-
-    allowance = each(0..=4)
-    expect ask("ALLOW parts {allowance}")
-      == if allowance < 2 { "ERR committed\n" } else { committed }
-    cut_power()
-    expect has_allowance(if allowance < 2 { 3 } else { allowance })
-    expect ask(views) == before
-  })
-}
-
-test "whatever fails, a confirmed ALLOW is kept, and the upload goes on from where it was" {
-  with_server(() => {
-    begin("comma header 0 id:int,name:text id")
-    before = send("ann", chunk(parts, 0, 14))
-    reply = simulate(() => ask("ALLOW parts 1"))
-    reconnect()
-    expect ask("STATUS parts") == before
-    expect has_allowance(1) or (has_allowance(0) and not reply.starts_with("OK"))
-    expect ask("ALLOW parts 1") == before
-    finish_parts()
-  })
-}
-
-test "when a COMMIT and a stricter ALLOW are sent at once, just one of them is taken" {
-  with_server(() => {
-    upload_two_bad()
-    _ = ask("ALLOW parts 2")
-    connect("other")
-    replies = simulate(
-      only: [],
-      () => tasks.all(() => ask("COMMIT parts"), () => ask("ALLOW parts 1", "other")),
-    )
-    if ask("ROWS parts 0") == "ERR not_committed\n" {
-      expect replies == ("ERR over_allowance\n", status("correcting", two_bad, 1, 2))
-      expect has_allowance(1)
-    } else {
-      expect replies == (status("committed", two_bad, 1, 2), "ERR committed\n")
-      expect has_allowance(2)
-    }
-  })
-}
-
-test "an ALLOW between two parts of a chunk loses neither the allowance nor the chunk" {
-  with_server(() => {
-    begin(keyed_terms)
-    connect("uploader")
-    scenarios.set_disk_fault(:slow(100ms))
-    (uploaded, allowed) = tasks.all(
-      () => send("uploader", long_chunk()),
-      () => after_delay(20ms, "ann", "ALLOW parts 7\n"),
-    )
-    expect allowed.starts_with("OK receiving bytes=4106 ")
-    expect uploaded.starts_with("OK receiving bytes=9011 ") and ask("STATUS parts") == uploaded
-    expect has_allowance(7)
   })
 }
 
