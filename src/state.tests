@@ -24,6 +24,42 @@ fn chunk_of(file: [u8], from: Size, to: Size) -> Chunk {
   Chunk { offset: from, bytes: file[from..to], checksum: crc.crc32(0, file[..to]) }
 }
 
+type Step = Int where 0 <= it < 12
+
+// Sends a chunk for each step, then the rest of the file, and ends it. A step's chunk repeats
+// `back` bytes and adds `forward` more. As in the server, a long one is read in several changes.
+fn upload(edit state: State, file: [u8], steps: [(Size, Size)] = []) {
+  for (back, forward) in steps + [(0, file.size)] {
+    at = state.find(first).received
+    chunk = chunk_of(file, max(at - back, 0), min(at + forward, file.size))
+    while state.add_chunk(first, chunk).received < chunk.end() {}
+  }
+
+  _ = state.end_file(first, file.size, crc.crc32(0, file))
+}
+
+fn small_steps(drawn: [(Step, Step)]) -> List<(Size, Size)> {
+  drawn.map(((back, forward)) => (Size(back), Size(forward)))
+}
+
+// The steps that end a chunk at each of these places in a file.
+fn steps_to(cuts: [Size]) -> List<(Size, Size)> {
+  places = (cuts + [0]).sorted()
+  List.filled_by(cuts.size, at => (0, places[at + 1] - places[at]))
+}
+
+// Reads every page of the only import's rows.
+fn listed(stored: Rows) -> List<Listed> {
+  var rows = List<Listed>()
+  loop {
+    page = rows_after(stored, ImportId(1), rows.last()?.number else 0, rows_per_page)
+    if page.is_empty() { return rows }
+    rows.append(page)
+  }
+}
+
+// ## Sweeps, headers and pages
+
 test "a sweep removes all that a dropped import stored, and nothing else" {
   var state = State {}
   file = "1,a\n2,b\n3,c\nx\ny\n4"
@@ -59,7 +95,7 @@ test "a page ends with the row that reaches its limit in bytes, and the next goe
   quarter = "a".repeat(bytes_per_page / 4 - 3)
   file = "1,{quarter}\nx\n2,{quarter}\n3,{quarter}\n4,{quarter}\n5,\n6,\nx\n7,"
   _ = state.begin(first, parts_layout(), 2)
-  upload(edit state, file, [])
+  upload(edit state, file)
   _ = state.commit(first)
 
   // The first four accepted rows are four bytes short of the limit.
@@ -193,19 +229,6 @@ fn Model.listed(self, is_accepted: Bool) -> List<Listed> {
   all.filter(row => (row.problem is none) == is_accepted)
 }
 
-type Step = Int where 0 <= it < 12
-
-// Sends the file in chunks that go `forward` and begin by repeating `back` bytes.
-fn upload(edit state: State, file: [u8], steps: [(Step, Step)]) {
-  for (back, forward) in steps {
-    at = state.find(first).received
-    _ = state.add_chunk(first, chunk_of(file, max(at - back, 0), min(at + forward, file.size)))
-  }
-
-  _ = state.add_chunk(first, chunk_of(file, state.find(first).received, file.size))
-  _ = state.end_file(first, file.size, crc.crc32(0, file))
-}
-
 // As the store does, this discards a change that fails.
 fn try_replacing(edit state: State, number: Size, row: Raw) -> Bool {
   var draft = copy state
@@ -235,7 +258,7 @@ test "an import agrees with the model, however its file is cut" (
     model.rows.push((sample, problem))
   }
 
-  upload(edit state, file, steps)
+  upload(edit state, file, small_steps(steps))
   for allowance in later_allowances { _ = state.allow(first, allowance) }
   expect state.errors(first, 0).rows == model.listed(is_accepted: false)
 
@@ -269,8 +292,8 @@ test "even a file of noise gives the same rows and errors however it's cut" (
 ) {
   file = framing.start() + noise.map(at => "12,,\"\"\n\n\ré+".bytes[at])
   var whole = framing.begun(0), cut = framing.begun(0)
-  upload(edit whole, file, [])
-  upload(edit cut, file, steps)
+  upload(edit whole, file)
+  upload(edit cut, file, small_steps(steps))
   expect cut.find(first) == whole.find(first)
   expect cut.accepted.all().to_list() == whole.accepted.all().to_list()
   expect cut.rejected.all().to_list() == whole.rejected.all().to_list()
@@ -289,34 +312,14 @@ test "a header is taken or refused alike, wherever it's cut" {
   var state = Framing { has_mark: false, has_header: true, has_last_ending: false }.begun(0)
   cuts = [Size(each(0..=file.size))]
   if is_header {
-    upload_in_pieces(edit state, file, cuts)
+    upload(edit state, file, steps_to(cuts))
     expect listed(state.accepted) == [Listed { number: 2, text: "1,nut" }]
   } else {
-    expect upload_in_pieces(edit state, file, cuts) fails Refusal(:header)
+    expect upload(edit state, file, steps_to(cuts)) fails Refusal(:header)
   }
 }
 
 // ## Rows at their limits
-
-fn upload_in_pieces(edit state: State, file: [u8], cuts: [Size]) {
-  for cut in (cuts + [file.size]).sorted() {
-    while state.find(first).received < min(cut, file.size) {
-      _ = state.add_chunk(first, chunk_of(file, state.find(first).received, min(cut, file.size)))
-    }
-  }
-
-  _ = state.end_file(first, file.size, crc.crc32(0, file))
-}
-
-// Reads every page of the only import's rows.
-fn listed(stored: Rows) -> List<Listed> {
-  var rows = List<Listed>()
-  loop {
-    page = rows_after(stored, ImportId(1), rows.last()?.number else 0, rows_per_page)
-    if page.is_empty() { return rows }
-    rows.append(page)
-  }
-}
 
 fn expect_same_import(one: State, other: State) {
   expect one.find(first) == other.find(first)
@@ -383,8 +386,8 @@ fn check_extremes(extremes: [(Extreme, Bool)], framing: Framing, offsets: [Exces
   var whole = framing.begun(0), cut = framing.begun(0)
   if extremes.find_where(((extreme, _)) => extreme.is_refused()) is some(long) {
     refusal = Refusal.long_row(expected[long].number)
-    expect upload_in_pieces(edit whole, file, []) fails Refusal(reason) and reason == refusal
-    expect upload_in_pieces(edit cut, file, cuts) fails Refusal(reason) and reason == refusal
+    expect upload(edit whole, file) fails Refusal(reason) and reason == refusal
+    expect upload(edit cut, file, steps_to(cuts)) fails Refusal(reason) and reason == refusal
     expect_has_taken(whole, file[..ends[long]])
     expect_same_import(cut, whole)
     return check_extremes(
@@ -394,8 +397,8 @@ fn check_extremes(extremes: [(Extreme, Bool)], framing: Framing, offsets: [Exces
     )
   }
 
-  upload_in_pieces(edit whole, file, [])
-  upload_in_pieces(edit cut, file, cuts)
+  upload(edit whole, file)
+  upload(edit cut, file, steps_to(cuts))
   expect_same_import(cut, whole)
   (accepted, rejected) = (listed(cut.accepted), listed(cut.rejected))
   expect accepted == expected.filter(row => row.problem is none)
@@ -474,7 +477,7 @@ test "a well-formed file's rows are counted one for one, or else it stops at a l
   var state = State {}
   columns = ["a", "b"].map(name => Column { name, kind: :text, is_optional: true })
   _ = state.begin(first, Layout { delimiter: :comma, has_header: false, columns }, 0)
-  upload_in_pieces(edit state, file, [file.size * cut / 12]) catch Refusal(reason) {
+  upload(edit state, file, steps_to([file.size * cut / 12])) catch Refusal(reason) {
     long = first_long else panic("only a long row refuses a well-formed file")
     expect reason == :long_row(long + 1)
     expect_has_taken(state, written[..long + 1].join(""))
@@ -572,7 +575,7 @@ test "the same values have the same duplicates and the same export, however they
     Layout { delimiter, has_header: false, columns, keys: [[0, 1]], options },
     sheet.size,
   )
-  upload(edit state, file, steps)
+  upload(edit state, file, small_steps(steps))
   _ = state.commit(first)
   expect state.published(first, 0).standardize().rows == expected
   expect listed(state.rejected).all(row => row.problem is some(:duplicate(_, _)))
@@ -610,7 +613,7 @@ test "a key of any length and position is a duplicate just when its value is the
   }
 
   _ = state.begin(first, Layout { delimiter: :comma, has_header: false, columns, keys }, 0)
-  upload(edit state, texts.map(text => ",{text}\n").join(""), [])
+  upload(edit state, texts.map(text => ",{text}\n").join(""))
   expect listed(state.rejected) == expected
 }
 
@@ -668,7 +671,7 @@ fn saved_earlier(earlier: EarlierSplitter) -> State {
 test "an import that was past a row's limits is refused without a number, and not a wrong one" {
   var state = saved_earlier(EarlierSplitter { is_past_limits: true })
   file = earlier_rows + "a\nb\"\n5,e\n"
-  expect upload_in_pieces(edit state, file, []) fails Refusal(:long_row(none))
+  expect upload(edit state, file) fails Refusal(:long_row(none))
   expect_has_taken(state, earlier_rows + "a\nb\"\n")
   expect state.find(first).accepted == 2 and state.find(first).rejected == 2
 }
@@ -682,9 +685,7 @@ test "an import that went past one long row isn't given the number of the next" 
   })
 
   before = state.find(first)
-  expect upload_in_pieces(edit state, earlier_rows + each("", "\n"), []) fails Refusal(
-    :long_row(none)
-  )
+  expect upload(edit state, earlier_rows + each("", "\n")) fails Refusal(:long_row(none))
   expect state.find(first) == before
 }
 
@@ -694,7 +695,7 @@ test "a long row is still found if an earlier build filled its first line" {
   line = "3,".pad_end(splitter.max_line_size + 1, 'a').into_bytes()
   var state = saved_earlier(EarlierSplitter { line, has_lost_odd_quotes })
   file = earlier_rows + rest + "b\"\n5,e\n"
-  expect upload_in_pieces(edit state, file, []) fails Refusal(:long_row(3))
+  expect upload(edit state, file) fails Refusal(:long_row(3))
 }
 
 test "a row that passes the limits after the upgrade has its number" {
@@ -704,5 +705,5 @@ test "a row that passes the limits after the upgrade has its number" {
     (EarlierSplitter { is_past_limits: true }, "3,\"a\n" + long_end),
   )
   var state = saved_earlier(earlier)
-  expect upload_in_pieces(edit state, earlier_rows + rest, []) fails Refusal(:long_row(3))
+  expect upload(edit state, earlier_rows + rest) fails Refusal(:long_row(3))
 }
