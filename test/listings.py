@@ -1,5 +1,5 @@
 #!/usr/bin/env python3
-"""Checks what the client's errors, rows and export print."""
+"""Checks what the client's LIST, errors, rows and export print."""
 import ast
 import itertools
 import random
@@ -7,9 +7,30 @@ import select
 import sys
 
 sys.dont_write_bytecode = True
-from harness import MAX_ROW_SIZE, PORT, Relay, client, finish, run_checks, start_client, upload
+from harness import (
+    MAX_ROW_SIZE, PORT, Relay, client, finish, run_checks, run_client, start_client, upload,
+)
 
 TERMS = "comma no_header 9 id:int,note:text"
+
+
+def imports_are_listed_by_name():
+    new = "receiving bytes=0 crc=00000000 accepted=0 rejected=0"
+    assert client("LIST") == b""
+    client(*"BEGIN b comma no_header 0 n:int".split())
+    client(*"BEGIN a dates=dmy comma no_header 0 day:date".split())
+    assert client("LIST").decode() == f"a {new} dates=dmy\nb {new}\n"
+    assert client("SERIAL", "a") == b"OK 2\n"
+    done = run_client("errors", "z")
+    assert (done.returncode, done.stdout, done.stderr) == (1, b"", b"ERR missing\n"), done
+
+
+def empty_table_prints_nothing():
+    client(*"BEGIN t comma no_header 0 n:int".split())
+    client("END", "t", "0", "0")
+    client("COMMIT", "t")
+    assert client("export", "t") == b""
+    client("DROP", "t")
 
 
 def printed_row_can_be_mended():
@@ -138,6 +159,8 @@ def listing_outlasts_its_connection():
 
 
 run_checks(
+    imports_are_listed_by_name,
+    empty_table_prints_nothing,
     every_listing_is_of_one_import,
     errors_are_whole_or_marked,
     printed_row_can_be_mended,

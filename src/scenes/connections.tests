@@ -1,6 +1,6 @@
 // Signing in, and when the server closes a connection.
 import server/scenarios { checkpoint, send_sigterm, write_bytes }
-import ../main { ask, parts_terms, reconnect, with_server }
+import ../main { ask, nothing_yet, parts_terms, reconnect, with_server }
 
 with scenarios
 
@@ -22,6 +22,17 @@ test "a malformed line closes the connection, and the lines after it aren't run"
     expect reply.bytes() == "ERR malformed command\n" and reply.is_closed()
     reconnect()
     expect ask("STATUS parts") == "ERR missing\n"
+  })
+}
+
+test "a name may have 64 letters, and one more closes the connection" {
+  with_server(() => {
+    (name, terms) = ("n".repeat(64), "comma no_header 0 n:int")
+    expect ask("BEGIN {name} {terms}") == nothing_yet
+    reply = write_bytes("ann", "BEGIN {name}n {terms}\n", 1s)
+    expect reply.bytes() == "ERR malformed name\n" and reply.is_closed()
+    reconnect()
+    expect ask("LIST").starts_with("OK 1\n")
   })
 }
 

@@ -2,8 +2,8 @@
 import tasks
 import server/scenarios
 import ../main {
-  ask, begin, connect, cut_power, end, fix, parts_terms, reconnect, send, send_whole, status,
-  two_bad, upload_two_bad, with_server,
+  ask, begin, connect, cut_power, end, file_with, fix, parts_terms, reconnect, send, send_whole,
+  status, two_bad, upload, upload_two_bad, with_server,
 }
 
 with scenarios
@@ -43,6 +43,19 @@ test "no row is replaced while the file is still arriving" {
   })
 }
 
+test "a replacement's long key clashes with an accepted row's, even after a power failure" {
+  with_server(() => {
+    long = "k".repeat(300)
+    file = file_with(["1,{long}", "x,b", "y,c"])
+    expect upload("comma no_header 0 id:int,note:text note", file)
+      == "OK correcting bytes=311 crc=f322df38 accepted=1 rejected=2\n"
+    expect fix(2, "2,{long}") == "ERR invalid duplicate note 1\n"
+    expect fix(2, "2,{long}z") == "OK correcting bytes=311 crc=f322df38 accepted=2 rejected=1\n"
+    cut_power()
+    expect fix(3, "3,\"{long}z\"") == "ERR invalid duplicate note 2\n"
+  })
+}
+
 // ## Committing
 
 test "no rows are published until few enough errors remain, and then they never change" {
@@ -71,6 +84,27 @@ test "a file that hasn't ended can't be committed" {
     _ = send_whole("id,name\n1,nut\n")
     expect ask("COMMIT parts") == "ERR not_ended\n"
     expect ask("ROWS parts 0") == "ERR not_committed\n"
+  })
+}
+
+test "an empty file can be committed, and has no rows" {
+  with_server(() => {
+    begin("comma no_header 0 n:int")
+    expect ask("END parts 0 0") == "OK correcting bytes=0 crc=00000000 accepted=0 rejected=0\n"
+    expect ask("COMMIT parts") == "OK committed bytes=0 crc=00000000 accepted=0 rejected=0\n"
+    expect ask("ROWS parts 0") == "OK 0\n" and ask("EXPORT parts 0") == "OK 0\n"
+  })
+}
+
+test "after the commit, a replacement can be sent again, but not in another spelling" {
+  with_server(() => {
+    committed = "OK committed bytes=4 crc=6377dfee accepted=2 rejected=0\n"
+    _ = upload("comma no_header 0 n:int", "1\nx\n")
+    _ = fix(2, "2")
+    expect ask("COMMIT parts") == committed
+    expect fix(2, "2") == committed
+    expect fix(2, "02") == "ERR committed\n"
+    expect ask("ROWS parts 0") == "OK 2\n1 1\n1\n2 1\n2\n"
   })
 }
 

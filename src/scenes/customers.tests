@@ -26,6 +26,23 @@ test "a customer's imports are listed, and limited in number" {
   })
 }
 
+test "a BEGIN that's repeated or refused uses no serial" {
+  with_flags(["--max-imports", "2"], () => {
+    terms = "comma no_header 0 n:int"
+    for _ in 0..2 { expect ask("BEGIN a {terms}") == nothing_yet }
+    expect ask("BEGIN a comma no_header 1 n:int") == "ERR exists\n"
+    expect ask("BEGIN b {terms}") == nothing_yet
+    expect ask("BEGIN c {terms}") == "ERR quota\n"
+    expect ask("DROP a") == "OK\n"
+    expect ask("BEGIN c {terms}") == nothing_yet
+
+    expect ask("SERIAL b") == "OK 2\n" and ask("SERIAL c") == "OK 3\n"
+    expect ask("ERRORS c 0 2") == "ERR missing\n"
+    expect ask("ERRORS c 0 3") == "OK 0\n"
+    expect ask("ROWS c 0 3") == "ERR not_committed\n"
+  })
+}
+
 test "a customer's files, rows and replacements share one quota" {
   with_flags(["--max-bytes", "{two_bad.size + 3 * 64 + 5}"], () => {
     upload_two_bad()
