@@ -8,7 +8,7 @@ import sys
 
 sys.dont_write_bytecode = True
 from harness import (
-    MAX_ROW_SIZE, PORT, Relay, client, finish, run_checks, run_client, start_client, upload,
+    MAX_ROW_SIZE, PORT, Relay, client, finish, run_checks, start_client, try_client, upload,
 )
 
 TERMS = "comma no_header 9 id:int,note:text"
@@ -21,7 +21,7 @@ def imports_are_listed_by_name():
     client(*"BEGIN a dates=dmy comma no_header 0 day:date".split())
     assert client("LIST").decode() == f"a {new} dates=dmy\nb {new}\n"
     assert client("SERIAL", "a") == b"OK 2\n"
-    done = run_client("errors", "z")
+    done = try_client("errors", "z")
     assert (done.returncode, done.stdout, done.stderr) == (1, b"", b"ERR missing\n"), done
 
 

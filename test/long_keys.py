@@ -7,7 +7,7 @@ import sys
 import tempfile
 
 sys.dont_write_bytecode = True
-from harness import MAX_CHUNK_SIZE, client, running_server, send_start
+from harness import MAX_CHUNK_SIZE, Server, client, send_start
 
 ONE_COLUMN = "a:text a a a a a a a a"
 PAIRS = ",".join(f"{name}:text" for name in "abcdefghi") + " a+b a+c a+d a+e a+f a+g a+h a+i"
@@ -18,7 +18,7 @@ WIDE = "€‚„…†‡‰‹‘’“”•–—™›"
 
 def each_chunk_is_taken_at_once():
     file = b"".join(b"%05d%s\n" % (number, b"\x80" * 335) for number in range(1, 10_001))
-    with running_server(STET_MEMORY="256M"):
+    with Server(STET_MEMORY="256M"):
         client(*f"BEGIN t encoding=windows1252 comma no_header 0 {ONE_COLUMN}".split())
         send_start("t", file)
         assert client("END", "t", "3410000", "4947c3b0") == (
@@ -28,7 +28,7 @@ def each_chunk_is_taken_at_once():
 
 
 def peak_memory(server):
-    status = pathlib.Path(f"/proc/{server.pid}/status").read_text()
+    status = pathlib.Path(f"/proc/{server.process.pid}/status").read_text()
     return 1024 * int(re.search(r"VmHWM:\s*(\d+)", status)[1])
 
 
@@ -56,7 +56,7 @@ def readme_figures_hold():
         file = (first_line + "".join(rows)).encode(encoding)
         option = "encoding=windows1252" if encoding == "cp1252" else ""
         with tempfile.TemporaryDirectory(dir=".") as data:
-            with running_server(data, STET_MEMORY="256M") as server:
+            with Server(data, STET_MEMORY="256M") as server:
                 client(*f"BEGIN t {option} comma no_header 0 {columns}".split())
                 at_rest = peak_memory(server)
                 send_start("t", file[:MAX_CHUNK_SIZE])

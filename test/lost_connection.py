@@ -1,13 +1,11 @@
 #!/usr/bin/env python3
 """Runs the client against a stand-in server that hangs up partway through a page of rows."""
-import os
 import socket
 import sys
 import threading
 
 sys.dont_write_bytecode = True
-sys.path.insert(0, os.path.join(os.path.dirname(os.path.abspath(__file__)), "..", "client"))
-from table_client import Client
+from harness import Client
 
 
 def rows_before_hanging_up(reply):

@@ -5,7 +5,6 @@ import csv
 import io
 import os
 import random
-import subprocess
 import sys
 import threading
 import time
@@ -13,36 +12,12 @@ import zlib
 from concurrent.futures import ThreadPoolExecutor
 
 sys.dont_write_bytecode = True
-sys.path.insert(0, os.path.join(os.path.dirname(os.path.abspath(__file__)), "..", "client"))
-from table_client import MAX_CHUNK_SIZE, Client, Refused
+from harness import MAX_CHUNK_SIZE, MAX_ROW_SIZE, Refused, Server, connect, run_checks
 
-MAX_ROW_SIZE = 256 << 10
 MAX_ALLOWANCE = 1 << 56
-PORT = int(os.environ["PORT"])
-TOKEN = "token-of-ann-0123456789"
 ROWS = int(os.environ.get("ROWS", 200_000))
-server = None
 
-
-def start(**settings):
-    global server
-    server = subprocess.Popen(
-        [os.environ["PROGRAM"], "--listen", f"127.0.0.1:{PORT}"],
-        env={**os.environ, "TOKENS": f"ann:{TOKEN}", "BACKUP_SENT": "none", **settings},
-        stdout=subprocess.PIPE,
-        stderr=open("server.log", "a"),
-    )
-    assert server.stdout.readline().startswith(b"listening"), "the server didn't start"
-
-
-def restart(**settings):
-    server.kill()
-    server.wait()
-    start(**settings)
-
-
-def connect():
-    return Client("127.0.0.1", PORT, TOKEN)
+server = Server()
 
 
 def refusal(call):
@@ -93,8 +68,7 @@ def large_file_survives_kills():
         except ConnectionError:
             pass
         killer.join()
-        server.wait()
-        start()
+        server.start()
 
     client = connect()
     status = client.upload("large", io.BytesIO(file))
@@ -120,19 +94,20 @@ def largest_rows():
     assert [text for _, _, text in client.pages("ROWS", "long")] == [largest] * 4 + [b"b"]
 
 
-def most_rows_in_a_chunk():
-    status = import_whole(connect(), "blank", "0 a:text", b'"' + b"\n" * (MAX_CHUNK_SIZE - 1))
+def import_most_errors(name):
+    """One chunk of blank lines has the most rows that it can, and all are rejected."""
+    status = import_whole(connect(), name, "0 a:text", b'"' + b"\n" * (MAX_CHUNK_SIZE - 1))
     assert status.endswith(f"accepted=0 rejected={MAX_CHUNK_SIZE - 1}"), status
 
 
 def allowance_for_most_errors():
-    """This goes on with the import of blank lines, which has a million errors."""
+    import_most_errors("blank")
     connect().ask(f"ALLOW blank {MAX_ALLOWANCE}")
     connect().ask(f"ALLOW blank {MAX_CHUNK_SIZE - 2}")
-    restart()
+    server.restart()
     assert refusal(lambda: connect().ask("COMMIT blank")) == "ERR over_allowance"
     connect().ask(f"ALLOW blank {MAX_CHUNK_SIZE - 1}")
-    restart()
+    server.restart()
     assert connect().ask("COMMIT blank").startswith("OK committed")
 
 
@@ -190,7 +165,7 @@ def many_clients():
 
 
 def large_rows_in_little_memory():
-    restart(STET_MEMORY="256M")
+    server.restart(STET_MEMORY="256M")
     client = connect()
     import_whole(client, "heavy", "0 a:text", (b"a" * (MAX_ROW_SIZE - 1) + b"\n") * 1000)
     client.ask("COMMIT heavy")
@@ -198,13 +173,13 @@ def large_rows_in_little_memory():
 
     client.ask("DROP heavy")
     deadline = time.monotonic() + 60
-    while "a dropped import has been removed" not in open("server.log").read():
+    while "a dropped import has been removed" not in server.log.read_text():
         assert time.monotonic() < deadline, "the sweep didn't finish"
         time.sleep(0.1)
 
 
 def widest_imports_in_little_memory():
-    restart(STET_MEMORY="128M")
+    server.restart(STET_MEMORY="128M")
     client = connect()
     columns = ",".join(f"column{at}:text" for at in range(2000))
     others = len(list_imports(client))
@@ -213,28 +188,26 @@ def widest_imports_in_little_memory():
     assert len(list_imports(client)) == others + 700
 
 
-start()
-try:
-    for check in [
-        large_file_survives_kills,
-        largest_rows,
-        most_rows_in_a_chunk,
-        allowance_for_most_errors,
-        long_rows_in_tiny_chunks,
-        long_row_of_the_largest_chunks,
-        most_columns_and_keys,
-        many_clients,
-        large_rows_in_little_memory,
-        widest_imports_in_little_memory,
-    ]:
-        began = time.monotonic()
-        check()
-        print(f"{check.__name__}: {time.monotonic() - began:.1f} s", flush=True)
+def clean_shutdown_in_a_sweep():
+    server.restart()
+    import_most_errors("swept")
+    server.restart(STET_MEMORY="128M")
+    connect().ask("DROP swept")
+    server.process.terminate()
+    assert server.process.wait(30) == 0
+    server.start()
 
-    # It shuts down cleanly even in the middle of a sweep.
-    connect().ask("DROP blank")
-    server.terminate()
-    assert server.wait(30) == 0
-finally:
-    server.kill()
-    sys.stderr.write(open("server.log").read())
+
+run_checks(
+    large_file_survives_kills,
+    largest_rows,
+    allowance_for_most_errors,
+    long_rows_in_tiny_chunks,
+    long_row_of_the_largest_chunks,
+    most_columns_and_keys,
+    many_clients,
+    large_rows_in_little_memory,
+    widest_imports_in_little_memory,
+    clean_shutdown_in_a_sweep,
+    server=server,
+)

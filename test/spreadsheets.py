@@ -8,7 +8,7 @@ import random
 import sys
 
 sys.dont_write_bytecode = True
-from harness import MAX_ROW_SIZE, client, run_checks, run_client, upload
+from harness import MAX_ROW_SIZE, client, run_checks, try_client, upload
 
 ROWS = int(os.environ.get("ROWS", 100_000))
 
@@ -21,11 +21,11 @@ def client_converts_windows1252():
     assert client("errors", "t").decode() == errors
 
     for text, missing in [("Łódź", "Ł"), ("Zoe\u0308", "\u0308"), (b"Zo\xeb", "\udceb")]:
-        failed = run_client("fix", "t", "3", text)
+        failed = try_client("fix", "t", "3", text)
         assert failed.returncode == 1
         assert failed.stderr.decode() == f"Windows-1252 has no {missing!r}, so the row wasn't sent\n"
     assert client("STATUS", "t").decode() == status
-    assert run_client("export", "t").stderr == b"ERR not_committed\n"
+    assert try_client("export", "t").stderr == b"ERR not_committed\n"
 
     client("fix", "t", "1", "Zoë")
     client("COMMIT", "t")
@@ -44,11 +44,11 @@ def client_leaves_utf8_alone():
 def client_changes_the_allowance():
     file = b"id,name\n1,nut\n2,bolt\nTotal,2\n"
     status = upload("totals", "comma header 0 id:int,name:text id", file)
-    assert run_client("COMMIT", "totals").stderr == b"ERR over_allowance\n"
+    assert try_client("COMMIT", "totals").stderr == b"ERR over_allowance\n"
     assert client("ALLOW", "totals", "1").decode() == status
     client("COMMIT", "totals")
     assert client("rows", "totals") == b"1,nut\n2,bolt\n"
-    assert b"ALLOW" in run_client().stderr
+    assert b"ALLOW" in try_client().stderr
 
 
 def as_csv(rows, **style):
