@@ -128,7 +128,7 @@ The numbers are those of the rules in NOTES.md, and the files that are named are
 - That each request is parsed, passed to the right function, and has its reply written correctly, and that a long chunk is read to its end, all into one import, or else gets the refusal. The whole server is also run with and without a second customer, and has to tell the first the same.
 - Which tokens are valid, the timeouts, when a quota is checked, and the removal of dropped rows.
 
-test/real_server.py runs the built server with a large file, kills, 50 clients, long rows and the largest requests. test/spreadsheets.py runs the client's commands on it, with 100,000 rows in each style and the largest exports, and compares those with what Python writes. test/lost_connection.py cuts the client off at every byte of a page. test/listings.py reads back what `errors` prints, and replaces an import before each request of a listing (12). test/slow_sources.py closes an upload's connection while it waits for its file (13), and slow/slow_sources.py, which the gate doesn't run, waits for the server to do that. test/long_keys.py measures the memory and disk that eight keys take.
+test/real_server.py runs the built server with a large file, kills, 50 clients, long rows and the largest requests. test/spreadsheets.py runs the client's commands on it, with 100,000 rows in each style and the largest exports, and compares those with what Python writes. test/lost_connection.py cuts the client off at every byte of a page. test/listings.py reads back what `errors` prints, and replaces an import before each request of a listing (12). test/slow_sources.py closes an upload's connection while it waits for its file (13), and slow/idle_timeout.py, which the gate doesn't run, waits for the server to do that. test/long_keys.py measures the memory and disk that eight keys take.
 
 ## Data from earlier builds
 This build opens the data of any earlier one. **Take a backup before you upgrade.** If the earlier build stored long keys whole, the first start rewrites every key, and that build can't open the data afterwards. The rewriting takes four to ten seconds for each million keys, and may need as much disk again.

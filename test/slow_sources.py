@@ -86,11 +86,12 @@ def lost_server_is_still_an_error():
     assert done.returncode == 1 and done.stderr.endswith(b"Connection refused\n"), done
 
 
-run_checks(
-    every_wait_gives_the_same_end,
-    wait_to_open_the_file,
-    other_file_is_still_refused,
-    lost_server_is_still_an_error,
-    slow_resume,
-    silence_between_chunks,
-)
+if __name__ == "__main__":  # slow/idle_timeout.py imports this for its file.
+    run_checks(
+        every_wait_gives_the_same_end,
+        wait_to_open_the_file,
+        other_file_is_still_refused,
+        lost_server_is_still_an_error,
+        slow_resume,
+        silence_between_chunks,
+    )

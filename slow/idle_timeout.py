@@ -10,9 +10,7 @@ from concurrent.futures import ThreadPoolExecutor
 sys.dont_write_bytecode = True
 sys.path.insert(0, os.path.join(os.path.dirname(os.path.abspath(__file__)), "..", "test"))
 from harness import client, finish, run_checks, send_start, start_client
-
-FILE = b"".join(b"%d\n" % number for number in range(1, 1_000_001))
-ENDED = b"OK correcting bytes=6888896 crc=37b08252 accepted=1000000 rejected=0\n"
+from slow_sources import ENDED, FILE
 
 
 def upload_slowly(name, received, pieces, seconds_between):
