@@ -18,7 +18,11 @@ TOO_LONG_SHOWN = 200  # How many bytes of a too_long row are printed.
 
 
 class Refused(Exception):
-    pass
+    """The server replied with this ERR line."""
+
+
+class NotSent(Exception):
+    """The text can't be written in the import's encoding, so the server never saw it."""
 
 
 class Client:
@@ -43,6 +47,10 @@ class Client:
             raise ConnectionError("the server closed the connection")
         return text[:-1]
 
+    def read_row(self):
+        number, size, *reason = self.read_line().split()
+        return int(number), " ".join(reason), self.read_text(int(size))
+
     def ask(self, line, payload=b""):
         self.socket.sendall(line.encode() + b"\n" + payload)
         reply = self.read_line()
@@ -50,9 +58,9 @@ class Client:
             raise Refused(reply)
         return reply
 
-    def ask_after_wait(self, line, payload=b""):
-        """The server closes an idle connection, so this tries once more on a new one. It's only
-        for requests that can arrive twice."""
+    def ask_or_resend(self, line, payload=b""):
+        """If the connection has been closed, as an idle one is, this opens another and sends the
+        request once more. So it's only for requests that can safely arrive twice."""
         try:
             return self.ask(line, payload)
         except ConnectionError:
@@ -62,7 +70,7 @@ class Client:
             return self.ask(line, payload)
 
     def status(self, name):
-        return dict(word.split("=") for word in self.ask_after_wait(f"STATUS {name}").split()[2:])
+        return dict(word.split("=") for word in self.ask_or_resend(f"STATUS {name}").split()[2:])
 
     def is_windows1252(self, name):
         return self.status(name).get("encoding") == "windows1252"
@@ -74,9 +82,9 @@ class Client:
         while chunk := file.read(chunk_size):
             crc = zlib.crc32(chunk, crc)
             if offset + len(chunk) > received:
-                self.ask_after_wait(f"CHUNK {name} {offset} {len(chunk)} {crc:08x}", chunk)
+                self.ask_or_resend(f"CHUNK {name} {offset} {len(chunk)} {crc:08x}", chunk)
             offset += len(chunk)
-        return self.ask_after_wait(f"END {name} {offset} {crc:08x}")
+        return self.ask_or_resend(f"END {name} {offset} {crc:08x}")
 
     def fix(self, name, number, row):
         return self.ask(f"FIX {name} {number} {len(row)} {zlib.crc32(row):08x}", row)
@@ -87,23 +95,24 @@ class Client:
     def pages(self, command, name, serial=None):
         """Yields the number, the reason and the text of each row of ERRORS, ROWS or EXPORT. They're
         all of the import with this serial, or else of the one that has the name at the start."""
-        number, serial = 0, serial or self.serial(name)
-        while count := int(self.ask_after_wait(f"{command} {name} {number} {serial}").split()[1]):
+        after, serial = 0, serial or self.serial(name)
+        while count := int(self.ask_or_resend(f"{command} {name} {after} {serial}").split()[1]):
             # The caller may wait for longer than the server would, so the page is read first.
             rows = []
             try:
                 for _ in range(count):
-                    number, size, *reason = self.read_line().split()
-                    rows.append((int(number), " ".join(reason), self.read_text(int(size))))
+                    rows.append(self.read_row())
             finally:
+                # If the page is cut off, the caller gets its whole rows, and then the error.
                 yield from rows
+            after, _, _ = rows[-1]
 
 
 def to_windows1252(text):
     try:
         return text.encode("cp1252")
     except UnicodeEncodeError as error:
-        raise Refused(f"Windows-1252 has no {text[error.start]!r}, so the row wasn't sent")
+        raise NotSent(f"Windows-1252 has no {text[error.start]!r}, so the row wasn't sent")
 
 
 def quote_row(text, reason, encoding):
@@ -140,5 +149,5 @@ if __name__ == "__main__":
     host, _, port = sys.argv[1].rpartition(":")
     try:
         run(Client(host, int(port), os.environ["TOKEN"]), sys.argv[2:])
-    except (Refused, OSError) as error:
+    except (Refused, NotSent, OSError) as error:
         sys.exit(str(error))
