@@ -143,7 +143,7 @@ pub proof fn same_file_gives_same_rows(one: State, a: Import, other: State, b: I
 // **Stopping.** An import that can take no more of a file, since it has come to a long row or to
 // the last byte, holds a part that depends on the file alone. So the rule above applies to any two.
 pub proof fn same_file_stops_at_one_place(state: State, job: Import, start: File, rest: [u8]) {
-  require state.has_read(job, start) and (state.has_split_row(job) or rest.size == 0)
+  require state.has_read(job, start) and (state.has_long_row(job) or rest.size == 0)
   claim state.has_read(job, start.plus(rest).taken())
 
   if state.splitters.row(job.id) is some(reader) { splitter.reading_stops(reader, start, rest) }

@@ -31,8 +31,8 @@ spec fn has_wrong_header(job: Import, rows: [List<u8>], size: Int) -> Bool {
   }
 }
 
-spec fn State.has_split_row(self, job: Import) -> Bool {
-  @splitters.row(job.id) is some(reader) and reader.has_split_row
+spec fn State.has_long_row(self, job: Import) -> Bool {
+  @splitters.row(job.id) is some(reader) and reader.has_long_row
 }
 
 // CHUNK adds its next part to the file, as far as the end of a long row, unless that shows the
@@ -54,7 +54,7 @@ spec fn reads_chunk(
     return outcome is :taken(job) and job == was and identical(after, before)
   }
 
-  if before.has_split_row(was) {
+  if before.has_long_row(was) {
     return outcome is :refused(:long_row(_)) and every file: File {
       if before.has_read(was, file) { outcome.is_long_row_of(file) }
     }
@@ -76,7 +76,7 @@ spec fn reads_chunk(
   }
 }
 
-// END stores the file's last rows, unless a row was split, or the header is wrong or missing.
+// END stores the file's last rows, unless it has a long row, or the header is wrong or missing.
 spec fn ends_file(
   before: State,
   after: State,
@@ -95,7 +95,7 @@ spec fn ends_file(
 
   every file: File {
     if before.has_read(was, file) {
-      if file.has_split_row() {
+      if file.has_long_row() {
         outcome.is_long_row_of(file)
       } else if was.awaits_header
           and not (file.rows().first() is some(row) and was.layout.is_named_by(row)) {

@@ -6,7 +6,7 @@
 // becomes a row of its own. That way one bad row can't swallow the good ones after it.
 //
 // If the quote of a row that outgrew the limits does close in the end, that's a long row. Its lines
-// have been returned by then, so all that can be done is to stop there, and set `has_split_row`.
+// have been returned by then, so all that can be done is to stop there, and set `has_long_row`.
 part splitter_spec
 
 import server/store
@@ -26,13 +26,13 @@ pub type Raw = List<u8>
 
 // The quotes of a line that's too long to keep. Only its end shows whether it goes on with an open
 // cell or begins a row, so it's read both ways.
-data LongLine { as_first: Scan = Scan(:cell_start), in_cell: Scan = Scan(:quoted) }
+data LineScan { as_first: Scan = Scan(:cell_start), in_cell: Scan = Scan(:quoted) }
 
-fn LongLine.after(self, byte: u8, delimiter: u8) -> LongLine {
-  LongLine { as_first: @as_first.after(byte, delimiter), in_cell: @in_cell.after(byte, delimiter) }
+fn LineScan.after(self, byte: u8, delimiter: u8) -> LineScan {
+  LineScan { as_first: @as_first.after(byte, delimiter), in_cell: @in_cell.after(byte, delimiter) }
 }
 
-fn LongLine.mode_after(self, start: Mode) -> Mode {
+fn LineScan.mode_after(self, start: Mode) -> Mode {
   if start is :quoted { @in_cell.if_line_ends } else { @as_first.if_line_ends }
 }
 
@@ -42,21 +42,25 @@ pub type Splitter {
   line: Raw = [],        // The line that hasn't ended yet.
   held: List<Raw> = [],  // The lines before it, if they left a quoted cell open.
   held_size: Size = 0,
-  long_line: LongLine? = none,  // From when `line` is full.
+  line_scan: LineScan? = none,  // From when `line` is full.
 
   // An earlier build only counted the quotes that didn't fit in `line`. So that goes on to the end
-  // of a line that it filled, which has no `long_line`.
+  // of a line that it filled, which has no `line_scan`.
   has_lost_odd_quotes: Bool = false,
 
   is_past_limits: Bool = false,  // A cell is still open, but its row was too large to hold.
-  pub readonly has_split_row: Bool = false,  // One row's lines have been returned as several rows.
+  pub readonly has_long_row: Bool = false,  // It has come to the end of one.
 
   // How many lines of the row that's past the limits have been returned. It's none if there's no
   // such row, or if it passed them under a build that didn't count.
-  split_lines: Size? = none,
+  long_row_lines: Size? = none,
 }
 
-pub Splitter is store.Row
+pub Splitter is store.Row {
+  line_scan as "long_line"
+  has_long_row as "has_split_row"
+  long_row_lines as "split_lines"
+}
 
 pub fn Splitter.new(delimiter: u8) -> Splitter {
   claim result.has_read(File { delimiter, bytes: [] })
@@ -72,7 +76,7 @@ pub data Fed { size: Size, rows: List<Raw> }
 pub fn Splitter.feed(edit self, bytes: [u8]) -> Fed {
   claim result.size == (old self).view([]).part_to_read(bytes).size
   claim @view(result.rows) == (old self).view([]).after(bytes[..result.size])
-  claim if not old @has_split_row and not bytes.is_empty() { result.size > 0 }
+  claim if not old @has_long_row and not bytes.is_empty() { result.size > 0 }
   claim every file: File {
     if (old self).has_read(file) {
       grown = file.plus(bytes[..result.size])
@@ -89,21 +93,21 @@ pub fn Splitter.feed(edit self, bytes: [u8]) -> Fed {
     invariant @view(rows) == (old self).view([]).after(bytes[..at])
     invariant (old self).view([]).part_to_read(bytes[..at]) == bytes[..at]
     invariant if is_in_lost_run {
-      not @has_split_row
+      not @has_long_row
         and @line.size > max_line_size
-        and @long_line is some(so_far)
+        and @line_scan is some(so_far)
         and so_far.is_in_run()
     }
 
     // This only saves time, in a line that's mostly text and far too long.
     if is_in_lost_run and cells.is_ordinary(byte, @delimiter) { continue }
-    if @has_split_row { return Fed { size: at, rows } }
+    if @has_long_row { return Fed { size: at, rows } }
 
     if @line.size <= max_line_size {
       @line.push(byte)
-      if @line.size > max_line_size { @long_line = @scan_line() }
-    } else if @long_line is some(so_far) {
-      @long_line = so_far.after(byte, @delimiter)
+      if @line.size > max_line_size { @line_scan = @scan_line() }
+    } else if @line_scan is some(so_far) {
+      @line_scan = so_far.after(byte, @delimiter)
       is_in_lost_run = cells.is_ordinary(byte, @delimiter)
     } else if byte == '"' {
       @has_lost_odd_quotes = not @has_lost_odd_quotes
@@ -120,7 +124,7 @@ pub fn Splitter.finish(edit self) -> List<Raw> {
   claim result == (old self).view([]).all_rows()
   claim every file: File {
     if (old self).has_read(file) {
-      file.rows() == file.ended_rows() + result and @has_split_row == file.has_split_row()
+      file.rows() == file.ended_rows() + result and @has_long_row == file.has_long_row()
     }
   }
 
@@ -133,8 +137,8 @@ pub fn Splitter.finish(edit self) -> List<Raw> {
 // Fails if it has come to a long row, whose last line is then the last of the rows that it
 // returned.
 pub fn Splitter.check_no_long_row(self, rows_returned: Int) fails Refusal {
-  if @has_split_row {
-    fail Refusal.long_row(@split_lines.map(count => rows_returned - count + 1))
+  if @has_long_row {
+    fail Refusal.long_row(@long_row_lines.map(count => rows_returned - count + 1))
   }
 }
 
@@ -142,10 +146,10 @@ fn Splitter.mark_size(self) -> Size {
   if @is_on_first_line and @line.starts_with(byte_order_mark) { byte_order_mark.size } else { 0 }
 }
 
-fn Splitter.scan_line(self) -> LongLine {
+fn Splitter.scan_line(self) -> LineScan {
   claim result == scanned(@view([]).unmarked(@line), @delimiter)
 
-  var so_far = LongLine {}
+  var so_far = LineScan {}
   for byte in @line[@mark_size()..] { so_far = so_far.after(byte, @delimiter) }
   so_far
 }
@@ -157,7 +161,7 @@ fn Splitter.end_line(edit self, edit rows: List<Raw>) {
   line = replace(edit @line, [])
   @is_on_first_line = false
   if not line.is_empty() { @add_line(line, edit rows) }
-  @long_line = none
+  @line_scan = none
   @has_lost_odd_quotes = false
 }
 
@@ -172,7 +176,7 @@ fn Splitter.add_line(edit self, take line: Raw, edit rows: List<Raw>) {
 
     @release_held(edit rows)
     @is_past_limits = false
-    @split_lines = none
+    @long_row_lines = none
   }
 
   if @mode_after(:cell_start, line) is :quoted {
@@ -184,7 +188,7 @@ fn Splitter.add_line(edit self, take line: Raw, edit rows: List<Raw>) {
 
 // `start` is `:cell_start` or `:quoted`.
 fn Splitter.mode_after(self, start: Mode, line: [u8]) -> Mode {
-  if @long_line is some(whole) { return whole.mode_after(start) }
+  if @line_scan is some(whole) { return whole.mode_after(start) }
 
   mode = cells.mode_after(start, line, @delimiter)
   if mode is :broken or not @has_lost_odd_quotes { return mode }
@@ -199,8 +203,8 @@ fn Splitter.add_to_row(edit self, take line: Raw, is_last: Bool, edit rows: List
     @hold(line)
     if is_last { rows.push(@take_held().join([])) }
   } else {
-    @split_lines = if @is_past_limits {
-      @split_lines.map(count => count + 1)
+    @long_row_lines = if @is_past_limits {
+      @long_row_lines.map(count => count + 1)
     } else {
       @held.size + 1
     }
@@ -208,7 +212,7 @@ fn Splitter.add_to_row(edit self, take line: Raw, is_last: Bool, edit rows: List
     @release_held(edit rows)
     rows.push(line)
     @is_past_limits = not is_last
-    if is_last { @has_split_row = true }
+    if is_last { @has_long_row = true }
   }
 }
 

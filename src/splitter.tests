@@ -33,18 +33,18 @@ test "a row of several lines may be as large as the limit, and no larger" {
   expect rows_of("\"\n" + "a".repeat(max_row_size - 3) + "\"\n").size == 2
 }
 
-fn splits_a_row(file: Str) -> Bool {
+fn has_long_row(file: Str) -> Bool {
   var splitter = Splitter(',')
   _ = splitter.feed(file)
   _ = splitter.finish()
-  splitter.has_split_row
+  splitter.has_long_row
 }
 
 test "a quote that's open past the limits is a stray one, unless it closes in the end" {
   long = "a".repeat(max_row_size + 99)
   start = each("1,\"" + "\n".repeat(max_row_lines), "1,\"{long}\n", "{long},\"\n")
-  expect splits_a_row(start + each("b\"", "\"\"\nb\",c\n2,d\n", "{long}\"\n"))
-  expect not splits_a_row(start + each("", "2,b\n3,\"\"\n", "2,\"b\nc\"\n3,5\"\n"))
+  expect has_long_row(start + each("b\"", "\"\"\nb\",c\n2,d\n", "{long}\"\n"))
+  expect not has_long_row(start + each("", "2,b\n3,\"\"\n", "2,\"b\nc\"\n3,5\"\n"))
 }
 
 test "a line that's too long is cut short, and is still one row that's too long" {
@@ -99,7 +99,7 @@ test "a quote means the same however long its line is" (
   short_rows = rows_of("{start}z{rest}")
   at = short_rows.find_where(row => row.has('z')) else panic("every byte is in a row")
   is_one_line = not short_rows[at].trim_suffix("\n").has('\n')
-  expect splits_a_row(start + run + rest) == not is_one_line
+  expect has_long_row(start + run + rest) == not is_one_line
   if is_one_line {
     long_rows = rows_of(start + run + rest)
     expect long_rows[..at] == short_rows[..at] and long_rows[at + 1..] == short_rows[at + 1..]

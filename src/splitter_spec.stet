@@ -9,11 +9,11 @@ spec data View {
   line: List<u8>,
   held: List<List<u8>>,
   held_size: Int,
-  long_line: LongLine? = none,
+  line_scan: LineScan? = none,
   has_lost_odd_quotes: Bool = false,
   is_past_limits: Bool = false,
-  has_split_row: Bool = false,
-  split_lines: Int? = none,
+  has_long_row: Bool = false,
+  long_row_lines: Int? = none,
   rows: List<List<u8>>,
 }
 
@@ -24,11 +24,11 @@ spec fn Splitter.view(self, rows: [Raw]) -> View {
     line: @line,
     held: @held,
     held_size: @held_size,
-    long_line: @long_line,
+    line_scan: @line_scan,
     has_lost_odd_quotes: @has_lost_odd_quotes,
     is_past_limits: @is_past_limits,
-    has_split_row: @has_split_row,
-    split_lines: if @split_lines is some(count) { count } else { none },
+    has_long_row: @has_long_row,
+    long_row_lines: if @long_row_lines is some(count) { count } else { none },
     rows,
   }
 }
@@ -46,32 +46,32 @@ spec fn View.grown(self, byte: u8) -> View {
   if @line.size <= max_line_size {
     line = @line + [byte]
     if line.size <= max_line_size { return View { ..self, line } }
-    return View { ..self, line, long_line: scanned(@unmarked(line), @delimiter) }
+    return View { ..self, line, line_scan: scanned(@unmarked(line), @delimiter) }
   }
 
-  if @long_line is some(so_far) {
-    return View { ..self, long_line: so_far.after(byte, @delimiter) }
+  if @line_scan is some(so_far) {
+    return View { ..self, line_scan: so_far.after(byte, @delimiter) }
   }
 
   View { ..self, has_lost_odd_quotes: @has_lost_odd_quotes != (byte == '"') }
 }
 
-spec fn scanned(line: [u8], delimiter: u8) -> LongLine {
-  last = line.last() else return LongLine {}
+spec fn scanned(line: [u8], delimiter: u8) -> LineScan {
+  last = line.last() else return LineScan {}
   scanned(line[..line.size - 1], delimiter).after(last, delimiter)
 }
 
-spec fn LongLine.is_in_run(self) -> Bool { @as_first.is_in_run() and @in_cell.is_in_run() }
+spec fn LineScan.is_in_run(self) -> Bool { @as_first.is_in_run() and @in_cell.is_in_run() }
 
 // All of the bytes, or else those up to the end of the first long row.
 spec fn View.part_to_read(self, bytes: [u8]) -> [u8] {
   claim result.is_prefix_of(bytes)
-  claim result == bytes or @after(result).has_split_row
-  claim if @has_split_row { result.size == 0 }
+  claim result == bytes or @after(result).has_long_row
+  claim if @has_long_row { result.size == 0 }
 
   if bytes.size == 0 { return [] }
   earlier = @part_to_read(bytes[..bytes.size - 1])
-  if @after(earlier).has_split_row { earlier } else { bytes }
+  if @after(earlier).has_long_row { earlier } else { bytes }
 }
 
 spec fn View.all_rows(self) -> List<List<u8>> { @end_line().released().rows }
@@ -88,14 +88,14 @@ spec fn View.end_line(self) -> View {
   line = @unmarked(@line)
   next = View { ..self, is_on_first_line: false, line: [] }
   added = if line.size == 0 { next } else { next.add_line(line) }
-  View { ..added, long_line: none, has_lost_odd_quotes: false }
+  View { ..added, line_scan: none, has_lost_odd_quotes: false }
 }
 
 spec fn View.add_line(self, line: [u8]) -> View {
   if @held.size == 0 and not @is_past_limits { return @begin_row(line) }
 
   if @mode_after(:quoted, line) is :broken {
-    return View { ..@released(), is_past_limits: false, split_lines: none }.begin_row(line)
+    return View { ..@released(), is_past_limits: false, long_row_lines: none }.begin_row(line)
   }
 
   @add_to_row(line, is_last: @mode_after(:quoted, line) is not :quoted)
@@ -107,7 +107,7 @@ spec fn View.begin_row(self, line: [u8]) -> View {
 }
 
 spec fn View.mode_after(self, start: Mode, line: [u8]) -> Mode {
-  if @long_line is some(whole) { return whole.mode_after(start) }
+  if @line_scan is some(whole) { return whole.mode_after(start) }
 
   mode = cells.mode_at_end(start, line, @delimiter)
   if mode is :broken or not @has_lost_odd_quotes { return mode }
@@ -119,8 +119,8 @@ spec fn View.add_to_row(self, line: [u8], is_last: Bool) -> View {
     return View {
       ..@released(),
       is_past_limits: not is_last,
-      has_split_row: @has_split_row or is_last,
-      split_lines: @split_lines_with_next(),
+      has_long_row: @has_long_row or is_last,
+      long_row_lines: @long_row_lines_with_next(),
       rows: @rows + @held + [line],
     }
   }
@@ -129,8 +129,8 @@ spec fn View.add_to_row(self, line: [u8], is_last: Bool) -> View {
   View { ..self, held: [], held_size: 0, rows: @rows + [(@held + [line]).join([])] }
 }
 
-spec fn View.split_lines_with_next(self) -> Int? {
-  if @is_past_limits { (try @split_lines) + 1 } else { @held.size + 1 }
+spec fn View.long_row_lines_with_next(self) -> Int? {
+  if @is_past_limits { (try @long_row_lines) + 1 } else { @held.size + 1 }
 }
 
 spec fn View.fits(self, line: [u8]) -> Bool {
@@ -238,16 +238,16 @@ pub spec fn File.rows(self) -> List<List<u8>> {
 }
 
 // If it ends here, it has a row of several lines that's over the limits.
-pub spec fn File.has_split_row(self) -> Bool {
+pub spec fn File.has_long_row(self) -> Bool {
   opaque
-  @view().end_line().has_split_row
+  @view().end_line().has_long_row
 }
 
 // The number of the first line of its long row, if it ends with one. A header is row 1.
 pub spec fn File.long_row_number(self) -> Int? {
   opaque
-  ended = if @view().has_split_row { @view() } else { @view().end_line() }
-  ended.rows.size - (try ended.split_lines) + 1
+  ended = if @view().has_long_row { @view() } else { @view().end_line() }
+  ended.rows.size - (try ended.long_row_lines) + 1
 }
 
 // It holds just the file's half-read row, and hasn't read past a long row.
@@ -274,7 +274,7 @@ proof fn reading_goes_on(file: File, reader: Splitter, bytes: [u8]) {
 // A Splitter that has come to a long row, or to the end of a file, has read just what's taken of
 // it.
 pub proof fn reading_stops(reader: Splitter, start: File, rest: [u8]) {
-  require reader.has_read(start) and (reader.has_split_row or rest.size == 0)
+  require reader.has_read(start) and (reader.has_long_row or rest.size == 0)
   claim start.plus(rest).taken() == start
 
   reading_goes_on(start, reader, rest)
@@ -307,9 +307,9 @@ pub proof fn quotes_are_read_in_whole_lines(earlier: File, line: [u8]) {
 spec fn View.follows(self, line: [u8]) -> Bool {
   not @has_lost_odd_quotes
     and if line.size <= max_line_size {
-      @line == line and @long_line is none
+      @line == line and @line_scan is none
     } else {
-      @line.size > max_line_size and @long_line == scanned(@unmarked(line), @delimiter)
+      @line.size > max_line_size and @line_scan == scanned(@unmarked(line), @delimiter)
     }
 }
 
@@ -339,7 +339,7 @@ proof fn scan_reads_line(line: [u8], delimiter: u8) {
 
 // A long row always has a number, which is that of one of the file's rows, and not of the last.
 pub proof fn long_row_is_numbered(file: File) {
-  require file.taken() == file and file.has_split_row()
+  require file.taken() == file and file.has_long_row()
   claim file.long_row_number() is some(number) and 1 <= number < file.rows().size
 
   lines_are_counted(file.start(), file.bytes)
@@ -347,8 +347,8 @@ pub proof fn long_row_is_numbered(file: File) {
 }
 
 spec fn View.counts_lines(self) -> Bool {
-  if @is_past_limits or @has_split_row {
-    @split_lines is some(count) and (if @has_split_row { 2 } else { 1 }) <= count <= @rows.size
+  if @is_past_limits or @has_long_row {
+    @long_row_lines is some(count) and (if @has_long_row { 2 } else { 1 }) <= count <= @rows.size
   }
 }
 
@@ -360,7 +360,7 @@ proof fn lines_are_counted(start: View, bytes: [u8]) {
 }
 
 proof fn end_line_counts(view: View) {
-  claim if view.counts_lines() and not view.has_split_row { view.end_line().counts_lines() }
+  claim if view.counts_lines() and not view.has_long_row { view.end_line().counts_lines() }
 }
 
 // ## No byte is lost or repeated

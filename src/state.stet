@@ -152,13 +152,13 @@ pub fn State.add_chunk(edit self, name: Name, chunk: Chunk) -> Import {
   claim if succeeds { reads_chunk(old self, self, name, chunk, :taken(result)) }
   claim if fails reason { reads_chunk(old self, self, name, chunk, :refused(reason)) }
 
-  // Only a chunk that passes its checksum moves the upload on, and only a wrong header or a row
-  // that was split can refuse one.
+  // Only a chunk that passes its checksum moves the upload on, and only a wrong header or a
+  // long row can refuse one.
   claim if (old self).imports.row(name) is some(was) {
     if was.phase is :receiving and goes_on_from(was, chunk) {
       (succeeds and result.received > was.received)
         or (was.awaits_header and fails Refusal(:header))
-        or ((old self).has_split_row(was) and fails Refusal(:long_row(_)))
+        or ((old self).has_long_row(was) and fails Refusal(:long_row(_)))
     } else {
       if succeeds { result == was }
     }
@@ -204,7 +204,7 @@ pub fn State.end_file(edit self, name: Name, size: Size, checksum: u32) -> Impor
   // The half-read row is counted too, so all of the file's rows are now stored.
   claim if succeeds and (old self).imports.row(name) is some(was) and was.phase is :receiving {
     @imports.row(name) == result and result.phase is :correcting and every file: File {
-      if (old self).has_read(was, file) { @has_read_all(result, file) and not file.has_split_row() }
+      if (old self).has_read(was, file) { @has_read_all(result, file) and not file.has_long_row() }
     }
   }
 
@@ -216,8 +216,8 @@ pub fn State.end_file(edit self, name: Name, size: Size, checksum: u32) -> Impor
     ends_file(old self, self, name, size, checksum, :refused(reason))
   }
 
-  // A file ends only at the size and checksum that were received, and only a wrong header or a row
-  // that was split can refuse that. `ends_file` says which files have one.
+  // A file ends only at the size and checksum that were received, and only a wrong header or a
+  // long row can refuse that. `ends_file` says which files have one.
   claim if (old self).imports.row(name) is some(was) {
     if size == was.received and checksum == was.checksum {
       succeeds or (was.awaits_header and fails Refusal(:header)) or fails Refusal(:long_row(_))
