@@ -22,11 +22,6 @@ pub spec fn Scan.has_read(self, start: Mode, bytes: [u8], delimiter: u8) -> Bool
     and if bytes.last() != '\n' { @if_line_goes_on == mode_past(start, bytes, delimiter) }
 }
 
-// No ordinary byte would change it.
-pub spec fn Scan.is_in_run(self) -> Bool {
-  @if_line_ends == @if_line_goes_on and @if_line_goes_on is :plain | :quoted | :broken
-}
-
 spec data Reading { mode: Mode = :cell_start, cells: List<List<u8>> = [], cell: List<u8> = [] }
 
 // The cells in a row's text, which is the row without its line ending.

@@ -7,7 +7,7 @@
 //
 // If the quote of a row that outgrew the limits does close in the end, that's a long row. Its lines
 // have been returned by then, so all that can be done is to stop there, and set `has_long_row`.
-part splitter_spec
+part line_scan, splitter_spec
 
 import server/store
 import ./cells { Mode, Scan, max_row_size }
@@ -24,28 +24,15 @@ pub const max_line_size = max_row_size + byte_order_mark.size
 // short, but stays over it.
 pub type Raw = List<u8>
 
-// The quotes of a line that's too long to keep. Only its end shows whether it goes on with an open
-// cell or begins a row, so it's read both ways.
-data LineScan { as_first: Scan = Scan(:cell_start), in_cell: Scan = Scan(:quoted) }
-
-fn LineScan.after(self, byte: u8, delimiter: u8) -> LineScan {
-  LineScan { as_first: @as_first.after(byte, delimiter), in_cell: @in_cell.after(byte, delimiter) }
-}
-
-fn LineScan.mode_after(self, start: Mode) -> Mode {
-  if start is :quoted { @in_cell.if_line_ends } else { @as_first.if_line_ends }
-}
-
 pub type Splitter {
   delimiter: u8,
   is_on_first_line: Bool = true,
   line: Raw = [],        // The line that hasn't ended yet.
   held: List<Raw> = [],  // The lines before it, if they left a quoted cell open.
   held_size: Size = 0,
-  line_scan: LineScan? = none,  // From when `line` is full.
 
-  // An earlier build only counted the quotes that didn't fit in `line`. So that goes on to the end
-  // of a line that it filled, which has no `line_scan`.
+  // The quotes of a line that's too long for `line`. Only line_scan.stet uses these.
+  line_scan: LineScan? = none,
   has_lost_odd_quotes: Bool = false,
 
   is_past_limits: Bool = false,  // A cell is still open, but its row was too large to hold.
@@ -56,6 +43,7 @@ pub type Splitter {
   long_row_lines: Size? = none,
 }
 
+// These fields are saved under their first names.
 pub Splitter is store.Row {
   line_scan as "long_line"
   has_long_row as "has_split_row"
@@ -88,35 +76,21 @@ pub fn Splitter.feed(edit self, bytes: [u8]) -> Fed {
     reading_goes_on(file, old self, bytes)
   }
 
-  var rows = List<Raw>(), is_in_lost_run = false
-  for at, byte in bytes {
-    invariant @view(rows) == (old self).view([]).after(bytes[..at])
-    invariant (old self).view([]).part_to_read(bytes[..at]) == bytes[..at]
-    invariant if is_in_lost_run {
-      not @has_long_row
-        and @line.size > max_line_size
-        and @line_scan is some(so_far)
-        and so_far.is_in_run()
-    }
+  var rows = List<Raw>(), size: Size = 0
+  while size < bytes.size and not @has_long_row {
+    invariant size <= bytes.size and @view(rows) == (old self).view([]).after(bytes[..size])
+    invariant (old self).view([]).part_to_read(bytes[..size]) == bytes[..size]
 
-    // This only saves time, in a line that's mostly text and far too long.
-    if is_in_lost_run and cells.is_ordinary(byte, @delimiter) { continue }
-    if @has_long_row { return Fed { size: at, rows } }
-
-    if @line.size <= max_line_size {
-      @line.push(byte)
-      if @line.size > max_line_size { @line_scan = @scan_line() }
-    } else if @line_scan is some(so_far) {
-      @line_scan = so_far.after(byte, @delimiter)
-      is_in_lost_run = cells.is_ordinary(byte, @delimiter)
-    } else if byte == '"' {
-      @has_lost_odd_quotes = not @has_lost_odd_quotes
-    }
-
-    if byte == '\n' { @end_line(edit rows) }
+    piece = through_line_end(bytes[size..])
+    proof piece_is_read((old self).view([]), bytes[..size], piece)
+    proof rows_wait_for_line_end(@view([]), rows, piece)
+    @extend_line(piece)
+    if piece.last() == '\n' { @end_line(edit rows) }
+    size += piece.size
   }
 
-  Fed { size: bytes.size, rows }
+  proof parts_add_up((old self).view([]), bytes[..size], bytes[size..])
+  Fed { size, rows }
 }
 
 // Returns the rows that the end of the file completes.
@@ -142,34 +116,43 @@ pub fn Splitter.check_no_long_row(self, rows_returned: Int) fails Refusal {
   }
 }
 
+// ## Reading a line
+
 fn Splitter.mark_size(self) -> Size {
   if @is_on_first_line and @line.starts_with(byte_order_mark) { byte_order_mark.size } else { 0 }
 }
 
-fn Splitter.scan_line(self) -> LineScan {
-  claim result == scanned(@view([]).unmarked(@line), @delimiter)
+// All of the bytes, if no line ends in them.
+fn through_line_end(bytes: [u8]) -> [u8] {
+  if bytes.find('\n') is some(at) { bytes[..at + 1] } else { bytes }
+}
 
-  var so_far = LineScan {}
-  for byte in @line[@mark_size()..] { so_far = so_far.after(byte, @delimiter) }
-  so_far
+fn Splitter.extend_line(edit self, bytes: [u8]) {
+  claim @view([]) == (old self).view([]).grown_by(bytes) by {
+    line_fits((old self).view([]), bytes)
+  }
+
+  if @line.size + bytes.size <= max_line_size { @line.extend(bytes) } else { @overflow_line(bytes) }
 }
 
 fn Splitter.end_line(edit self, edit rows: List<Raw>) {
   claim @view(rows) == (old self).view(old rows).end_line()
 
   if @is_on_first_line { @line.remove_range(0, @mark_size()) }
+  scan = @take_scan()
   line = replace(edit @line, [])
   @is_on_first_line = false
-  if not line.is_empty() { @add_line(line, edit rows) }
-  @line_scan = none
-  @has_lost_odd_quotes = false
+  if not line.is_empty() { @add_line(line, scan, edit rows) }
 }
 
-fn Splitter.add_line(edit self, take line: Raw, edit rows: List<Raw>) {
-  claim @view(rows) == (old self).view(old rows).add_line(old line)
+// ## Joining lines into rows
+
+fn Splitter.add_line(edit self, take line: Raw, scan: LineScan?, edit rows: List<Raw>) {
+  claim @view(rows).with_scan(scan) == (old self).view(old rows).with_scan(scan).add_line(old line)
+  claim @line_scan == old @line_scan and @has_lost_odd_quotes == old @has_lost_odd_quotes
 
   if not @held.is_empty() or @is_past_limits {
-    mode = @mode_after(:quoted, line)
+    mode = @mode_after(:quoted, line, scan)
     if mode is not :broken {
       return @add_to_row(line, is_last: mode is not :quoted, edit rows)
     }
@@ -179,20 +162,15 @@ fn Splitter.add_line(edit self, take line: Raw, edit rows: List<Raw>) {
     @long_row_lines = none
   }
 
-  if @mode_after(:cell_start, line) is :quoted {
+  if @mode_after(:cell_start, line, scan) is :quoted {
     @add_to_row(line, is_last: false, edit rows)
   } else {
     rows.push(line)
   }
 }
 
-// `start` is `:cell_start` or `:quoted`.
-fn Splitter.mode_after(self, start: Mode, line: [u8]) -> Mode {
-  if @line_scan is some(whole) { return whole.mode_after(start) }
-
-  mode = cells.mode_after(start, line, @delimiter)
-  if mode is :broken or not @has_lost_odd_quotes { return mode }
-  if mode is :quoted { :after_quote } else { :quoted }
+fn Splitter.mode_after(self, start: Mode, line: [u8], scan: LineScan?) -> Mode {
+  scan?.mode_after(start) else cells.mode_after(start, line, @delimiter)
 }
 
 // Takes one line of a row that has several.

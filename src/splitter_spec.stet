@@ -56,12 +56,7 @@ spec fn View.grown(self, byte: u8) -> View {
   View { ..self, has_lost_odd_quotes: @has_lost_odd_quotes != (byte == '"') }
 }
 
-spec fn scanned(line: [u8], delimiter: u8) -> LineScan {
-  last = line.last() else return LineScan {}
-  scanned(line[..line.size - 1], delimiter).after(last, delimiter)
-}
-
-spec fn LineScan.is_in_run(self) -> Bool { @as_first.is_in_run() and @in_cell.is_in_run() }
+spec fn scanned(line: [u8], delimiter: u8) -> LineScan { LineScan {}.past(line, delimiter) }
 
 // All of the bytes, or else those up to the end of the first long row.
 spec fn View.part_to_read(self, bytes: [u8]) -> [u8] {
@@ -142,6 +137,77 @@ spec fn View.holding(self, line: [u8]) -> View {
 }
 
 spec fn View.released(self) -> View { View { ..self, held: [], held_size: 0, rows: @rows + @held } }
+
+// ## A line at a time is the same as a byte at a time
+
+spec fn View.grown_by(self, bytes: [u8]) -> View {
+  last = bytes.last() else return self
+  @grown_by(bytes[..bytes.size - 1]).grown(last)
+}
+
+spec fn View.with_scan(self, scan: LineScan?) -> View {
+  View { ..self, line_scan: scan, has_lost_odd_quotes: false }
+}
+
+spec fn LineScan.past(self, bytes: [u8], delimiter: u8) -> LineScan {
+  last = bytes.last() else return self
+  @past(bytes[..bytes.size - 1], delimiter).after(last, delimiter)
+}
+
+// `piece` is the rest of a line, or a part of that.
+proof fn piece_is_read(start: View, earlier: [u8], piece: [u8]) {
+  spec view = start.after(earlier)
+
+  require start.part_to_read(earlier) == earlier and not view.has_long_row
+  require every at in 0..piece.size - 1 { piece[at] != '\n' }
+
+  claim start.part_to_read(earlier + piece) == earlier + piece
+  claim start.after(earlier + piece)
+    == if piece.last() == '\n' { view.grown_by(piece).end_line() } else { view.grown_by(piece) }
+  claim not view.grown_by(piece).has_long_row
+
+  if piece.size > 0 { piece_is_read(start, earlier, piece[..piece.size - 1]) }
+}
+
+proof fn rows_wait_for_line_end(view: View, rows: [List<u8>], bytes: [u8]) {
+  claim View { ..view, rows }.grown_by(bytes) == View { ..view.grown_by(bytes), rows }
+
+  if bytes.size > 0 { rows_wait_for_line_end(view, rows, bytes[..bytes.size - 1]) }
+}
+
+proof fn line_fits(view: View, bytes: [u8]) {
+  claim if view.line.size + bytes.size <= max_line_size {
+    view.grown_by(bytes) == View { ..view, line: view.line + bytes }
+  }
+
+  if bytes.size > 0 { line_fits(view, bytes[..bytes.size - 1]) }
+}
+
+proof fn line_overflows(view: View, bytes: [u8]) {
+  require view.line.size + bytes.size > max_line_size
+
+  spec room = max(max_line_size + 1 - view.line.size, 0)
+  spec line = view.line + bytes[..room]
+  spec scan = if room > 0 {
+    some(scanned(view.unmarked(line), view.delimiter))
+  } else {
+    view.line_scan
+  }
+
+  claim view.grown_by(bytes) == match scan {
+    some(so_far) => View { ..view, line, line_scan: so_far.past(bytes[room..], view.delimiter) }
+    none => View {
+      ..view,
+      has_lost_odd_quotes: view.has_lost_odd_quotes != (bytes.count_of('"') % 2 == 1),
+    }
+  }
+
+  if bytes.size > room {
+    line_overflows(view, bytes[..bytes.size - 1])
+  } else if bytes.size > 0 {
+    line_fits(view, bytes[..bytes.size - 1])
+  }
+}
 
 // ## Where the file is cut makes no difference
 
