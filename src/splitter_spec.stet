@@ -212,7 +212,8 @@ proof fn line_overflows(view: View, bytes: [u8]) {
 // ## Where the file is cut makes no difference
 
 // Feeding two chunks reads as far, returns the same rows, and leaves the same Splitter, as feeding
-// them joined.
+// them joined. The proofs about a `File` cover only a Splitter that has read one from its start.
+// This covers any, such as one that an earlier build saved.
 pub fn cut_makes_no_difference(start: Splitter, bytes: [u8], cut: Size) -> Bool {
   require cut <= bytes.size
   claim result
@@ -439,28 +440,8 @@ spec fn View.has_too_long_row(self) -> Bool {
   any row in @rows { row.size > max_row_size }
 }
 
-// The rows, one after another, are exactly what was read of the file, without its byte order mark.
-// That leaves out a file with a row over the limit, which is cut short.
-pub fn rows_are_the_file(file: [u8], delimiter: u8) -> ProofOnly<Bool> {
-  claim result
-
-  var reader = Splitter(delimiter)
-  spec start = reader.view([])
-  Fed { size, rows } = reader.feed(file)
-  spec fed = reader.view(rows)
-  spec unreported = reader.view([])
-  last_rows = reader.finish()
-
-  proof accounts_for_all(start, file[..size])
-  proof end_line_accounts(fed, file[..size])
-  prove fed.all_rows() == rows + unreported.all_rows()
-  proof_only(
-    (any row in rows + last_rows { row.size > max_row_size })
-      or joined(rows + last_rows) == without_mark(file[..size])
-  )
-}
-
-// The same, of the rows that the stored ones are proved to be.
+// A file's rows, one after another, are exactly the file, without its byte order mark. That
+// leaves out a file with a row over the limit, which is cut short.
 pub proof fn rows_cover_the_file(file: File) {
   claim (any row in file.rows() { row.size > max_row_size })
     or joined(file.rows()) == without_mark(file.bytes)
