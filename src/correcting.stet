@@ -8,11 +8,7 @@ pub data InvalidReplacement { problem: Problem, layout: Layout }
 
 // Accepts a new row in place of a rejected one. Repeating a replacement changes nothing.
 pub fn State.replace_row(edit self, name: Name, replacement: Replacement) -> Import {
-  claim if succeeds {
-    is_safe_change(old self, self)
-      and changes_only(old self, self, name)
-      and keeps_allowances(old self, self)
-  }
+  claim if succeeds { is_safe_change_to(old self, self, name) }
 
   // **Replacing.** Only the named row changes, and only if it was rejected.
   claim if succeeds {
@@ -107,11 +103,7 @@ pub fn State.allow(edit self, name: Name, allowance: Size) -> Import {
 
 // The rows are already saved, so this publishes all of them at once however many there are.
 pub fn State.commit(edit self, name: Name) -> Import {
-  claim if succeeds {
-    is_safe_change(old self, self)
-      and changes_only(old self, self, name)
-      and keeps_allowances(old self, self)
-  }
+  claim if succeeds { is_safe_change_to(old self, self, name) }
 
   claim succeeds
     == ((old self).imports.row(name) is some(was)

@@ -6,11 +6,7 @@ const removals_per_change = 4_096
 
 // Frees the name at once. There may be too many rows for one change, so they're left to `sweep`.
 pub fn State.drop(edit self, name: Name, now: Moment) {
-  claim if succeeds {
-    is_safe_change(old self, self)
-      and changes_only(old self, self, name)
-      and keeps_allowances(old self, self)
-  }
+  claim if succeeds { is_safe_change_to(old self, self, name) }
 
   claim succeeds == ((old self).imports.row(name) is not none) and @imports.row(name) is none
 

@@ -45,10 +45,6 @@ spec fn model_of(shape: Layout, rows: [List<u8>]) -> [Judged] {
 
 // ## How the tables hold it
 
-spec fn first_number(job: Import) -> Int {
-  if job.layout.has_header { 2 } else { 1 }
-}
-
 spec fn State.has_row(self, job: Import, number: Size, judged: Judged) -> Bool {
   (accepted, rejected) = (@accepted.row((job.id, number)), @rejected.row((job.id, number)))
   match judged.verdict {

@@ -6,11 +6,7 @@ const lines_per_change = 4_096
 
 // Repeating this returns the same import, as far as it has got.
 pub fn State.begin(edit self, name: Name, layout: Layout, allowance: Size) -> Import {
-  claim if succeeds {
-    is_safe_change(old self, self)
-      and changes_only(old self, self, name)
-      and keeps_allowances(old self, self)
-  }
+  claim if succeeds { is_safe_change_to(old self, self, name) }
 
   claim if (old self).is_valid() and (old self).imports.row(name) is none {
     succeeds
@@ -40,11 +36,7 @@ pub fn State.begin(edit self, name: Name, layout: Layout, allowance: Size) -> Im
 // Reads some or all of a chunk. The position, the half-read row and the finished rows are saved
 // together, so wherever an upload is interrupted, it can go on from `Import.received`.
 pub fn State.add_chunk(edit self, name: Name, chunk: Chunk) -> Import {
-  claim if succeeds {
-    is_safe_change(old self, self)
-      and changes_only(old self, self, name)
-      and keeps_allowances(old self, self)
-  }
+  claim if succeeds { is_safe_change_to(old self, self, name) }
 
   // Whatever start of a file was stored, it's now that and the part of the chunk that was taken.
   claim if succeeds {
@@ -103,11 +95,7 @@ pub fn State.add_chunk(edit self, name: Name, chunk: Chunk) -> Import {
 }
 
 pub fn State.end_file(edit self, name: Name, size: Size, checksum: u32) -> Import {
-  claim if succeeds {
-    is_safe_change(old self, self)
-      and changes_only(old self, self, name)
-      and keeps_allowances(old self, self)
-  }
+  claim if succeeds { is_safe_change_to(old self, self, name) }
 
   // The half-read row is counted too, so all of the file's rows are now stored.
   claim if succeeds and (old self).imports.row(name) is some(was) and was.phase is :receiving {

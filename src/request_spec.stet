@@ -112,14 +112,6 @@ spec fn ends_file(
   }
 }
 
-spec fn has_same_terms(was: Import, job: Import) -> Bool {
-  job.id == was.id
-    and job.serial == was.serial
-    and job.layout == was.layout
-    and job.allowance == was.allowance
-    and job.replaced_bytes == was.replaced_bytes
-}
-
 // FIX moves one row from the rejected to the accepted, with its new text and that text's keys.
 spec fn replaces_row(
   before: State,

@@ -1,10 +1,14 @@
 // What's true of the stored data after every change. None of this is built into the program.
 part of state
 
+spec fn first_number(job: Import) -> Int {
+  if job.layout.has_header { 2 } else { 1 }
+}
+
 // **Counting.** Each row that has been read is either accepted or rejected, and never both. There
 // are no other rows, and the import's two counts are the sizes of the two sets.
 spec fn State.counts_each_row_once(self, job: Import) -> Bool {
-  first = if job.layout.has_header { 2 } else { 1 }
+  first = first_number(job)
   @accepted.count_in(:under(job.id)) == job.accepted
     and @rejected.count_in(:under(job.id)) == job.rejected
     and every number: Size {
@@ -231,9 +235,24 @@ spec fn counts_own_serials(before: State, after: State, changed: Name?) -> Bool 
   }
 }
 
+// What every request's change does, apart from ALLOW's.
+spec fn is_safe_change_to(before: State, after: State, name: Name) -> Bool {
+  is_safe_change(before, after)
+    and changes_only(before, after, name)
+    and keeps_allowances(before, after)
+}
+
 // A header isn't counted, so it's one row that's still to be read.
 spec fn rows_read(job: Import) -> Int {
   job.accepted + job.rejected - if job.awaits_header { 1 } else { 0 }
+}
+
+spec fn has_same_terms(was: Import, job: Import) -> Bool {
+  job.id == was.id
+    and job.serial == was.serial
+    and job.layout == was.layout
+    and job.allowance == was.allowance
+    and job.replaced_bytes == was.replaced_bytes
 }
 
 // One import has read `count` more rows and stored each of them once, and no other has changed.
@@ -241,11 +260,7 @@ spec fn adds_rows(before: State, was: Import, after: State, job: Import, count: 
   rows_read(job) == rows_read(was) + count
     and (if before.counts_each_row_once(was) { after.counts_each_row_once(job) })
     and (if before.has_right_keys(job.id, job.layout) { after.has_right_keys(job.id, job.layout) })
-    and job.id == was.id
-    and job.serial == was.serial
-    and job.layout == was.layout
-    and job.allowance == was.allowance
-    and job.replaced_bytes == was.replaced_bytes
+    and has_same_terms(was, job)
     and job.phase == was.phase
     and job.received == was.received
     and job.checksum == was.checksum
