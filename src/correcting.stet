@@ -10,18 +10,8 @@ pub data InvalidReplacement { problem: Problem, layout: Layout }
 pub fn State.replace_row(edit self, name: Name, replacement: Replacement) -> Import {
   claim if succeeds { is_safe_change_to(old self, self, name) }
 
-  // **Replacing.** Only the named row changes, and only if it was rejected.
-  claim if succeeds {
-    replaces_only(old self, self, (result.id, replacement.number))
-  }
-
-  // It then has the text that was sent, which passed its checksum.
-  claim if succeeds {
-    @imports.row(name) == result
-      and crc.crc32_of(0, replacement.row) == replacement.checksum
-      and @accepted.row((result.id, replacement.number))?.text == cells.content_of(replacement.row)
-  }
-
+  // **Replacing.** Only the named row changes, and only if it was rejected. It then has the text
+  // that was sent, which passed its checksum.
   claim if succeeds {
     replaces_row(old self, self, name, replacement, :taken(result))
   }
@@ -34,8 +24,8 @@ pub fn State.replace_row(edit self, name: Name, replacement: Replacement) -> Imp
     replaces_row(old self, self, name, replacement, :invalid(invalid))
   }
 
-  // A good replacement for a rejected row is always taken, between the end of the file and the
-  // commit.
+  // `replaces_row` also refuses when the count of rejected rows is 0. This adds that the count is
+  // never in the way: a good replacement for a rejected row is taken between END and COMMIT.
   claim if (old self).is_valid()
       and (old self).imports.row(name) is some(was)
       and was.phase is :correcting

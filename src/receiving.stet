@@ -38,22 +38,13 @@ pub fn State.begin(edit self, name: Name, layout: Layout, allowance: Size) -> Im
 pub fn State.add_chunk(edit self, name: Name, chunk: Chunk) -> Import {
   claim if succeeds { is_safe_change_to(old self, self, name) }
 
-  // Whatever start of a file was stored, it's now that and the part of the chunk that was taken.
-  claim if succeeds {
-    (old self).imports.row(name) is some(was)
-      and @imports.row(name) == result
-      and every file: File {
-        if (old self).has_read(was, file) {
-          @has_read(result, file.plus(part_of(chunk, was.received, result.received)))
-        }
-      }
-  }
-
   claim if succeeds { reads_chunk(old self, self, name, chunk, :taken(result)) }
   claim if fails reason { reads_chunk(old self, self, name, chunk, :refused(reason)) }
 
-  // Only a chunk that passes its checksum moves the upload on, and only a wrong header or a
-  // long row can refuse one.
+  // `reads_chunk` says how a good chunk ends only if the import holds the start of some file, and
+  // one that an earlier build saved may not. These two claims hold of any import. Only a chunk that
+  // passes its checksum moves the upload on, and only a wrong header or a long row can refuse one.
+  claim if succeeds { @imports.row(name) == result }
   claim if (old self).imports.row(name) is some(was) {
     if was.phase is :receiving and goes_on_from(was, chunk) {
       (succeeds and result.received > was.received)
@@ -97,13 +88,6 @@ pub fn State.add_chunk(edit self, name: Name, chunk: Chunk) -> Import {
 pub fn State.end_file(edit self, name: Name, size: Size, checksum: u32) -> Import {
   claim if succeeds { is_safe_change_to(old self, self, name) }
 
-  // The half-read row is counted too, so all of the file's rows are now stored.
-  claim if succeeds and (old self).imports.row(name) is some(was) and was.phase is :receiving {
-    @imports.row(name) == result and result.phase is :correcting and every file: File {
-      if (old self).has_read(was, file) { @has_read_all(result, file) and not file.has_long_row() }
-    }
-  }
-
   claim if succeeds {
     ends_file(old self, self, name, size, checksum, :taken(result))
   }
@@ -112,14 +96,16 @@ pub fn State.end_file(edit self, name: Name, size: Size, checksum: u32) -> Impor
     ends_file(old self, self, name, size, checksum, :refused(reason))
   }
 
-  // A file ends only at the size and checksum that were received, and only a wrong header or a
-  // long row can refuse that. `ends_file` says which files have one.
-  claim if (old self).imports.row(name) is some(was) {
-    if size == was.received and checksum == was.checksum {
-      succeeds or (was.awaits_header and fails Refusal(:header)) or fails Refusal(:long_row(_))
-    } else {
-      fails
-    }
+  // As in `add_chunk`, these two add what holds of any import. An END that fits ends the file, and
+  // only a wrong header or a long row can refuse it.
+  claim if succeeds and (old self).imports.row(name) is some(was) and was.phase is :receiving {
+    @imports.row(name) == result and result.phase is :correcting
+  }
+
+  claim if (old self).imports.row(name) is some(was)
+      and size == was.received
+      and checksum == was.checksum {
+    succeeds or (was.awaits_header and fails Refusal(:header)) or fails Refusal(:long_row(_))
   }
 
   var job = @find(name)

@@ -14,15 +14,6 @@ spec fn goes_on_from(job: Import, chunk: Chunk) -> Bool {
     and crc.crc32_of(job.checksum, chunk.bytes[job.received - chunk.offset..]) == chunk.checksum
 }
 
-// What a chunk adds to a file that grows from one size to another.
-spec fn part_of(chunk: Chunk, from: Size, to: Size) -> [u8] {
-  if chunk.offset <= from <= to <= chunk.offset + chunk.bytes.size {
-    chunk.bytes[from - chunk.offset..to - chunk.offset]
-  } else {
-    []
-  }
-}
-
 // The start of the file can't be that of a header.
 spec fn has_wrong_header(job: Import, rows: [List<u8>], size: Int) -> Bool {
   job.awaits_header and match rows.first() {

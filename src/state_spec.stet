@@ -278,15 +278,6 @@ spec fn changes_only_rows_of(before: State, after: State, changed: ImportId) -> 
     }
 }
 
-spec fn replaces_only(before: State, after: State, replaced: RowKey) -> Bool {
-  every key: RowKey {
-    if key != replaced or before.rejected.row(key) is none {
-      after.accepted.row(key) == before.accepted.row(key)
-        and after.rejected.row(key) == before.rejected.row(key)
-    }
-  }
-}
-
 spec fn State.are_free(self, id: ImportId, wanted: [KeyValue]) -> Bool {
   every value in wanted { @owners.row((id, value.key, value.text)) is none }
 }
