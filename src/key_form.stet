@@ -31,16 +31,19 @@ pub spec fn stored_form(key: Size, value: [u8]) -> [u8] {
   [0] + codec.standard_base64_of(sha256.sha256_of(value))
 }
 
-// Nobody has ever found two such values.
-pub spec fn collide(one: [u8], other: [u8]) -> Bool {
+// Both values are too long for this key to store whole, and have one digest. Nobody has ever found
+// two such values. The sizes are README.md's, and so aren't taken from `max_whole_size`.
+pub spec fn collide(key: Int, one: [u8], other: [u8]) -> Bool {
   one != other
-    and min(one.size, other.size) > 64
+    and min(one.size, other.size) > (if key < 2 { 256 } else { 64 })
     and sha256.sha256_of(one) == sha256.sha256_of(other)
 }
 
 pub proof fn values_stay_apart(key: Size, one: [u8], other: [u8]) {
   require one.first() != 0, other.first() != 0
-  claim if stored_form(key, one) == stored_form(key, other) { one == other or collide(one, other) }
+  claim if stored_form(key, one) == stored_form(key, other) {
+    one == other or collide(key, one, other)
+  }
 
   // Both digests can be read back from their base64, so equal forms have equal digests.
   codec.base64_round_trip(sha256.sha256_of(one), codec.base64_standard)

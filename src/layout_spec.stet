@@ -106,15 +106,16 @@ pub proof fn passing_needs_right_types(shape: Layout, text: [u8]) {
   claim if shape.keys_of(text) succeeds { shape.has_right_types(text) }
 }
 
-// Two rows' long values for a key differ, but have the same SHA-256.
+// Two rows' values for a key differ, but both are stored as a SHA-256, and it's the same.
 spec fn Layout.has_collision(self, key: Int, one: [u8], other: [u8]) -> Bool {
   @keys.get(key) is some(positions)
     and @normal_cells(one) returns a
     and @normal_cells(other) returns b
-    and key_form.collide(joined(key_cells(a, positions)), joined(key_cells(b, positions)))
+    and key_form.collide(key, joined(key_cells(a, positions)), joined(key_cells(b, positions)))
 }
 
-// Two rows want the same key value if they clash, and otherwise only by a collision in SHA-256.
+// Two rows want the same key value if they clash, and otherwise only by a collision in SHA-256. So
+// if either value is stored whole, a duplicate really clashes.
 pub proof fn clash_is_seen(shape: Layout, key: Int, one: [u8], other: [u8]) {
   claim if shape.keys_of(one) returns wanted and shape.keys_of(other) returns taken {
     is_seen = any value in wanted { value.key == key and taken.has(value) }
