@@ -11,7 +11,7 @@ import server/jobs
 import server/listener
 import server/saved_state
 import server/saved_state_disk
-import ./privacy
+import ./privacy  // Nothing calls this. It's imported so that a proof of this program includes it.
 import ./state { Quota, database }
 import ./talk
 

@@ -3,11 +3,10 @@
 // Take two servers that have the same imports for one customer, and anything at all for the rest.
 // That customer's requests get the same answers from both, and leave them in agreement, as this
 // file shows. So does whatever is done for others in between (`others_make_no_difference`).
-import ./imports { Chunk, Serial }
-import ./layout { Layout }
+import ./imports { Import }
 import ./protocol { Request, list_reply, page_reply, serial_reply, status_reply }
 import ./refusal { Refusal }
-import ./state { InvalidReplacement, Name, Quota, Replacement, State, agree_for }
+import ./state { InvalidReplacement, Name, Quota, State, agree_for }
 
 type Answer = replied(List<u8>) | refused(Refusal) | invalid(InvalidReplacement)
 
@@ -26,19 +25,32 @@ pub fn answers_agree(
   :on_import(title, command) = request else return lists_agree(one, other, customer)
   name: Name = (customer, title)
   match command {
-    :begin(layout, allowance) => begins_agree(edit one, edit other, name, layout, allowance, quota)
+    :begin(layout, allowance) =>
+      grow_alike(edit one, edit other, name, quota, state => state.begin(name, layout, allowance))
     :status => agree(edit one, edit other, name, state => status_reply(state.find(name)))
     :serial => agree(edit one, edit other, name, state => serial_reply(state.find(name)))
-    :chunk(chunk) => chunks_agree(edit one, edit other, name, chunk, quota)
+
+    // A chunk of many lines is this several times over, until the status shows that it's all read
+    // or the customer drops the import.
+    :chunk(chunk) =>
+      grow_alike(edit one, edit other, name, quota, state => state.add_chunk(name, chunk))
     :end(size, checksum) =>
       agree(edit one, edit other, name, state => status_reply(state.end_file(name, size, checksum)))
-    :errors(after, serial) => errors_agree(edit one, edit other, name, after, serial)
-    :fix(replacement) => fixes_agree(edit one, edit other, name, replacement, quota)
+    :errors(after, serial) =>
+      agree(edit one, edit other, name, state => page_reply(state.errors(name, after, serial)))
+    :fix(replacement) =>
+      grow_alike(edit one, edit other, name, quota, state => state.replace_row(name, replacement))
     :allow(allowance) =>
       agree(edit one, edit other, name, state => status_reply(state.allow(name, allowance)))
     :commit => agree(edit one, edit other, name, state => status_reply(state.commit(name)))
-    :rows(after, serial) => rows_agree(edit one, edit other, name, after, serial)
-    :export(after, serial) => exports_agree(edit one, edit other, name, after, serial)
+    :rows(after, serial) =>
+      agree(edit one, edit other, name, state => page_reply(state.published(name, after, serial)))
+    :export(after, serial) => agree(
+      edit one,
+      edit other,
+      name,
+      state => page_reply(state.published(name, after, serial).standardize()),
+    )
     :drop => agree(edit one, edit other, name, state => {
       state.drop(name, now)
       concat(["OK\n"])
@@ -46,6 +58,7 @@ pub fn answers_agree(
   }
 }
 
+// LIST is about no one import, and its proof needs two steps.
 fn lists_agree(one: State, other: State, customer: Str) -> ProofOnly<Bool> fails nothing {
   proved require agree_for(one, other, customer)
   claim result
@@ -57,109 +70,15 @@ fn lists_agree(one: State, other: State, customer: Str) -> ProofOnly<Bool> fails
   proof_only(is_same)
 }
 
-fn begins_agree(
+// For the requests that go through talk.stet's `grow`, which checks the quota.
+inline fn grow_alike(
   edit one: State,
   edit other: State,
   name: Name,
-  layout: Layout,
-  allowance: Size,
   quota: Quota,
-) -> ProofOnly<Bool> fails nothing {
-  proved require agree_for(one, other, name.0)
-  claim result
-
-  agree(
-    edit one,
-    edit other,
-    name,
-    state => status_reply(
-      state.within_quota(name, quota, draft => draft.begin(name, layout, allowance))
-    ),
-  )
-}
-
-// A chunk of many lines is this several times over, until the status shows that it's all read or
-// the customer drops the import.
-fn chunks_agree(
-  edit one: State,
-  edit other: State,
-  name: Name,
-  chunk: Chunk,
-  quota: Quota,
-) -> ProofOnly<Bool> fails nothing {
-  proved require agree_for(one, other, name.0)
-  claim result
-
-  agree(
-    edit one,
-    edit other,
-    name,
-    state => status_reply(state.within_quota(name, quota, draft => draft.add_chunk(name, chunk))),
-  )
-}
-
-fn fixes_agree(
-  edit one: State,
-  edit other: State,
-  name: Name,
-  replacement: Replacement,
-  quota: Quota,
-) -> ProofOnly<Bool> fails nothing {
-  proved require agree_for(one, other, name.0)
-  claim result
-
-  agree(
-    edit one,
-    edit other,
-    name,
-    state => status_reply(
-      state.within_quota(name, quota, draft => draft.replace_row(name, replacement))
-    ),
-  )
-}
-
-fn errors_agree(
-  edit one: State,
-  edit other: State,
-  name: Name,
-  after: Size,
-  serial: Serial?,
-) -> ProofOnly<Bool> fails nothing {
-  proved require agree_for(one, other, name.0)
-  claim result
-
-  agree(edit one, edit other, name, state => page_reply(state.errors(name, after, serial)))
-}
-
-fn rows_agree(
-  edit one: State,
-  edit other: State,
-  name: Name,
-  after: Size,
-  serial: Serial?,
-) -> ProofOnly<Bool> fails nothing {
-  proved require agree_for(one, other, name.0)
-  claim result
-
-  agree(edit one, edit other, name, state => page_reply(state.published(name, after, serial)))
-}
-
-fn exports_agree(
-  edit one: State,
-  edit other: State,
-  name: Name,
-  after: Size,
-  serial: Serial?,
-) -> ProofOnly<Bool> fails nothing {
-  proved require agree_for(one, other, name.0)
-  claim result
-
-  agree(
-    edit one,
-    edit other,
-    name,
-    state => page_reply(state.published(name, after, serial).standardize()),
-  )
+  apply: fn(edit State) -> Import fails Refusal | InvalidReplacement,
+) -> ProofOnly<Bool> {
+  agree(edit one, edit other, name, state => status_reply(state.within_quota(name, quota, apply)))
 }
 
 // The store discards a change that's refused, so only a reply has to leave them in agreement.
