@@ -128,9 +128,7 @@ fn through_line_end(bytes: [u8]) -> [u8] {
 }
 
 fn Splitter.extend_line(edit self, bytes: [u8]) {
-  claim @view([]) == (old self).view([]).grown_by(bytes) by {
-    line_fits((old self).view([]), bytes)
-  }
+  claim @view([]) == (old self).view([]).grown_by(bytes)
 
   if @line.size + bytes.size <= max_line_size { @line.extend(bytes) } else { @overflow_line(bytes) }
 }
